@@ -1,0 +1,37 @@
+// A questionnaire without its words: questions numbered from 0, and the skip rules between them.
+// Every interview starts at question 0. The number after the last question stands for the end.
+
+pub type Seconds = Int where 1 <= it <= 3600
+
+// `exits` has, for each possible response, the question that comes next.
+pub data Node { seconds: Seconds, exits: List<Size>, quotes: List<Size> = [] }
+
+pub data Flow { nodes: List<Node> }
+  where not nodes.is_empty(), every node in nodes { fits(node, nodes.size) }
+
+fn fits(node: Node, end: Size) -> Bool {
+  not node.exits.is_empty()
+    and (node.exits.all(next => next <= end))
+    and (node.quotes.all(quoted => quoted < end))
+}
+
+pub fn Flow.end(self) -> Size { @nodes.size }
+
+// ## The terms that claims use
+
+pub spec fn Flow.links(self, from: Int, to: Int) -> Bool {
+  0 <= from < @nodes.size and any next in @nodes[from].exits { next == to }
+}
+
+// Some responses take an interview through these stops, in this order. The last may be the end.
+pub spec fn Flow.is_route(self, stops: [Size], from: Int, to: Int) -> Bool {
+  stops.size > 0
+    and stops[0] == from
+    and stops[stops.size - 1] == to
+    and every i in 1..stops.size { @links(stops[i - 1], stops[i]) }
+}
+
+// The route comes to this question before its last stop.
+pub spec fn passes(stops: [Size], question: Int) -> Bool {
+  any i in 0..stops.size - 1 { stops[i] == question }
+}

@@ -1,0 +1,119 @@
+// Finds where an interview can get to from one question, and by which route.
+import ./flow { Flow, passes }
+
+data Arrival { from: Size, steps: Size }
+
+// The routes from `start` that don't pass through `barrier`, though they may stop at it.
+pub type Reach { pub readonly start: Size, pub readonly barrier: Size, arrivals: List<Arrival?> }
+
+pub fn Reach.has(self, stop: Size) -> Bool { @arrivals.get(stop) is some(some(_)) }
+
+// No rule leads out of what was found, except from the barrier.
+spec fn Reach.is_closed(self, flow: Flow) -> Bool {
+  every from in 0..flow.nodes.size {
+    if @has(from) and from != @barrier {
+      every next in flow.nodes[from].exits { @has(next) }
+    }
+  }
+}
+
+// Each stop that was found has a link from one that was found in fewer steps.
+spec fn Reach.leads_back(self, flow: Flow) -> Bool {
+  every stop in 0..@arrivals.size {
+    if @arrivals[stop] is some(arrival) and stop != @start {
+      arrival.from != @barrier
+        and flow.links(arrival.from, stop)
+        and @arrivals.get(arrival.from) is some(some(earlier))
+        and earlier.steps < arrival.steps
+    }
+  }
+}
+
+pub spec fn Reach.is_of(self, flow: Flow) -> Bool {
+  @arrivals.size == flow.nodes.size + 1 and @has(@start) and @is_closed(flow) and @leads_back(flow)
+}
+
+// With the end as its barrier, this finds every route.
+pub fn search(flow: Flow, start: Size, barrier: Size) -> Reach {
+  require start <= flow.end()
+  claim result.is_of(flow) and result.start == start and result.barrier == barrier
+
+  var reach = Reach { start, barrier, arrivals: List.filled(flow.end() + 1, none) }
+  reach.arrivals[start] = Arrival { from: start, steps: 0 }
+  var queue: List<Size> = [start], done = 0
+  while done < queue.size {
+    invariant reach.start == start and reach.barrier == barrier and 0 <= done <= queue.size
+    invariant reach.arrivals.size == flow.nodes.size + 1 and reach.has(start)
+    invariant reach.leads_back(flow)
+    invariant every stop in queue { reach.has(stop) }
+    invariant every stop in 0..flow.nodes.size {
+      if reach.has(stop) { queue.has(stop) }
+    }
+
+    invariant every i in 0..done {
+      if queue[i] != barrier and queue[i] < flow.nodes.size {
+        every next in flow.nodes[queue[i]].exits { reach.has(next) }
+      }
+    }
+
+    from = queue[done]
+    if from != barrier and from != flow.end() {
+      steps = (reach.arrivals[from] else panic("a queued stop has been reached")).steps + 1
+      for at, next in flow.nodes[from].exits {
+        invariant reach.start == start
+          and reach.barrier == barrier
+          and done < queue.size
+          and queue[done] == from
+        invariant reach.arrivals.size == flow.nodes.size + 1 and reach.has(start)
+        invariant reach.arrivals[from] is some(here) and here.steps < steps
+        invariant reach.leads_back(flow)
+        invariant every stop in queue { reach.has(stop) }
+        invariant every stop in 0..flow.nodes.size {
+          if reach.has(stop) { queue.has(stop) }
+        }
+
+        invariant every i in 0..done {
+          if queue[i] != barrier and queue[i] < flow.nodes.size {
+            every later in flow.nodes[queue[i]].exits { reach.has(later) }
+          }
+        }
+
+        invariant every i in 0..at { reach.has(flow.nodes[from].exits[i]) }
+
+        if reach.arrivals[next] is none {
+          reach.arrivals[next] = Arrival { from, steps }
+          queue.push(next)
+        }
+      }
+    }
+
+    done += 1
+  }
+
+  reach
+}
+
+// A route with the fewest questions to a stop that was found.
+pub fn Reach.route_to(self, flow: Flow, stop: Size) -> List<Size> {
+  proved require @is_of(flow) and @has(stop)
+  claim flow.is_route(result, @start, stop) and not passes(result, @barrier)
+
+  var route: List<Size> = [stop]
+  while route[0] != @start {
+    invariant route.size > 0 and @has(route[0])
+    invariant flow.is_route(route, route[0], stop) and not passes(route, @barrier)
+
+    arrival = @arrivals[route[0]] else panic("each stop on the way back has been reached")
+    route.insert(0, arrival.from)
+  }
+
+  route
+}
+
+// The search misses nothing.
+pub proof fn Reach.finds(self, flow: Flow, route: [Size], stop: Size) {
+  require @is_of(flow) and flow.is_route(route, @start, stop) and not passes(route, @barrier)
+  claim @has(stop)
+
+  prove every i in 0..route.size { @has(route[i]) }
+}
