@@ -35,3 +35,23 @@ pub spec fn Flow.is_route(self, stops: [Size], from: Int, to: Int) -> Bool {
 pub spec fn passes(stops: [Size], question: Int) -> Bool {
   any i in 0..stops.size - 1 { stops[i] == question }
 }
+
+// The route comes back to a question, so the same responses would go round for ever.
+pub spec fn has_repeat(stops: [Size]) -> Bool {
+  any j in 0..stops.size {
+    any i in 0..j { stops[i] == stops[j] }
+  }
+}
+
+// Every question has an exit, so a route that can't repeat one has to come to the end.
+pub spec fn Flow.every_route_ends(self) -> Bool {
+  every route: List<Size> {
+    if route.size > 0 and @is_route(route, 0, route[route.size - 1]) { not has_repeat(route) }
+  }
+}
+
+pub spec fn Flow.seconds_at(self, stop: Int) -> Int {
+  if 0 <= stop < @nodes.size { @nodes[stop].seconds } else { 0 }
+}
+
+pub spec fn Flow.seconds_along(self, stops: [Size]) -> Int { stops.sum(stop => @seconds_at(stop)) }

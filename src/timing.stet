@@ -1,0 +1,218 @@
+// Finds the shortest and the longest route through a flow, or else a route that never ends.
+import ./flow { Flow, has_repeat }
+
+pub data Timed { seconds: Size, stops: List<Size> }
+pub type Timing = ends(shortest: Timed, longest: Timed) | loops(List<Size>)
+
+pub spec fn Timed.is_interview(self, flow: Flow) -> Bool {
+  flow.is_route(@stops, 0, flow.nodes.size) and @seconds == flow.seconds_along(@stops)
+}
+
+pub fn measure(flow: Flow) -> Timing {
+  // It finds a loop just when there is one.
+  claim (result is :ends(_, _)) == flow.every_route_ends()
+  claim if result is :loops(route) {
+    route.size > 0 and flow.is_route(route, 0, route[route.size - 1]) and has_repeat(route)
+  }
+
+  // Both routes can be taken, in the time that's given, and every other is between them.
+  claim if result is :ends(shortest, longest) {
+    shortest.is_interview(flow) and longest.is_interview(flow)
+  }
+
+  claim if result is :ends(shortest, longest) {
+    every route: List<Size> {
+      if flow.is_route(route, 0, flow.nodes.size) {
+        shortest.seconds <= flow.seconds_along(route) <= longest.seconds
+      }
+    }
+  }
+
+  slowest = plan(flow, :longest)
+  if slowest[0] is none { return :loops(find_loop(flow, :longest, slowest)) }
+  quickest = plan(flow, :shortest)
+  if quickest[0] is none { return :loops(find_loop(flow, :shortest, quickest)) }
+
+  prove every route: List<Size> {
+    if route.size > 0 and flow.is_route(route, 0, route[route.size - 1]) { not has_repeat(route) }
+  } by {
+    never_repeats(flow, slowest, route)
+  }
+
+  prove every route: List<Size> {
+    if flow.is_route(route, 0, flow.nodes.size) {
+      seconds_left(quickest, 0) <= flow.seconds_along(route) <= seconds_left(slowest, 0)
+    }
+  } by {
+    is_no_better(flow, :shortest, quickest, route, route.size - 1)
+    is_no_better(flow, :longest, slowest, route, route.size - 1)
+  }
+
+  :ends(follow(flow, :shortest, quickest), follow(flow, :longest, slowest))
+}
+
+// ## Plans
+// A plan has a leg for each stop from which every route ends, and none for the others.
+
+type Goal = shortest | longest
+
+// The time from a stop to the end, and the stop that comes next on the way.
+data Leg { seconds: Size, next: Size }
+
+fn Goal.prefers(self, a: Size, b: Size) -> Bool {
+  if self == :shortest { a < b } else { a > b }
+}
+
+spec fn has_leg(legs: [Leg?], stop: Int) -> Bool {
+  0 <= stop < legs.size and legs[stop] is not none
+}
+
+spec fn seconds_left(legs: [Leg?], stop: Int) -> Int {
+  if 0 <= stop < legs.size and legs[stop] is some(leg) { leg.seconds } else { 0 }
+}
+
+spec fn is_as_good(goal: Goal, a: Int, b: Int) -> Bool {
+  if goal == :shortest { a <= b } else { a >= b }
+}
+
+spec fn is_best_leg(flow: Flow, goal: Goal, legs: [Leg?], from: Int, leg: Leg) -> Bool {
+  flow.links(from, leg.next)
+    and leg.seconds == flow.seconds_at(from) + seconds_left(legs, leg.next)
+    and every next in flow.nodes[from].exits {
+      has_leg(legs, next)
+        and is_as_good(goal, seconds_left(legs, leg.next), seconds_left(legs, next))
+    }
+}
+
+spec fn has_best_legs(flow: Flow, goal: Goal, legs: [Leg?]) -> Bool {
+  legs.size == flow.nodes.size + 1
+    and has_leg(legs, flow.nodes.size)
+    and seconds_left(legs, flow.nodes.size) == 0
+    and every from in 0..flow.nodes.size {
+      if legs[from] is some(leg) { is_best_leg(flow, goal, legs, from, leg) }
+    }
+}
+
+// Each question in this range has a leg, or an exit to one that has none.
+spec fn is_settled(flow: Flow, legs: [Leg?], first: Int) -> Bool {
+  every from in max(first, 0)..flow.nodes.size {
+    has_leg(legs, from) or any next in flow.nodes[from].exits { not has_leg(legs, next) }
+  }
+}
+
+// Works back from the end. If every rule skips forward, the first sweep finds all the legs.
+fn plan(flow: Flow, goal: Goal) -> List<Leg?> {
+  claim has_best_legs(flow, goal, result) and is_settled(flow, result, 0)
+
+  var legs: List<Leg?> = List.filled(flow.end() + 1, none)
+  legs[flow.end()] = Leg { seconds: 0, next: flow.end() }
+  loop {
+    invariant has_best_legs(flow, goal, legs)
+
+    var has_grown = false
+    for from in reverse 0..flow.end() {
+      invariant has_best_legs(flow, goal, legs)
+      invariant has_grown or is_settled(flow, legs, from)
+
+      if legs[from] is none and best_leg(flow, goal, legs, from) is some(leg) {
+        legs[from] = leg
+        has_grown = true
+      }
+    }
+
+    if not has_grown { return legs }
+  }
+}
+
+// Of exits that tie, it takes the first.
+fn best_leg(flow: Flow, goal: Goal, legs: [Leg?], from: Size) -> Leg? {
+  require from < flow.nodes.size and legs.size == flow.nodes.size + 1
+  claim if result is some(leg) { is_best_leg(flow, goal, legs, from, leg) }
+  claim if result is none {
+    any next in flow.nodes[from].exits { not has_leg(legs, next) }
+  }
+
+  node = flow.nodes[from]
+  var best = Leg { seconds: (try legs[node.exits[0]]).seconds, next: node.exits[0] }
+  for at, next in node.exits {
+    invariant flow.links(from, best.next) and best.seconds == seconds_left(legs, best.next)
+    invariant every i in 0..at {
+      has_leg(legs, node.exits[i])
+        and is_as_good(goal, best.seconds, seconds_left(legs, node.exits[i]))
+    }
+
+    seconds = (try legs[next]).seconds
+    if goal.prefers(seconds, best.seconds) { best = Leg { seconds, next } }
+  }
+
+  Leg { seconds: node.seconds + best.seconds, next: best.next }
+}
+
+fn follow(flow: Flow, goal: Goal, legs: [Leg?]) -> Timed {
+  proved require has_best_legs(flow, goal, legs) and has_leg(legs, 0)
+  claim result.is_interview(flow) and result.seconds == seconds_left(legs, 0)
+
+  var stops: List<Size> = [0], at: Size = 0
+  while at != flow.end() {
+    invariant has_leg(legs, at) and flow.is_route(stops, 0, at)
+    invariant flow.seconds_along(stops) - flow.seconds_at(at) + seconds_left(legs, at)
+      == seconds_left(legs, 0)
+
+    at = (legs[at] else panic("a leg leads to a stop that has one")).next
+    stops.push(at)
+  }
+
+  Timed { seconds: (legs[0] else panic("the first question has a leg")).seconds, stops }
+}
+
+// Keeps to the questions that have no leg, until it meets one of them again.
+fn find_loop(flow: Flow, goal: Goal, legs: [Leg?]) -> List<Size> {
+  proved require has_best_legs(flow, goal, legs)
+    and is_settled(flow, legs, 0)
+    and not has_leg(legs, 0)
+  claim result.size > 0 and flow.is_route(result, 0, result[result.size - 1]) and has_repeat(result)
+
+  var stops: List<Size> = [0], at: Size = 0
+  loop {
+    invariant flow.is_route(stops, 0, at)
+
+    at = flow.nodes[at].exits.first_where(next => legs[next] is none)
+      else panic("a question without a leg leads to another")
+    is_repeat = stops.has(at)
+    stops.push(at)
+    if is_repeat { return stops }
+  }
+}
+
+// ## Lemmas
+
+// No route's first steps, with the plan's best from there on, beat the plan.
+proof fn is_no_better(flow: Flow, goal: Goal, legs: [Leg?], route: [Size], steps: Int) {
+  require has_best_legs(flow, goal, legs) and has_leg(legs, 0)
+  require 0 <= steps < route.size and flow.is_route(route, 0, route[route.size - 1])
+  claim has_leg(legs, route[steps])
+  claim is_as_good(
+    goal,
+    seconds_left(legs, 0),
+    flow.seconds_along(route[..steps]) + seconds_left(legs, route[steps]),
+  )
+  decreases steps
+
+  if steps > 0 { is_no_better(flow, goal, legs, route, steps - 1) }
+}
+
+// Each question takes some time, so the longest time that's left falls at every step.
+proof fn never_repeats(flow: Flow, legs: [Leg?], route: [Size]) {
+  require has_best_legs(flow, :longest, legs) and has_leg(legs, 0)
+  require route.size > 0 and flow.is_route(route, 0, route[route.size - 1])
+  claim not has_repeat(route)
+
+  prove every i in 0..route.size { has_leg(legs, route[i]) }
+  prove every i in 1..route.size {
+    seconds_left(legs, route[i]) < seconds_left(legs, route[i - 1])
+  }
+
+  prove every j in 0..route.size {
+    every i in 0..j { seconds_left(legs, route[j]) < seconds_left(legs, route[i]) }
+  }
+}
