@@ -55,3 +55,28 @@ pub spec fn Flow.seconds_at(self, stop: Int) -> Int {
 }
 
 pub spec fn Flow.seconds_along(self, stops: [Size]) -> Int { stops.sum(stop => @seconds_at(stop)) }
+
+pub spec data Route { stops: List<Size> }
+
+pub spec fn Flow.can_reach(self, from: Int, to: Int) -> Bool {
+  any route: Route { @is_route(route.stops, from, to) }
+}
+
+pub spec fn Flow.can_avoid(self, from: Int, to: Int, question: Int) -> Bool {
+  any route: Route {
+    @is_route(route.stops, from, to) and not passes(route.stops, question)
+  }
+}
+
+// Every route to a question has already passed through each question that it quotes.
+pub spec fn Flow.quotes_are_safe(self) -> Bool {
+  every question, node in @nodes {
+    every quoted in node.quotes { not @can_avoid(0, question, quoted) }
+  }
+}
+
+pub spec fn Flow.is_sound(self) -> Bool {
+  (every question in 0..@nodes.size { @can_reach(0, question) })
+    and @every_route_ends()
+    and @quotes_are_safe()
+}

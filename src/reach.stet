@@ -1,5 +1,5 @@
 // Finds where an interview can get to from one question, and by which route.
-import ./flow { Flow, passes }
+import ./flow { Flow, Route, passes }
 
 data Arrival { from: Size, steps: Size }
 
@@ -110,10 +110,56 @@ pub fn Reach.route_to(self, flow: Flow, stop: Size) -> List<Size> {
   route
 }
 
-// The search misses nothing.
-pub proof fn Reach.finds(self, flow: Flow, route: [Size], stop: Size) {
+// For each stop, whether some route leads to it from `start`.
+pub fn reachable(flow: Flow, start: Size) -> List<Bool> {
+  require start <= flow.end()
+  claim result.size == flow.nodes.size + 1
+  claim every stop, is_reached in result { is_reached == flow.can_reach(start, stop) }
+
+  reach = search(flow, start, barrier: flow.end())
+  prove every stop in 0..flow.nodes.size + 1 { reach.has(stop) == flow.can_reach(start, stop) } by {
+    reach.is_exact(flow, stop)
+    prove every route: Route {
+      if flow.is_route(route.stops, start, stop) { not passes(route.stops, flow.nodes.size) }
+    }
+  }
+
+  List.filled_by(flow.end() + 1, stop => reach.has(stop))
+}
+
+// ## Lemmas
+
+// A search finds a stop just when there's a route to it.
+pub proof fn Reach.is_exact(self, flow: Flow, stop: Size) {
+  require @is_of(flow)
+  claim @has(stop) == flow.can_avoid(@start, stop, @barrier)
+
+  if @has(stop) {
+    prove flow.is_route(@way_back(flow, stop).stops, @start, stop)
+  }
+
+  prove every route: Route {
+    if flow.is_route(route.stops, @start, stop) and not passes(route.stops, @barrier) { @has(stop) }
+  } by {
+    @finds(flow, route.stops, stop)
+  }
+}
+
+proof fn Reach.finds(self, flow: Flow, route: [Size], stop: Size) {
   require @is_of(flow) and flow.is_route(route, @start, stop) and not passes(route, @barrier)
   claim @has(stop)
 
   prove every i in 0..route.size { @has(route[i]) }
+}
+
+spec fn Reach.way_back(self, flow: Flow, stop: Size) -> Route {
+  require @is_of(flow) and @has(stop)
+  claim flow.is_route(result.stops, @start, stop) and not passes(result.stops, @barrier)
+  decreases if @arrivals[stop] is some(arrival) { arrival.steps } else { 0 }
+
+  if stop != @start and @arrivals[stop] is some(arrival) {
+    return Route { stops: @way_back(flow, arrival.from).stops + [stop] }
+  }
+
+  Route { stops: [stop] }
 }
