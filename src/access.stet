@@ -1,12 +1,15 @@
 // Who is calling, and which rows they may reach. A statement takes each table from one of these
 // functions, and the library adds the owner's condition, so a handler can't forget it.
 
+import error
 import json { Json }
 import keys
 import sql { Row }
 import server/auth
-import server/http { Staff }
+import server/http { SignedIn, Staff }
+import server/row_ids
 import server/tables
+import server/verbs { NoDatabase }
 
 // ## Callers
 
@@ -36,6 +39,23 @@ pub fn sign_in(request: http.SignInRequest, admin_token: keys.Key) -> auth.SignI
   })
 }
 
+// No role includes another. An account's role never changes, so `sign_in`'s word for it is enough.
+fn has_role(user: SignedIn<Text>, role: Role) -> Bool { user.role == Int(role) }
+
+fn all_but(role: Role) -> List<Str> {
+  Role.all.filter(other => other != role).map(other => other.name)
+}
+
+pub check Designer {}
+
+pub Designer is verbs.Caller<Text> {
+  checks = all_but(:designer)
+  fn admit(take by: SignedIn<Text>, _given: (), edit _tx: NoDatabase) -> Designer {
+    if not has_role(by, :designer) { fail error.forbidden() }
+    Designer {}
+  }
+}
+
 // ## Tables
 
 pub type Accounts {}
@@ -47,4 +67,26 @@ Accounts is tables.OfMember {
 
 pub fn accounts(admin: Staff<Text>) -> sql.Writable<Accounts, sql.Everyone> {
   Accounts.whole().for_staff(admin)
+}
+
+pub type Questionnaires {}
+Questionnaires is tables.Shared { name = "questionnaire" }
+
+pub Questionnaires is row_ids.Table {
+  Key = Int
+  fn column() -> row_ids.Column { Questionnaires.whole().ids_in("id") }
+}
+
+// Designers work as a team, so each may edit any draft.
+pub fn editable_questionnaires(_: Designer) -> sql.Writable<Questionnaires, sql.Everyone> {
+  Questionnaires.rows()
+}
+
+// Only designers see drafts.
+pub fn visible_questionnaires(user: SignedIn<Text>) -> sql.Rows<Questionnaires> {
+  if has_role(user, :designer) { Questionnaires.rows().read_only() } else { open_questionnaires() }
+}
+
+pub fn open_questionnaires() -> sql.Rows<Questionnaires> {
+  Questionnaires.rows().where("is_open").read_only()
 }

@@ -1,5 +1,6 @@
 // The tables.
 import server/db
+import server/db_rules
 import server/idempotency_sql
 
 pub type Migrations {}
@@ -21,5 +22,16 @@ pub Migrations is db.Schema {
         insert into account (name, role) values ('admin', 'admin')
         """,
     ),
+    db.step(
+      "create_questionnaire",
+      """
+        create table questionnaire (
+          id bigserial primary key,
+          design jsonb not null,
+          title text not null,
+          is_open boolean not null default false)
+        """,
+    ),
+    db_rules.on_update("open_questionnaire_is_final", "questionnaire", "not old.is_open"),
   ]
 }
