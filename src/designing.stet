@@ -1,4 +1,4 @@
-// The routes that save and show questionnaires.
+// The routes that save, show, check and open questionnaires.
 import error
 import json { Json }
 import sql { Row }
@@ -10,14 +10,20 @@ import server/row_ids { Id }
 import server/verbs { Verbs }
 import ./access { Designer, Questionnaires }
 import ./design { Design }
+import ./inspection
 import ./questionnaire { Questionnaire }
+import ./report { Report }
 
 pub fn add_routes(edit router: http.Router<Text>) {
   router.read("GET /questionnaires", list)
   router.read("GET /questionnaires/:id", show)
-  router.with(http.Options { max_body: 2_000_000 }, group => {
+
+  // Checking the largest design makes a search of all its rules for each of its questions.
+  router.with(http.Options { max_body: 2_000_000, cpu: 5s }, group => {
     group.change("POST /questionnaires", add)
     group.change("PUT /questionnaires/:id", replace_draft)
+    group.query("GET /questionnaires/:id/check", check_routes)
+    group.change("POST /questionnaires/:id/open", open)
   })
 }
 
@@ -53,4 +59,39 @@ fn replace_draft(designer: Designer, edit tx: Tx, id: Int, new: Design) -> Summa
     "update {rows} set design = {json.AsText(new)}, title = {new.title} where id = {id}"
   )
   Summary { ..saved, title: new.title }
+}
+
+// Fails with 404 if it isn't among these rows.
+pub fn load(edit tx: Tx, rows: sql.Rows<Questionnaires>, id: Int) -> Questionnaire {
+  Questionnaire(error.found(tx.find<Saved>(rows, id)).design.value)
+}
+
+fn check_routes(user: SignedIn<Text>, edit tx: Tx, id: Int) -> Report {
+  report.of(load(edit tx, access.visible_questionnaires(user), id))
+}
+
+// The row is locked first, so the design that opens is the one that was inspected.
+fn open(designer: Designer, edit tx: Tx, id: Int) -> Summary {
+  claim before mark_open(_, _, opened) {
+    any load(_, _, loaded) returned found { loaded == opened and found.flow.is_sound() }
+  }
+
+  rows = access.editable_questionnaires(designer)
+  saved = error.found(tx.find_for_update<Summary>(rows, id))
+  if saved.is_open { return saved }
+  if not inspection.inspect(load(edit tx, rows.read_only(), id).flow).can_open() {
+    fail error.conflict(
+      "It has an unreachable question, an endless route or an unsafe quote. Its check says where.",
+      code: "unsound",
+    )
+  }
+
+  mark_open(designer, edit tx, id)
+  Summary { ..saved, is_open: true }
+}
+
+fn mark_open(designer: Designer, edit tx: Tx, id: Int) {
+  tx.must_change(
+    "update {access.editable_questionnaires(designer)} set is_open = true where id = {id}"
+  )
 }

@@ -1,5 +1,8 @@
 import keys
+import tasks
+import server/db
 import server/scenarios
+import server/test_db
 import ./access { Role }
 import ./scenes { add_user, with_server }
 import ./time_use { survey, survey_with }
@@ -42,8 +45,66 @@ test "only designers see or change a draft" {
       other = add_user(role.name + "2", role)
       expect other.get("/questionnaires").int_at("items.size") == 0
       expect other.get("/questionnaires/1").status() == 404
+      expect other.get("/questionnaires/1/check").status() == 404
+      expect other.post("/questionnaires/1/open", "").status() == 403
       expect other.post("/questionnaires", survey).status() == 403
       expect other.put("/questionnaires/1", survey).status() == 403
     }
+  })
+}
+
+test "a questionnaire opens only once it's sound, and then can't change" {
+  with_server(() => {
+    (dee, ivy) = (add_user("dee", :designer), add_user("ivy", :interviewer))
+    _ = dee.post("/questionnaires", survey)
+    for flawed in [
+      survey_with(`, "skip_to": "mode"`, ""),
+      survey_with(`"if_refused": "traveled"`, `"if_refused": "place"`),
+      survey_with("Mostly how?", `How did you get from {place}?`),
+    ] {
+      expect dee.put("/questionnaires/1", flawed).status() == 200
+      expect dee.get("/questionnaires/1/check").json_at("can_open") == "false"
+      expect dee.post("/questionnaires/1/open", "").text_at("code") == "unsound"
+      expect ivy.get("/questionnaires/1").status() == 404
+    }
+
+    _ = dee.put("/questionnaires/1", survey)
+    for _ in 0..2 {
+      expect dee.post("/questionnaires/1/open", "").json_at("is_open") == "true"
+    }
+
+    expect ivy.get("/questionnaires/1/check").int_at("longest.seconds") == 120
+    expect dee.put("/questionnaires/1", survey).text_at("code") == "already_open"
+  })
+}
+
+test "an edit that races the opening can't leave an unsound questionnaire open" {
+  with_server(() => {
+    (dee, dan) = (add_user("dee", :designer), add_user("dan", :designer))
+    _ = dee.post("/questionnaires", survey)
+    flawed = survey_with(`, "skip_to": "mode"`, "")
+    (opened, edited) = simulate(
+      only: [],
+      () => tasks.all(
+        () => dee.post("/questionnaires/1/open", "").status(),
+        () => dan.put("/questionnaires/1", flawed).status(),
+      ),
+    )
+    expect (opened, edited) is (200, 409) | (409, 200)
+    expect dee.get("/questionnaires/1").json_at("is_open") == "{opened == 200}"
+    expect dee.get("/questionnaires/1/check").json_at("can_open") == "{opened == 200}"
+  })
+}
+
+test "the database itself refuses a change to an open questionnaire" {
+  with_server(() => {
+    dee = add_user("dee", :designer)
+    _ = dee.post("/questionnaires", survey)
+    with db.Pool = db.new_pool(), db.Db = test_db.of_scene() {
+      db.transaction(tx => tx.execute("update questionnaire set is_open = true"))
+      expect db.transaction(tx => tx.execute("update questionnaire set title = 'Other'")) fails _
+    }
+
+    expect dee.get("/questionnaires").text_at("items.0.title") == "Time use"
   })
 }

@@ -1,0 +1,54 @@
+import ./design { Design }
+import ./time_use { survey, survey_with }
+
+fn report_on(text: Str) -> Report { of(Questionnaire(json.decode<Design>(text))) }
+
+test "a sound survey has its shortest and longest routes" {
+  expect report_on(survey) == Report {
+    can_open: true,
+    unreachable: [],
+    unsafe_quotes: [],
+    shortest: TimedRoute { seconds: 30, questions: ["worked", "traveled", "cared"] },
+    longest: TimedRoute {
+      seconds: 120,
+      questions: ["worked", "place", "hours", "traveled", "mode", "cared", "care"],
+    },
+    is_overlong: false,
+  }
+}
+
+test "a survey is overlong one second past its limit, and never if it has none" {
+  overlong = report_on(survey_with(`"max_seconds": 120`, `"max_seconds": 119`))
+  expect overlong.is_overlong == true and overlong.can_open
+  expect report_on(survey_with(`"max_seconds": 120,`, "")).is_overlong == false
+}
+
+test "a question that no rule leads to is reported, and isn't timed" {
+  report = report_on(survey_with(`, "skip_to": "mode"`, ""))
+  expect report.unreachable == ["mode"] and not report.can_open
+  expect report.longest?.seconds == 95
+}
+
+test "a loop that only a refusal takes is still a loop" {
+  report = report_on(survey_with(`"if_refused": "traveled"`, `"if_refused": "worked"`))
+  expect report.endless_route == ["worked", "place", "worked"] and not report.can_open
+  expect report.longest is none and report.is_overlong is none
+}
+
+test "a quote is unsafe if only a refusal bypasses it" {
+  report = report_on(
+    survey_with(
+      `"seconds": 10, "next": "traveled"`,
+      `"seconds": 10, "next": "traveled", "if_refused": "hours"`,
+    )
+  )
+  expect not report.can_open
+  expect report.unsafe_quotes
+    == [UnsafeQuote { question: "hours", quotes: "place", bypass: ["worked", "hours"] }]
+}
+
+test "every unsafe quote is listed, and the first ten have a bypass" {
+  report = report_on(survey.replace(`"text": "`, `"text": "{care} {mode} `))
+  expect report.unsafe_quotes.size == 14
+  expect report.unsafe_quotes.count(quote => quote.bypass is not none) == 10
+}
