@@ -31,6 +31,13 @@ pub spec fn Flow.is_route(self, stops: [Size], from: Int, to: Int) -> Bool {
     and every i in 1..stops.size { @links(stops[i - 1], stops[i]) }
 }
 
+pub spec fn Flow.starts_an_interview(self, stops: [Size]) -> Bool {
+  stops.size > 0 and @is_route(stops, 0, stops[stops.size - 1])
+}
+
+// A list of stops with no limit on its length, for a claim about all routes.
+pub spec data Route { stops: List<Size> }
+
 // The route comes to this question before its last stop.
 pub spec fn passes(stops: [Size], question: Int) -> Bool {
   any i in 0..stops.size - 1 { stops[i] == question }
@@ -45,8 +52,8 @@ pub spec fn has_repeat(stops: [Size]) -> Bool {
 
 // Every question has an exit, so a route that can't repeat one has to come to the end.
 pub spec fn Flow.every_route_ends(self) -> Bool {
-  every route: List<Size> {
-    if route.size > 0 and @is_route(route, 0, route[route.size - 1]) { not has_repeat(route) }
+  every route: Route {
+    if @starts_an_interview(route.stops) { not has_repeat(route.stops) }
   }
 }
 
@@ -55,8 +62,6 @@ pub spec fn Flow.seconds_at(self, stop: Int) -> Int {
 }
 
 pub spec fn Flow.seconds_along(self, stops: [Size]) -> Int { stops.sum(stop => @seconds_at(stop)) }
-
-pub spec data Route { stops: List<Size> }
 
 pub spec fn Flow.can_reach(self, from: Int, to: Int) -> Bool {
   any route: Route { @is_route(route.stops, from, to) }

@@ -1,5 +1,5 @@
 // Finds the shortest and the longest route through a flow, or else a route that never ends.
-import ./flow { Flow, has_repeat }
+import ./flow { Flow, Route, has_repeat }
 
 pub data Timed { seconds: Size, stops: List<Size> }
 pub type Timing = ends(shortest: Timed, longest: Timed) | loops(List<Size>)
@@ -11,9 +11,7 @@ pub spec fn Timed.is_interview(self, flow: Flow) -> Bool {
 pub fn measure(flow: Flow) -> Timing {
   // It finds a loop just when there is one.
   claim (result is :ends(_, _)) == flow.every_route_ends()
-  claim if result is :loops(route) {
-    route.size > 0 and flow.is_route(route, 0, route[route.size - 1]) and has_repeat(route)
-  }
+  claim if result is :loops(route) { flow.starts_an_interview(route) and has_repeat(route) }
 
   // Both routes can be taken, in the time that's given, and every other is between them.
   claim if result is :ends(shortest, longest) {
@@ -33,10 +31,10 @@ pub fn measure(flow: Flow) -> Timing {
   quickest = plan(flow, :shortest)
   if quickest[0] is none { return :loops(find_loop(flow, :shortest, quickest)) }
 
-  prove every route: List<Size> {
-    if route.size > 0 and flow.is_route(route, 0, route[route.size - 1]) { not has_repeat(route) }
+  prove every route: Route {
+    if flow.starts_an_interview(route.stops) { not has_repeat(route.stops) }
   } by {
-    never_repeats(flow, slowest, route)
+    never_repeats(flow, slowest, route.stops)
   }
 
   prove every route: List<Size> {
@@ -170,7 +168,7 @@ fn find_loop(flow: Flow, goal: Goal, legs: [Leg?]) -> List<Size> {
   proved require has_best_legs(flow, goal, legs)
     and is_settled(flow, legs, 0)
     and not has_leg(legs, 0)
-  claim result.size > 0 and flow.is_route(result, 0, result[result.size - 1]) and has_repeat(result)
+  claim flow.starts_an_interview(result) and has_repeat(result)
 
   var stops: List<Size> = [0], at: Size = 0
   loop {
@@ -189,7 +187,7 @@ fn find_loop(flow: Flow, goal: Goal, legs: [Leg?]) -> List<Size> {
 // No route's first steps, with the plan's best from there on, beat the plan.
 proof fn is_no_better(flow: Flow, goal: Goal, legs: [Leg?], route: [Size], steps: Int) {
   require has_best_legs(flow, goal, legs) and has_leg(legs, 0)
-  require 0 <= steps < route.size and flow.is_route(route, 0, route[route.size - 1])
+  require 0 <= steps < route.size and flow.starts_an_interview(route)
   claim has_leg(legs, route[steps])
   claim is_as_good(
     goal,
@@ -204,7 +202,7 @@ proof fn is_no_better(flow: Flow, goal: Goal, legs: [Leg?], route: [Size], steps
 // Each question takes some time, so the longest time that's left falls at every step.
 proof fn never_repeats(flow: Flow, legs: [Leg?], route: [Size]) {
   require has_best_legs(flow, :longest, legs) and has_leg(legs, 0)
-  require route.size > 0 and flow.is_route(route, 0, route[route.size - 1])
+  require flow.starts_an_interview(route)
   claim not has_repeat(route)
 
   prove every i in 0..route.size { has_leg(legs, route[i]) }

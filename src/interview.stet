@@ -1,0 +1,140 @@
+// One respondent's responses, and the path that the skip rules make of them.
+import ./flow { Flow, Route, has_repeat, passes }
+
+// A response is the position of one of its question's exits. The path lists the questions whose
+// responses count, and then the stop where the interview stands.
+pub type Interview {
+  pub readonly flow: Flow,
+  pub readonly responses: List<Size?>,
+  pub readonly path: List<Size>,
+}
+  claim are_valid(@flow, @responses) and is_path(@flow, @responses, @path)
+
+spec fn are_valid(flow: Flow, responses: [Size?]) -> Bool {
+  responses.size == flow.nodes.size and every question, given in responses {
+    if given is some(response) { response < flow.nodes[question].exits.size }
+  }
+}
+
+// Where the response to a question leads, or none if it has none.
+spec fn step(flow: Flow, responses: [Size?], from: Int) -> Size? {
+  node = try flow.nodes.get(from)
+  node.exits.get(try (try responses.get(from)))
+}
+
+// It begins at the first question, and follows each response until there's none to follow.
+spec fn is_path(flow: Flow, responses: [Size?], stops: [Size]) -> Bool {
+  stops.size > 0
+    and stops[0] == 0
+    and (every i in 1..stops.size { step(flow, responses, stops[i - 1]) == stops[i] })
+    and step(flow, responses, stops[stops.size - 1]) is none
+}
+
+pub fn Interview.new(take flow: Flow, take responses: List<Size?>) -> Interview {
+  require responses.size == flow.nodes.size
+  require every question in 0..responses.size {
+    responses[question] is none
+      or (responses[question] is some(response) and response < flow.nodes[question].exits.size)
+  }
+
+  claim result.flow == flow and result.responses == responses
+
+  path = trace_path(flow, responses)
+  Interview { flow, responses, path }
+}
+
+fn trace_path(flow: Flow, responses: [Size?]) -> List<Size> {
+  proved require are_valid(flow, responses)
+  claim is_path(flow, responses, result)
+
+  var path: List<Size> = [0], at: Size = 0
+  while at != flow.end() and responses[at] is some(response) {
+    invariant path.size > 0 and path[0] == 0 and path[path.size - 1] == at
+    invariant every i in 1..path.size { step(flow, responses, path[i - 1]) == path[i] }
+
+    if path.size > flow.end() { panic("an open questionnaire has no loop") }
+    at = flow.nodes[at].exits[response]
+    path.push(at)
+  }
+
+  path
+}
+
+// The next question to ask, or the end.
+pub fn Interview.position(self) -> Size { @path[@path.size - 1] }
+
+// The questions whose responses count, in the order that they're asked.
+pub fn Interview.counted(self) -> [Size] { @path[..@path.size - 1] }
+
+// Answers the next question, or corrects an earlier one. Returns false for any other.
+pub fn Interview.record(edit self, question: Size, response: Size) -> Bool {
+  require question < @flow.nodes.size and response < @flow.nodes[question].exits.size
+  claim result == (old @path).has(question)
+  claim @flow == old @flow
+  claim if not result { self == old self }
+
+  // The response is recorded, and every other is kept, even if it's no longer on the path.
+  claim if result {
+    @responses == (old @responses).with_item_at(question, response)
+  }
+
+  // The response that was just given always counts.
+  claim if result { passes(@path, question) }
+
+  if not @path.has(question) { return false }
+  spec before = self
+  spec first = @path.find(question) else 0
+  @responses[question] = response
+  @path = trace_path(@flow, @responses)
+  proof keeps_its_start(before, @responses, @path, first)
+  true
+}
+
+// Two paths run together for as long as the responses along them agree.
+proof fn keeps_its_start(before: Interview, responses: [Size?], path: [Size], steps: Int) {
+  require is_path(before.flow, responses, path) and 0 <= steps < before.path.size
+  require every i in 0..steps {
+    responses.get(before.path[i]) == before.responses.get(before.path[i])
+  }
+
+  claim steps < path.size and path[steps] == before.path[steps]
+  decreases steps
+
+  if steps > 0 { keeps_its_start(before, responses, path, steps - 1) }
+}
+
+// ## What can't happen to a respondent
+
+pub proof fn path_is_a_route(interview: Interview) {
+  claim interview.flow.is_route(interview.path, 0, interview.position())
+}
+
+// Whatever has been corrected, each question that the next one quotes has a response that counts.
+pub proof fn quotes_are_collected(interview: Interview, quoted: Size) {
+  require interview.flow.is_sound()
+  require interview.flow.nodes.get(interview.position()) is some(node) and node.quotes.has(quoted)
+  claim interview.counted().has(quoted) and interview.responses[quoted] is not none
+
+  path_is_a_route(interview)
+  prove interview.flow.is_route(Route { stops: interview.path }.stops, 0, interview.position())
+}
+
+// No question that has been counted can come up again, so none is both answered and pending.
+pub proof fn nothing_is_asked_twice(interview: Interview, question: Size) {
+  require interview.flow.is_sound() and interview.counted().has(question)
+  claim not has_repeat(interview.path)
+  claim not interview.flow.can_reach(interview.position(), question)
+
+  (flow, counted) = (interview.flow, interview.counted())
+  path_is_a_route(interview)
+  prove flow.is_route(Route { stops: interview.path }.stops, 0, interview.position())
+  prove every rest: Route {
+    not flow.is_route(rest.stops, interview.position(), question)
+  } by {
+    if flow.is_route(rest.stops, interview.position(), question) {
+      whole = Route { stops: counted + rest.stops }
+      prove flow.is_route(whole.stops, 0, question)
+      prove has_repeat(whole.stops)
+    }
+  }
+}
