@@ -1,6 +1,6 @@
 // Turns a design's keys into a flow's numbers, and back.
 import error
-import ./design { Design, Question }
+import ./design { Choice, Design, Question }
 import ./flow { Flow, Node }
 import ./wording
 
@@ -35,6 +35,19 @@ pub fn Questionnaire.key_of(self, question: Size) -> Text { @design.questions[qu
 // Leaves out the end.
 pub fn Questionnaire.keys_of(self, stops: [Size]) -> List<Text> {
   stops.filter(stop => stop != @flow.end()).map(stop => @key_of(stop))
+}
+
+// Turns a choice's key, or none for a refusal, into a response. It's none if there's no such
+// choice.
+pub fn Questionnaire.response_of(self, question: Size, choice: Str?) -> Size? {
+  choices = @design.questions[question].choices
+  key = choice else return choices.size
+  choices.find_where(each => each.key == key)
+}
+
+// Returns none for a refusal.
+pub fn Questionnaire.choice_of(self, question: Size, response: Size) -> read Choice? {
+  @design.questions[question].choices.get(response)
 }
 
 fn number_questions(questions: [Question]) -> Map<Text, Size> {

@@ -1,0 +1,48 @@
+import ./design { Design }
+import ./time_use { survey, survey_with }
+
+// Each step is like "worked=yes", or just a question's key for a refusal.
+fn after(steps: Str, design_text: Str = survey) -> Progress {
+  questionnaire = Questionnaire(json.decode<Design>(design_text))
+  var interview = Interview(questionnaire.flow, List.filled(questionnaire.flow.end(), none))
+  for step in steps.words() {
+    (key, choice) = step.cut('=')
+    question = questionnaire.number_of(key) else panic("no such question")
+    response = questionnaire.response_of(question, choice) else panic("no such choice")
+    expect interview.record(question, response)
+  }
+
+  of(questionnaire, interview)
+}
+
+fn questions(answers: [Answer]) -> Text { answers.map(each => each.question).join(" ") }
+
+test "a question quotes the answer as it now stands" {
+  expect after("worked=yes place=home").next?.text == "How long did you work at home?"
+  expect after("worked=yes place=home place=office").next?.text
+    == "How long did you work at the office?"
+}
+
+test "a refusal follows its own rule, and is quoted as one" {
+  expect after("worked=yes place").next?.question == "traveled"
+  expect after("worked").answers == [Answer { question: "worked", choice: none, refused: true }]
+  no_rule = survey_with(`"if_refused": "traveled",`, "")
+  expect after("worked=yes place", no_rule).next?.text == "How long did you work (refused)?"
+}
+
+test "a correction strands the branch that it leaves, and keeps what follows it" {
+  progress = after("worked=yes place=home hours=full traveled=no cared=no worked=no")
+  expect progress.is_finished and progress.next is none
+  expect questions(progress.answers) == "worked traveled cared"
+  expect questions(progress.stranded) == "place hours" and progress.waiting.is_empty()
+}
+
+test "a correction that opens a branch asks only what's missing" {
+  steps = "worked=no traveled=no cared=no worked=yes"
+  progress = after(steps)
+  expect progress.next?.question == "place" and not progress.is_finished
+  expect questions(progress.waiting) == "traveled cared" and progress.stranded.is_empty()
+
+  repaired = after("{steps} place=home hours=part")
+  expect repaired.is_finished and questions(repaired.answers) == "worked place hours traveled cared"
+}
