@@ -56,6 +56,16 @@ pub Designer is verbs.Caller<Text> {
   }
 }
 
+pub check Interviewer { me: auth.Owner }
+
+pub Interviewer is verbs.Caller<Text> {
+  checks = all_but(:interviewer)
+  fn admit(take by: SignedIn<Text>, _given: (), edit _tx: NoDatabase) -> Interviewer {
+    if not has_role(by, :interviewer) { fail error.forbidden() }
+    Interviewer { me: by.owner() }
+  }
+}
+
 // ## Tables
 
 pub type Accounts {}
@@ -89,4 +99,20 @@ pub fn visible_questionnaires(user: SignedIn<Text>) -> sql.Rows<Questionnaires> 
 
 pub fn open_questionnaires() -> sql.Rows<Questionnaires> {
   Questionnaires.rows().where("is_open").read_only()
+}
+
+pub type Interviews {}
+
+Interviews is tables.OfMember {
+  name = "interview"
+  member_column = "interviewer_id"
+}
+
+pub Interviews is row_ids.Table {
+  Key = Int
+  fn column() -> row_ids.Column { Interviews.whole().ids_in("id") }
+}
+
+pub fn own_interviews(interviewer: Interviewer) -> sql.Writable<Interviews> {
+  Interviews.writable(interviewer.me)
 }

@@ -33,5 +33,19 @@ pub Migrations is db.Schema {
         """,
     ),
     db_rules.on_update("open_questionnaire_is_final", "questionnaire", "not old.is_open"),
+    // `next_question` is null once the interview is finished.
+    db.step(
+      "create_interview",
+      """
+        create table interview (
+          id bigserial primary key,
+          interviewer_id bigint not null references account,
+          questionnaire_id bigint not null references questionnaire,
+          respondent text not null,
+          next_question text,
+          constraint interviewed_once unique (questionnaire_id, respondent));
+        create index interview_by_interviewer on interview (interviewer_id, id)
+        """,
+    ),
   ]
 }

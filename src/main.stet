@@ -12,10 +12,12 @@ import ./access { Role }
 import ./accounts
 import ./database
 import ./designing
+import ./interviewing
 
 fn add_routes(edit router: http.Router<Text>) {
   accounts.add_routes(edit router)
   designing.add_routes(edit router)
+  interviewing.add_routes(edit router)
   router.health("/healthz", () => true)
 }
 

@@ -2,7 +2,7 @@
 import json
 import keys { FakeKeys }
 import server/db { Schema }
-import server/scenarios { TestClient, as_user }
+import server/scenarios { Reply, TestClient, as_user }
 import server/test_db
 import ./access { Role }
 import ./database
@@ -27,4 +27,16 @@ pub fn add_user(name: Str, role: Role) -> TestClient {
   body = json.object().text("name", name).text("role", role.name).finish()
   id = admin().post("/accounts", body).int_at("id")
   with_token(name, admin().post("/accounts/{id}/token", "").text_at("token"))
+}
+
+// Returns the questionnaire's id.
+pub fn open_survey(designer: TestClient, design: Str) -> Int {
+  id = designer.post("/questionnaires", design).int_at("id")
+  expect designer.post("/questionnaires/{id}/open", "").status() == 200
+  id
+}
+
+pub fn start_interview(interviewer: TestClient, questionnaire_id: Int, respondent: Str) -> Reply {
+  body = json.object().int("questionnaire_id", questionnaire_id).text("respondent", respondent)
+  interviewer.post("/interviews", body.finish())
 }
