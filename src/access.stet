@@ -116,3 +116,15 @@ pub Interviews is row_ids.Table {
 pub fn own_interviews(interviewer: Interviewer) -> sql.Writable<Interviews> {
   Interviews.writable(interviewer.me)
 }
+
+pub type Answers {}
+
+Answers is tables.OfParent {
+  Parent = Interviews
+  name = "answer"
+  parent_column = "interview_id"
+}
+
+pub fn own_answers(interviewer: Interviewer) -> sql.Writable<Answers, sql.Children> {
+  Answers.under(Interviews.as_parents(interviewer.me)).writable()
+}

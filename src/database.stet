@@ -47,5 +47,18 @@ pub Migrations is db.Schema {
         create index interview_by_interviewer on interview (interviewer_id, id)
         """,
     ),
+    // `choice` is null for a refusal. An answer `is_counted` while it's on its interview's path.
+    db.step(
+      "create_answer",
+      """
+        create table answer (
+          interview_id bigint not null references interview,
+          question text not null,
+          choice text,
+          is_counted boolean not null,
+          primary key (interview_id, question))
+        """,
+    ),
+    db_rules.on_delete("answer_is_kept", "answer", "false"),
   ]
 }

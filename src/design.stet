@@ -2,8 +2,8 @@
 import json { Json }
 import ./flow { Seconds }
 
-// Names a question, or one of a question's choices.
-pub type Key = Text where is_key(it), "must be 1 to 40 lower case letters, digits or underscores"
+pub type QuestionKey = Text where is_key(it), "must be 1 to 40 of a-z, 0-9 and _"
+pub type ChoiceKey = Text where is_key(it), "must be 1 to 40 of a-z, 0-9 and _"
 
 // A rule that leads here ends the interview, so no question may have this key.
 pub const end: Str = "end"
@@ -20,17 +20,17 @@ pub type Choices = List<Choice> where 1 <= it.size <= 500, "must have 1 to 500 c
 pub type Questions = List<Question> where 1 <= it.size <= 1000, "must have 1 to 1000 questions"
 pub type TimeLimit = Int where 1 <= it <= 10_000_000
 
-pub data Choice { key: Key, label: Label, skip_to: Key? = none }
+pub data Choice { key: ChoiceKey, label: Label, skip_to: QuestionKey? = none }
 
 // The interview goes on to `next`, unless the choice has a `skip_to`, or the question is refused
 // and has an `if_refused`.
 pub data Question {
-  key: Key,
+  key: QuestionKey,
   text: Wording,
   seconds: Seconds,
   choices: Choices,
-  next: Key,
-  if_refused: Key? = none,
+  next: QuestionKey,
+  if_refused: QuestionKey? = none,
 }
 
 // An interview starts with the first question, and is overlong if it takes over `max_seconds`.

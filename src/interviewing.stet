@@ -10,7 +10,7 @@ import server/row
 import server/row_ids { Id }
 import server/verbs { Verbs }
 import ./access { Interviewer, Interviews }
-import ./design
+import ./design { ChoiceKey, QuestionKey }
 import ./designing
 import ./interview { Interview }
 import ./progress { Progress }
@@ -20,6 +20,7 @@ pub fn add_routes(edit router: http.Router<Text>) {
   router.change("POST /interviews", start)
   router.read("GET /interviews", list)
   router.query("GET /interviews/:id", show)
+  router.change("PUT /interviews/:id/answers/:question", answer)
 }
 
 data Case is Json, Row {
@@ -78,6 +79,80 @@ fn list(interviewer: Interviewer, filter: Filter, paging: owned.Wanted<100>) -> 
 fn show(interviewer: Interviewer, edit tx: Tx, id: Int) -> View {
   case = error.found(tx.find<Case>(access.own_interviews(interviewer), id))
   questionnaire = designing.load(edit tx, access.open_questionnaires(), case.questionnaire_id)
-  responses: List<Size?> = List.filled(questionnaire.flow.end(), none)
-  view(case, questionnaire, Interview(questionnaire.flow, responses))
+  view(case, questionnaire, load(interviewer, edit tx, id, questionnaire))
+}
+
+data NewAnswer is Json { choice: ChoiceKey? = none, refused: Bool = false }
+
+// Answers the next question, or corrects an earlier answer.
+fn answer(
+  interviewer: Interviewer,
+  edit tx: Tx,
+  id: Int,
+  question: QuestionKey,
+  new: NewAnswer,
+) -> View {
+  error.check(new.refused == (new.choice is none), "Send either a choice, or refused as true.")
+  case = error.found(tx.find_for_update<Case>(access.own_interviews(interviewer), id))
+  questionnaire = designing.load(edit tx, access.open_questionnaires(), case.questionnaire_id)
+  number = error.found(questionnaire.number_of(question))
+  response = error.check_field(
+    "choice",
+    questionnaire.response_of(number, new.choice),
+    "isn't one of this question's choices",
+  )
+
+  var interview = load(interviewer, edit tx, id, questionnaire)
+  if not interview.record(number, response) {
+    fail error.conflict("That question isn't on this respondent's path.", code: "not_on_path")
+  }
+
+  tx.execute("""
+    insert into {access.own_answers(interviewer).under_parent(id)} (question, choice, is_counted)
+    values ({question}, {new.choice}, true)
+    on conflict (interview_id, question) do update set choice = excluded.choice
+    """)
+  save_path(interviewer, edit tx, id, questionnaire, interview)
+  view(case, questionnaire, interview)
+}
+
+data SavedAnswer is Row { question: Text, choice: Text? }
+
+fn load(interviewer: Interviewer, edit tx: Tx, id: Int, questionnaire: Questionnaire) -> Interview {
+  var responses: List<Size?> = List.filled(questionnaire.flow.end(), none)
+  for saved in tx.all<SavedAnswer>(
+    "select question, choice from {access.own_answers(interviewer)} where interview_id = {id}"
+  ) {
+    number = questionnaire.number_of(saved.question) else panic("an answer has a question")
+    responses[number] =
+      questionnaire.response_of(number, saved.choice) else panic("an answer has a choice")
+  }
+
+  Interview(questionnaire.flow, responses)
+}
+
+// The path follows from the answers. It's saved beside them so that the database can do the
+// counting.
+fn save_path(
+  interviewer: Interviewer,
+  edit tx: Tx,
+  id: Int,
+  questionnaire: Questionnaire,
+  interview: Interview,
+) {
+  counted = questionnaire.keys_of(interview.counted())
+  tx.execute("""
+    update {access.own_answers(interviewer)} set is_counted = not is_counted
+    where interview_id = {id} and is_counted <> (question = any({counted}::text[]))
+    """)
+
+  next: Text? = if interview.position() == interview.flow.end() {
+    none
+  } else {
+    questionnaire.key_of(interview.position())
+  }
+
+  tx.must_change(
+    "update {access.own_interviews(interviewer)} set next_question = {next} where id = {id}"
+  )
 }

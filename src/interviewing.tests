@@ -1,7 +1,8 @@
 import keys
 import tasks
-import server/scenarios
-import ./scenes { add_user, open_survey, start_interview, with_server }
+import server/scenarios { TestClient, kill }
+import server/test_db
+import ./scenes { add_user, answer_all, open_survey, start_interview, with_server }
 import ./time_use { survey }
 
 with scenarios
@@ -49,5 +50,75 @@ test "when two interviewers start on one respondent at once, only one does" {
       () => tasks.map_index(2, i => start_interview(interviewers[i], id, "R1").status()),
     )
     expect statuses.sorted() == [201, 409]
+  })
+}
+
+// Returns the interviewer of interview 1.
+fn interview_with(steps: Str) -> TestClient {
+  ivy = add_user("ivy", :interviewer)
+  _ = start_interview(ivy, open_survey(add_user("dee", :designer), survey), "R1")
+  answer_all(ivy, 1, steps)
+  ivy
+}
+
+test "an answer has to fit its question, and be on the path" {
+  with_server(() => {
+    ivy = interview_with("worked=no")
+    before = ivy.get("/interviews/1").body
+    expect scenes.answer(ivy, 1, "place=home").text_at("code") == "not_on_path"
+    expect scenes.answer(ivy, 1, "cared=no").text_at("code") == "not_on_path"
+    expect scenes.answer(ivy, 1, "traveled=car").text_at("field") == "choice"
+    expect scenes.answer(ivy, 1, "end=no").status() == 404
+    expect scenes.answer(add_user("ian", :interviewer), 1, "traveled=no").status() == 404
+    for body in [`{}`, `{"refused":false}`, `{"choice":"no","refused":true}`] {
+      expect ivy.put("/interviews/1/answers/traveled", body).status() == 400
+    }
+
+    expect ivy.get("/interviews/1").body == before
+  })
+}
+
+test "stranded answers outlast a restart, and come back if the correction is undone" {
+  with_server(() => {
+    ivy = interview_with("worked=yes place=home hours traveled=no cared=no")
+    finished = ivy.get("/interviews/1").body
+    corrected = scenes.answer(ivy, 1, "worked=no")
+    expect corrected.json_at("stranded")
+      == `[{"question":"place","choice":"home","refused":false},{"question":"hours","refused":true}]`
+
+    kill()
+    scenarios.start([])
+    expect ivy.get("/interviews/1").body == corrected.body
+    expect scenes.answer(ivy, 1, "place=office").status() == 409
+    expect scenes.answer(ivy, 1, "worked=yes").body == finished
+  })
+}
+
+test "an answer that races the correction which strands it is never counted" {
+  with_server(() => {
+    ivy = interview_with("worked=yes")
+    (corrected, answered) = simulate(
+      only: [],
+      () => tasks.all(
+        () => scenes.answer(ivy, 1, "worked=no").status(),
+        () => scenes.answer(ivy, 1, "place=home").status(),
+      ),
+    )
+    expect corrected == 200 and answered is 200 | 409
+    expect ivy.get("/interviews/1").int_at("stranded.size") == if answered == 200 { 1 } else { 0 }
+    expect ivy.get("/interviews").text_at("items.0.next_question") == "traveled"
+    expect test_db.rows("select question from answer where is_counted") == [["worked"]]
+  })
+}
+
+test "a late retry of an answer doesn't undo its correction" {
+  with_server(() => {
+    ivy = interview_with("")
+    retrying = ivy.with_header("idempotency-key", "first answer")
+    _ = simulate(only: [:lost_reply], () => scenes.answer(retrying, 1, "worked=yes"))
+    expect scenes.answer(retrying, 1, "worked=yes").status() == 200
+    answer_all(ivy, 1, "worked=no")
+    expect scenes.answer(retrying, 1, "worked=yes").status() == 200
+    expect ivy.get("/interviews/1").text_at("answers.0.choice") == "no"
   })
 }

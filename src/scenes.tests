@@ -40,3 +40,18 @@ pub fn start_interview(interviewer: TestClient, questionnaire_id: Int, responden
   body = json.object().int("questionnaire_id", questionnaire_id).text("respondent", respondent)
   interviewer.post("/interviews", body.finish())
 }
+
+// A step is like "worked=yes", or just a question's key for a refusal.
+pub fn answer(interviewer: TestClient, id: Int, step: Str) -> Reply {
+  (question, choice) = step.cut('=')
+  body = match choice {
+    some(key) => json.object().text("choice", key).finish()
+    none => `{"refused":true}`
+  }
+
+  interviewer.put("/interviews/{id}/answers/{question}", body)
+}
+
+pub fn answer_all(interviewer: TestClient, id: Int, steps: Str) {
+  for step in steps.words() { expect answer(interviewer, id, step).status() == 200 }
+}
