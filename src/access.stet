@@ -66,6 +66,16 @@ pub Interviewer is verbs.Caller<Text> {
   }
 }
 
+pub check Analyst {}
+
+pub Analyst is verbs.Caller<Text> {
+  checks = all_but(:analyst)
+  fn admit(take by: SignedIn<Text>, _given: (), edit _tx: NoDatabase) -> Analyst {
+    if not has_role(by, :analyst) { fail error.forbidden() }
+    Analyst {}
+  }
+}
+
 // ## Tables
 
 pub type Accounts {}
@@ -127,4 +137,34 @@ Answers is tables.OfParent {
 
 pub fn own_answers(interviewer: Interviewer) -> sql.Writable<Answers, sql.Children> {
   Answers.under(Interviews.as_parents(interviewer.me)).writable()
+}
+
+// ## Counts
+// An analyst gets totals over every interviewer's rows, and never the rows themselves.
+
+data InterviewToCount is Row { id: Int, next_question: Text? }
+data AnswerToCount is Row { interview_id: Int, question: Text, choice: Text? }
+
+pub data StandingGroup is Row { next_question: Text?, interviews: Size }
+pub data AnswerGroup is Row { question: Text, choice: Text?, interviews: Size }
+
+fn interviews_to_count(questionnaire_id: Int) -> sql.Rows<InterviewToCount> {
+  Interviews.whole().any_owner_read<InterviewToCount>("questionnaire_id = {questionnaire_id}")
+}
+
+pub fn standing_groups(_: Analyst, questionnaire_id: Int) -> sql.Rows<StandingGroup> {
+  """
+    select next_question, count(*) as interviews from {interviews_to_count(questionnaire_id)}
+    group by next_question
+    """
+}
+
+// This is the only way to count answers, and it leaves out those that are off their path.
+pub fn answer_groups(_: Analyst, questionnaire_id: Int) -> sql.Rows<AnswerGroup> {
+  answers = Answers.whole(Interviews.whole()).any_owner_read<AnswerToCount>("is_counted")
+  """
+    select question, choice, count(*) as interviews from {answers}
+    where interview_id in (select id from {interviews_to_count(questionnaire_id)})
+    group by question, choice
+    """
 }

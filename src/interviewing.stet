@@ -123,9 +123,8 @@ fn load(interviewer: Interviewer, edit tx: Tx, id: Int, questionnaire: Questionn
   for saved in tx.all<SavedAnswer>(
     "select question, choice from {access.own_answers(interviewer)} where interview_id = {id}"
   ) {
-    number = questionnaire.number_of(saved.question) else panic("an answer has a question")
-    responses[number] =
-      questionnaire.response_of(number, saved.choice) else panic("an answer has a choice")
+    (question, response) = questionnaire.saved_response(saved.question, saved.choice)
+    responses[question] = response
   }
 
   Interview(questionnaire.flow, responses)

@@ -10,6 +10,7 @@ import server/db { Db, Tx }
 import server/http
 import ./access { Role }
 import ./accounts
+import ./counting
 import ./database
 import ./designing
 import ./interviewing
@@ -18,6 +19,7 @@ fn add_routes(edit router: http.Router<Text>) {
   accounts.add_routes(edit router)
   designing.add_routes(edit router)
   interviewing.add_routes(edit router)
+  counting.add_routes(edit router)
   router.health("/healthz", () => true)
 }
 

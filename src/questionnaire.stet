@@ -45,6 +45,12 @@ pub fn Questionnaire.response_of(self, question: Size, choice: Str?) -> Size? {
   choices.find_where(each => each.key == key)
 }
 
+// The question and response of an answer that was checked against this design when it was saved.
+pub fn Questionnaire.saved_response(self, key: Str, choice: Str?) -> (Size, Size) {
+  question = @number_of(key) else panic("a saved answer names a question")
+  (question, @response_of(question, choice) else panic("a saved answer names a choice"))
+}
+
 // Returns none for a refusal.
 pub fn Questionnaire.choice_of(self, question: Size, response: Size) -> read Choice? {
   @design.questions[question].choices.get(response)
