@@ -26,7 +26,8 @@ fn set_up_interviewer(name: Str) -> Customer {
   interviewer = add_user(name, :interviewer)
   for number in 1..=2 {
     id = start_interview(interviewer, 1, "{name} {number}").int_at("id")
-    answer_all(interviewer, id, "worked=yes place")
+    answer_all(interviewer, id, "worked")
+    _ = interviewer.put("/interviews/{id}/answers/worked", `{"choice":"yes","refused":false}`)
   }
 
   _ = interviewer.get("/interviews?after={interviewer.get("/interviews?limit=1").text_at("next")}")

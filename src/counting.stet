@@ -9,12 +9,8 @@ import ./designing
 import ./questionnaire { Questionnaire }
 import ./tally { Count }
 
-// It may search all of a design's rules from each of its questions.
 pub fn add_routes(edit router: http.Router<Text>) {
-  router.with(
-    http.Options { cpu: 5s },
-    group => group.query("GET /questionnaires/:id/counts", show),
-  )
+  router.query("GET /questionnaires/:id/counts", show)
 }
 
 data QuestionCounts {

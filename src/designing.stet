@@ -17,13 +17,11 @@ import ./report { Report }
 pub fn add_routes(edit router: http.Router<Text>) {
   router.read("GET /questionnaires", list)
   router.read("GET /questionnaires/:id", show)
-
-  // Checking the largest design makes a search of all its rules for each of its questions.
-  router.with(http.Options { max_body: 2_000_000, cpu: 5s }, group => {
+  router.query("GET /questionnaires/:id/check", check_routes)
+  router.change("POST /questionnaires/:id/open", open)
+  router.with(http.Options { max_body: 2_000_000 }, group => {
     group.change("POST /questionnaires", add)
     group.change("PUT /questionnaires/:id", replace_draft)
-    group.query("GET /questionnaires/:id/check", check_routes)
-    group.change("POST /questionnaires/:id/open", open)
   })
 }
 

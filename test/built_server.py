@@ -1,0 +1,158 @@
+#!/usr/bin/env python3
+"""Runs two copies of the built server on one database, with the largest designs and a busy survey."""
+import concurrent.futures
+import contextlib
+import http.client
+import json
+import os
+import random
+import subprocess
+import time
+
+ADMIN = "the admin's token for this script"
+PORTS = [int(os.environ["PORT"]), int(os.environ["PORT"]) + 1]
+MAX_BODY = 2_000_000
+MAX_QUESTIONS = 1000
+
+
+def encode(value):
+    return json.dumps(value, separators=(",", ":"))
+
+
+def call(token, method, path, body=None, status=200, port=PORTS[0]):
+    headers = {"authorization": f"Bearer {token}", "content-type": "application/json"}
+    with contextlib.closing(http.client.HTTPConnection("127.0.0.1", port, timeout=60)) as link:
+        link.request(method, path, None if body is None else encode(body), headers)
+        reply = link.getresponse()
+        text = reply.read()
+    assert reply.status == status, (method, path, reply.status, text[:300])
+    return json.loads(text)
+
+
+def timed(token, method, path, body=None, status=200):
+    began = time.monotonic()
+    reply = call(token, method, path, body, status)
+    print(f"{time.monotonic() - began:6.2f} s  {method} {path}", flush=True)
+    return reply
+
+
+@contextlib.contextmanager
+def server(port):
+    environment = dict(os.environ, PORT=str(port), ADMIN_TOKEN=ADMIN)
+    with open(f"{port}.log", "w") as log:
+        process = subprocess.Popen([os.environ["PROGRAM"]], env=environment, stdout=log, stderr=log)
+    try:
+        deadline = time.monotonic() + 60
+        while True:
+            try:
+                call(ADMIN, "GET", "/questionnaires", port=port)
+                break
+            except ConnectionError:
+                assert process.poll() is None and time.monotonic() < deadline, "it didn't start"
+                time.sleep(0.1)
+        yield
+    finally:
+        process.kill()
+        process.wait()
+
+
+def add_user(role):
+    account = call(ADMIN, "POST", "/accounts", {"name": role, "role": role}, 201)
+    return call(ADMIN, "POST", f"/accounts/{account['id']}/token", status=201)["token"]
+
+
+def question(number, text, following, choices):
+    return {"key": str(number), "text": text, "seconds": 3600, "next": following, "choices": choices}
+
+
+def plain_choices(count):
+    return [{"key": str(number), "label": "x"} for number in range(count)]
+
+
+def save_largest(designer, questions):
+    design = {"title": "Largest", "questions": questions}
+    assert 0.9 * MAX_BODY < len(encode(design)) <= MAX_BODY, len(encode(design))
+    path = f"/questionnaires/{timed(designer, 'POST', '/questionnaires', design, 201)['id']}"
+    timed(designer, "PUT", path, design)
+    assert timed(designer, "GET", path)["design"] == design
+    return path
+
+
+def check_most_rules(designer, interviewer, analyst):
+    """One chain that runs up the list, in which each question quotes the one before it."""
+    order = [0, *range(MAX_QUESTIONS - 1, 0, -1)]
+    questions = [None] * MAX_QUESTIONS
+    for at, number in enumerate(order):
+        text = f"After {{{order[at - 1]}}}?" if at > 0 else "First?"
+        following = str(order[at + 1]) if at + 1 < MAX_QUESTIONS else "end"
+        questions[number] = question(number, text, following, plain_choices(75))
+
+    path = save_largest(designer, questions)
+    assert timed(designer, "GET", f"{path}/check")["longest"]["seconds"] == 3600 * MAX_QUESTIONS
+    opened = timed(designer, "POST", f"{path}/open")
+    new = {"questionnaire_id": opened["id"], "respondent": "R"}
+    interview = f"/interviews/{timed(interviewer, 'POST', '/interviews', new, 201)['id']}"
+    timed(interviewer, "PUT", f"{interview}/answers/0", {"choice": "74"})
+    assert timed(interviewer, "GET", interview)["next"]["text"] == "After x?"
+    assert timed(analyst, "GET", f"{path}/counts")["questions"][1]["pending"] == 1
+
+
+def check_most_quotes(designer):
+    """Each question quotes 350 that come at the end, so most of the quotes are unsafe."""
+    quoted = range(MAX_QUESTIONS - 350, MAX_QUESTIONS)
+    text = "".join(f"{{{number}}}" for number in quoted)
+    questions = [
+        question(n, text, str(n + 1) if n + 1 < MAX_QUESTIONS else "end", plain_choices(1))
+        for n in range(MAX_QUESTIONS)
+    ]
+
+    path = save_largest(designer, questions)
+    report = timed(designer, "GET", f"{path}/check")
+    assert len(report["unsafe_quotes"]) == sum(number + 1 for number in quoted)
+    assert timed(designer, "POST", f"{path}/open", status=409)["code"] == "unsound"
+
+
+def check_busy_survey(designer, interviewer, analyst):
+    """Interviews are answered and corrected at once on both copies, while an analyst counts."""
+    size, respondents = 12, 64
+    questions = []
+    for number in range(size):
+        after = [str(n) if n < size else "end" for n in (number + 1, number + 2)]
+        choices = [{"key": "on", "label": "On"}, {"key": "skip", "label": "Skip", "skip_to": after[1]}]
+        questions.append(question(number, "Next?", after[0], choices))
+
+    survey = call(designer, "POST", "/questionnaires", {"title": "Busy", "questions": questions}, 201)
+    path = f"/questionnaires/{survey['id']}"
+    call(designer, "POST", f"{path}/open")
+
+    def conduct(respondent):
+        chance = random.Random(respondent)
+        new = {"questionnaire_id": survey["id"], "respondent": str(respondent)}
+        view = call(interviewer, "POST", "/interviews", new, 201)
+        corrections = 4
+        while not view["is_finished"] or corrections > 0:
+            if view["is_finished"]:
+                corrections -= 1
+            key = (view.get("next") or chance.choice(view["answers"]))["question"]
+            body = chance.choice([{"choice": "on"}, {"choice": "skip"}, {"refused": True}])
+            target = f"/interviews/{view['id']}/answers/{key}"
+            view = call(interviewer, "PUT", target, body, port=chance.choice(PORTS))
+        call(analyst, "GET", f"{path}/counts")
+        return {answer["question"]: answer.get("choice", "refused") for answer in view["answers"]}
+
+    began = time.monotonic()
+    with concurrent.futures.ThreadPoolExecutor(16) as pool:
+        paths = list(pool.map(conduct, range(respondents)))
+    print(f"{time.monotonic() - began:6.2f} s  {respondents} interviews")
+
+    for counts in call(analyst, "GET", f"{path}/counts")["questions"]:
+        outcomes = [answers.get(counts["question"], "skipped") for answers in paths]
+        found = dict(counts["choices"], refused=counts["refused"], skipped=counts["skipped"])
+        assert found == {name: outcomes.count(name) for name in found} and counts["pending"] == 0
+
+
+with server(PORTS[0]), server(PORTS[1]):
+    users = [add_user(role) for role in ("designer", "interviewer", "analyst")]
+    check_most_rules(*users)
+    check_most_quotes(users[0])
+    check_busy_survey(*users)
