@@ -49,8 +49,10 @@ fn view(case: Case, questionnaire: Questionnaire, interview: Interview) -> View 
   }
 }
 
-// The survey's own code for a person, such as a case number.
-type Respondent = Text where design.is_prose(it, 100), "must be 1 to 100 printable characters"
+// The survey's own code for a person, such as a case number. A stray space would make a second one.
+type Respondent = Text
+  where design.is_prose(it, 100) and it == it.trim(),
+    "must be 1 to 100 printable characters, with no space around them"
 
 data NewInterview is Json { questionnaire_id: Int, respondent: Respondent }
 

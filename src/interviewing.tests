@@ -21,6 +21,8 @@ test "an interview starts at the first question of an open questionnaire" {
     expect started.json_at("next.choices")
       == `[{"key":"yes","label":"Yes"},{"key":"no","label":"No"}]`
     expect ivy.get("/interviews/1").body == started.body
+    expect start_interview(ivy, 1, "R1").status() == 409
+    expect start_interview(ivy, 1, "R1 ").status() == 400
   })
 }
 
