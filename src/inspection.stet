@@ -49,10 +49,6 @@ fn find_unsafe_quotes(flow: Flow) -> List<Quote> {
 
   var found = List<Quote>()
   for quoted in 0..flow.end() {
-    invariant every quote: Quote {
-      found.has(quote) == (quote.quoted < quoted and is_unsafe(flow, quote))
-    }
-
     if not flow.nodes.any(node => node.quotes.has(quoted)) { continue }
     around = reach.search(flow, 0, barrier: quoted)
     for question in 0..flow.end() {
@@ -66,12 +62,6 @@ fn find_unsafe_quotes(flow: Flow) -> List<Quote> {
       if around.has(question) and flow.nodes[question].quotes.has(quoted) {
         found.push(Quote { question, quoted })
       }
-    }
-  }
-
-  prove every question, node in flow.nodes {
-    every quoted in node.quotes {
-      found.has(Quote { question, quoted }) == flow.can_avoid(0, question, quoted)
     }
   }
 

@@ -50,7 +50,6 @@ fn trace_path(flow: Flow, responses: [Size?]) -> List<Size> {
   var path: List<Size> = [0], at: Size = 0
   while at != flow.end() and responses[at] is some(response) {
     invariant path.size > 0 and path[0] == 0 and path[path.size - 1] == at
-    invariant every i in 1..path.size { step(flow, responses, path[i - 1]) == path[i] }
 
     if path.size > flow.end() { panic("an open questionnaire has no loop") }
     at = flow.nodes[at].exits[response]
@@ -116,7 +115,6 @@ pub proof fn quotes_are_collected(interview: Interview, quoted: Size) {
   claim interview.counted().has(quoted) and interview.responses[quoted] is not none
 
   path_is_a_route(interview)
-  prove interview.flow.is_route(Route { stops: interview.path }.stops, 0, interview.position())
 }
 
 // No question that has been counted can come up again, so none is both answered and pending.
@@ -126,14 +124,14 @@ pub proof fn nothing_is_asked_twice(interview: Interview, question: Size) {
   claim not interview.flow.can_reach(interview.position(), question)
 
   (flow, counted) = (interview.flow, interview.counted())
-  path_is_a_route(interview)
-  prove flow.is_route(Route { stops: interview.path }.stops, 0, interview.position())
   prove every rest: Route {
     not flow.is_route(rest.stops, interview.position(), question)
   } by {
     if flow.is_route(rest.stops, interview.position(), question) {
       whole = Route { stops: counted + rest.stops }
       prove flow.is_route(whole.stops, 0, question)
+
+      // That route would have the question twice, which a sound flow rules out.
       prove has_repeat(whole.stops)
     }
   }

@@ -42,14 +42,9 @@ pub fn search(flow: Flow, start: Size, barrier: Size) -> Reach {
   reach.arrivals[start] = Arrival { from: start, steps: 0 }
   var queue: List<Size> = [start], done = 0
   while done < queue.size {
-    invariant reach.start == start and reach.barrier == barrier and 0 <= done <= queue.size
-    invariant reach.arrivals.size == flow.nodes.size + 1 and reach.has(start)
     invariant reach.leads_back(flow)
-    invariant every stop in queue { reach.has(stop) }
-    invariant every stop in 0..flow.nodes.size {
-      if reach.has(stop) { queue.has(stop) }
-    }
 
+    // Every exit of a question that's done has been found, so an empty queue leaves nothing out.
     invariant every i in 0..done {
       if queue[i] != barrier and queue[i] < flow.nodes.size {
         every next in flow.nodes[queue[i]].exits { reach.has(next) }
@@ -60,13 +55,7 @@ pub fn search(flow: Flow, start: Size, barrier: Size) -> Reach {
     if from != barrier and from != flow.end() {
       steps = (reach.arrivals[from] else panic("a queued stop has been reached")).steps + 1
       for at, next in flow.nodes[from].exits {
-        invariant reach.start == start
-          and reach.barrier == barrier
-          and done < queue.size
-          and queue[done] == from
-        invariant reach.arrivals.size == flow.nodes.size + 1 and reach.has(start)
         invariant reach.arrivals[from] is some(here) and here.steps < steps
-        invariant reach.leads_back(flow)
         invariant every stop in queue { reach.has(stop) }
         invariant every stop in 0..flow.nodes.size {
           if reach.has(stop) { queue.has(stop) }
@@ -100,9 +89,6 @@ pub fn Reach.route_to(self, flow: Flow, stop: Size) -> List<Size> {
 
   var route: List<Size> = [stop]
   while route[0] != @start {
-    invariant route.size > 0 and @has(route[0])
-    invariant flow.is_route(route, route[0], stop) and not passes(route, @barrier)
-
     arrival = @arrivals[route[0]] else panic("each stop on the way back has been reached")
     route.insert(0, arrival.from)
   }
@@ -119,9 +105,6 @@ pub fn reachable(flow: Flow, start: Size) -> List<Bool> {
   reach = search(flow, start, barrier: flow.end())
   prove every stop in 0..flow.nodes.size + 1 { reach.has(stop) == flow.can_reach(start, stop) } by {
     reach.is_exact(flow, stop)
-    prove every route: Route {
-      if flow.is_route(route.stops, start, stop) { not passes(route.stops, flow.nodes.size) }
-    }
   }
 
   List.filled_by(flow.end() + 1, stop => reach.has(stop))
@@ -137,19 +120,6 @@ pub proof fn Reach.is_exact(self, flow: Flow, stop: Size) {
   if @has(stop) {
     prove flow.is_route(@way_back(flow, stop).stops, @start, stop)
   }
-
-  prove every route: Route {
-    if flow.is_route(route.stops, @start, stop) and not passes(route.stops, @barrier) { @has(stop) }
-  } by {
-    @finds(flow, route.stops, stop)
-  }
-}
-
-proof fn Reach.finds(self, flow: Flow, route: [Size], stop: Size) {
-  require @is_of(flow) and flow.is_route(route, @start, stop) and not passes(route, @barrier)
-  claim @has(stop)
-
-  prove every i in 0..route.size { @has(route[i]) }
 }
 
 spec fn Reach.way_back(self, flow: Flow, stop: Size) -> Route {

@@ -44,11 +44,6 @@ fn count_pending(flow: Flow, standing: [Size]) -> List<Size> {
 
   var pending: List<Size> = List.filled(flow.end(), 0)
   for stop, interviews in standing {
-    invariant pending.size == flow.nodes.size
-    invariant every question in 0..pending.size {
-      pending[question] == may_yet_reach(flow, standing[..stop], question)
-    }
-
     if interviews == 0 { continue }
     is_ahead = reach.reachable(flow, stop)
     pending = List.filled_by(

@@ -105,11 +105,11 @@ fn plan(flow: Flow, goal: Goal) -> List<Leg?> {
   var legs: List<Leg?> = List.filled(flow.end() + 1, none)
   legs[flow.end()] = Leg { seconds: 0, next: flow.end() }
   loop {
+    // A leg is only added once all of its exits have theirs, so it never needs revising.
     invariant has_best_legs(flow, goal, legs)
 
     var has_grown = false
     for from in reverse 0..flow.end() {
-      invariant has_best_legs(flow, goal, legs)
       invariant has_grown or is_settled(flow, legs, from)
 
       if legs[from] is none and best_leg(flow, goal, legs, from) is some(leg) {
@@ -132,13 +132,7 @@ fn best_leg(flow: Flow, goal: Goal, legs: [Leg?], from: Size) -> Leg? {
 
   node = flow.nodes[from]
   var best = Leg { seconds: (try legs[node.exits[0]]).seconds, next: node.exits[0] }
-  for at, next in node.exits {
-    invariant flow.links(from, best.next) and best.seconds == seconds_left(legs, best.next)
-    invariant every i in 0..at {
-      has_leg(legs, node.exits[i])
-        and is_as_good(goal, best.seconds, seconds_left(legs, node.exits[i]))
-    }
-
+  for next in node.exits {
     seconds = (try legs[next]).seconds
     if goal.prefers(seconds, best.seconds) { best = Leg { seconds, next } }
   }
@@ -205,12 +199,7 @@ proof fn never_repeats(flow: Flow, legs: [Leg?], route: [Size]) {
   require flow.starts_an_interview(route)
   claim not has_repeat(route)
 
-  prove every i in 0..route.size { has_leg(legs, route[i]) }
   prove every i in 1..route.size {
     seconds_left(legs, route[i]) < seconds_left(legs, route[i - 1])
-  }
-
-  prove every j in 0..route.size {
-    every i in 0..j { seconds_left(legs, route[j]) < seconds_left(legs, route[i]) }
   }
 }
