@@ -14,3 +14,19 @@
 5. A correction loses no other answer, and an answer that it strands is in no count.
 6. Each interview counts once for each question, and a skip is never counted as a refusal.
 7. A questionnaire never changes once it's open.
+
+## Other rules
+- The service is for one survey organization. Any designer may replace any draft, and the last to save wins. Any analyst may count any open questionnaire.
+- An account has one role, which never changes. An admin can't design, interview or count.
+- A draft is refused with 400 if a key is used twice, or a rule or a quote names no question. It may have any other flaw until it's opened.
+- Any question may be refused, so a refusal's route counts for reachability, loops, quotes and times. A refused question takes its full seconds.
+- A loop is an endless route even if it has a way out. A loop or a quote in unreachable questions is only reported once they can be reached.
+- Of routes that tie for shortest or longest, the check gives the one that takes the earlier choice where they part.
+- Braces in a question's text always make a quote, and a label can't have any.
+- Opening a questionnaire that's already open succeeds, and changes nothing. Nothing can be closed or deleted.
+- A respondent's code is compared exactly, and can't begin or end with a space. It's unique within a questionnaire across all interviewers, so a 409 tells one interviewer that another has that respondent.
+- A finished interview can still be corrected, which may leave it unfinished. A correction replaces that question's own answer, and the old value isn't kept.
+- A waiting or stranded answer can't be changed until it's back on the path. A waiting answer's question counts as pending, and a stranded one's as skipped.
+- Unfinished interviews are in the counts. Whether a question is pending goes by the rules from the interview's next question on, whatever answers are waiting.
+- A design can have 2,000,000 bytes, 1,000 questions and 500 choices a question. A question takes 1 to 3,600 seconds, and `max_seconds` is 1 to 10,000,000.
+- A key has 1 to 40 of a-z, 0-9 and _. A question's text can have 2,000 characters, a title or a label 200, and a respondent's code 100.
