@@ -1,5 +1,6 @@
 import keys
 import tasks
+import server/db
 import server/scenarios { TestClient, kill }
 import server/test_db
 import ./scenes { add_user, answer_all, open_survey, start_interview, with_server }
@@ -122,5 +123,16 @@ test "a late retry of an answer doesn't undo its correction" {
     answer_all(ivy, 1, "worked=no")
     expect scenes.answer(retrying, 1, "worked=yes").status() == 200
     expect ivy.get("/interviews/1").text_at("answers.0.choice") == "no"
+  })
+}
+
+test "the database itself refuses to delete a stranded answer" {
+  with_server(() => {
+    ivy = interview_with("worked=yes place=home worked=no")
+    with db.Pool = db.new_pool(), db.Db = test_db.of_scene() {
+      expect db.transaction(tx => tx.execute("delete from answer where not is_counted")) fails _
+    }
+
+    expect ivy.get("/interviews/1").text_at("stranded.0.choice") == "home"
   })
 }
