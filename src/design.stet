@@ -1,6 +1,7 @@
 // A questionnaire as its designer writes it, which is also how it's saved.
 import json { Json }
 import ./flow { Seconds }
+import ./wording
 
 pub type QuestionKey = Text where is_key(it), "must be 1 to 40 of a-z, 0-9 and _"
 pub type ChoiceKey = Text where is_key(it), "must be 1 to 40 of a-z, 0-9 and _"
@@ -45,4 +46,68 @@ pub fn is_prose(text: Str, max_characters: Int) -> Bool {
   not text.is_blank()
     and text.char_count() <= max_characters
     and text.bytes.all(byte => byte >= ' ' or byte == '\n')
+}
+
+// ## The terms that claims use
+
+// A response is a choice's position, or the one after the last for a refusal, which has no key.
+pub spec fn Question.is_response(self, response: Int, choice: Str?) -> Bool {
+  match choice {
+    some(key) => 0 <= response < @choices.size and @choices[response].key == key
+    none => response == @choices.size
+  }
+}
+
+// The key that the designer's rules name for a response.
+pub spec fn Question.leads_to(self, response: Int) -> [u8] {
+  rule = if 0 <= response < @choices.size { @choices[response].skip_to } else { @if_refused }
+  rule else @next
+}
+
+// The key of the question at this position, or "end" after the last.
+pub spec fn key_at(questions: [Question], stop: Int) -> [u8] {
+  if 0 <= stop < questions.size { questions[stop].key } else { end }
+}
+
+pub spec fn has_question(questions: [Question], key: [u8]) -> Bool {
+  any question in questions { question.key == key }
+}
+
+pub spec fn has_stop(questions: [Question], key: [u8]) -> Bool {
+  key == end or has_question(questions, key)
+}
+
+pub spec fn has_distinct_keys(questions: [Question]) -> Bool {
+  every j in 0..questions.size {
+    questions[j].key != end and every i in 0..j { questions[i].key != questions[j].key }
+  }
+}
+
+pub spec fn Question.has_distinct_choices(self) -> Bool {
+  every j in 0..@choices.size {
+    every i in 0..j { @choices[i].key != @choices[j].key }
+  }
+}
+
+pub spec fn Question.has_known_rules(self, questions: [Question]) -> Bool {
+  has_stop(questions, @next)
+    and (if @if_refused is some(key) { has_stop(questions, key) })
+    and every choice in @choices {
+      if choice.skip_to is some(key) { has_stop(questions, key) }
+    }
+}
+
+pub spec fn Question.has_known_quotes(self, questions: [Question]) -> Bool {
+  wording.has_paired_braces(@text) and every key: Text {
+    if wording.has_no_braces(key) and wording.quotes(@text, key) { has_question(questions, key) }
+  }
+}
+
+// No key is used twice, and every rule and quote names a question. It may still be unsound.
+pub spec fn Design.makes_sense(self) -> Bool {
+  has_distinct_keys(@questions) and every question in @questions {
+    question.has_distinct_choices()
+      and question.has_known_rules(@questions)
+      and question.has_known_quotes(@questions)
+  }
 }

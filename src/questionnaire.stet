@@ -1,6 +1,6 @@
 // Turns a design's keys into a flow's numbers, and back.
 import error
-import ./design { Choice, Design, Question }
+import ./design { Choice, Design, Question, has_distinct_keys, has_question, has_stop, key_at }
 import ./flow { Flow, Node }
 import ./wording
 
@@ -11,24 +11,71 @@ pub type Questionnaire {
   pub readonly flow: Flow,
   numbers: Map<Text, Size>,
 }
+  claim @design.makes_sense() and are_numbers_of(@numbers, @design.questions)
+
+  // The flow has the designer's own seconds, rules and quotes, and nothing else.
+  claim @flow.nodes.size == @design.questions.size and every at, node in @flow.nodes {
+    node.seconds == @design.questions[at].seconds
+      and are_exits_of(node.exits, @design.questions[at], @design.questions)
+      and are_quotes_of(node.quotes, @design.questions[at], @design.questions)
+  }
+
+spec fn are_numbers_of(numbers: Map<Text, Size>, questions: [Question]) -> Bool {
+  numbers.size == questions.size
+    and (every at, question in questions { numbers.get(question.key) == at })
+    and every key, at in numbers { at < questions.size and questions[at].key == key }
+}
+
+spec fn are_exits_of(exits: [Size], question: Question, questions: [Question]) -> Bool {
+  exits.size == question.choices.size + 1 and every response, next in exits {
+    next <= questions.size and key_at(questions, next) == question.leads_to(response)
+  }
+}
+
+spec fn are_quotes_of(quotes: [Size], question: Question, questions: [Question]) -> Bool {
+  every at, other in questions { quotes.has(at) == wording.quotes(question.text, other.key) }
+}
 
 // Fails with 400, and the path of the field, if a key is used twice or names nothing.
 pub fn Questionnaire.new(take design: Design) -> Questionnaire {
+  claim succeeds == (old design).makes_sense()
+  claim if succeeds { result.design == old design }
+
   numbers = number_questions(design.questions)
   var nodes = List<Node>()
   for at, question in design.questions {
+    invariant nodes.size == at
+    invariant every i, node in nodes {
+      node.seconds == design.questions[i].seconds
+        and are_exits_of(node.exits, design.questions[i], design.questions)
+        and are_quotes_of(node.quotes, design.questions[i], design.questions)
+    }
+
+    invariant every i in 0..at {
+      design.questions[i].has_distinct_choices()
+        and design.questions[i].has_known_rules(design.questions)
+        and design.questions[i].has_known_quotes(design.questions)
+    }
+
     path = "questions[{at}]"
     nodes.push(Node {
       seconds: question.seconds,
-      exits: exits_of(question, numbers, path),
-      quotes: quotes_of(question, numbers, path),
+      exits: exits_of(question, numbers, path, proof_only(design.questions)),
+      quotes: quotes_of(question, numbers, path, proof_only(design.questions)),
     })
   }
 
   Questionnaire { design, flow: Flow { nodes }, numbers }
 }
 
-pub fn Questionnaire.number_of(self, key: Str) -> Size? { @numbers.get(key) }
+pub fn Questionnaire.number_of(self, key: Str) -> Size? {
+  claim (result is not none) == has_question(@design.questions, key)
+  claim if result is some(at) {
+    at < @design.questions.size and @design.questions[at].key == key
+  }
+
+  @numbers.get(key)
+}
 
 pub fn Questionnaire.key_of(self, question: Size) -> Text { @design.questions[question].key }
 
@@ -40,6 +87,13 @@ pub fn Questionnaire.keys_of(self, stops: [Size]) -> List<Text> {
 // Turns a choice's key, or none for a refusal, into a response. It's none if there's no such
 // choice.
 pub fn Questionnaire.response_of(self, question: Size, choice: Str?) -> Size? {
+  require question < @design.questions.size
+  claim every response in 0..=@design.questions[question].choices.size {
+    (result == response) == @design.questions[question].is_response(response, choice)
+  }
+
+  claim if result is some(response) { response < @flow.nodes[question].exits.size }
+
   choices = @design.questions[question].choices
   key = choice else return choices.size
   choices.find_where(each => each.key == key)
@@ -47,6 +101,9 @@ pub fn Questionnaire.response_of(self, question: Size, choice: Str?) -> Size? {
 
 // The question and response of an answer that was checked against this design when it was saved.
 pub fn Questionnaire.saved_response(self, key: Str, choice: Str?) -> (Size, Size) {
+  claim result.0 < @design.questions.size and @design.questions[result.0].key == key
+  claim @design.questions[result.0].is_response(result.1, choice)
+
   question = @number_of(key) else panic("a saved answer names a question")
   (question, @response_of(question, choice) else panic("a saved answer names a choice"))
 }
@@ -57,8 +114,13 @@ pub fn Questionnaire.choice_of(self, question: Size, response: Size) -> read Cho
 }
 
 fn number_questions(questions: [Question]) -> Map<Text, Size> {
+  claim succeeds == has_distinct_keys(questions)
+  claim if succeeds { are_numbers_of(result, questions) }
+
   var numbers = Map<Text, Size>()
   for at, question in questions {
+    invariant has_distinct_keys(questions[..at]) and are_numbers_of(numbers, questions[..at])
+
     if question.key == design.end { fail invalid("questions[{at}].key", "can't be \"end\"") }
     if numbers.has(question.key) { fail invalid("questions[{at}].key", "is used twice") }
     numbers[question.key] = at
@@ -67,10 +129,35 @@ fn number_questions(questions: [Question]) -> Map<Text, Size> {
   numbers
 }
 
-fn exits_of(question: Question, numbers: Map<Text, Size>, path: Str) -> List<Size> {
+fn exits_of(
+  question: Question,
+  numbers: Map<Text, Size>,
+  path: Str,
+  questions: ProofOnly<[Question]>,
+) -> List<Size> {
+  proved require are_numbers_of(numbers, questions)
+  claim succeeds == (question.has_distinct_choices() and question.has_known_rules(questions))
+  claim if succeeds { are_exits_of(result, question, questions) }
+
   next = destination(question.next, numbers, "{path}.next")
   var exits = List<Size>(), seen = Set<Text>()
   for at, choice in question.choices {
+    invariant every key: Text {
+      seen.has(key) == any i in 0..at { question.choices[i].key == key }
+    }
+
+    invariant every j in 0..at {
+      every i in 0..j { question.choices[i].key != question.choices[j].key }
+    }
+
+    invariant every i in 0..at {
+      if question.choices[i].skip_to is some(key) { has_stop(questions, key) }
+    }
+
+    invariant exits.size == at and every response, stop in exits {
+      stop <= questions.size and key_at(questions, stop) == question.leads_to(response)
+    }
+
     if seen.has(choice.key) { fail invalid("{path}.choices[{at}].key", "is used twice") }
     seen.add(choice.key)
     exits.push(match choice.skip_to {
@@ -92,10 +179,27 @@ fn destination(key: Str, numbers: Map<Text, Size>, field: Str) -> Size {
   numbers.get(key) else fail invalid(field, "must be a question's key, or \"end\"")
 }
 
-fn quotes_of(question: Question, numbers: Map<Text, Size>, path: Str) -> List<Size> {
+fn quotes_of(
+  question: Question,
+  numbers: Map<Text, Size>,
+  path: Str,
+  questions: ProofOnly<[Question]>,
+) -> List<Size> {
+  proved require are_numbers_of(numbers, questions)
+  claim succeeds == question.has_known_quotes(questions)
+  claim if succeeds { are_quotes_of(result, question, questions) }
+
   pieces = wording.parse(question.text) else fail invalid("{path}.text", "has an unmatched brace")
   var quotes = List<Size>()
-  for piece in pieces {
+  for at, piece in pieces {
+    invariant every i in 0..at {
+      if pieces[i] is :quote(key) { numbers.has(key) }
+    }
+
+    invariant every number, other in questions {
+      quotes.has(number) == wording.has_quote(pieces[..at], other.key)
+    }
+
     if piece is :quote(key) {
       quotes.push_unique(
         numbers.get(key) else fail invalid("{path}.text", "quotes an unknown question")
