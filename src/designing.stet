@@ -10,6 +10,7 @@ import server/row_ids { Id }
 import server/verbs { Verbs }
 import ./access { Designer, Questionnaires }
 import ./design { Design }
+import ./design_rules
 import ./inspection
 import ./questionnaire { Questionnaire }
 import ./report { Report }
@@ -71,13 +72,17 @@ fn check_routes(user: SignedIn<Text>, edit tx: Tx, id: Int) -> Report {
 // The row is locked first, so the design that opens is the one that was inspected.
 fn open(designer: Designer, edit tx: Tx, id: Int) -> Summary {
   claim before mark_open(_, _, opened) {
-    any load(_, _, loaded) returned found { loaded == opened and found.flow.is_sound() }
+    any load(_, _, loaded) returned found {
+      loaded == opened and design_rules.is_sound(found.design)
+    }
   }
 
   rows = access.editable_questionnaires(designer)
   saved = error.found(tx.find_for_update<Summary>(rows, id))
   if saved.is_open { return saved }
-  if not inspection.inspect(load(edit tx, rows.read_only(), id).flow).can_open() {
+  draft = load(edit tx, rows.read_only(), id)
+  proof design_rules.soundness_agrees(draft)
+  if not inspection.inspect(draft.flow).can_open() {
     fail error.conflict(
       "It has an unreachable question, an endless route or an unsafe quote. Its check says where.",
       code: "unsound",

@@ -1,0 +1,140 @@
+part of design_rules
+
+pub spec fn are_keys_of(design: Design, keys: [Text], stops: [Size]) -> Bool {
+  keys.size == stops.size and every i in 0..stops.size {
+    stops[i] < design.questions.size and design.questions[stops[i]].key == keys[i]
+  }
+}
+
+proof fn links_agree(questionnaire: Questionnaire, from: Size, to: Size) {
+  require from < questionnaire.design.questions.size and to <= questionnaire.design.questions.size
+  claim questionnaire.flow.links(from, to) == links(
+    questionnaire.design,
+    questionnaire.design.questions[from].key,
+    key_at(questionnaire.design.questions, to),
+  )
+}
+
+pub proof fn routes_agree(questionnaire: Questionnaire, keys: [Text], stops: [Size]) {
+  require are_keys_of(questionnaire.design, keys, stops)
+  claim can_ask(questionnaire.design, keys) == questionnaire.flow.starts_an_interview(stops)
+  claim asks_twice(keys) == has_repeat(stops)
+
+  prove every i in 1..stops.size {
+    questionnaire.flow.links(stops[i - 1], stops[i])
+      == links(questionnaire.design, keys[i - 1], keys[i])
+  } by {
+    links_agree(questionnaire, stops[i - 1], stops[i])
+  }
+}
+
+spec fn keys_for(design: Design, stops: [Size]) -> Asked {
+  require every stop in stops { stop < design.questions.size }
+  claim are_keys_of(design, result.keys, stops)
+  decreases stops.size
+
+  last = stops.last() else return Asked { keys: [] }
+  Asked { keys: keys_for(design, stops[..stops.size - 1]).keys + [design.questions[last].key] }
+}
+
+spec fn stops_for(questionnaire: Questionnaire, keys: [Text]) -> Route {
+  require every key in keys { has_question(questionnaire.design.questions, key) }
+  claim are_keys_of(questionnaire.design, keys, result.stops)
+  decreases keys.size
+
+  last = keys.last() else return Route { stops: [] }
+  stop = questionnaire.design.questions.find_where(question => question.key == last) else 0
+  Route { stops: stops_for(questionnaire, keys[..keys.size - 1]).stops + [stop] }
+}
+
+proof fn asks_only_questions(questionnaire: Questionnaire, keys: [Text]) {
+  require can_ask(questionnaire.design, keys)
+  claim every key in keys { has_question(questionnaire.design.questions, key) }
+}
+
+pub proof fn reach_agrees(questionnaire: Questionnaire, at: Size) {
+  require at < questionnaire.design.questions.size
+  claim questionnaire.flow.can_reach(0, at)
+    == is_reachable(questionnaire.design, questionnaire.design.questions[at].key)
+
+  (design, flow, key) =
+    (questionnaire.design, questionnaire.flow, questionnaire.design.questions[at].key)
+  prove every route: Route {
+    if flow.is_route(route.stops, 0, at) { is_reachable(design, key) }
+  } by {
+    asked = keys_for(design, route.stops)
+    routes_agree(questionnaire, asked.keys, route.stops)
+    prove can_lead_to(design, asked.keys, key)
+  }
+
+  prove every asked: Asked {
+    if can_lead_to(design, asked.keys, key) { flow.can_reach(0, at) }
+  } by {
+    asks_only_questions(questionnaire, asked.keys)
+    route = stops_for(questionnaire, asked.keys)
+    routes_agree(questionnaire, asked.keys, route.stops)
+    prove flow.is_route(route.stops, 0, at)
+  }
+}
+
+pub proof fn endings_agree(questionnaire: Questionnaire) {
+  claim questionnaire.flow.every_route_ends() == every_route_ends(questionnaire.design)
+
+  (design, flow) = (questionnaire.design, questionnaire.flow)
+  prove every route: Route {
+    if flow.starts_an_interview(route.stops) and has_repeat(route.stops) {
+      not every_route_ends(design)
+    }
+  } by {
+    stops = if route.stops[route.stops.size - 1] == flow.nodes.size {
+      route.stops[..route.stops.size - 1]
+    } else {
+      route.stops
+    }
+
+    prove every i in 0..route.stops.size - 1 { flow.links(route.stops[i], route.stops[i + 1]) }
+    prove flow.starts_an_interview(stops) and has_repeat(stops)
+    asked = keys_for(design, stops)
+    routes_agree(questionnaire, asked.keys, stops)
+  }
+
+  prove every asked: Asked {
+    if can_ask(design, asked.keys) and asks_twice(asked.keys) { not flow.every_route_ends() }
+  } by {
+    asks_only_questions(questionnaire, asked.keys)
+    route = stops_for(questionnaire, asked.keys)
+    routes_agree(questionnaire, asked.keys, route.stops)
+  }
+}
+
+pub proof fn unsafe_quotes_agree(questionnaire: Questionnaire, at: Size, other: Size) {
+  require at < questionnaire.design.questions.size and other < questionnaire.design.questions.size
+  claim is_unsafe_quote(
+    questionnaire.design,
+    questionnaire.design.questions[at],
+    questionnaire.design.questions[other],
+  )
+    == (questionnaire.flow.nodes[at].quotes.has(other)
+      and questionnaire.flow.can_avoid(0, at, other))
+
+  (design, flow) = (questionnaire.design, questionnaire.flow)
+  (key, quoted) = (design.questions[at].key, design.questions[other].key)
+  prove every route: Route {
+    if flow.is_route(route.stops, 0, at) and not passes(route.stops, other) {
+      any asked: Asked { is_bypass(design, asked.keys, key, quoted) }
+    }
+  } by {
+    found = keys_for(design, route.stops)
+    routes_agree(questionnaire, found.keys, route.stops)
+    prove is_bypass(design, found.keys, key, quoted)
+  }
+
+  prove every asked: Asked {
+    if is_bypass(design, asked.keys, key, quoted) { flow.can_avoid(0, at, other) }
+  } by {
+    asks_only_questions(questionnaire, asked.keys)
+    route = stops_for(questionnaire, asked.keys)
+    routes_agree(questionnaire, asked.keys, route.stops)
+    prove flow.is_route(route.stops, 0, at) and not passes(route.stops, other)
+  }
+}
