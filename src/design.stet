@@ -69,6 +69,12 @@ pub spec fn key_at(questions: [Question], stop: Int) -> [u8] {
   if 0 <= stop < questions.size { questions[stop].key } else { end }
 }
 
+pub spec fn are_keys_of(design: Design, keys: [Text], stops: [Size]) -> Bool {
+  keys.size == stops.size and every i in 0..stops.size {
+    stops[i] < design.questions.size and design.questions[stops[i]].key == keys[i]
+  }
+}
+
 pub spec fn has_question(questions: [Question], key: [u8]) -> Bool {
   any question in questions { question.key == key }
 }

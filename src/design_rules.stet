@@ -2,7 +2,7 @@
 // mean the same as the flow's.
 part proofs/design_rules
 
-import ./design { Design, Question, end, has_question, key_at }
+import ./design { Design, Question, are_keys_of, end, has_question, key_at }
 import ./flow { Route, has_repeat, passes }
 import ./questionnaire { Questionnaire }
 import ./wording
@@ -28,6 +28,20 @@ pub spec fn can_ask(design: Design, keys: [Text]) -> Bool {
 
 pub spec fn can_lead_to(design: Design, keys: [Text], key: [u8]) -> Bool {
   can_ask(design, keys) and keys[keys.size - 1] == key
+}
+
+// An interview can ask just these questions, and then be finished.
+pub spec fn is_whole_route(design: Design, keys: [Text]) -> Bool {
+  can_ask(design, keys) and links(design, keys[keys.size - 1], end)
+}
+
+pub spec fn seconds_for(design: Design, key: [u8]) -> Int {
+  at = design.questions.find_where(question => question.key == key) else return 0
+  design.questions[at].seconds
+}
+
+pub spec fn seconds_along(design: Design, keys: [Text]) -> Int {
+  keys.sum(key => seconds_for(design, key))
 }
 
 pub spec fn is_reachable(design: Design, key: [u8]) -> Bool {

@@ -14,6 +14,8 @@ pub fn Findings.can_open(self) -> Bool {
 pub fn inspect(flow: Flow) -> Findings {
   // A sound questionnaire can always open, and no other can.
   claim result.can_open() == flow.is_sound()
+  claim are_the_unreachable(flow, result.unreachable)
+  claim are_the_unsafe_quotes(flow, result.unsafe_quotes)
 
   Findings {
     unreachable: find_unreachable(flow),
@@ -22,10 +24,15 @@ pub fn inspect(flow: Flow) -> Findings {
   }
 }
 
-fn find_unreachable(flow: Flow) -> List<Size> {
-  claim every question: Size {
-    result.has(question) == (question < flow.nodes.size and not flow.can_reach(0, question))
+pub spec fn are_the_unreachable(flow: Flow, questions: [Size]) -> Bool {
+  every question: Size {
+    questions.has(question) == (question < flow.nodes.size and not flow.can_reach(0, question))
   }
+}
+
+fn find_unreachable(flow: Flow) -> List<Size> {
+  claim are_the_unreachable(flow, result)
+  claim result.is_empty() == every question in 0..flow.nodes.size { flow.can_reach(0, question) }
 
   is_reached = reach.reachable(flow, 0)
   var found = List<Size>()
@@ -42,9 +49,13 @@ spec fn is_unsafe(flow: Flow, quote: Quote) -> Bool {
     and flow.can_avoid(0, quote.question, quote.quoted)
 }
 
+pub spec fn are_the_unsafe_quotes(flow: Flow, quotes: [Quote]) -> Bool {
+  every quote: Quote { quotes.has(quote) == is_unsafe(flow, quote) }
+}
+
 // This makes one search for each question that's quoted, however many others quote it.
 fn find_unsafe_quotes(flow: Flow) -> List<Quote> {
-  claim every quote: Quote { result.has(quote) == is_unsafe(flow, quote) }
+  claim are_the_unsafe_quotes(flow, result)
   claim result.is_empty() == flow.quotes_are_safe()
 
   var found = List<Quote>()

@@ -63,7 +63,14 @@ fn trace_path(flow: Flow, responses: [Size?]) -> List<Size> {
 pub fn Interview.position(self) -> Size { @path[@path.size - 1] }
 
 // The questions whose responses count, in the order that they're asked.
-pub fn Interview.counted(self) -> [Size] { @path[..@path.size - 1] }
+pub fn Interview.counted(self) -> [Size] {
+  claim every question in result {
+    question < @flow.nodes.size and @responses[question] is not none
+  }
+
+  prove every i in 0..@path.size - 1 { step(@flow, @responses, @path[i]) == @path[i + 1] }
+  @path[..@path.size - 1]
+}
 
 // Answers the next question, or corrects an earlier one. Returns false for any other.
 pub fn Interview.record(edit self, question: Size, response: Size) -> Bool {

@@ -141,6 +141,8 @@ fn save_path(
   questionnaire: Questionnaire,
   interview: Interview,
 ) {
+  proved require interview.flow == questionnaire.flow
+
   counted = questionnaire.keys_of(interview.counted())
   tx.execute("""
     update {access.own_answers(interviewer)} set is_counted = not is_counted

@@ -79,9 +79,11 @@ pub fn Questionnaire.number_of(self, key: Str) -> Size? {
 
 pub fn Questionnaire.key_of(self, question: Size) -> Text { @design.questions[question].key }
 
-// Leaves out the end.
-pub fn Questionnaire.keys_of(self, stops: [Size]) -> List<Text> {
-  stops.filter(stop => stop != @flow.end()).map(stop => @key_of(stop))
+pub fn Questionnaire.keys_of(self, questions: [Size]) -> List<Text> {
+  proved require every question in questions { question < @design.questions.size }
+  claim design.are_keys_of(@design, result, questions)
+
+  questions.map(question => @key_of(question))
 }
 
 // Turns a choice's key, or none for a refusal, into a response. It's none if there's no such

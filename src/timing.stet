@@ -1,5 +1,5 @@
 // Finds the shortest and the longest route through a flow, or else a route that never ends.
-import ./flow { Flow, Route, has_repeat }
+import ./flow { Flow, Route, has_repeat, passes }
 
 pub data Timed { seconds: Size, stops: List<Size> }
 pub type Timing = ends(shortest: Timed, longest: Timed) | loops(List<Size>)
@@ -12,6 +12,7 @@ pub fn measure(flow: Flow) -> Timing {
   // It finds a loop just when there is one.
   claim (result is :ends(_, _)) == flow.every_route_ends()
   claim if result is :loops(route) { flow.starts_an_interview(route) and has_repeat(route) }
+  claim if result is :loops(route) { passes(route, route[route.size - 1]) }
 
   // Both routes can be taken, in the time that's given, and every other is between them.
   claim if result is :ends(shortest, longest) {
@@ -19,9 +20,9 @@ pub fn measure(flow: Flow) -> Timing {
   }
 
   claim if result is :ends(shortest, longest) {
-    every route: List<Size> {
-      if flow.is_route(route, 0, flow.nodes.size) {
-        shortest.seconds <= flow.seconds_along(route) <= longest.seconds
+    every route: Route {
+      if flow.is_route(route.stops, 0, flow.nodes.size) {
+        shortest.seconds <= flow.seconds_along(route.stops) <= longest.seconds
       }
     }
   }
@@ -37,13 +38,13 @@ pub fn measure(flow: Flow) -> Timing {
     never_repeats(flow, slowest, route.stops)
   }
 
-  prove every route: List<Size> {
-    if flow.is_route(route, 0, flow.nodes.size) {
-      seconds_left(quickest, 0) <= flow.seconds_along(route) <= seconds_left(slowest, 0)
+  prove every route: Route {
+    if flow.is_route(route.stops, 0, flow.nodes.size) {
+      seconds_left(quickest, 0) <= flow.seconds_along(route.stops) <= seconds_left(slowest, 0)
     }
   } by {
-    is_no_better(flow, :shortest, quickest, route, route.size - 1)
-    is_no_better(flow, :longest, slowest, route, route.size - 1)
+    is_no_better(flow, :shortest, quickest, route.stops, route.stops.size - 1)
+    is_no_better(flow, :longest, slowest, route.stops, route.stops.size - 1)
   }
 
   :ends(follow(flow, :shortest, quickest), follow(flow, :longest, slowest))
@@ -163,6 +164,7 @@ fn find_loop(flow: Flow, goal: Goal, legs: [Leg?]) -> List<Size> {
     and is_settled(flow, legs, 0)
     and not has_leg(legs, 0)
   claim flow.starts_an_interview(result) and has_repeat(result)
+  claim passes(result, result[result.size - 1])
 
   var stops: List<Size> = [0], at: Size = 0
   loop {

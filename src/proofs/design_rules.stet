@@ -1,11 +1,5 @@
 part of design_rules
 
-pub spec fn are_keys_of(design: Design, keys: [Text], stops: [Size]) -> Bool {
-  keys.size == stops.size and every i in 0..stops.size {
-    stops[i] < design.questions.size and design.questions[stops[i]].key == keys[i]
-  }
-}
-
 proof fn links_agree(questionnaire: Questionnaire, from: Size, to: Size) {
   require from < questionnaire.design.questions.size and to <= questionnaire.design.questions.size
   claim questionnaire.flow.links(from, to) == links(
@@ -136,5 +130,50 @@ pub proof fn unsafe_quotes_agree(questionnaire: Questionnaire, at: Size, other: 
     route = stops_for(questionnaire, asked.keys)
     routes_agree(questionnaire, asked.keys, route.stops)
     prove flow.is_route(route.stops, 0, at) and not passes(route.stops, other)
+  }
+}
+
+// A route to the end, and its questions' keys.
+pub proof fn whole_routes_agree(questionnaire: Questionnaire, keys: [Text], stops: [Size]) {
+  require stops.last() == questionnaire.flow.nodes.size
+  require are_keys_of(questionnaire.design, keys, stops[..stops.size - 1])
+  claim is_whole_route(questionnaire.design, keys)
+    == questionnaire.flow.is_route(stops, 0, questionnaire.flow.nodes.size)
+  claim seconds_along(questionnaire.design, keys) == questionnaire.flow.seconds_along(stops)
+
+  asked = stops[..stops.size - 1]
+  routes_agree(questionnaire, keys, asked)
+  times_agree(questionnaire, keys, asked)
+  if asked.last() is some(last) {
+    links_agree(questionnaire, last, questionnaire.flow.nodes.size)
+  }
+}
+
+proof fn times_agree(questionnaire: Questionnaire, keys: [Text], stops: [Size]) {
+  require are_keys_of(questionnaire.design, keys, stops)
+  claim seconds_along(questionnaire.design, keys) == questionnaire.flow.seconds_along(stops)
+  decreases stops.size
+
+  if stops.size > 0 {
+    times_agree(questionnaire, keys[..keys.size - 1], stops[..stops.size - 1])
+  }
+}
+
+// Limits on the flow's routes are limits on the design's.
+pub proof fn limits_carry_over(questionnaire: Questionnaire, least: Int, most: Int) {
+  require every route: Route {
+    if questionnaire.flow.is_route(route.stops, 0, questionnaire.flow.nodes.size) {
+      least <= questionnaire.flow.seconds_along(route.stops) <= most
+    }
+  }
+
+  claim every asked: Asked {
+    if is_whole_route(questionnaire.design, asked.keys) {
+      least <= seconds_along(questionnaire.design, asked.keys) <= most
+    }
+  } by {
+    asks_only_questions(questionnaire, asked.keys)
+    route = Route { stops: stops_for(questionnaire, asked.keys).stops + [questionnaire.flow.end()] }
+    whole_routes_agree(questionnaire, asked.keys, route.stops)
   }
 }
