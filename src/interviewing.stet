@@ -41,6 +41,8 @@ data View is Json {
 View is row_ids.Searchable { skip progress }
 
 fn view(case: Case, questionnaire: Questionnaire, interview: Interview) -> View {
+  proved require interview.flow == questionnaire.flow
+
   View {
     id: case.id,
     questionnaire_id: case.questionnaire_id,
