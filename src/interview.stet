@@ -115,6 +115,14 @@ pub proof fn path_is_a_route(interview: Interview) {
   claim interview.flow.is_route(interview.path, 0, interview.position())
 }
 
+pub proof fn path_follows_the_responses(interview: Interview) {
+  claim every i in 1..interview.path.size {
+    interview.flow.nodes.get(interview.path[i - 1]) is some(node)
+      and interview.responses.get(interview.path[i - 1]) is some(some(response))
+      and node.exits.get(response) == interview.path[i]
+  }
+}
+
 // Whatever has been corrected, each question that the next one quotes has a response that counts.
 pub proof fn quotes_are_collected(interview: Interview, quoted: Size) {
   require interview.flow.is_sound()

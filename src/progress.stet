@@ -1,9 +1,11 @@
 // What an interviewer sees of an interview: what to ask next, and where each answer stands.
+part proofs/progress
+
 import json { Json }
-import ./design { Design, Question, key_at }
+import ./design { Design, Question, end, key_at }
 import ./design_rules
-import ./flow { passes }
-import ./interview { Interview }
+import ./flow { Route, has_repeat, passes }
+import ./interview { Interview, path_follows_the_responses, path_is_a_route, quotes_are_collected }
 import ./questionnaire { Questionnaire }
 import ./reach
 import ./wording { Piece }
@@ -33,6 +35,37 @@ pub fn of(questionnaire: Questionnaire, interview: Interview) -> Progress {
   claim result.is_finished == (result.next is none)
   claim result.is_finished == (interview.position() == design.questions.size)
   claim if result.next is some(next) { asks(design, interview, next) }
+
+  // The interviewer is never led off the designer's rules.
+  claim follows_the_rules(design, result) by {
+    path_follows_the_rules(questionnaire, interview, result)
+  }
+
+  // So a finished interview took one of the routes that the report has timed.
+  claim if result.is_finished {
+    design_rules.is_whole_route(design, result.answers.map(answer => answer.question))
+  } by {
+    path_follows_the_rules(questionnaire, interview, result)
+  }
+
+  // No answer goes missing, none is made up, and none is shown in two places.
+  claim if design_rules.is_sound(design) {
+    every at, question in design.questions {
+      times_shown(result.answers, question)
+          + times_shown(result.waiting, question)
+          + times_shown(result.stranded, question)
+        == Int(interview.responses[at] is not none)
+    }
+  } by {
+    each_is_shown_once(questionnaire, interview, result)
+  }
+
+  // A respondent never hears a quote of an answer that doesn't count.
+  claim if design_rules.is_sound(design) and result.next is some(next) {
+    quotes_only(design, next.question, result.answers)
+  } by {
+    quotes_are_on_the_path(questionnaire, interview, result.answers)
+  }
 
   is_finished = interview.position() == interview.flow.end()
   var progress = Progress {
@@ -98,6 +131,40 @@ fn quote(questionnaire: Questionnaire, interview: Interview, key: Str) -> Text {
 }
 
 // ## What an interviewer has to be shown
+
+// Each answer is to the question that the one before it leads to, and the last leads to `next`.
+spec fn follows_the_rules(design: Design, progress: Progress) -> Bool {
+  key_asked(progress, 0) == design.questions[0].key and every at, answer in progress.answers {
+    leads_to(design, answer, key_asked(progress, at + 1))
+  }
+}
+
+spec fn key_asked(progress: Progress, at: Int) -> [u8] {
+  if progress.answers.get(at) is some(answer) { return answer.question }
+  if progress.next is some(next) { next.question } else { end }
+}
+
+spec fn leads_to(design: Design, answer: Answer, key: [u8]) -> Bool {
+  any question in design.questions {
+    question.key == answer.question and any response in 0..=question.choices.size {
+      question.is_response(response, answer.choice) and question.leads_to(response) == key
+    }
+  }
+}
+
+spec fn times_shown(answers: [Answer], question: Question) -> Int {
+  answers.count(answer => answer.question == question.key)
+}
+
+spec fn quotes_only(design: Design, key: [u8], answers: [Answer]) -> Bool {
+  every question in design.questions {
+    every quoted in design.questions {
+      if question.key == key and wording.quotes(question.text, quoted.key) {
+        any answer in answers { answer.question == quoted.key }
+      }
+    }
+  }
+}
 
 // The answer is the one that's kept for this question.
 spec fn shows(design: Design, interview: Interview, question: Int, answer: Answer) -> Bool {

@@ -1,0 +1,126 @@
+part of progress
+
+proof fn path_follows_the_rules(
+  questionnaire: Questionnaire,
+  interview: Interview,
+  progress: Progress,
+) {
+  require interview.flow == questionnaire.flow
+  require shows_the_path(questionnaire.design, interview, progress.answers)
+  require key_asked(progress, progress.answers.size)
+    == key_at(questionnaire.design.questions, interview.position())
+  claim follows_the_rules(questionnaire.design, progress)
+
+  design = questionnaire.design
+  path_follows_the_responses(interview)
+  prove every at, stop in interview.path {
+    key_asked(progress, at) == key_at(design.questions, stop)
+  }
+
+  prove every at, answer in progress.answers {
+    leads_to(design, answer, key_at(design.questions, interview.path[at + 1]))
+  } by {
+    (from, to) = (interview.path[at], interview.path[at + 1])
+    response = interview.responses[from] else 0
+    prove questionnaire.flow.nodes[from].exits[response] == to
+    prove design.questions[from].leads_to(response) == key_at(design.questions, to)
+  }
+}
+
+proof fn quotes_are_on_the_path(
+  questionnaire: Questionnaire,
+  interview: Interview,
+  answers: [Answer],
+) {
+  require interview.flow == questionnaire.flow and design_rules.is_sound(questionnaire.design)
+  require shows_the_path(questionnaire.design, interview, answers)
+  claim quotes_only(
+    questionnaire.design,
+    key_at(questionnaire.design.questions, interview.position()),
+    answers,
+  )
+
+  design_rules.soundness_agrees(questionnaire)
+  if questionnaire.design.questions.get(interview.position()) is some(question) {
+    prove every at, quoted in questionnaire.design.questions {
+      if wording.quotes(question.text, quoted.key) {
+        any answer in answers { answer.question == quoted.key }
+      }
+    } by {
+      quotes_are_collected(interview, at)
+    }
+  }
+}
+
+proof fn each_is_shown_once(
+  questionnaire: Questionnaire,
+  interview: Interview,
+  progress: Progress,
+) {
+  require interview.flow == questionnaire.flow and design_rules.is_sound(questionnaire.design)
+  require shows_the_path(questionnaire.design, interview, progress.answers)
+  require shows_the_rest(questionnaire.design, interview, progress.waiting, true)
+  require shows_the_rest(questionnaire.design, interview, progress.stranded, false)
+  claim every at, question in questionnaire.design.questions {
+    times_shown(progress.answers, question)
+        + times_shown(progress.waiting, question)
+        + times_shown(progress.stranded, question)
+      == Int(interview.responses[at] is not none)
+  } by {
+    design_rules.soundness_agrees(questionnaire)
+    path_is_a_route(interview)
+    path_follows_the_responses(interview)
+    prove not has_repeat(Route { stops: interview.path }.stops)
+    shown_on_the_path(questionnaire, interview, progress.answers, at, progress.answers.size)
+    shown_aside(
+      questionnaire, interview, progress.waiting, true, at, questionnaire.design.questions.size,
+    )
+    shown_aside(
+      questionnaire, interview, progress.stranded, false, at, questionnaire.design.questions.size,
+    )
+  }
+}
+
+proof fn shown_on_the_path(
+  questionnaire: Questionnaire,
+  interview: Interview,
+  answers: [Answer],
+  at: Size,
+  steps: Int,
+) {
+  require at < questionnaire.design.questions.size and 0 <= steps <= answers.size
+  require shows_the_path(questionnaire.design, interview, answers)
+    and not has_repeat(interview.path)
+  claim times_shown(answers[..steps], questionnaire.design.questions[at])
+    == Int(any i in 0..steps { interview.path[i] == at })
+  decreases steps
+
+  if steps > 0 {
+    shown_on_the_path(questionnaire, interview, answers, at, steps - 1)
+  }
+}
+
+proof fn shown_aside(
+  questionnaire: Questionnaire,
+  interview: Interview,
+  answers: [Answer],
+  is_ahead: Bool,
+  at: Size,
+  limit: Int,
+) {
+  require at < questionnaire.design.questions.size and limit >= 0
+  require shows_those_before(questionnaire.design, interview, answers, is_ahead, limit)
+  claim times_shown(answers, questionnaire.design.questions[at])
+    == Int(at < limit and is_set_aside(interview, at, is_ahead))
+  decreases limit
+
+  if limit > 0 {
+    earlier = if is_set_aside(interview, limit - 1, is_ahead) {
+      answers[..answers.size - 1]
+    } else {
+      answers
+    }
+
+    shown_aside(questionnaire, interview, earlier, is_ahead, at, limit - 1)
+  }
+}
