@@ -1,0 +1,216 @@
+// What an analyst sees: the database's totals, turned into counts in a designer's own keys.
+import json { Json }
+import ./access { AnswerGroup, StandingGroup }
+import ./design { Design, Question }
+import ./design_rules
+import ./interview { Interview }
+import ./questionnaire { Questionnaire }
+import ./tally { Count, counts_as }
+
+pub data QuestionCounts {
+  question: Text,
+  choices: Map<Text, Int>,
+  answered: Int,
+  refused: Int,
+  skipped: Int,
+  pending: Int,
+}
+
+pub data Counts { interviews: Int, finished: Int, questions: List<QuestionCounts> }
+pub Counts is Json
+
+pub fn of(questionnaire: Questionnaire, stops: [StandingGroup], answers: [AnswerGroup]) -> Counts {
+  spec design = questionnaire.design
+
+  // If the database's groups are right about some interviews, so is every count.
+  claim every interviews: List<Interview> {
+    if design_rules.is_sound(design) and are_groups_of(questionnaire, interviews, stops, answers) {
+      are_counts_of(design, interviews, result)
+    }
+  }
+
+  proof design_rules.soundness_agrees(questionnaire)
+  standing = count_standing(questionnaire, stops)
+  given = count_given(questionnaire, answers)
+  prove every interviews: List<Interview> {
+    if are_groups_of(questionnaire, interviews, stops, answers) {
+      tally.are_totals_of(questionnaire.flow, interviews, standing, given)
+    }
+  }
+
+  counts = tally.count(questionnaire.flow, standing, given)
+  questions = questionnaire.design.questions
+  Counts {
+    interviews: standing.sum(),
+    finished: standing[questionnaire.flow.end()],
+    questions: List.filled_by(counts.size, at => describe(questions[at], counts[at])),
+  }
+}
+
+fn count_standing(questionnaire: Questionnaire, groups: [StandingGroup]) -> List<Size> {
+  spec design = questionnaire.design
+  claim result.size == design.questions.size + 1
+  claim every stop, total in result {
+    (any group in groups { is_at(design, group, stop) and total == group.interviews })
+      or (total == 0 and every group in groups { not is_at(design, group, stop) })
+  }
+
+  var standing: List<Size> = List.filled(questionnaire.flow.end() + 1, 0)
+  for at, group in groups {
+    invariant standing.size == design.questions.size + 1
+    invariant every stop, total in standing {
+      (any done in groups[..at] { is_at(design, done, stop) and total == done.interviews })
+        or (total == 0 and every done in groups[..at] { not is_at(design, done, stop) })
+    }
+
+    stop = match group.next_question {
+      some(key) => questionnaire.number_of(key) else panic("an interview stands at a question")
+      none => questionnaire.flow.end()
+    }
+
+    standing[stop] = group.interviews
+  }
+
+  standing
+}
+
+fn count_given(questionnaire: Questionnaire, groups: [AnswerGroup]) -> List<List<Size>> {
+  claim are_copied_from(questionnaire.design, groups, result)
+
+  var given = questionnaire.flow.nodes.map(node => List.filled(node.exits.size, Size(0)))
+  for at, group in groups {
+    invariant are_copied_from(questionnaire.design, groups[..at], given)
+
+    (question, response) = questionnaire.saved_response(group.question, group.choice)
+    given[question][response] = group.interviews
+  }
+
+  given
+}
+
+fn describe(question: Question, count: Count) -> QuestionCounts {
+  proved require question.has_distinct_choices()
+  claim result.question == question.key and result.choices.size == question.choices.size
+  claim every at, choice in question.choices {
+    result.choices.get(choice.key) == count.by_choice.get(at)
+  }
+
+  claim result.answered == count.by_choice.sum()
+  claim result.refused == count.refused
+    and result.skipped == count.skipped
+    and result.pending == count.pending
+
+  var choices = Map<Text, Int>()
+  for at, choice in question.choices {
+    invariant choices.size == at
+    invariant every i in at..question.choices.size { not choices.has(question.choices[i].key) }
+
+    choices[choice.key] = count.by_choice[at]
+  }
+
+  QuestionCounts {
+    question: question.key,
+    choices,
+    answered: count.by_choice.sum(),
+    refused: count.refused,
+    skipped: count.skipped,
+    pending: count.pending,
+  }
+}
+
+spec fn are_copied_from(design: Design, groups: [AnswerGroup], given: [List<Size>]) -> Bool {
+  given.size == design.questions.size and every at, totals in given {
+    totals.size == design.questions[at].choices.size + 1 and every response, total in totals {
+      (any group in groups {
+        is_for(design.questions[at], group, response) and total == group.interviews
+      })
+        or (total == 0
+          and every group in groups { not is_for(design.questions[at], group, response) })
+    }
+  }
+}
+
+// ## What the database has to say
+
+spec fn are_groups_of(
+  questionnaire: Questionnaire,
+  interviews: [Interview],
+  stops: [StandingGroup],
+  answers: [AnswerGroup],
+) -> Bool {
+  (every interview in interviews { interview.flow == questionnaire.flow })
+    and are_standing_groups_of(questionnaire.design, interviews, stops)
+    and are_answer_groups_of(questionnaire.design, interviews, answers)
+}
+
+spec fn is_at(design: Design, group: StandingGroup, stop: Int) -> Bool {
+  match group.next_question {
+    some(key) => design.questions.get(stop) is some(question) and question.key == key
+    none => stop == design.questions.size
+  }
+}
+
+spec fn is_for(question: Question, group: AnswerGroup, response: Int) -> Bool {
+  group.question == question.key and question.is_response(response, group.choice)
+}
+
+// Each group has the number of interviews at its stop, and a stop with no group has none.
+spec fn are_standing_groups_of(
+  design: Design,
+  interviews: [Interview],
+  groups: [StandingGroup],
+) -> Bool {
+  every stop in 0..=design.questions.size {
+    total = interviews.count(interview => interview.position() == stop)
+    (every group in groups {
+      if is_at(design, group, stop) { group.interviews == total }
+    }) and (total == 0 or any group in groups { is_at(design, group, stop) })
+  }
+}
+
+// The same, for the interviews that have each response on their path.
+spec fn are_answer_groups_of(
+  design: Design,
+  interviews: [Interview],
+  groups: [AnswerGroup],
+) -> Bool {
+  every at, question in design.questions {
+    every response in 0..=question.choices.size {
+      total = interviews.count(interview => counts_as(interview, at, response))
+      (every group in groups {
+        if is_for(question, group, response) { group.interviews == total }
+      }) and (total == 0 or any group in groups { is_for(question, group, response) })
+    }
+  }
+}
+
+// ## What an analyst has to be shown
+
+spec fn are_counts_of(design: Design, interviews: [Interview], counts: Counts) -> Bool {
+  counts.interviews == interviews.size
+    and counts.finished
+      == interviews.count(interview => interview.position() == design.questions.size)
+    and counts.questions.size == design.questions.size
+    and every at, shown in counts.questions {
+      is_row_of(interviews, at, design.questions[at], shown)
+    }
+}
+
+spec fn is_row_of(
+  interviews: [Interview],
+  at: Int,
+  question: Question,
+  shown: QuestionCounts,
+) -> Bool {
+  shown.question == question.key
+    and shown.choices.size == question.choices.size
+    and (every response, choice in question.choices {
+      shown.choices.get(choice.key) is some(total)
+        and total == interviews.count(interview => counts_as(interview, at, response))
+    })
+    and shown.refused
+      == interviews.count(interview => counts_as(interview, at, question.choices.size))
+    and shown.skipped == interviews.count(interview => tally.is_skipped(interview, at))
+    and shown.pending == interviews.count(interview => tally.is_pending(interview, at))
+    and shown.answered + shown.refused + shown.skipped + shown.pending == interviews.size
+}
