@@ -1,9 +1,15 @@
 // The tables.
+import sql
 import server/db
 import server/db_rules
 import server/idempotency_sql
 
 pub type Migrations {}
+
+// The counts rest on `is_counted` and `next_question`, so the database works them out again. This
+// isn't one of db_rules, which would make all interviews take turns, since it reads two tables by
+// different keys.
+const path_rule: Sql = embed "path_rule.sql"
 
 // At startup the server runs any of these that it hasn't run before. To change a table, add a step
 // at the end, and never edit one that has run.
@@ -60,5 +66,6 @@ pub Migrations is db.Schema {
         """,
     ),
     db_rules.on_delete("answer_is_kept", "answer", "false"),
+    db.step("path_follows_answers", path_rule).ignorable(),
   ]
 }

@@ -112,6 +112,29 @@ def check_most_quotes(designer):
     assert timed(designer, "POST", f"{path}/open", status=409)["code"] == "unsound"
 
 
+def check_longest_correction(designer, interviewer, analyst):
+    """One correction strands every other answer, and the next brings them all back."""
+    questions = [
+        question(n, "Next?", str(n + 1) if n + 1 < MAX_QUESTIONS else "end", plain_choices(2))
+        for n in range(MAX_QUESTIONS)
+    ]
+    questions[0]["if_refused"] = "end"
+    survey = call(designer, "POST", "/questionnaires", {"title": "Long", "questions": questions}, 201)
+    path = f"/questionnaires/{survey['id']}"
+    call(designer, "POST", f"{path}/open")
+    new = {"questionnaire_id": survey["id"], "respondent": "R"}
+    answers = f"/interviews/{call(interviewer, 'POST', '/interviews', new, 201)['id']}/answers"
+    began = time.monotonic()
+    for number in range(MAX_QUESTIONS):
+        finished = call(interviewer, "PUT", f"{answers}/{number}", {"choice": "1"})
+    print(f"{time.monotonic() - began:6.2f} s  {MAX_QUESTIONS} answers")
+
+    assert timed(interviewer, "PUT", f"{answers}/0", {"refused": True})["stranded"] == finished["answers"][1:]
+    counts = timed(analyst, "GET", f"{path}/counts")["questions"]
+    assert [each["skipped"] for each in counts] == [0] + [1] * (MAX_QUESTIONS - 1)
+    assert timed(interviewer, "PUT", f"{answers}/0", {"choice": "1"}) == finished
+
+
 def check_busy_survey(designer, interviewer, analyst):
     """Interviews are answered and corrected at once on both copies, while an analyst counts."""
     size, respondents = 12, 64
@@ -155,4 +178,5 @@ with server(PORTS[0]), server(PORTS[1]):
     users = [add_user(role) for role in ("designer", "interviewer", "analyst")]
     check_most_rules(*users)
     check_most_quotes(users[0])
+    check_longest_correction(*users)
     check_busy_survey(*users)
