@@ -67,5 +67,27 @@ pub Migrations is db.Schema {
     ),
     db_rules.on_delete("answer_is_kept", "answer", "false"),
     db.step("path_follows_answers", path_rule).ignorable(),
+    // With these, each answer was on the path when it was given, and so was checked there.
+    db_rules.on_insert("answer_is_given_on_path", "answer", "new.is_counted").ignorable(),
+    db_rules.on_update(
+      "answer_changes_on_path",
+      "answer",
+      """
+        new.interview_id = old.interview_id and new.question = old.question
+          and (new.choice is not distinct from old.choice or (old.is_counted and new.is_counted))
+        """,
+    ).ignorable(),
+    db_rules.on_update(
+      "interview_keeps_its_identity",
+      "interview",
+      """
+        new.id = old.id and new.interviewer_id = old.interviewer_id
+          and new.questionnaire_id = old.questionnaire_id and new.respondent = old.respondent
+        """,
+    ).ignorable(),
+    db_rules.on_delete("interview_is_kept", "interview", "false").ignorable(),
+    db_rules.on_delete("open_questionnaire_is_kept", "questionnaire", "not old.is_open")
+      .ignorable(),
+    db_rules.on_update("role_is_final", "account", "new.role = old.role").ignorable(),
   ]
 }

@@ -101,3 +101,39 @@ test "each interview that a transaction changes is checked" {
     }
   })
 }
+
+test "an answer that's off the path can't be added, changed or moved" {
+  with_interview("worked=yes place=home worked=no", () => {
+    expect not commits(["insert into answer values (1, 'mode', 'car', false)"])
+    expect not commits(["update answer set choice = 'office' where question = 'place'"])
+    expect not commits(["update answer set question = 'hours' where question = 'place'"])
+    expect not commits(["update answer set interview_id = 2 where question = 'place'"])
+    expect commits(["update answer set choice = 'home' where question = 'place'"])
+  })
+}
+
+test "an interview stays with its interviewer, questionnaire and respondent" {
+  with_interview("", () => {
+    expect commits(["update questionnaire set is_open = true where id = 2"])
+    expect not commits(["update interview set questionnaire_id = 2 where id = 1"])
+    expect not commits(["update interview set interviewer_id = 2 where id = 1"])
+    expect not commits(["update interview set respondent = 'R3' where id = 1"])
+    expect not commits(["update interview set id = 3 where id = 1"])
+    expect not commits(["delete from interview where id = 1"])
+  })
+}
+
+test "an open questionnaire can't be closed or deleted, even if it has no interviews" {
+  with_interview("", () => {
+    expect commits(["update questionnaire set is_open = true where id = 2"])
+    expect not commits(["update questionnaire set is_open = false where id = 2"])
+    expect not commits(["delete from questionnaire where id = 2"])
+  })
+}
+
+test "an account's role never changes" {
+  with_interview("", () => {
+    expect not commits(["update account set role = 'analyst' where name = 'ivy'"])
+    expect commits(["update account set name = 'Ivy' where name = 'ivy'"])
+  })
+}
