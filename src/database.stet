@@ -89,5 +89,13 @@ pub Migrations is db.Schema {
     db_rules.on_delete("open_questionnaire_is_kept", "questionnaire", "not old.is_open")
       .ignorable(),
     db_rules.on_update("role_is_final", "account", "new.role = old.role").ignorable(),
+    // So no statement that writes a design can also open it, without an inspection.
+    db_rules.on_insert("questionnaire_starts_as_draft", "questionnaire", "not new.is_open")
+      .ignorable(),
+    db_rules.on_update(
+      "opening_keeps_design",
+      "questionnaire",
+      "not new.is_open or new.design = old.design",
+    ).ignorable(),
   ]
 }

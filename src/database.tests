@@ -131,6 +131,18 @@ test "an open questionnaire can't be closed or deleted, even if it has no interv
   })
 }
 
+test "the statement that writes a design can't also open it" {
+  with_interview("", () => {
+    expect not commits([
+      "insert into questionnaire select 3, design, title, true from questionnaire limit 1",
+    ])
+    expect not commits([
+      "update questionnaire set design = design - 'max_seconds', is_open = true where id = 2",
+    ])
+    expect commits(["update questionnaire set design = design - 'max_seconds' where id = 2"])
+  })
+}
+
 test "an account's role never changes" {
   with_interview("", () => {
     expect not commits(["update account set role = 'analyst' where name = 'ivy'"])

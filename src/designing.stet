@@ -39,6 +39,8 @@ fn show(user: SignedIn<Text>, id: Int) -> Saved {
 
 // A draft may have loops, unreachable questions and unsafe quotes, but its keys have to make sense.
 fn add(designer: Designer, edit tx: Tx, new: Design) -> Created<Summary> {
+  claim if succeeds { new.makes_sense() }
+
   _ = Questionnaire(new)
   Created(row.required(tx.execute_one<Summary>("""
     insert into {access.editable_questionnaires(designer)} (design, title)
@@ -47,6 +49,8 @@ fn add(designer: Designer, edit tx: Tx, new: Design) -> Created<Summary> {
 }
 
 fn replace_draft(designer: Designer, edit tx: Tx, id: Int, new: Design) -> Summary {
+  claim if succeeds { new.makes_sense() }
+
   rows = access.editable_questionnaires(designer)
   saved = error.found(tx.find_for_update<Summary>(rows, id))
   if saved.is_open {
@@ -62,6 +66,10 @@ fn replace_draft(designer: Designer, edit tx: Tx, id: Int, new: Design) -> Summa
 
 // Fails with 404 if it isn't among these rows.
 pub fn load(edit tx: Tx, rows: sql.Rows<Questionnaires>, id: Int) -> Questionnaire {
+  claim if succeeds {
+    any Tx.find<Saved>(_, _, _) returned some(saved) { saved.design.value == result.design }
+  }
+
   Questionnaire(error.found(tx.find<Saved>(rows, id)).design.value)
 }
 
@@ -75,6 +83,11 @@ fn open(designer: Designer, edit tx: Tx, id: Int) -> Summary {
     any load(_, _, loaded) returned found {
       loaded == opened and design_rules.is_sound(found.design)
     }
+  }
+
+  // A sound draft isn't turned away.
+  claim after load(_, _, _) returned found {
+    if design_rules.is_sound(found.design) { mark_open called }
   }
 
   rows = access.editable_questionnaires(designer)

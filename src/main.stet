@@ -12,8 +12,28 @@ import ./access { Role }
 import ./accounts
 import ./counting
 import ./database
+import ./design_rules
 import ./designing
 import ./interviewing
+
+// Whichever route opens a questionnaire has found its design sound in the same transaction, and
+// hasn't replaced a design there.
+claim before designing.mark_open(_, _, opened) inside db.change {
+  not designing.replace_draft called and any designing.load(_, _, loaded) returned found {
+    loaded == opened and design_rules.is_sound(found.design)
+  }
+}
+
+// Only these functions write to the database, so there's no other way to open one.
+claim never uses Db.write except [
+  accounts.add_account,
+  accounts.replace_token,
+  designing.add,
+  designing.replace_draft,
+  designing.mark_open,
+  interviewing.start,
+  interviewing.answer,
+]
 
 fn add_routes(edit router: http.Router<Text>) {
   accounts.add_routes(edit router)
