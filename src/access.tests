@@ -3,7 +3,8 @@ import server/access_test { Customer }
 import server/db
 import server/scenarios
 import server/test_db
-import ./scenes { add_user, answer_all, open_survey, start_interview, with_server }
+import server/two_worlds
+import ./scenes { add_user, admin, answer_all, open_survey, start_interview, with_server }
 import ./time_use { survey }
 
 with scenarios
@@ -12,7 +13,7 @@ with Keys, KeyChecks = scenes.server_keys()
 fn with_open_survey(scene: fn()) {
   with_server(() => {
     // The test tells whose an id is by its value, so an interview mustn't share one with an
-    // account.
+    // account or a questionnaire.
     with db.Pool = db.new_pool(), db.Db = test_db.of_scene() {
       db.transaction(tx => tx.execute("select setval('interview_id_seq', 1000)"))
     }
@@ -22,7 +23,28 @@ fn with_open_survey(scene: fn()) {
   })
 }
 
+// It loops, so it stays a draft however often the test tries to open it.
+const secret_draft: Str = `
+  {"title": "Unannounced", "questions": [{"key": "worked", "text": "Embargoed?",
+  "seconds": 1, "next": "worked", "choices": [{"key": "yes", "label": "Yes"}]}]}
+  `
+
+// The tests of two worlds try each word that they see on each route, so this has few.
+const short_survey: Str = `
+  {"title": "Work", "questions": [{"key": "worked", "text": "Work",
+  "seconds": 1, "next": "end", "choices": [{"key": "yes", "label": "yes"}]}]}
+  `
+
+// Each interviewer is a customer. The other roles serve them all, and so are staff.
 fn set_up_interviewer(name: Str) -> Customer {
+  // The test copies the first request for a token, and that ends the account's last one.
+  _ = add_user("spare", :analyst)
+  (designer, analyst) = (add_user("dan", :designer), add_user("ana", :analyst))
+  draft = designer.post("/questionnaires", secret_draft).int_at("id")
+  _ = designer.put("/questionnaires/{draft}", secret_draft)
+  _ = designer.post("/questionnaires/1/open", "")
+  _ = analyst.get("/questionnaires/1/counts")
+
   interviewer = add_user(name, :interviewer)
   for number in 1..=2 {
     id = start_interview(interviewer, 1, "{name} {number}").int_at("id")
@@ -31,16 +53,85 @@ fn set_up_interviewer(name: Str) -> Customer {
   }
 
   _ = interviewer.get("/interviews?after={interviewer.get("/interviews?limit=1").text_at("next")}")
-  Customer { people: [interviewer] }
+  Customer {
+    people: [interviewer],
+    staff: [admin(), designer, analyst],
+    staff_only: ["/accounts/*", "POST PUT /questionnaires/*", "GET /questionnaires/:id/counts"],
+    never_sees: [
+      ([interviewer, analyst, admin()], "select title from questionnaire where not is_open"),
+      (
+        [interviewer, analyst, admin()],
+        "select design #>> '\{questions,0,text}' from questionnaire where not is_open",
+      ),
+      ([designer, analyst, admin()], "select respondent from interview"),
+    ],
+    never_changes: [
+      ([interviewer, analyst, admin()], "select * from questionnaire order by id"),
+      ([designer, analyst, admin()], "select * from interview order by id"),
+      ([designer, analyst, admin()], "select * from answer order by interview_id, question"),
+      (
+        [interviewer, designer, analyst],
+        "select id, name, role, token_hash::text from account order by id",
+      ),
+    ],
+  }
 }
 
 // This finds each route by itself, including any that are added later.
-test "no route lets one interviewer see or change another's interviews" {
+test "no route shows or changes what isn't the caller's, by interviewer or by role" {
   set_time_limit(5m)
-  access_test.run(with_open_survey, set_up_interviewer, [
-    :shared_input("POST /interviews", "questionnaire_id"),
-    // These are for the other roles, whose data is shared. Their own scenes test who may call them.
-    :untested("/questionnaires/*"),
-    :untested("/accounts/*"),
-  ])
+  access_test.run(
+    with_open_survey,
+    set_up_interviewer,
+    [
+      // Every interviewer works from the same open questionnaires.
+      :shared_input("POST /interviews", "questionnaire_id"),
+      :shared_input("GET /questionnaires/:id", "id"),
+      :shared_input("GET /questionnaires/:id/check", "id"),
+    ],
+    read_rows: test_db.rows,
+  )
+}
+
+test "only designers can tell that there's a draft" {
+  set_time_limit(5m)
+  two_worlds.run(with_server, worlds => {
+    (dee, ivy, ana) =
+      (add_user("dee", :designer), add_user("ivy", :interviewer), add_user("ana", :analyst))
+    _ = start_interview(ivy, open_survey(dee, short_survey), "R1")
+    outsiders = [ivy, ana, admin()]
+    _ = worlds.secretly(owner: dee, outsiders, () => dee.post("/questionnaires", secret_draft))
+    for outsider in outsiders {
+      _ = outsider.put("/questionnaires/2", short_survey)
+      _ = start_interview(outsider, 2, "R2")
+      _ = scenes.answer(outsider, 1, "worked=yes")
+    }
+
+    worlds.also_get(["/questionnaires?limit=1"])
+  })
+}
+
+// Starting an interview is meant to tell, since a respondent mustn't be interviewed twice.
+test "only its interviewer can tell who an interview is of" {
+  set_time_limit(5m)
+  two_worlds.run(
+    with_server,
+    worlds => {
+      (dee, ana) = (add_user("dee", :designer), add_user("ana", :analyst))
+      (ivy, ian) = (add_user("ivy", :interviewer), add_user("ian", :interviewer))
+      id = open_survey(dee, short_survey)
+      _ = start_interview(ian, id, "Mr Known")
+      outsiders = [ian, dee, ana, admin()]
+      _ = worlds.secretly_either(
+        owner: ivy,
+        outsiders,
+        () => start_interview(ivy, id, "Mrs Avery"),
+        () => start_interview(ivy, id, "Mrs Zorro"),
+      )
+      answer_all(ivy, 2, "worked=yes")
+      for outsider in outsiders { _ = outsider.put("/questionnaires/1", short_survey) }
+      worlds.also_get(["/interviews?respondent=Mrs%20Avery"])
+    },
+    except: ["POST /interviews"],
+  )
 }
