@@ -3,8 +3,9 @@
 import json { Json }
 import keys
 import random
+import sim
 import server/scenarios
-import ./design { Design, Question }
+import ./design { Choice, Design, Question }
 import ./scenes { add_user, answer, open_survey, start_interview, with_server }
 import ./time_use { survey }
 
@@ -47,6 +48,94 @@ fn may_come_to(design: Design, from: Str, key: Str) -> Bool {
   from == key or responses(question).any(each => may_come_to(design, leads_to(question, each), key))
 }
 
+// Every route that begins with `asked`, as far as "end" or a repeat. Earlier choices come first.
+fn routes_from(design: Design, asked: List<Text>) -> List<List<Text>> {
+  last = asked[asked.size - 1]
+  if last == "end" or asked[..asked.size - 1].has(last) { return [asked] }
+  question = find(design, last)
+  var exits = List<Text>()
+  for response in responses(question) { exits.push_unique(leads_to(question, response)) }
+  exits.flat_map(exit => routes_from(design, asked + [exit]))
+}
+
+fn all_routes(design: Design) -> List<List<Text>> {
+  routes_from(design, ["{design.questions[0].key}"])
+}
+
+// Each way to come to a question for the first time, including that question.
+fn routes_to(design: Design, key: Str) -> List<List<Text>> {
+  all_routes(design).filter_map(route => copy route[..=try route.find_where(each => each == key)])
+}
+
+fn bypasses(design: Design, key: Str, quoted: Str) -> List<List<Text>> {
+  routes_to(design, key).filter(route => not route[..route.size - 1].any(each => each == quoted))
+}
+
+// ## Random designs
+
+// One key begins another, and their order isn't the alphabet's.
+const question_keys: [Str] = ["q", "q1", "q10", "end_", "b", "9", "_", "a"]
+
+// With `may_loop`, a rule can lead anywhere. Otherwise it leads to a later key or the end.
+fn draw_rules(edit rng: random.Rng, may_loop: Bool) -> List<Question> {
+  size = rng.between(1, question_keys.size)
+  stops = question_keys[..size].map(key => "{key}") + ["end"]
+  var questions = List.filled_by(size, at => {
+    ahead = if may_loop and rng.below(3) == 0 { stops[..] } else { stops[at + 1..] }
+    Question {
+      key: stops[at],
+      text: "Où?",
+      seconds: rng.between(1, 3),
+      choices: List.filled_by(rng.between(1, 3), number => Choice {
+        key: "c{number}",
+        label: "choice {number} of {stops[at]}",
+        skip_to: if rng.below(2) == 0 { draw_stop(edit rng, ahead) } else { none },
+      }),
+      next: draw_stop(edit rng, ahead),
+      if_refused: if rng.below(3) == 0 { draw_stop(edit rng, ahead) } else { none },
+    }
+  })
+
+  rng.shuffle(edit questions[1..])
+  questions
+}
+
+// It prefers the nearer stops, which makes for longer routes.
+fn draw_stop(edit rng: random.Rng, stops: [Text]) -> Text {
+  stops[min(rng.below(stops.size), rng.below(stops.size))]
+}
+
+fn add_quote(edit question: Question, key: Str) { question.text = "\{{key}}, {question.text}" }
+
+fn draw_any_design(edit rng: random.Rng) -> Design {
+  var questions = draw_rules(edit rng, may_loop: rng.below(2) == 0)
+  for _ in 0..rng.below(4) {
+    quoted = copy questions[rng.below(questions.size)].key
+    add_quote(edit questions[rng.below(questions.size)], quoted)
+  }
+
+  Design {
+    title: "Any",
+    max_seconds: if rng.below(4) > 0 { rng.between(1, 9) } else { none },
+    questions,
+  }
+}
+
+fn draw_sound_design(edit rng: random.Rng) -> Design {
+  drawn = Design { title: "Sound", questions: draw_rules(edit rng, may_loop: false) }
+  reached = Set.of(all_routes(drawn).flat_map(route => route))
+  var questions = drawn.questions.filter(question => reached.has(question.key))
+  for edit question in questions {
+    if not reached.has(question.next) { question.next = "end" }  // No response was using it.
+    for _ in 0..3 {
+      quoted = drawn.questions[rng.below(drawn.questions.size)].key
+      if bypasses(drawn, question.key, quoted).is_empty() { add_quote(edit question, quoted) }
+    }
+  }
+
+  Design { title: drawn.title, questions }
+}
+
 // ## What the replies should say
 
 data Given { question: Text, choice: Text?, refused: Bool }
@@ -71,6 +160,19 @@ data Row {
 }
 
 data Totals is Json { interviews: Int, finished: Int, questions: List<Row> }
+
+data Timed { seconds: Int, questions: List<Text> }
+data Unsafe { question: Text, quotes: Text, bypass: List<Text> }
+
+data Check is Json {
+  can_open: Bool,
+  unreachable: List<Text>,
+  endless_route: List<Text>?,
+  unsafe_quotes: List<Unsafe>,
+  shortest: Timed?,
+  longest: Timed?,
+  is_overlong: Bool?,
+}
 
 type Outcome = chose(Text) | refused | skipped | pending
 
@@ -142,6 +244,55 @@ fn totals_of(design: Design, respondents: [Latest]) -> Totals {
 
 // ## The comparison
 
+// Any loop or bypass will do, as long as it's a real one. Returns whether the design can open.
+fn compare_check(check: Check, design: Design) -> Bool {
+  names = design.questions.map(question => "{question.key}")
+  expect check.unreachable == names.filter(key => routes_to(design, key).is_empty())
+
+  unsafe = names.flat_map(
+    key => names
+      .filter(
+        quoted => find(design, key).text.contains("\{{quoted}}")
+          and not bypasses(design, key, quoted).is_empty()
+      )
+      .map(quoted => (key, quoted))
+  )
+  expect check.unsafe_quotes.map(quote => (quote.question, quote.quotes)).sorted()
+    == unsafe.sorted()
+  for quote in check.unsafe_quotes {
+    expect bypasses(design, quote.question, quote.quotes).has(quote.bypass)
+  }
+
+  loops = all_routes(design).filter(route => route.last() != "end")
+  if loops.is_empty() {
+    times = all_routes(design).map(route => {
+      questions = copy route[..route.size - 1]
+      Timed { seconds: questions.sum(key => find(design, key).seconds), questions }
+    })
+
+    expect check.endless_route is none
+    expect check.shortest == times.sorted_by(route => route.seconds)[0]
+    expect check.longest == times.sorted_by(route => -route.seconds)[0]
+    expect check.is_overlong
+      == (design.max_seconds is some(limit) and times.any(route => route.seconds > limit))
+  } else {
+    expect check.endless_route is some(route) and loops.has(route)
+    expect (check.shortest, check.longest, check.is_overlong) is (none, none, none)
+  }
+
+  expect check.can_open == (check.unreachable.is_empty() and unsafe.is_empty() and loops.is_empty())
+  check.can_open
+}
+
+// Saves a design, checks it and tries to open it. Returns its id if it opened.
+fn compare_opening(designer: scenarios.TestClient, design: Design) -> Int? {
+  id = designer.post("/questionnaires", json.encode(design)).int_at("id")
+  can_open =
+    compare_check(json.decode<Check>(designer.get("/questionnaires/{id}/check").body), design)
+  expect designer.post("/questionnaires/{id}/open", "").status() == if can_open { 200 } else { 409 }
+  if can_open { id } else { none }
+}
+
 // Makes random answers and corrections in three interviews, and returns each view that it compared.
 fn compare_interviews(id: Int, design: Design, steps: Int, edit rng: random.Rng) -> List<View> {
   (ana, ivy) = (add_user("ana", :analyst), add_user("ivy", :interviewer))
@@ -193,4 +344,31 @@ test "paths and counts match the model after every answer and correction" {
     expect views.any(view => not view.waiting.is_empty())
     expect views.any(view => view.next?.text == "How long did you work at the office?")
   })
+}
+
+test "a random design's check, opening, paths and counts match the model" (seed: sim.Seed) {
+  set_time_limit(120s)
+  with_server(() => {
+    dee = add_user("dee", :designer)
+    var rng = random.new(seed)
+    for _ in 0..4 { _ = compare_opening(dee, draw_any_design(edit rng)) }
+
+    design = draw_sound_design(edit rng)
+    id = compare_opening(dee, design) else panic("a sound design opens")
+    _ = compare_interviews(id, design, 30, edit rng)
+  })
+}
+
+test "the random designs have loops and unreachable questions, and sound ones have branches and quotes" {
+  var rng = random.new(0)
+  flawed = List.filled_by(100, _ => draw_any_design(edit rng))
+  expect flawed.count(design => all_routes(design).any(route => route.last() != "end")) >= 10
+  expect flawed.count(
+    design => design.questions.any(question => routes_to(design, question.key).is_empty())
+  ) >= 10
+
+  sound = List.filled_by(100, _ => draw_sound_design(edit rng))
+  expect sound.count(design => all_routes(design).size >= 4) >= 25
+  expect sound.count(design => design.questions.any(question => question.text.count("\{") >= 2))
+    >= 25
 }
