@@ -1,6 +1,7 @@
 import keys
 import server/access_test { Customer }
 import server/db
+import server/request_search
 import server/scenarios
 import server/test_db
 import server/two_worlds
@@ -91,6 +92,12 @@ test "no route shows or changes what isn't the caller's, by interviewer or by ro
     ],
     read_rows: test_db.rows,
   )
+}
+
+// A write that the database's rules refuse gets a 500, so this also looks for one of those.
+test "no generated request panics or gets a 500" (seed: request_search.Seed) {
+  set_time_limit(5m)
+  request_search.run(with_open_survey, seed, set_up_interviewer, requests: 60)
 }
 
 test "only designers can tell that there's a draft" {
