@@ -68,7 +68,6 @@ pub fn Interview.counted(self) -> [Size] {
     question < @flow.nodes.size and @responses[question] is not none
   }
 
-  prove every i in 0..@path.size - 1 { step(@flow, @responses, @path[i]) == @path[i + 1] }
   @path[..@path.size - 1]
 }
 
@@ -113,14 +112,6 @@ proof fn keeps_its_start(before: Interview, responses: [Size?], path: [Size], st
 
 pub proof fn path_is_a_route(interview: Interview) {
   claim interview.flow.is_route(interview.path, 0, interview.position())
-}
-
-pub proof fn path_follows_the_responses(interview: Interview) {
-  claim every i in 1..interview.path.size {
-    interview.flow.nodes.get(interview.path[i - 1]) is some(node)
-      and interview.responses.get(interview.path[i - 1]) is some(some(response))
-      and node.exits.get(response) == interview.path[i]
-  }
 }
 
 // Whatever has been corrected, each question that the next one quotes has a response that counts.

@@ -4,8 +4,8 @@ part proofs/progress
 import json { Json }
 import ./design { Design, Question, end, key_at }
 import ./design_rules
-import ./flow { Route, has_repeat, passes }
-import ./interview { Interview, path_follows_the_responses, path_is_a_route, quotes_are_collected }
+import ./flow { has_repeat, passes }
+import ./interview { Interview, quotes_are_collected }
 import ./questionnaire { Questionnaire }
 import ./reach
 import ./wording { Piece }

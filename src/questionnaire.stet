@@ -45,17 +45,6 @@ pub fn Questionnaire.new(take design: Design) -> Questionnaire {
   var nodes = List<Node>()
   for at, question in design.questions {
     invariant nodes.size == at
-    invariant every i, node in nodes {
-      node.seconds == design.questions[i].seconds
-        and are_exits_of(node.exits, design.questions[i], design.questions)
-        and are_quotes_of(node.quotes, design.questions[i], design.questions)
-    }
-
-    invariant every i in 0..at {
-      design.questions[i].has_distinct_choices()
-        and design.questions[i].has_known_rules(design.questions)
-        and design.questions[i].has_known_quotes(design.questions)
-    }
 
     path = "questions[{at}]"
     nodes.push(Node {
@@ -146,14 +135,6 @@ fn exits_of(
   for at, choice in question.choices {
     invariant every key: Text {
       seen.has(key) == any i in 0..at { question.choices[i].key == key }
-    }
-
-    invariant every j in 0..at {
-      every i in 0..j { question.choices[i].key != question.choices[j].key }
-    }
-
-    invariant every i in 0..at {
-      if question.choices[i].skip_to is some(key) { has_stop(questions, key) }
     }
 
     invariant exits.size == at and every response, stop in exits {

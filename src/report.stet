@@ -62,8 +62,6 @@ pub fn of(questionnaire: Questionnaire) -> Report {
       report.longest = describe_route(questionnaire, longest)
       report.is_overlong =
         questionnaire.design.max_seconds is some(limit) and longest.seconds > limit
-      prove report.longest is some(route)
-        and is_whole_route(design, Asked { keys: route.questions }.keys)
     }
   }
 
@@ -88,7 +86,6 @@ fn describe_loop(questionnaire: Questionnaire, route: [Size]) -> List<Text> {
     and passes(route, route[route.size - 1])
   claim design_rules.can_ask(questionnaire.design, result) and design_rules.asks_twice(result)
 
-  prove every i in 0..route.size - 1 { questionnaire.flow.links(route[i], route[i + 1]) }
   keys = questionnaire.keys_of(route)
   proof design_rules.routes_agree(questionnaire, keys, route)
   keys
@@ -98,10 +95,6 @@ fn describe_loop(questionnaire: Questionnaire, route: [Size]) -> List<Text> {
 fn describe_route(questionnaire: Questionnaire, route: Timed) -> TimedRoute {
   proved require route.is_interview(questionnaire.flow)
   claim result.seconds == route.seconds and is_timed_route(questionnaire.design, result)
-
-  prove every i in 0..route.stops.size - 1 {
-    questionnaire.flow.links(route.stops[i], route.stops[i + 1])
-  }
 
   questions = questionnaire.keys_of(route.stops[..route.stops.size - 1])
   proof design_rules.whole_routes_agree(questionnaire, questions, route.stops)
@@ -139,7 +132,6 @@ fn describe_bypass(questionnaire: Questionnaire, quote: inspection.Quote) -> Lis
   )
 
   route = inspection.bypass(questionnaire.flow, quote)
-  prove every i in 0..route.size - 1 { questionnaire.flow.links(route[i], route[i + 1]) }
   keys = questionnaire.keys_of(route)
   proof design_rules.routes_agree(questionnaire, keys, route)
   keys

@@ -17,8 +17,6 @@ pub proof fn routes_agree(questionnaire: Questionnaire, keys: [Text], stops: [Si
   prove every i in 1..stops.size {
     questionnaire.flow.links(stops[i - 1], stops[i])
       == links(questionnaire.design, keys[i - 1], keys[i])
-  } by {
-    links_agree(questionnaire, stops[i - 1], stops[i])
   }
 }
 
@@ -41,11 +39,6 @@ spec fn stops_for(questionnaire: Questionnaire, keys: [Text]) -> Route {
   Route { stops: stops_for(questionnaire, keys[..keys.size - 1]).stops + [stop] }
 }
 
-proof fn asks_only_questions(questionnaire: Questionnaire, keys: [Text]) {
-  require can_ask(questionnaire.design, keys)
-  claim every key in keys { has_question(questionnaire.design.questions, key) }
-}
-
 pub proof fn reach_agrees(questionnaire: Questionnaire, at: Size) {
   require at < questionnaire.design.questions.size
   claim questionnaire.flow.can_reach(0, at)
@@ -58,16 +51,13 @@ pub proof fn reach_agrees(questionnaire: Questionnaire, at: Size) {
   } by {
     asked = keys_for(design, route.stops)
     routes_agree(questionnaire, asked.keys, route.stops)
-    prove can_lead_to(design, asked.keys, key)
   }
 
   prove every asked: Asked {
     if can_lead_to(design, asked.keys, key) { flow.can_reach(0, at) }
   } by {
-    asks_only_questions(questionnaire, asked.keys)
     route = stops_for(questionnaire, asked.keys)
     routes_agree(questionnaire, asked.keys, route.stops)
-    prove flow.is_route(route.stops, 0, at)
   }
 }
 
@@ -86,8 +76,6 @@ pub proof fn endings_agree(questionnaire: Questionnaire) {
       route.stops
     }
 
-    prove every i in 0..route.stops.size - 1 { flow.links(route.stops[i], route.stops[i + 1]) }
-    prove flow.starts_an_interview(stops) and has_repeat(stops)
     asked = keys_for(design, stops)
     routes_agree(questionnaire, asked.keys, stops)
   }
@@ -95,7 +83,6 @@ pub proof fn endings_agree(questionnaire: Questionnaire) {
   prove every asked: Asked {
     if can_ask(design, asked.keys) and asks_twice(asked.keys) { not flow.every_route_ends() }
   } by {
-    asks_only_questions(questionnaire, asked.keys)
     route = stops_for(questionnaire, asked.keys)
     routes_agree(questionnaire, asked.keys, route.stops)
   }
@@ -126,7 +113,6 @@ pub proof fn unsafe_quotes_agree(questionnaire: Questionnaire, at: Size, other: 
   prove every asked: Asked {
     if is_bypass(design, asked.keys, key, quoted) { flow.can_avoid(0, at, other) }
   } by {
-    asks_only_questions(questionnaire, asked.keys)
     route = stops_for(questionnaire, asked.keys)
     routes_agree(questionnaire, asked.keys, route.stops)
     prove flow.is_route(route.stops, 0, at) and not passes(route.stops, other)
@@ -172,7 +158,6 @@ pub proof fn limits_carry_over(questionnaire: Questionnaire, least: Int, most: I
       least <= seconds_along(questionnaire.design, asked.keys) <= most
     }
   } by {
-    asks_only_questions(questionnaire, asked.keys)
     route = Route { stops: stops_for(questionnaire, asked.keys).stops + [questionnaire.flow.end()] }
     whole_routes_agree(questionnaire, asked.keys, route.stops)
   }

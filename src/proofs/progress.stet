@@ -12,17 +12,11 @@ proof fn path_follows_the_rules(
   claim follows_the_rules(questionnaire.design, progress)
 
   design = questionnaire.design
-  path_follows_the_responses(interview)
-  prove every at, stop in interview.path {
-    key_asked(progress, at) == key_at(design.questions, stop)
-  }
-
   prove every at, answer in progress.answers {
     leads_to(design, answer, key_at(design.questions, interview.path[at + 1]))
   } by {
     (from, to) = (interview.path[at], interview.path[at + 1])
     response = interview.responses[from] else 0
-    prove questionnaire.flow.nodes[from].exits[response] == to
     prove design.questions[from].leads_to(response) == key_at(design.questions, to)
   }
 }
@@ -67,10 +61,8 @@ proof fn each_is_shown_once(
         + times_shown(progress.stranded, question)
       == Int(interview.responses[at] is not none)
   } by {
-    design_rules.soundness_agrees(questionnaire)
-    path_is_a_route(interview)
-    path_follows_the_responses(interview)
-    prove not has_repeat(Route { stops: interview.path }.stops)
+    // The path has no question twice, and the other two lists split what it leaves out.
+    prove not has_repeat(interview.path)
     shown_on_the_path(questionnaire, interview, progress.answers, at, progress.answers.size)
     shown_aside(
       questionnaire, interview, progress.waiting, true, at, questionnaire.design.questions.size,

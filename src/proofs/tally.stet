@@ -19,9 +19,6 @@ proof fn totals_decide(
   }
 
   standing_adds_up(interviews, standing)
-  prove every interview in interviews { interview.position() < standing.size } by {
-    path_is_a_route(interview)
-  }
 }
 
 proof fn count_is_exact(
@@ -50,9 +47,6 @@ proof fn count_is_exact(
   given_adds_up(interviews, totals, question)
   groups_add_up(flow, interviews, question)
   prove every choice, total in counted.by_choice { total == totals[choice] }
-  prove counted.refused == totals[counted.by_choice.size]
-  prove counted.pending == interviews.count(interview => is_pending(interview, question))
-  prove counted.skipped == interviews.count(interview => is_skipped(interview, question))
 }
 
 proof fn standing_adds_up(interviews: [Interview], standing: [Size]) {

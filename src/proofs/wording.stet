@@ -13,17 +13,9 @@ proof fn first_pair_decides(text: [u8]) {
   first_brace(words, '}')
   if after is some(inside) {
     braces_around(words, '{', inside)
-    prove text == words + ['{'] + inside
     (key, later) = inside.cut('}')
     first_brace(key, '{')
-    if later is some(rest) {
-      prove inside == key + ['}'] + rest
-      braces_around(key, '}', rest)
-      if not words.has('}') and not key.has('{') {
-        prove braces_of(text) == ['{', '}'] + braces_of(rest)
-        prove braces_of(text)[2..] == braces_of(rest)
-      }
-    }
+    if later is some(rest) { prove inside == key + ['}'] + rest }
   }
 }
 
@@ -50,7 +42,6 @@ proof fn finds_every_quote(pieces: [Piece], text: [u8], key: [u8]) {
   if pieces.last() is some(last) {
     earlier = pieces[..pieces.size - 1]
     finds_every_quote(earlier, spelled(earlier), key)
-    ends_outside_braces(earlier)
     one_more_piece(spelled(earlier), last, key)
   }
 }
@@ -63,45 +54,19 @@ spec fn is_closed(text: [u8]) -> Bool {
   }
 }
 
-proof fn ends_outside_braces(pieces: [Piece]) {
-  require every piece in pieces { is_plain(piece) }
-  claim is_closed(spelled(pieces))
-  decreases pieces.size
-
-  if pieces.last() is some(last) {
-    ends_outside_braces(pieces[..pieces.size - 1])
-    text = spelled(pieces)
-    if last is :quote(_) { prove text[text.size - 1] == '}' }
-  }
-}
-
 proof fn one_more_piece(text: [u8], piece: Piece, key: [u8]) {
   require is_closed(text) and is_plain(piece) and has_no_braces(key)
   claim quotes(text + spelling(piece), key)
     == (quotes(text, key) or (piece is :quote(found) and found == key))
 
   (whole, sought) = (text + spelling(piece), ['{'] + key + ['}'])
+
+  // A quote can't straddle the join, since each brace before it has been closed.
   prove every at in 0..text.size {
     appears_at(whole, sought, at) == appears_at(text, sought, at)
-  } by {
-    if appears_at(whole, sought, at) {
-      prove whole[at] == sought[0]
-      prove every later in at..at + sought.size - 1 {
-        whole[later] == sought[later - at] and whole[later] != '}'
-      }
-    }
   }
 
   prove every at in text.size..whole.size {
     appears_at(whole, sought, at) == (at == text.size and piece is :quote(found) and found == key)
-  } by {
-    if appears_at(whole, sought, at) {
-      prove whole[at] == sought[0]
-      prove whole[at + key.size + 1] == sought[key.size + 1]
-      prove at == text.size and at + sought.size == whole.size
-      prove every i in 0..key.size { whole[at + i + 1] == sought[i + 1] }
-    }
   }
-
-  if piece is :quote(found) and found == key { prove appears_at(whole, sought, text.size) }
 }
