@@ -66,17 +66,28 @@ A list takes `limit`, and `after` with the last page's `next`. A write that's se
 **Counts** put each interview in one of four groups for each question: `answered` (split up in `choices`), `refused`, `pending` if some route may still lead it there, and `skipped` if none can.
 
 ## What's proved
-The proofs are about a questionnaire's numbered questions and rules, and hold for every questionnaire and every route, including those taken by refusals.
-- The route that opens a questionnaire does so only if every question is reachable, every route ends, and every route to a question passes through each one that it quotes. The check says `can_open` for exactly those questionnaires.
-- The search for unreachable questions and unsafe quotes finds all of them and no others, and each loop or bypass that it gives is a real route.
-- The shortest and longest routes can both be taken, in the times given, and every other route's time is between them.
-- After any answers and corrections, the path is the one that the skip rules give. A correction changes no other answer, and an answer to a question off the path is refused.
-- In a questionnaire that could open, each question that the next one quotes has an answer or a refusal on the path, and no question that's on the path can come up again.
-- Given the database's totals, `pending` is the number of interviews that can still reach the question, and the four groups add up to the number of interviews.
+The proofs hold for every design and every route, including those taken by refusals. They're stated in the designer's own keys, rules and seconds (src/design.stet and src/design_rules.stet), or on a numbered flow that's proved to have just those. They cover the calls that return, so they don't rule out a panic. The numbers are those of the rules in NOTES.md.
 
-## What's only tested, or checked as it runs
-- Turning a design's keys and braces into numbers and back, filling in quotes, `is_overlong`, and sorting kept answers into waiting and stranded are only tested.
-- So are the replies that are made from the proved results, and all of the SQL, including that stranded answers are saved, and left out of the counts. One test compares the whole server with a separate model, over random answers and corrections. Others race requests, lose replies and restart the server.
-- Roles, and keeping interviewers apart, are tested.
-- The database refuses a change to an open questionnaire, a deleted answer, and a second interview of one respondent.
-- test/built_server.py runs the largest designs, and a busy survey on two copies of the server.
+- **Drafts.** A design passes the check of its keys just when none is used twice, its braces are paired, and each rule and quote names a question. Saving or replacing a draft succeeds only if it passes.
+- **Opening (1).** Whichever route opens a questionnaire has loaded its design in the same transaction, and in that design every question is reachable, every route ends, and every route to a question passes through each one that it quotes. The route for opening never turns down a draft as unsound if it meets those conditions. Only the functions listed in src/main.stet write to the database.
+- **The check (1, 3).** `can_open` is true for exactly those designs. It lists all the unreachable questions and unsafe quotes, and no others. It has an `endless_route` just when there's a loop, and that and each `bypass` are real routes. Otherwise the shortest and longest routes can both be taken, in the times given, every other route's time is between them, and `is_overlong` says whether any is over the limit.
+- **Paths (3, 4).** Given an interview's answers, the ones that it shows as `answers` start at the first question, and each leads by the design's rules to the one after it, and the last to `next` or the end. So a finished interview took one of the routes that the check has timed.
+- **Corrections (5).** A correction changes no other answer, and an answer to a question off the path is refused. In a design that could open, `answers`, `waiting` and `stranded` together show each kept answer once, with its choice or refusal. One that's off the path is `waiting` just when a route from `next` leads to it.
+- **Quotes (2).** The next question has its own words and choices, with each quote replaced by the label of the answer as it now stands, or by "(refused)". In a design that could open, each question that it quotes is among the `answers`.
+- **Counts (5, 6).** In a design that could open, if the database's totals are right, then each choice's count and `refused` are the numbers of interviews that have that response on their path. `pending` is the number that have no counted answer there and can still reach the question, and `skipped` the number that have none and can't. The four groups add up to the number of interviews.
+
+**Where the proofs stop.** They don't see what a SQL statement does, or how a request or a reply is read and written as JSON. So it isn't proved that the rows which are loaded are the right ones, that what was recorded is saved, or that the database's totals are right. A listed function that set `is_open` in a statement of its own would also escape the proof about opening.
+
+## What the database checks at each commit
+These are checked at run time, whichever route or program writes, and aren't proved. src/database.tests and the scenes send a bad write for each.
+- An interview is on an open questionnaire, and its saved `is_counted` and `next_question` are the path that the design's rules make of its saved answers (4, 5, 6). src/path_rule.sql works that out again, with none of the server's code. It relies on an open design having no loop. An interview that was saved before this check was added is checked at its next change.
+- An answer is only added or changed while it's on the path, and is never moved or deleted (5).
+- A respondent has one interview for a questionnaire. It's never deleted, and keeps its interviewer, questionnaire and respondent (6).
+- A questionnaire starts as a draft, and a statement can't both write a design and open it. An open one is never changed or deleted (7).
+- An account's role never changes.
+
+## What's only tested
+- The SQL and the JSON, including that the totals leave out the answers that are off their path. A separate model checks the whole server on the time use survey and on random designs: the check, opening, and the interview and the counts after each answer or correction. That also covers which route the check gives in a tie, and that its lists have no repeats.
+- Roles, and keeping interviewers apart. One test finds each route by itself, including new ones, and tries it as each role. Two more check that no reply to an outsider depends on a draft, or on who another interviewer's respondent is, apart from the 409 for starting a second interview. Gaps in the ids do show how many drafts and interviews there are.
+- That no request panics or gets a 500, on generated requests. Other tests race requests, lose replies and restart the server.
+- test/built_server.py runs the largest designs, the longest correction, and a busy survey on two copies of the server.
