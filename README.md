@@ -69,7 +69,7 @@ A list takes `limit`, and `after` with the last page's `next`. A write that's se
 The proofs hold for every design and every route, including those taken by refusals. They're stated in the designer's own keys, rules and seconds (src/design.stet and src/design_rules.stet), or on a numbered flow that's proved to have just those. They cover the calls that return, so they don't rule out a panic. The numbers are those of the rules in NOTES.md.
 
 - **Drafts.** A design passes the check of its keys just when none is used twice, its braces are paired, and each rule and quote names a question. Saving or replacing a draft succeeds only if it passes.
-- **Opening (1).** Whichever route opens a questionnaire has loaded its design in the same transaction, and in that design every question is reachable, every route ends, and every route to a question passes through each one that it quotes. The route for opening never turns down a draft as unsound if it meets those conditions. Only the functions listed in src/main.stet write to the database.
+- **Opening (1).** Whichever route opens a questionnaire has loaded its design in the same transaction, and in that design every question is reachable, every route ends, and every route to a question passes through each one that it quotes. The route for opening never turns down a draft as unsound if it meets those conditions. Apart from the library's own writes, such as migrations, only the functions listed in src/main.stet write to the database.
 - **The check (1, 3).** `can_open` is true for exactly those designs. It lists all the unreachable questions and unsafe quotes, and no others. It has an `endless_route` just when there's a loop, and that and each `bypass` are real routes. Otherwise the shortest and longest routes can both be taken, in the times given, every other route's time is between them, and `is_overlong` says whether any is over the limit.
 - **Paths (3, 4).** Given an interview's answers, the ones that it shows as `answers` start at the first question, and each leads by the design's rules to the one after it, and the last to `next` or the end. So a finished interview took one of the routes that the check has timed.
 - **Corrections (5).** A correction changes no other answer, and an answer to a question off the path is refused. In a design that could open, `answers`, `waiting` and `stranded` together show each kept answer once, with its choice or refusal. One that's off the path is `waiting` just when a route from `next` leads to it.
