@@ -1,6 +1,6 @@
 import keys
 import tasks
-import server/scenarios { anonymous, wait }
+import server/scenarios { Reply, TestClient, anonymous, wait }
 import ./scenes { add_user, admin, with_server, with_token }
 
 with scenarios
@@ -24,17 +24,40 @@ test "only an admin hands out tokens, and a new token ends the last one" {
   })
 }
 
+// Issues a token for the account while the call's body is still arriving. Returns the call's reply,
+// and a client with the new token.
+fn end_token_during(user: TestClient, account: Int, method: Str, path: Str) -> (Reply, TestClient) {
+  tasks.all(
+    () => user.with_slow_body(1s).call(method, path, `{        }`),
+    () => {
+      wait(200ms)
+      with_token(user.name, admin().post("/accounts/{account}/token", "").text_at("token"))
+    },
+  )
+}
+
 test "an ended token can't take its account back by a request that it had already begun" {
   with_server(() => {
-    thief = add_user("ada", :admin).with_slow_body(1s)
-    (retaken, issued) = tasks.all(
-      () => thief.post("/accounts/2/token", `{        }`),
-      () => {
-        wait(200ms)
-        admin().post("/accounts/2/token", "")
-      },
-    )
+    (retaken, owner) = end_token_during(add_user("ada", :admin), 2, "POST", "/accounts/2/token")
     expect retaken.status() == 401
-    expect with_token("ada", issued.text_at("token")).get("/questionnaires").status() == 200
+    expect owner.get("/questionnaires").status() == 200
+  })
+}
+
+// This finds each route by itself, including any that are added later.
+test "no route serves a token that ended while its request was arriving" {
+  role = each(Role.all)
+  with_server(() => {
+    var user = add_user("ann", role)
+    for (method, pattern) in scenarios.served_routes() {
+      if pattern == "/healthz" { continue }
+      path = scenarios.fill_in_path(pattern, ["9"])[0]
+
+      // The wrong role is refused before the body is read.
+      refusal = if user.call(method, path, `{}`).status() == 403 { 403 } else { 401 }
+      (reply, renewed) = end_token_during(user, 2, method, path)
+      expect reply.status() == refusal
+      user = renewed
+    }
   })
 }
