@@ -18,6 +18,7 @@
 ## Other rules
 - The service is for one survey organization. Any designer may replace any draft, and the last to save wins. Any analyst may count any open questionnaire.
 - An account has one role, which never changes. An admin can't design, interview or count.
+- A token that ends while a request is still arriving gets that request refused. One whose transaction has already begun may finish.
 - A draft is refused with 400 if a key is used twice, or a rule or a quote names no question. It may have any other flaw until it's opened.
 - Any question may be refused, so a refusal's route counts for reachability, loops, quotes and times. A refused question takes its full seconds.
 - A loop is an endless route even if it has a way out. A loop or a quote in unreachable questions is only reported once they can be reached.

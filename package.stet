@@ -8,3 +8,6 @@ limits src/main.stet
   // One file says which rows a statement can reach. Plain SQL can reach any (stet doc POSTGRES).
   only src/access may use server/tables
   nobody may use db.unchecked
+
+  // Routes take the callers in src/access.stet, which confirm that the token hasn't ended.
+  nobody may use http.SignedIn.admit, http.Staff.admit

@@ -6,10 +6,11 @@ import json { Json }
 import keys
 import sql { Row }
 import server/auth
+import server/db { Tx }
 import server/http { SignedIn, Staff }
 import server/row_ids
 import server/tables
-import server/verbs { NoDatabase }
+import server/verbs
 
 // ## Callers
 
@@ -23,24 +24,45 @@ const admin_id: Str = "1"
 
 data TokenOwner is Row { id: Int, role: Role }
 
+// Who signed in, and by which stored token. ADMIN_TOKEN has no hash.
+pub type Bearer { account: Text, token_hash: [u8; 32]? }
+
 // The admin's token is a setting. Every other is stored, as its hash.
-pub fn sign_in(request: http.SignInRequest, admin_token: keys.Key) -> auth.SignIn<Text> {
+pub fn sign_in(request: http.SignInRequest, admin_token: keys.Key) -> auth.SignIn<Bearer> {
   proof = auth.verify_key("ADMIN_TOKEN", request.bearer(), admin_token) catch e {
     return auth.key_unavailable(e)
   }
 
   if proof is not none {
-    return auth.by_proof_lookup(proof, _ => :found(copy admin_id, Int(Role.admin)))
+    return auth.by_proof_lookup_with_id(
+      proof,
+      _ => :found(Bearer { account: admin_id, token_hash: none }, Int(Role.admin)),
+      bearer => bearer.account,
+    )
   }
 
-  auth.by_hash(request.bearer(), hash => {
-    owner = Accounts.whole().find_by_token<TokenOwner>("token_hash", hash) else return :unknown
-    :found("{owner.id}", Int(owner.role))
-  })
+  auth.by_hash_with_id(
+    request.bearer(),
+    hash => {
+      owner = Accounts.whole().find_by_token<TokenOwner>("token_hash", hash) else return :unknown
+      :found(Bearer { account: "{owner.id}", token_hash: hash }, Int(owner.role))
+    },
+    bearer => bearer.account,
+  )
+}
+
+// `sign_in` runs before the body has arrived, so each caller's token is looked up again in the
+// request's own transaction.
+fn confirm_token(user: SignedIn<Bearer>, edit tx: Tx) {
+  hash = user.id.token_hash else return
+  if tx.one<Int>("select id from {Accounts.readable(user.owner())} where token_hash = {hash}")
+      is none {
+    fail error.new(401, code: "token_ended")
+  }
 }
 
 // No role includes another. An account's role never changes, so `sign_in`'s word for it is enough.
-fn has_role(user: SignedIn<Text>, role: Role) -> Bool { user.role == Int(role) }
+fn has_role(user: SignedIn<Bearer>, role: Role) -> Bool { user.role == Int(role) }
 
 fn all_but(role: Role) -> List<Str> {
   Role.all.filter(other => other != role).map(other => other.name)
@@ -48,31 +70,54 @@ fn all_but(role: Role) -> List<Str> {
 
 pub check Designer {}
 
-pub Designer is verbs.Caller<Text> {
+pub Designer is verbs.Caller<Bearer> {
   checks = all_but(:designer)
-  fn admit(take by: SignedIn<Text>, _given: (), edit _tx: NoDatabase) -> Designer {
+  fn admit(take by: SignedIn<Bearer>, _given: (), edit tx: Tx) -> Designer {
     if not has_role(by, :designer) { fail error.forbidden() }
+    confirm_token(by, edit tx)
     Designer {}
   }
 }
 
 pub check Interviewer { me: auth.Owner }
 
-pub Interviewer is verbs.Caller<Text> {
+pub Interviewer is verbs.Caller<Bearer> {
   checks = all_but(:interviewer)
-  fn admit(take by: SignedIn<Text>, _given: (), edit _tx: NoDatabase) -> Interviewer {
+  fn admit(take by: SignedIn<Bearer>, _given: (), edit tx: Tx) -> Interviewer {
     if not has_role(by, :interviewer) { fail error.forbidden() }
+    confirm_token(by, edit tx)
     Interviewer { me: by.owner() }
   }
 }
 
 pub check Analyst {}
 
-pub Analyst is verbs.Caller<Text> {
+pub Analyst is verbs.Caller<Bearer> {
   checks = all_but(:analyst)
-  fn admit(take by: SignedIn<Text>, _given: (), edit _tx: NoDatabase) -> Analyst {
+  fn admit(take by: SignedIn<Bearer>, _given: (), edit tx: Tx) -> Analyst {
     if not has_role(by, :analyst) { fail error.forbidden() }
+    confirm_token(by, edit tx)
     Analyst {}
+  }
+}
+
+pub check Admin { staff: Staff<Bearer> }
+
+pub Admin is verbs.Caller<Bearer> {
+  checks = all_but(:admin)
+  fn admit(take by: Staff<Bearer>, _given: (), edit tx: Tx) -> Admin {
+    confirm_token(http.caller_of_staff(by), edit tx)
+    Admin { staff: by }
+  }
+}
+
+pub check AnyRole { is_designer: Bool }
+
+pub AnyRole is verbs.Caller<Bearer> {
+  checks = []
+  fn admit(take by: SignedIn<Bearer>, _given: (), edit tx: Tx) -> AnyRole {
+    confirm_token(by, edit tx)
+    AnyRole { is_designer: has_role(by, :designer) }
   }
 }
 
@@ -85,8 +130,8 @@ Accounts is tables.OfMember {
   member_column = "id"
 }
 
-pub fn accounts(admin: Staff<Text>) -> sql.Writable<Accounts, sql.Everyone> {
-  Accounts.whole().for_staff(admin)
+pub fn accounts(admin: Admin) -> sql.Writable<Accounts, sql.Everyone> {
+  Accounts.whole().for_staff(admin.staff)
 }
 
 pub type Questionnaires {}
@@ -103,8 +148,8 @@ pub fn editable_questionnaires(_: Designer) -> sql.Writable<Questionnaires, sql.
 }
 
 // Only designers see drafts.
-pub fn visible_questionnaires(user: SignedIn<Text>) -> sql.Rows<Questionnaires> {
-  if has_role(user, :designer) { Questionnaires.rows().read_only() } else { open_questionnaires() }
+pub fn visible_questionnaires(user: AnyRole) -> sql.Rows<Questionnaires> {
+  if user.is_designer { Questionnaires.rows().read_only() } else { open_questionnaires() }
 }
 
 pub fn open_questionnaires() -> sql.Rows<Questionnaires> {

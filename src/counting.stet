@@ -6,7 +6,7 @@ import ./access { Analyst, AnswerGroup, StandingGroup }
 import ./counts { Counts }
 import ./designing
 
-pub fn add_routes(edit router: http.Router<Text>) {
+pub fn add_routes(edit router: http.Router<access.Bearer>) {
   router.query("GET /questionnaires/:id/counts", show)
 }
 

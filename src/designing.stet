@@ -3,19 +3,19 @@ import error
 import json { Json }
 import sql { Row }
 import server/db { Page, Tx }
-import server/http { Created, SignedIn }
+import server/http { Created }
 import server/owned
 import server/row
 import server/row_ids { Id }
 import server/verbs { Verbs }
-import ./access { Designer, Questionnaires }
+import ./access { AnyRole, Designer, Questionnaires }
 import ./design { Design }
 import ./design_rules
 import ./inspection
 import ./questionnaire { Questionnaire }
 import ./report { Report }
 
-pub fn add_routes(edit router: http.Router<Text>) {
+pub fn add_routes(edit router: http.Router<access.Bearer>) {
   router.read("GET /questionnaires", list)
   router.read("GET /questionnaires/:id", show)
   router.query("GET /questionnaires/:id/check", check_routes)
@@ -29,11 +29,11 @@ pub fn add_routes(edit router: http.Router<Text>) {
 data Summary is Json, Row { id: Id<Questionnaires>, title: Text, is_open: Bool }
 data Saved is Json, Row { id: Int, is_open: Bool, design: json.AsText<Design> }
 
-fn list(user: SignedIn<Text>, paging: owned.Wanted<100>) -> Page<Summary> {
+fn list(user: AnyRole, paging: owned.Wanted<100>) -> Page<Summary> {
   db.page<Summary>(access.visible_questionnaires(user), "id", paging.page())
 }
 
-fn show(user: SignedIn<Text>, id: Int) -> Saved {
+fn show(user: AnyRole, id: Int) -> Saved {
   error.found(db.one<Saved>("select * from {access.visible_questionnaires(user)} where id = {id}"))
 }
 
@@ -73,7 +73,7 @@ pub fn load(edit tx: Tx, rows: sql.Rows<Questionnaires>, id: Int) -> Questionnai
   Questionnaire(error.found(tx.find<Saved>(rows, id)).design.value)
 }
 
-fn check_routes(user: SignedIn<Text>, edit tx: Tx, id: Int) -> Report {
+fn check_routes(user: AnyRole, edit tx: Tx, id: Int) -> Report {
   report.of(load(edit tx, access.visible_questionnaires(user), id))
 }
 

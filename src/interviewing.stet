@@ -16,7 +16,7 @@ import ./interview { Interview }
 import ./progress { Progress }
 import ./questionnaire { Questionnaire }
 
-pub fn add_routes(edit router: http.Router<Text>) {
+pub fn add_routes(edit router: http.Router<access.Bearer>) {
   router.change("POST /interviews", start)
   router.read("GET /interviews", list)
   router.query("GET /interviews/:id", show)

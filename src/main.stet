@@ -35,7 +35,7 @@ claim never uses Db.write except [
   interviewing.answer,
 ]
 
-fn add_routes(edit router: http.Router<Text>) {
+fn add_routes(edit router: http.Router<access.Bearer>) {
   accounts.add_routes(edit router)
   designing.add_routes(edit router)
   interviewing.add_routes(edit router)
