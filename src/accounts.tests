@@ -61,3 +61,10 @@ test "no route serves a token that ended while its request was arriving" {
     }
   })
 }
+
+test "the account whose token is ADMIN_TOKEN can't be issued a second one" {
+  with_server(() => {
+    refusal = admin().post("/accounts/1/token", "")
+    expect refusal.status() == 409 and refusal.text_at("code") == "token_is_a_setting"
+  })
+}
