@@ -68,3 +68,25 @@ test "the account whose token is ADMIN_TOKEN can't be issued a second one" {
     expect refusal.status() == 409 and refusal.text_at("code") == "token_is_a_setting"
   })
 }
+
+test "whichever tokens are issued, just each account's latest one works" {
+  issued_to = [each(1..=3), each(1..=3)]
+  with_server(() => {
+    var holders: List<(Int, TestClient)> = [
+      (1, admin()),
+      (2, add_user("ada", :admin)),
+      (3, add_user("ivy", :interviewer)),
+    ]
+    for account in issued_to {
+      reply = admin().post("/accounts/{account}/token", "")
+      if reply.status() == 201 {
+        holders.push((account, with_token("new", reply.text_at("token"))))
+      }
+    }
+
+    for at, (account, holder) in holders {
+      is_latest = holders[at + 1..].all(later => later.0 != account)
+      expect holder.get("/questionnaires").status() == if is_latest { 200 } else { 401 }
+    }
+  })
+}
