@@ -43,7 +43,7 @@ api "$ana" GET /questionnaires/1/counts                          # both now coun
 | Route | Who | What it does |
 |-|-|-|
 | `POST /accounts` | admin | Adds a `designer`, an `interviewer`, an `analyst` or an `admin` |
-| `POST /accounts/:id/token` | admin | Issues a bearer token, and ends the account's last one |
+| `POST /accounts/:id/token` | admin | Issues a bearer token, and ends the account's last one. Account 1 gives 409 `token_is_a_setting`, since its only token is `ADMIN_TOKEN` |
 | `POST /questionnaires` | designer | Saves a draft |
 | `PUT /questionnaires/:id` | designer | Replaces a draft |
 | `GET /questionnaires`, `GET /questionnaires/:id` | any role | Lists or shows them. Only designers see drafts |

@@ -19,8 +19,8 @@ pub type Role = interviewer | analyst | designer | admin
 pub Role is Json
 pub Role is Row
 
-// The first migration adds this account.
-const admin_id: Str = "1"
+// The first migration adds this account, whose only token is ADMIN_TOKEN.
+pub const admin_id = 1
 
 data TokenOwner is Row { id: Int, role: Role }
 
@@ -36,7 +36,7 @@ pub fn sign_in(request: http.SignInRequest, admin_token: keys.Key) -> auth.SignI
   if proof is not none {
     return auth.by_proof_lookup_with_id(
       proof,
-      _ => :found(Bearer { account: admin_id, token_hash: none }, Int(Role.admin)),
+      _ => :found(Bearer { account: "{admin_id}", token_hash: none }, Int(Role.admin)),
       bearer => bearer.account,
     )
   }

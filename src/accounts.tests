@@ -1,6 +1,10 @@
 import keys
 import tasks
+import server/db { Schema }
 import server/scenarios { Reply, TestClient, anonymous, wait }
+import server/test_db
+import ./database
+import ./main as service
 import ./scenes { add_user, admin, with_server, with_token }
 
 with scenarios
@@ -89,4 +93,19 @@ test "whichever tokens are issued, just each account's latest one works" {
       expect holder.get("/questionnaires").status() == if is_latest { 200 } else { 401 }
     }
   })
+}
+
+test "an upgrade ends a token that was stored for the first admin, and no other" {
+  test_db.run(
+    service.main,
+    database.Migrations.steps[..17],
+    inserts: [
+      "update account set token_hash = sha256('first')",
+      "insert into account (name, role, token_hash) values ('ada', 'admin', sha256('second'))",
+    ],
+    () => {
+      expect with_token("old", "first").get("/questionnaires").status() == 401
+      expect with_token("ada", "second").get("/questionnaires").status() == 200
+    },
+  )
 }
