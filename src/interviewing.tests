@@ -27,6 +27,15 @@ test "an interview starts at the first question of an open questionnaire" {
   })
 }
 
+test "a code that's pasted with a no-break space or a byte order mark starts no second interview" {
+  with_server(() => {
+    ivy = interview_with("")
+    for pasted in ["R1\u{a0}", "\u{3000}R1", "\u{feff}R1"] {
+      expect start_interview(ivy, 1, pasted).status() == 400
+    }
+  })
+}
+
 test "an interviewer finds their own interviews, and nobody else's" {
   with_server(() => {
     (ivy, ian) = (add_user("ivy", :interviewer), add_user("ian", :interviewer))
