@@ -1,5 +1,6 @@
 import keys
 import tasks
+import unicode
 import server/db
 import server/scenarios { TestClient, kill }
 import server/test_db
@@ -34,6 +35,27 @@ test "a code that's pasted with a no-break space or a byte order mark starts no 
       expect start_interview(ivy, 1, pasted).status() == 400
     }
   })
+}
+
+fn is_code(text: Str) -> Bool { Respondent.of(text) is not none }
+
+test "no space, control character or invisible one can begin or end a code" {
+  for listed in [
+    unicode.property_ranges("White_Space"),
+    unicode.property_ranges("Default_Ignorable_Code_Point"),
+    unicode.category_ranges("Cc"),
+  ] {
+    for range in (listed else panic("Unicode has this list")).chunks(2) {
+      for number in range[0]..=range[1] {
+        unseen = Char.of(u32(number)) else panic("it's a character")
+        expect not is_code("R1{unseen}") and not is_code("{unseen}R1")
+      }
+    }
+  }
+}
+
+test "a code may be in any script, and have spaces and joiners inside it" {
+  expect is_code(each("7", "case 17", "#17.", "Jose\u{301}", "山田\u{3000}太郎", "ع\u{200c}ر"))
 }
 
 test "an interviewer finds their own interviews, and nobody else's" {
