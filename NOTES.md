@@ -25,7 +25,7 @@
 - Of routes that tie for shortest or longest, the check gives the one that takes the earlier choice where they part.
 - Braces in a question's text always make a quote, and a label can't have any.
 - Opening a questionnaire that's already open succeeds, and changes nothing. Nothing can be closed or deleted.
-- A respondent's code is compared exactly, and can't begin or end with a space. It's unique within a questionnaire across all interviewers, so a 409 tells one interviewer that another has that respondent.
+- A respondent's code is compared exactly, and a new one can't begin or end with any kind of space, control character or invisible one. It's unique within a questionnaire across all interviewers, so a 409 tells one interviewer that another has that respondent.
 - A finished interview can still be corrected, which may leave it unfinished. A correction replaces that question's own answer, and the old value isn't kept.
 - A waiting or stranded answer can't be changed until it's back on the path. A waiting answer's question counts as pending, and a stranded one's as skipped.
 - Unfinished interviews are in the counts. Whether a question is pending goes by the rules from the interview's next question on, whatever answers are waiting.

@@ -3,6 +3,7 @@ import error
 import format
 import json { Json }
 import sql { Row }
+import unicode
 import server/db { Page, Tx }
 import server/http { Created }
 import server/owned
@@ -53,8 +54,12 @@ fn view(case: Case, questionnaire: Questionnaire, interview: Interview) -> View 
 
 // The survey's own code for a person, such as a case number. A stray space would make a second one.
 type Respondent = Text
-  where design.is_prose(it, 100) and it == it.trim(),
-    "must be 1 to 100 printable characters, with no space around them"
+  where design.is_prose(it, 100) and it == unicode.trim_where(it, is_invisible),
+    "must be 1 to 100 printable characters, with no space or invisible character around them"
+
+fn is_invisible(character: Char) -> Bool {
+  character.is_space() or character.is_unsafe_to_print() or unicode.is_default_ignorable(character)
+}
 
 data NewInterview is Json { questionnaire_id: Int, respondent: Respondent }
 
@@ -71,7 +76,12 @@ fn start(interviewer: Interviewer, edit tx: Tx, new: NewInterview) -> Created<Vi
   Created(view(case, questionnaire, Interview(questionnaire.flow, responses)))
 }
 
-data Filter is http.Query { questionnaire_id: Int? = none, respondent: Respondent? = none }
+// A saved code may be one that Respondent would refuse, and it still has to be found.
+type SavedCode = Text
+  where design.is_prose(it, 100) and it == it.trim(),
+    "must be 1 to 100 printable characters, with no space around them"
+
+data Filter is http.Query { questionnaire_id: Int? = none, respondent: SavedCode? = none }
 
 fn list(interviewer: Interviewer, filter: Filter, paging: owned.Wanted<100>) -> Page<Case> {
   var rows = access.own_interviews(interviewer).read_only()

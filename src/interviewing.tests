@@ -95,6 +95,20 @@ fn interview_with(steps: Str) -> TestClient {
   ivy
 }
 
+test "an interview that was saved with a no-break space can still be found and answered" {
+  with_server(() => {
+    ivy = interview_with("")
+    with db.Pool = db.new_pool(), db.Db = test_db.of_scene() {
+      db.transaction(
+        tx => tx.execute("insert into interview values (2, 2, 1, 'R2\u{a0}', 'worked')")
+      )
+    }
+
+    expect ivy.get("/interviews?respondent=R2%C2%A0").int_at("items.0.id") == 2
+    answer_all(ivy, 2, "worked=no")
+  })
+}
+
 test "an answer has to fit its question, and be on the path" {
   with_server(() => {
     ivy = interview_with("worked=no")
