@@ -76,7 +76,7 @@ The proofs hold for every design and every route, including those taken by refus
 - **Quotes (2).** The next question has its own words and choices, with each quote replaced by the label of the answer as it now stands, or by "(refused)". In a design that could open, each question that it quotes is among the `answers`.
 - **Counts (5, 6).** In a design that could open, if the database's totals are right, then each choice's count and `refused` are the numbers of interviews that have that response on their path. `pending` is the number that have no counted answer there and can still reach the question, and `skipped` the number that have none and can't. The four groups add up to the number of interviews.
 
-**Where the proofs stop.** They don't see what a SQL statement does, or how a request or a reply is read and written as JSON. So it isn't proved that the rows which are loaded are the right ones, that what was recorded is saved, or that the database's totals are right. A listed function that set `is_open` in a statement of its own would also escape the proof about opening.
+**Where the proofs stop.** They don't see what a SQL statement does, or how a request or a reply is read and written as JSON. So it isn't proved that the rows which are loaded are the right ones, that what was recorded is saved, or that the database's totals are right. Only the function that the proof about opening covers can get rows that may be opened. Any other's write to a questionnaire is checked at run time, and fails if it leaves it open.
 
 ## What the database checks at each commit
 These are checked at run time, whichever route or program writes, and aren't proved. src/database.tests and the scenes send a bad write for each.

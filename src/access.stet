@@ -142,8 +142,13 @@ pub Questionnaires is row_ids.Table {
   fn column() -> row_ids.Column { Questionnaires.whole().ids_in("id") }
 }
 
-// Designers work as a team, so each may edit any draft.
+// Designers work as a team, so each may edit any draft. A write to these rows can't open one.
 pub fn editable_questionnaires(_: Designer) -> sql.Writable<Questionnaires, sql.Everyone> {
+  Questionnaires.rows().restrict_to("true", after_write: "not is_open")
+}
+
+// src/main.stet says which function may use these, and when.
+pub fn openable_questionnaires(_: Designer) -> sql.Writable<Questionnaires, sql.Everyone> {
   Questionnaires.rows()
 }
 

@@ -108,6 +108,6 @@ fn open(designer: Designer, edit tx: Tx, id: Int) -> Summary {
 
 fn mark_open(designer: Designer, edit tx: Tx, id: Int) {
   tx.must_change(
-    "update {access.editable_questionnaires(designer)} set is_open = true where id = {id}"
+    "update {access.openable_questionnaires(designer)} set is_open = true where id = {id}"
   )
 }

@@ -24,7 +24,10 @@ claim before designing.mark_open(_, _, opened) inside db.change {
   }
 }
 
-// Only these functions write to the database, so there's no other way to open one.
+// There's no other way to open one.
+claim never uses access.openable_questionnaires except [designing.mark_open]
+
+// Only these functions write to the database.
 claim never uses Db.write except [
   accounts.add_account,
   accounts.replace_token,
