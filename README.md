@@ -75,6 +75,7 @@ The proofs hold for every design and every route, including those taken by refus
 - **Corrections (5).** A correction changes no other answer, and an answer to a question off the path is refused. In a design that could open, `answers`, `waiting` and `stranded` together show each kept answer once, with its choice or refusal. One that's off the path is `waiting` just when a route from `next` leads to it.
 - **Quotes (2).** The next question has its own words and choices, with each quote replaced by the label of the answer as it now stands, or by "(refused)". In a design that could open, each question that it quotes is among the `answers`.
 - **Counts (5, 6).** In a design that could open, if the database's totals are right, then each choice's count and `refused` are the numbers of interviews that have that response on their path. `pending` is the number that have no counted answer there and can still reach the question, and `skipped` the number that have none and can't. The four groups add up to the number of interviews.
+- **Routes.** The routes that check, count, show an interview and take an answer reply with just those results, worked out from all the rows that they loaded. An answer that's accepted is among the reply's `answers`, as it was sent.
 
 **Where the proofs stop.** They don't see what a SQL statement does, or how a request or a reply is read and written as JSON. So it isn't proved that the rows which are loaded are the right ones, that what was recorded is saved, or that the database's totals are right. Only the function that the proof about opening covers can get rows that may be opened. Any other's write to a questionnaire is checked at run time, and fails if it leaves it open.
 

@@ -74,6 +74,12 @@ pub fn load(edit tx: Tx, rows: sql.Rows<Questionnaires>, id: Int) -> Questionnai
 }
 
 fn check_routes(user: AnyRole, edit tx: Tx, id: Int) -> Report {
+  claim if succeeds {
+    any load(id: loaded) returned found {
+      loaded == id and any report.of(checked) returned made { checked == found and made == result }
+    }
+  }
+
   report.of(load(edit tx, access.visible_questionnaires(user), id))
 }
 

@@ -11,7 +11,7 @@ import server/row
 import server/row_ids { Id }
 import server/verbs { Verbs }
 import ./access { Interviewer, Interviews }
-import ./design { ChoiceKey, QuestionKey }
+import ./design { ChoiceKey, Design, QuestionKey }
 import ./designing
 import ./interview { Interview }
 import ./progress { Progress }
@@ -43,6 +43,7 @@ View is row_ids.Searchable { skip progress }
 
 fn view(case: Case, questionnaire: Questionnaire, interview: Interview) -> View {
   proved require interview.flow == questionnaire.flow
+  claim progress.of(questionnaire, interview) returned (result.progress.value)
 
   View {
     id: case.id,
@@ -91,6 +92,14 @@ fn list(interviewer: Interviewer, filter: Filter, paging: owned.Wanted<100>) -> 
 }
 
 fn show(interviewer: Interviewer, edit tx: Tx, id: Int) -> View {
+  claim before view(_, _, shown) {
+    any load(id: loaded) returned found { loaded == id and found == shown }
+  }
+
+  claim if succeeds {
+    any view returned made { made.progress.value == result.progress.value }
+  }
+
   case = error.found(tx.find<Case>(access.own_interviews(interviewer), id))
   questionnaire = designing.load(edit tx, access.open_questionnaires(), case.questionnaire_id)
   view(case, questionnaire, load(interviewer, edit tx, id, questionnaire))
@@ -106,6 +115,32 @@ fn answer(
   question: QuestionKey,
   new: NewAnswer,
 ) -> View {
+  // The reply counts the answer that was sent.
+  claim if succeeds {
+    any shown in result.progress.value.answers {
+      shown.question == question and shown.choice == new.choice and shown.refused == new.refused
+    }
+  }
+
+  // Its question was on the path, and every other answer is as it was loaded.
+  claim before view(_, asked, changed) {
+    any load(id: loaded) returned earlier {
+      loaded == id and every at, other in asked.design.questions {
+        if other.key == question {
+          earlier.path.has(at)
+        } else {
+          changed.responses.get(at) == earlier.responses.get(at)
+        }
+      }
+    }
+  }
+
+  // The reply shows the interview whose path was saved.
+  claim before view(_, _, shown) { save_path(id: id, interview: shown) returned _ }
+  claim if succeeds {
+    any view returned made { made.progress.value == result.progress.value }
+  }
+
   error.check(new.refused == (new.choice is none), "Send either a choice, or refused as true.")
   case = error.found(tx.find_for_update<Case>(access.own_interviews(interviewer), id))
   questionnaire = designing.load(edit tx, access.open_questionnaires(), case.questionnaire_id)
@@ -132,11 +167,34 @@ fn answer(
 
 data SavedAnswer is Row { question: Text, choice: Text? }
 
+// No saved answer is left out, and no response is made up.
+spec fn are_responses_of(design: Design, rows: [SavedAnswer], responses: [Size?]) -> Bool {
+  responses.size == design.questions.size and every at, question in design.questions {
+    match responses[at] {
+      some(response) => any saved in rows {
+        saved.question == question.key and question.is_response(response, saved.choice)
+      }
+      none => every saved in rows { saved.question != question.key }
+    }
+  }
+}
+
 fn load(interviewer: Interviewer, edit tx: Tx, id: Int, questionnaire: Questionnaire) -> Interview {
-  var responses: List<Size?> = List.filled(questionnaire.flow.end(), none)
-  for saved in tx.all<SavedAnswer>(
+  claim if succeeds {
+    result.flow == questionnaire.flow
+      and any Tx.all<SavedAnswer> returned found {
+        are_responses_of(questionnaire.design, found, result.responses)
+      }
+  }
+
+  rows = tx.all<SavedAnswer>(
     "select question, choice from {access.own_answers(interviewer)} where interview_id = {id}"
-  ) {
+  )
+
+  var responses: List<Size?> = List.filled(questionnaire.flow.end(), none)
+  for at, saved in rows {
+    invariant are_responses_of(questionnaire.design, rows[..at], responses)
+
     (question, response) = questionnaire.saved_response(saved.question, saved.choice)
     responses[question] = response
   }
