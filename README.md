@@ -53,7 +53,7 @@ api "$ana" GET /questionnaires/1/counts                          # both now coun
 | `GET /interviews`, `GET /interviews/:id` | interviewer | Lists or shows their own. Filter by `questionnaire_id` and `respondent` |
 | `PUT /interviews/:id/answers/:question` | interviewer | Answers the next question or corrects an earlier one, or gives 409 `not_on_path` |
 | `GET /questionnaires/:id/counts` | analyst | Counts each question's outcomes |
-| `GET /healthz` | anyone | Says whether it's ready |
+| `GET /healthz` | anyone | Says whether this copy is serving. It doesn't ask the database |
 
 A list takes `limit`, and `after` with the last page's `next`. A write that's sent again with the same `Idempotency-Key` header isn't done twice, apart from issuing a token. A field with no value is left out of a reply.
 
@@ -91,5 +91,5 @@ These are checked at run time, whichever route or program writes, and aren't pro
 - The SQL and the JSON, including that the totals leave out the answers that are off their path. A separate model checks the whole server on the time use survey and on random designs: the check, opening, and the interview and the counts after each answer or correction. That also covers which route the check gives in a tie, and that its lists have no repeats.
 - Roles, and keeping interviewers apart. One test finds each route by itself, including new ones, and tries it as each role. Two more check that no reply to an outsider depends on a draft, or on who another interviewer's respondent is, apart from the 409 for starting a second interview. Gaps in the ids do show how many drafts and interviews there are.
 - That no route serves a token which ended while its request was arriving.
-- That no request panics or gets a 500, on generated requests. Other tests race requests, lose replies and restart the server.
+- That no request panics or gets a 500, on generated requests. Other tests race requests, lose replies, take the database away and restart the server.
 - test/built_server.py runs the largest designs, the longest correction, and a busy survey on two copies of the server.

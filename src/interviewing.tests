@@ -181,3 +181,17 @@ test "the database itself refuses to delete a stranded answer" {
     expect ivy.get("/interviews/1").text_at("stranded.0.choice") == "home"
   })
 }
+
+test "while the database is down an answer gets 503, and can be sent again afterward" {
+  with_server(() => {
+    ivy = interview_with("worked=yes")
+    scenarios.set_peer("sql", :down)
+    expect scenes.answer(ivy, 1, "place=home").status() == 503
+    expect scenarios.anonymous().get("/healthz").status() == 200
+
+    scenarios.set_peer("sql", :ok)
+    scenarios.wait(10s)
+    expect ivy.get("/interviews/1").text_at("next.question") == "place"
+    answer_all(ivy, 1, "place=home")
+  })
+}
