@@ -4,7 +4,10 @@
 - **May a skip rule look at an earlier answer?** Here it looks only at the answer just given. To branch on an earlier answer, a designer gives each branch its own copy of the questions in between.
 - **Should an overlong questionnaire open?** SPEC.md gives the conditions for opening, and length isn't among them. So the report flags it, and it opens.
 - **Is a refusal a "collected" answer, for a quote?** Here it is, since any question may be refused. The quote then reads "(refused)".
-- **Should a question be asked again when the answer that it quotes is corrected?** Here it isn't. Its answer stands for as long as it's on the respondent's path.
+- **Should a question be asked again when the answer that it quotes is corrected?** Here it isn't. Its answer stands for as long as it's on the respondent's path. So an answer to "How long did you work at home?" still counts once the place is corrected to the office.
+- **Should an admin be able to act as anyone?** Here they can, by issuing that account a token and using it. That's also the only way to finish the interviews of someone who has left. The alternative is to send tokens straight to their owners, and add a way to hand an interview over.
+- **Should small counts be hidden?** Here they aren't, so an analyst who counts just before and after one interview learns its answers, though not its respondent's code. The alternative is to release counts in batches.
+- **Is the number of drafts or interviews a secret?** Here ids go up by one, so their gaps show it to anyone who's signed in. Random ids would hide it.
 
 ## Rules that must always hold
 1. A questionnaire opens only if every question can be reached and every route ends.
@@ -17,7 +20,7 @@
 
 ## Other rules
 - The service is for one survey organization. Any designer may replace any draft, and the last to save wins. Any analyst may count any open questionnaire.
-- An account has one role, which never changes. An admin can't design, interview or count.
+- An account has one role, which never changes. An admin's own token can't design, interview or count.
 - A token that ends while a request is still arriving gets that request refused. One whose transaction has already begun may finish.
 - A draft is refused with 400 if a key is used twice, or a rule or a quote names no question. It may have any other flaw until it's opened.
 - Any question may be refused, so a refusal's route counts for reachability, loops, quotes and times. A refused question takes its full seconds.

@@ -55,7 +55,7 @@ api "$ana" GET /questionnaires/1/counts                          # both now coun
 | `GET /questionnaires/:id/counts` | analyst | Counts each question's outcomes |
 | `GET /healthz` | anyone | Says whether this copy is serving. It doesn't ask the database |
 
-A list takes `limit`, and `after` with the last page's `next`. A write that's sent again with the same `Idempotency-Key` header isn't done twice, apart from issuing a token. A field with no value is left out of a reply.
+A list takes `limit`, and `after` with the last page's `next`. A write that's sent again within a day with the same `Idempotency-Key` header isn't done twice, apart from issuing a token. A field with no value is left out of a reply.
 
 **A design** starts at its first question. After each one, the interview goes to the choice's `skip_to`, or on a refusal to `if_refused`, and otherwise to `next`. Each of those is a question's key, or `end`. `{key}` in a question's text quotes the label that was chosen for that question.
 
@@ -81,7 +81,7 @@ The proofs hold for every design and every route, including those taken by refus
 
 ## What the database checks at each commit
 These are checked at run time, whichever route or program writes, and aren't proved. src/database.tests and the scenes send a bad write for each.
-- An interview is on an open questionnaire, and its saved `is_counted` and `next_question` are the path that the design's rules make of its saved answers (4, 5, 6). src/path_rule.sql works that out again, with none of the server's code. It relies on an open design having no loop. An interview that was saved before this check was added is checked at its next change.
+- An interview is on an open questionnaire, and its saved `is_counted` and `next_question` are the path that the design's rules make of its saved answers (4, 5, 6). src/path_rule.sql works that out again, with none of the server's code. It relies on an open design having no loop. An interview that was saved before this check was added is checked at its next change, and `update interview set next_question = next_question` checks them all.
 - An answer is only added or changed while it's on the path, and is never moved or deleted (5).
 - A respondent has one interview for a questionnaire. It's never deleted, and keeps its interviewer, questionnaire and respondent (6).
 - A questionnaire starts as a draft, and a statement can't both write a design and open it. An open one is never changed or deleted (7).
