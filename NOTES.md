@@ -1,13 +1,7 @@
 # Notes
 
 ## Open questions
-- **May a skip rule look at an earlier answer?** Here it looks only at the answer just given. To branch on an earlier answer, a designer gives each branch its own copy of the questions in between.
-- **Should an overlong questionnaire open?** SPEC.md gives the conditions for opening, and length isn't among them. So the report flags it, and it opens.
-- **Is a refusal a "collected" answer, for a quote?** Here it is, since any question may be refused. The quote then reads "(refused)".
 - **Should a question be asked again when the answer that it quotes is corrected?** Here it isn't. Its answer stands for as long as it's on the respondent's path. So an answer to "How long did you work at home?" still counts once the place is corrected to the office.
-- **Should an admin be able to act as anyone?** Here they can, by issuing that account a token and using it. That's also the only way to finish the interviews of someone who has left. The alternative is to send tokens straight to their owners, and add a way to hand an interview over.
-- **Should small counts be hidden?** Here they aren't, so an analyst who counts just before and after one interview learns its answers, though not its respondent's code. The alternative is to release counts in batches.
-- **Is the number of drafts or interviews a secret?** Here ids go up by one, so their gaps show it to anyone who's signed in. Random ids would hide it.
 
 ## Rules that must always hold
 1. A questionnaire opens only if every question can be reached and every route ends.
@@ -20,17 +14,20 @@
 
 ## Other rules
 - The service is for one survey organization. Any designer may replace any draft, and the last to save wins. Any analyst may count any open questionnaire.
-- An account has one role, which never changes. An admin's own token can't design, interview or count.
+- An account has one role, which never changes. An admin's own token can't design, interview or count, but an admin may issue any account a token and use it. That's how to finish the interviews of someone who has left.
 - A token that ends while a request is still arriving gets that request refused. One whose transaction has already begun may finish.
 - A draft is refused with 400 if a key is used twice, or a rule or a quote names no question. It may have any other flaw until it's opened.
-- Any question may be refused, so a refusal's route counts for reachability, loops, quotes and times. A refused question takes its full seconds.
+- A skip rule looks only at the answer just given. The owner wants rules that look at earlier answers, as a later change. Until then, each branch needs its own copy of the questions in between.
+- Any question may be refused, so a refusal's route counts for reachability, loops, quotes and times. A refused question takes its full seconds, and is a collected answer for a quote.
 - A loop is an endless route even if it has a way out. A loop or a quote in unreachable questions is only reported once they can be reached.
 - Of routes that tie for shortest or longest, the check gives the one that takes the earlier choice where they part.
 - Braces in a question's text always make a quote, and a label can't have any.
+- An overlong questionnaire opens, and its check flags it.
 - Opening a questionnaire that's already open succeeds, and changes nothing. Nothing can be closed or deleted.
 - A respondent's code is compared exactly, and a new one can't begin or end with any kind of space, control character or invisible one. It's unique within a questionnaire across all interviewers, so a 409 tells one interviewer that another has that respondent.
 - A finished interview can still be corrected, which may leave it unfinished. A correction replaces that question's own answer, and the old value isn't kept.
 - A waiting or stranded answer can't be changed until it's back on the path. A waiting answer's question counts as pending, and a stranded one's as skipped.
 - Unfinished interviews are in the counts. Whether a question is pending goes by the rules from the interview's next question on, whatever answers are waiting.
+- Small counts aren't hidden, though counting before and after one interview shows its answers. Nor are the numbers of drafts and interviews secret.
 - A design can have 2,000,000 bytes, 1,000 questions and 500 choices a question. A question takes 1 to 3,600 seconds, and `max_seconds` is 1 to 10,000,000.
 - A key has 1 to 40 of a-z, 0-9 and _. A question's text can have 2,000 characters, a title or a label 200, and a respondent's code 100.
