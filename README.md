@@ -57,7 +57,7 @@ api "$ana" GET /questionnaires/1/counts                          # both now coun
 
 A list takes `limit`, and `after` with the last page's `next`. A write that's sent again within a day with the same `Idempotency-Key` header isn't done twice, apart from issuing a token. A field with no value is left out of a reply.
 
-**A design** starts at its first question. After each one, the interview goes to the choice's `skip_to`, or on a refusal to `if_refused`, and otherwise to `next`. Each of those is a question's key, or `end`. `{key}` in a question's text quotes the label that was chosen for that question.
+**A design** starts at its first question. After each one, the interview goes to the choice's `skip_to`, or on a refusal to `if_refused`, and otherwise to `next`. Each of those is a question's key, or `end`. `{key}` in a question's text quotes the label that was chosen for that question. If it was refused, the quote reads that question's `refused_label`, which has the limits of any label, or "(refused)" if it has none.
 
 **A check** has `can_open`, the `unreachable` questions, an `endless_route` if there is one, and the `unsafe_quotes`. The first ten of those have a `bypass`, which is a route that misses the quoted question. If every route ends, it also has the `shortest` and `longest`, and `is_overlong` if the longest is over `max_seconds`.
 
@@ -73,7 +73,7 @@ The proofs hold for every design and every route, including those taken by refus
 - **The check (1, 3).** `can_open` is true for exactly those designs. It lists all the unreachable questions and unsafe quotes, and no others. It has an `endless_route` just when there's a loop, and that and each `bypass` are real routes. Otherwise the shortest and longest routes can both be taken, in the times given, every other route's time is between them, and `is_overlong` says whether any is over the limit.
 - **Paths (3, 4).** Given an interview's answers, the ones that it shows as `answers` start at the first question, and each leads by the design's rules to the one after it, and the last to `next` or the end. So a finished interview took one of the routes that the check has timed.
 - **Corrections (5).** A correction changes no other answer, and an answer to a question off the path is refused. In a design that could open, `answers`, `waiting` and `stranded` together show each kept answer once, with its choice or refusal. One that's off the path is `waiting` just when a route from `next` leads to it.
-- **Quotes (2).** The next question has its own words and choices, with each quote replaced by the label of the answer as it now stands, or by "(refused)". In a design that could open, each question that it quotes is among the `answers`.
+- **Quotes (2).** The next question has its own words and choices, with each quote replaced by the label of the answer as it now stands. For a refusal, that's the quoted question's `refused_label`, or else "(refused)". In a design that could open, each question that it quotes is among the `answers`.
 - **Counts (5, 6).** In a design that could open, if the database's totals are right, then each choice's count and `refused` are the numbers of interviews that have that response on their path. `pending` is the number that have no counted answer there and can still reach the question, and `skipped` the number that have none and can't. The four groups add up to the number of interviews.
 - **Routes.** The routes that check, count, show an interview and take an answer reply with just those results, worked out from all the rows that they loaded. An answer that's accepted is among the reply's `answers`, as it was sent.
 

@@ -24,7 +24,7 @@ pub type TimeLimit = Int where 1 <= it <= 10_000_000
 pub data Choice { key: ChoiceKey, label: Label, skip_to: QuestionKey? = none }
 
 // The interview goes on to `next`, unless the choice has a `skip_to`, or the question is refused
-// and has an `if_refused`.
+// and has an `if_refused`. A quote of its refusal reads the `refused_label`.
 pub data Question {
   key: QuestionKey,
   text: Wording,
@@ -32,6 +32,7 @@ pub data Question {
   choices: Choices,
   next: QuestionKey,
   if_refused: QuestionKey? = none,
+  refused_label: Label? = none,
 }
 
 // An interview starts with the first question, and is overlong if it takes over `max_seconds`.

@@ -4,7 +4,7 @@ import server/db
 import server/scenarios
 import server/test_db
 import ./access { Role }
-import ./scenes { add_user, with_server }
+import ./scenes { add_user, open_survey, with_server }
 import ./time_use { survey, survey_with }
 
 with scenarios
@@ -35,6 +35,33 @@ test "a design with a bad key isn't saved, and the reply says where it is" {
     _ = dee.post("/questionnaires", survey)
     expect dee.put("/questionnaires/1", bad).status() == 400
     expect dee.get("/questionnaires/1").text_at("design.questions.1.next") == "hours"
+  })
+}
+
+fn with_refused_label(label: Str) -> Text {
+  survey_with(`"next": "hours"`, `"next": "hours", "refused_label": ` + json.quote(label))
+}
+
+test "a label for a refusal is saved and shown, and changes neither the check nor opening" {
+  with_server(() => {
+    dee = add_user("dee", :designer)
+    longest = "é".repeat(200)
+    (plain, labeled) = (open_survey(dee, survey), open_survey(dee, with_refused_label(longest)))
+    expect not dee.get("/questionnaires/{plain}").contains("refused_label")
+    expect dee.get("/questionnaires/{labeled}").text_at("design.questions.1.refused_label")
+      == longest
+    expect dee.get("/questionnaires/{labeled}/check").body
+      == dee.get("/questionnaires/{plain}/check").body
+  })
+}
+
+test "a label for a refusal has the limits of a choice's label" {
+  with_server(() => {
+    dee = add_user("dee", :designer)
+    for label in ["", " ", `a{`, `a}`, `{worked}`, "x".repeat(201)] {
+      refusal = dee.post("/questionnaires", with_refused_label(label))
+      expect refusal.status() == 400 and refusal.text_at("field") == "questions[1].refused_label"
+    }
   })
 }
 

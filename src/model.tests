@@ -93,6 +93,7 @@ fn draw_rules(edit rng: random.Rng, may_loop: Bool) -> List<Question> {
       }),
       next: draw_stop(edit rng, ahead),
       if_refused: if rng.below(3) == 0 { draw_stop(edit rng, ahead) } else { none },
+      refused_label: if rng.below(2) == 0 { "no answer to {stops[at]}" } else { none },
     }
   })
 
@@ -202,8 +203,9 @@ fn kept_as(design: Design, latest: Latest, wanted: Outcome) -> List<Given> {
 fn read_out(design: Design, latest: Latest, question: Question) -> Next {
   var text: Text = question.text
   for key in walk(design, latest).0 {
-    chosen = find(design, key).choices.first_where(choice => choice.key == latest[key])
-    text = text.replace("\{{key}}", chosen?.label else "(refused)")
+    quoted = find(design, key)
+    chosen = quoted.choices.first_where(choice => choice.key == latest[key])
+    text = text.replace("\{{key}}", chosen?.label else quoted.refused_label else "(refused)")
   }
 
   choices = question.choices.map(choice => Offer { key: choice.key, label: choice.label })

@@ -126,8 +126,8 @@ fn quote(questionnaire: Questionnaire, interview: Interview, key: Str) -> Text {
 
   quoted = questionnaire.number_of(key) else panic("a quote names a question")
   response = interview.responses[quoted] else panic("a quoted answer is collected first")
-  choice = questionnaire.choice_of(quoted, response) else return "(refused)"
-  choice.label
+  if questionnaire.choice_of(quoted, response) is some(choice) { return choice.label }
+  questionnaire.design.questions[quoted].refused_label else "(refused)"
 }
 
 // ## What an interviewer has to be shown
@@ -246,6 +246,6 @@ spec fn filled_in(design: Design, interview: Interview, pieces: [Piece]) -> [u8]
 spec fn quotation(design: Design, interview: Interview, key: [u8]) -> [u8] {
   at = design.questions.find_where(question => question.key == key) else return []
   some(some(response)) = interview.responses.get(at) else return []
-  choice = design.questions[at].choices.get(response) else return "(refused)"
-  choice.label
+  if design.questions[at].choices.get(response) is some(choice) { return choice.label }
+  if design.questions[at].refused_label is some(label) { label } else { "(refused)" }
 }

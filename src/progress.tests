@@ -30,6 +30,13 @@ test "a refusal follows its own rule, and is quoted as one" {
   expect after("worked=yes place", no_rule).next?.text == "How long did you work (refused)?"
 }
 
+test "a refusal is quoted by its own question's label for one, and a choice isn't" {
+  labeled = survey_with(`"if_refused": "traveled"`, `"refused_label": "there"`)
+    .replace(`"seconds": 20`, `"seconds": 20, "refused_label": "that long"`)
+  expect after("worked=yes place", labeled).next?.text == "How long did you work there?"
+  expect after("worked=yes place=home", labeled).next?.text == "How long did you work at home?"
+}
+
 test "a correction strands the branch that it leaves, and keeps what follows it" {
   progress = after("worked=yes place=home hours=full traveled=no cared=no worked=no")
   expect progress.is_finished and progress.next is none
