@@ -1,4 +1,4 @@
-// The survey that most tests use, and a way to make variants of it.
+// The surveys that most tests use, and a way to make variants of the first.
 
 pub const survey: Str = `
   {"title": "Time use", "max_seconds": 120, "questions": [
@@ -22,3 +22,18 @@ pub fn survey_with(original: Str, replacement: Str) -> Text {
   expect survey.count(original) == 1
   survey.replace(original, replacement)
 }
+
+// Two questions quote `place`, and a third quotes one of those.
+pub const quoting_survey: Str = `
+  {"title": "Quotes", "questions": [
+  {"key": "worked", "text": "Did you work?", "seconds": 10, "next": "place",
+   "choices": [{"key": "yes", "label": "Yes"}, {"key": "no", "label": "No", "skip_to": "end"}]},
+  {"key": "place", "text": "Where?", "seconds": 10, "next": "hours", "refused_label": "that place",
+   "choices": [{"key": "home", "label": "home"}, {"key": "office", "label": "the office"}]},
+  {"key": "hours", "text": "How long at {place}?", "seconds": 10, "next": "usual", "choices":
+   [{"key": "short", "label": "under 6 hours"}, {"key": "long", "label": "6 hours or more"}]},
+  {"key": "usual", "text": "Is {hours} usual?", "seconds": 10, "next": "liked",
+   "choices": [{"key": "yes", "label": "Yes"}, {"key": "no", "label": "No"}]},
+  {"key": "liked", "text": "Did you like it at {place}?", "seconds": 10, "next": "end",
+   "choices": [{"key": "yes", "label": "Yes"}, {"key": "no", "label": "No"}]}]}
+  `
