@@ -86,6 +86,13 @@ pub fn Interview.record(edit self, question: Size, response: Size) -> Bool {
   // The response that was just given always counts.
   claim if result { passes(@path, question) }
 
+  // No answer goes on counting as the answer to a question that now reads differently.
+  claim every other, node in @flow.nodes {
+    if other != question and passes(old @path, other) and passes(@path, other) {
+      every quoted in node.quotes { @responses[quoted] == (old @responses)[quoted] }
+    }
+  }
+
   if not @path.has(question) { return false }
   spec before = self
   spec first = @path.find(question) else 0

@@ -1,5 +1,6 @@
 import ./design { Design }
-import ./time_use { survey, survey_with }
+import ./sample_flows { Pick }
+import ./time_use { quoting_survey, survey, survey_with }
 
 // Each step is like "worked=yes", or just a question's key for a refusal.
 fn after(steps: Str, design_text: Str = survey) -> Progress {
@@ -52,4 +53,29 @@ test "a correction that opens a branch asks only what's missing" {
 
   repaired = after("{steps} place=home hours=part")
   expect repaired.is_finished and questions(repaired.answers) == "worked place hours traveled cared"
+}
+
+// This goes by the words alone, which differ for each response in this survey.
+test "an answer counts for the words that were read out, and those aren't read out again" (
+  attempts: List<(Pick, Pick)>,
+) {
+  questionnaire = Questionnaire(json.decode<Design>(quoting_survey))
+  unasked = Interview(questionnaire.flow, List.filled(questionnaire.flow.end(), none))
+  var interview = copy unasked, heard = Map<Text, Text>()
+  whole_interview: List<(Pick, Pick)> = [(0, 0), (1, 0), (2, 0), (3, 0), (4, 0)]
+  for (which, pick) in whole_interview + attempts {
+    if of(questionnaire, interview).next is some(next) {
+      expect heard.get(next.question) != next.text
+      if interview.position() == which % 5 { heard[next.question] = next.text }
+    }
+
+    _ = interview.record(which % 5, pick % 3)
+
+    // Someone who gave the counted answers with no corrections would have heard the same.
+    var direct = copy unasked
+    for question in interview.counted() {
+      expect of(questionnaire, direct).next?.text == heard.get(questionnaire.key_of(question))
+      expect direct.record(question, interview.responses[question] else panic("it's counted"))
+    }
+  }
 }
