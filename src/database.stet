@@ -11,6 +11,8 @@ pub type Migrations {}
 // different keys.
 const path_rule: Sql = embed "path_rule.sql"
 
+const given_for: Sql = embed "given_for.sql"
+
 // At startup the server runs any of these that it hasn't run before. To change a table, add a step
 // at the end, and never edit one that has run.
 pub Migrations is db.Schema {
@@ -106,5 +108,7 @@ pub Migrations is db.Schema {
           check (id <> 1 or token_hash is null)
         """,
     ).ignorable(),
+    // An older build doesn't say what an answer was given for, so it can't save one.
+    db.step("add_answer_given_for", given_for).block_rollback(),
   ]
 }

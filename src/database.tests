@@ -85,7 +85,9 @@ test "a write to the answers alone has to leave the path right" {
       expect not commits(["update answer set choice = {choice} where question = 'worked'"])
     }
 
-    expect not commits(["insert into answer values (1, 'hours', 'full', true)"])
+    expect not commits([
+      "insert into answer values (1, 'hours', 'full', true, '\{\"place\": \"home\"}')",
+    ])
     expect commits(["update answer set choice = 'office' where question = 'place'"])
   })
 }
@@ -104,7 +106,7 @@ test "each interview that a transaction changes is checked" {
 
 test "an answer that's off the path can't be added, changed or moved" {
   with_interview("worked=yes place=home worked=no", () => {
-    expect not commits(["insert into answer values (1, 'mode', 'car', false)"])
+    expect not commits(["insert into answer values (1, 'mode', 'car', false, '\{}')"])
     expect not commits(["update answer set choice = 'office' where question = 'place'"])
     expect not commits(["update answer set question = 'hours' where question = 'place'"])
     expect not commits(["update answer set interview_id = 2 where question = 'place'"])

@@ -1,18 +1,29 @@
 // One respondent's responses, and the path that the skip rules make of them.
-import ./flow { Flow, Route, has_repeat, passes }
+import ./flow { Flow, Node, Route, has_repeat, passes }
 
 // A response is the position of one of its question's exits. The path lists the questions whose
-// responses count, and then the stop where the interview stands.
+// responses count, and then the stop where the interview stands. For each question that has a
+// response, `given_for` has those that its quotes had when it was given, in the order of the
+// quotes.
 pub type Interview {
   pub readonly flow: Flow,
   pub readonly responses: List<Size?>,
+  pub readonly given_for: List<List<Size?>>,
   pub readonly path: List<Size>,
 }
+  claim @given_for.size == @responses.size
   claim are_valid(@flow, @responses) and is_path(@flow, @responses, @path)
 
 spec fn are_valid(flow: Flow, responses: [Size?]) -> Bool {
   responses.size == flow.nodes.size and every question, given in responses {
     if given is some(response) { response < flow.nodes[question].exits.size }
+  }
+}
+
+// These are the responses that the question's quotes have now.
+spec fn are_quoted_now(node: Node, responses: [Size?], given_for: [Size?]) -> Bool {
+  given_for.size == node.quotes.size and every i, quoted in node.quotes {
+    responses.get(quoted) is some(response) and response == given_for[i]
   }
 }
 
@@ -30,17 +41,28 @@ spec fn is_path(flow: Flow, responses: [Size?], stops: [Size]) -> Bool {
     and step(flow, responses, stops[stops.size - 1]) is none
 }
 
-pub fn Interview.new(take flow: Flow, take responses: List<Size?>) -> Interview {
-  require responses.size == flow.nodes.size
+pub fn Interview.begin(take flow: Flow) -> Interview {
+  claim result.flow == old flow
+
+  size = flow.end()
+  Interview(flow, List.filled(size, none), List.filled(size, []))
+}
+
+pub fn Interview.new(
+  take flow: Flow,
+  take responses: List<Size?>,
+  take given_for: List<List<Size?>>,
+) -> Interview {
+  require responses.size == flow.nodes.size and given_for.size == flow.nodes.size
   require every question in 0..responses.size {
     responses[question] is none
       or (responses[question] is some(response) and response < flow.nodes[question].exits.size)
   }
 
-  claim result.flow == flow and result.responses == responses
+  claim result.flow == flow and result.responses == responses and result.given_for == given_for
 
   path = trace_path(flow, responses)
-  Interview { flow, responses, path }
+  Interview { flow, responses, given_for, path }
 }
 
 fn trace_path(flow: Flow, responses: [Size?]) -> List<Size> {
@@ -83,6 +105,12 @@ pub fn Interview.record(edit self, question: Size, response: Size) -> Bool {
     @responses == (old @responses).with_item_at(question, response)
   }
 
+  // It's given for the quoted responses as they now stand, and no other's are rewritten.
+  claim if result {
+    are_quoted_now(@flow.nodes[question], @responses, @given_for[question])
+      and @given_for == (old @given_for).with_item_at(question, @given_for[question])
+  }
+
   // The response that was just given always counts.
   claim if result { passes(@path, question) }
 
@@ -97,6 +125,7 @@ pub fn Interview.record(edit self, question: Size, response: Size) -> Bool {
   spec before = self
   spec first = @path.find(question) else 0
   @responses[question] = response
+  @given_for[question] = @flow.nodes[question].quotes.map(quoted => @responses[quoted])
   @path = trace_path(@flow, @responses)
   proof keeps_its_start(before, @responses, @path, first)
   true

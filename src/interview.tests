@@ -1,9 +1,7 @@
 import ./sample_flows { Pick, Sketches, with_exits }
 
-fn begin(flow: Flow) -> Interview { Interview(flow, List.filled(flow.end(), none)) }
-
 test "a correction leaves a branch, and undoing it brings the branch back" {
-  var interview = begin(with_exits([[1, 2], [3], [3], [4]]))
+  var interview = Interview.begin(with_exits([[1, 2], [3], [3], [4]]))
   expect not interview.record(1, 0)
   for question in [0, 1, 3] { expect interview.record(question, 0) }
   expect interview.path == [0, 1, 3, 4]
@@ -19,13 +17,13 @@ test "the path is the one that a fresh interview with the same responses takes" 
   attempts: List<(Pick, Pick)>,
 ) {
   flow = sketches.flow(may_loop: false)
-  var interview = begin(flow), latest = Map<Size, Size>()
+  var interview = Interview.begin(flow), latest = Map<Size, Size>()
   for (which, pick) in attempts {
     (question, response) = (which % flow.end(), pick % 3)
     if interview.record(question, response) { latest[question] = response }
   }
 
-  var fresh = begin(flow)
+  var fresh = Interview.begin(flow)
   while latest.get(fresh.position()) is some(response) {
     expect fresh.record(fresh.position(), response)
   }

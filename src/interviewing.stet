@@ -73,8 +73,7 @@ fn start(interviewer: Interviewer, edit tx: Tx, new: NewInterview) -> Created<Vi
     values ({new.questionnaire_id}, {new.respondent}, {questionnaire.key_of(0)}) returning *
     """))
 
-  responses: List<Size?> = List.filled(questionnaire.flow.end(), none)
-  Created(view(case, questionnaire, Interview(questionnaire.flow, responses)))
+  Created(view(case, questionnaire, Interview.begin(questionnaire.flow)))
 }
 
 // A saved code may be one that Respondent would refuse, and it still has to be found.
@@ -156,16 +155,39 @@ fn answer(
     fail error.conflict("That question isn't on this respondent's path.", code: "not_on_path")
   }
 
+  given_for = json.AsText(name_quotes(questionnaire, number, interview.given_for[number]))
   tx.execute("""
-    insert into {access.own_answers(interviewer).under_parent(id)} (question, choice, is_counted)
-    values ({question}, {new.choice}, true)
-    on conflict (interview_id, question) do update set choice = excluded.choice
+    insert into {access.own_answers(interviewer).under_parent(id)}
+      (question, choice, given_for, is_counted)
+    values ({question}, {new.choice}, {given_for}, true)
+    on conflict (interview_id, question) do update
+      set choice = excluded.choice, given_for = excluded.given_for, is_counted = true
     """)
   save_path(interviewer, edit tx, id, questionnaire, interview)
   view(case, questionnaire, interview)
 }
 
-data SavedAnswer is Row { question: Text, choice: Text? }
+// The key of each question that's quoted, with its choice, or none for a refusal.
+type SavedQuotes = Map<Text, Text?>
+
+data SavedAnswer is Row { question: Text, choice: Text?, given_for: json.AsText<SavedQuotes> }
+
+fn name_quotes(questionnaire: Questionnaire, question: Size, given_for: [Size?]) -> SavedQuotes {
+  var saved = SavedQuotes()
+  for at, quoted in questionnaire.flow.nodes[question].quotes {
+    response = given_for[at] else panic("a quoted answer is collected first")
+    saved[questionnaire.key_of(quoted)] = questionnaire.choice_of(quoted, response)?.key
+  }
+
+  saved
+}
+
+fn number_quotes(questionnaire: Questionnaire, question: Size, saved: SavedQuotes) -> List<Size?> {
+  questionnaire.flow.nodes[question].quotes.map(quoted => {
+    choice = saved[questionnaire.design.questions[quoted].key]
+    some(questionnaire.response_of(quoted, choice) else panic("a saved quote names a choice"))
+  })
+}
 
 // No saved answer is left out, and no response is made up.
 spec fn are_responses_of(design: Design, rows: [SavedAnswer], responses: [Size?]) -> Bool {
@@ -188,18 +210,20 @@ fn load(interviewer: Interviewer, edit tx: Tx, id: Int, questionnaire: Questionn
   }
 
   rows = tx.all<SavedAnswer>(
-    "select question, choice from {access.own_answers(interviewer)} where interview_id = {id}"
+    "select question, choice, given_for from {access.own_answers(interviewer)} where interview_id = {id}"
   )
 
   var responses: List<Size?> = List.filled(questionnaire.flow.end(), none)
+  var given_for: List<List<Size?>> = List.filled(questionnaire.flow.end(), [])
   for at, saved in rows {
     invariant are_responses_of(questionnaire.design, rows[..at], responses)
 
     (question, response) = questionnaire.saved_response(saved.question, saved.choice)
     responses[question] = response
+    given_for[question] = number_quotes(questionnaire, question, saved.given_for.value)
   }
 
-  Interview(questionnaire.flow, responses)
+  Interview(questionnaire.flow, responses, given_for)
 }
 
 // The path follows from the answers. It's saved beside them so that the database can do the

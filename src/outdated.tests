@@ -1,6 +1,7 @@
 // What happens to an answer when one that its question quotes is corrected.
 import keys
 import server/scenarios { TestClient }
+import server/test_db
 import ./scenes { add_user, answer, answer_all, open_survey, start_interview, with_server }
 import ./time_use { quoting_survey }
 
@@ -22,5 +23,18 @@ test "the hours at home aren't counted as hours at the office" {
     corrected = answer(ivy, 1, "place=office")
     expect ana.get("/questionnaires/1/counts").int_at("questions.2.choices.short") == 0
     expect corrected.text_at("next.text") == "How long at the office?"
+  })
+}
+
+test "an answer is saved with the responses that its question quotes" {
+  with_finished_interview((ivy, _) => {
+    answer_all(ivy, 1, "hours usual=no")
+    expect test_db.rows("select question, given_for from answer order by question") == [
+      ["hours", `{"place": "home"}`],
+      ["liked", `{"place": "home"}`],
+      ["place", `{}`],
+      ["usual", `{"hours": null}`],
+      ["worked", `{}`],
+    ]
   })
 }

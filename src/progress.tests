@@ -5,7 +5,7 @@ import ./time_use { quoting_survey, survey, survey_with }
 // Each step is like "worked=yes", or just a question's key for a refusal.
 fn after(steps: Str, design_text: Str = survey) -> Progress {
   questionnaire = Questionnaire(json.decode<Design>(design_text))
-  var interview = Interview(questionnaire.flow, List.filled(questionnaire.flow.end(), none))
+  var interview = Interview.begin(questionnaire.flow)
   for step in steps.words() {
     (key, choice) = step.cut('=')
     question = questionnaire.number_of(key) else panic("no such question")
@@ -60,8 +60,7 @@ test "an answer counts for the words that were read out, and those aren't read o
   attempts: List<(Pick, Pick)>,
 ) {
   questionnaire = Questionnaire(json.decode<Design>(quoting_survey))
-  unasked = Interview(questionnaire.flow, List.filled(questionnaire.flow.end(), none))
-  var interview = copy unasked, heard = Map<Text, Text>()
+  var interview = Interview.begin(questionnaire.flow), heard = Map<Text, Text>()
   whole_interview: List<(Pick, Pick)> = [(0, 0), (1, 0), (2, 0), (3, 0), (4, 0)]
   for (which, pick) in whole_interview + attempts {
     if of(questionnaire, interview).next is some(next) {
@@ -72,7 +71,7 @@ test "an answer counts for the words that were read out, and those aren't read o
     _ = interview.record(which % 5, pick % 3)
 
     // Someone who gave the counted answers with no corrections would have heard the same.
-    var direct = copy unasked
+    var direct = Interview.begin(questionnaire.flow)
     for question in interview.counted() {
       expect of(questionnaire, direct).next?.text == heard.get(questionnaire.key_of(question))
       expect direct.record(question, interview.responses[question] else panic("it's counted"))

@@ -1,0 +1,74 @@
+// Starts the server on rows that were saved before an answer kept what its question quoted.
+import keys
+import sql
+import server/db { Schema }
+import server/scenarios { TestClient }
+import server/test_db
+import ./database
+import ./main as service
+import ./scenes { add_user, admin, answer, with_token }
+import ./time_use { quoting_survey }
+
+with scenarios
+with Keys, KeyChecks = scenes.server_keys()
+
+const old_steps = 18
+
+// In interview 1 the place was corrected to the office. In 2 it was refused, and then stranded.
+// Interview 3 is on a questionnaire with the same keys, whose `hours` has other quotes.
+const old_interviews: Sql = `
+  do $$ begin
+  insert into interview (interviewer_id, questionnaire_id, respondent, next_question)
+  values (2, 1, 'R1', null), (2, 1, 'R2', null), (2, 2, 'R3', 'usual');
+  insert into answer values
+    (1, 'worked', 'yes', true), (1, 'place', 'office', true), (1, 'hours', 'short', true),
+    (1, 'usual', 'yes', true), (1, 'liked', null, true),
+    (2, 'worked', 'no', true), (2, 'place', null, true), (2, 'hours', 'long', true),
+    (3, 'worked', 'yes', true), (3, 'place', 'home', true), (3, 'hours', 'long', true);
+  update answer set is_counted = false where interview_id = 2 and question <> 'worked';
+  end $$
+  `
+
+// The scene gets the interviewer.
+fn after_upgrade(scene: fn(TestClient)) {
+  first = quoting_survey.replace(`"refused_label": "that place",`, "")
+  second = first.replace("How long at \{place}?", `{worked}{place}, or {worked}`)
+  inserts: List<Sql> = [
+    "insert into account (name, role) values ('ivy', 'interviewer')",
+    "insert into questionnaire (design, title) values ({first}::jsonb, 'A'), ({second}::jsonb, 'B')",
+    "update questionnaire set is_open = true",
+    old_interviews,
+  ]
+
+  test_db.run(service.main, database.Migrations.steps[..old_steps], inserts: inserts, () => {
+    scene(with_token("ivy", admin().post("/accounts/2/token", "").text_at("token")))
+  })
+}
+
+test "old answers count as given for the quoted responses as they stand at the upgrade" {
+  after_upgrade(_ => {
+    expect test_db.rows(
+      "select interview_id, question, given_for from answer where given_for <> '\{}' order by 1, 2"
+    )
+      == [
+        ["1", "hours", `{"place": "office"}`],
+        ["1", "liked", `{"place": "office"}`],
+        ["1", "usual", `{"hours": "short"}`],
+        ["2", "hours", `{"place": null}`],
+        ["3", "hours", `{"place": "home", "worked": "yes"}`],
+      ]
+  })
+}
+
+test "the upgrade changes no path and no count" {
+  after_upgrade(ivy => {
+    finished = ivy.get("/interviews/1")
+    expect finished.json_at("is_finished") == "true" and finished.int_at("answers.size") == 5
+    expect ivy.get("/interviews/3").text_at("next.question") == "usual"
+
+    counts = add_user("ana", :analyst).get("/questionnaires/1/counts")
+    expect counts.int_at("finished") == 2 and counts.int_at("questions.4.refused") == 1
+    expect counts.json_at("questions.2.choices") == `{"short":1,"long":0}`
+    expect answer(ivy, 2, "worked=yes").text_at("next.question") == "usual"
+  })
+}
