@@ -1,16 +1,17 @@
 # Notes
 
 ## Open questions
-- **Should a question be asked again when the answer that it quotes is corrected?** Here it isn't. Its answer stands for as long as it's on the respondent's path. So an answer to "How long did you work at home?" still counts once the place is corrected to the office.
+- **Should an answer say which wording was read out?** Here it's taken as given for the quoted responses that stand when it arrives. So if "How long at home?" is read from one screen while the place is corrected on another, the answer that's then sent counts for the office. The alternative is to send `next`'s text with the answer, and refuse it if that has changed.
 
 ## Rules that must always hold
 1. A questionnaire opens only if every question can be reached and every route ends.
 2. No respondent is asked a question that quotes one they haven't been asked.
 3. No interview is shorter than the shortest route reported, or longer than the longest.
-4. A respondent is asked just the questions that the skip rules give for their answers as they now stand.
-5. A correction loses no other answer, and an answer that it strands is in no count.
+4. A respondent is asked just the questions that the skip rules give for their answers as they now stand, and nobody is asked again a question whose kept answer isn't outdated.
+5. A correction loses no other answer, and an answer that it strands or outdates is in no count.
 6. Each interview counts once for each question, and a skip is never counted as a refusal.
 7. A questionnaire never changes once it's open.
+8. Every answer that's counted was given for the quoted responses as they now stand, whatever has been corrected, and in whatever order.
 
 ## Other rules
 - The service is for one survey organization. Any designer may replace any draft, and the last to save wins. Any analyst may count any open questionnaire.
@@ -25,9 +26,10 @@
 - An overlong questionnaire opens, and its check flags it.
 - Opening a questionnaire that's already open succeeds, and changes nothing. Nothing can be closed or deleted.
 - A respondent's code is compared exactly, and a new one can't begin or end with any kind of space, control character or invisible one. It's unique within a questionnaire across all interviewers, so a 409 tells one interviewer that another has that respondent.
-- A finished interview can still be corrected, which may leave it unfinished. A correction replaces that question's own answer, and the old value isn't kept.
-- A waiting or stranded answer can't be changed until it's back on the path. A waiting answer's question counts as pending, and a stranded one's as skipped.
-- Unfinished interviews are in the counts. Whether a question is pending goes by the rules from the interview's next question on, whatever answers are waiting.
+- A finished interview can still be corrected, which may leave it unfinished. A correction replaces that question's own answer, and the old value is only kept with the answers that quoted it.
+- A waiting or stranded answer can't be changed until it's back on the path. A waiting or outdated answer's question counts as pending, and a stranded one's as skipped.
+- Only a question's own quotes can outdate its answer. If it quotes an answer that's itself outdated, it waits, and returns if that one is given again with the same response.
+- Unfinished interviews are in the counts. Whether a question is pending goes by the rules from the interview's next question on, whatever answers are waiting or outdated.
 - Small counts aren't hidden, though counting before and after one interview shows its answers. Nor are the numbers of drafts and interviews secret.
 - A design can have 2,000,000 bytes, 1,000 questions and 500 choices a question. A question takes 1 to 3,600 seconds, and `max_seconds` is 1 to 10,000,000.
 - A key has 1 to 40 of a-z, 0-9 and _. A question's text can have 2,000 characters, a title or a label 200, and a respondent's code 100.

@@ -10,6 +10,8 @@ With Postgres 14 or later installed, this serves it on a development database:
 
 `stet release` builds it in out/. That program needs `ADMIN_TOKEN` (16 bytes or more) and `DATABASE_URL`, and listens on `HOST` (127.0.0.1) and `PORT` (8080). Set `HOSTS` to any names that it's called by. Several copies can share a database.
 
+**Upgrading from a build with no `outdated` list.** Answers that it saved count as given for the quoted responses as they stand at the upgrade, since nobody can tell otherwise. So the upgrade changes no path and no count, and an answer whose quote had already been corrected goes on counting. Later corrections outdate them like any others. Stop the older copies first, since they can't save an answer afterward, or start again. With 2 million answers, it takes about half a minute.
+
 ## An example
 In a shell with the same `ADMIN_TOKEN`, and on an empty database:
 
@@ -61,7 +63,9 @@ A list takes `limit`, and `after` with the last page's `next`. A write that's se
 
 **A check** has `can_open`, the `unreachable` questions, an `endless_route` if there is one, and the `unsafe_quotes`. The first ten of those have a `bypass`, which is a route that misses the quoted question. If every route ends, it also has the `shortest` and `longest`, and `is_overlong` if the longest is over `max_seconds`.
 
-**An interview** has the `next` question, or `is_finished`, and three lists of answers. `answers` are on the path, and only they count. `waiting` ones lie beyond a question that a correction has opened up, and return without being asked again if the path comes to them. No route ahead leads to the `stranded` ones, but they return if another correction restores their branch.
+**An interview** has the `next` question, or `is_finished`, and four lists of answers. `answers` are on the path, and only they count. `waiting` ones lie beyond a question that a correction has opened up, and return without being asked again if the path comes to them. `outdated` ones are at `next` or beyond it, and are asked again if the path comes to them. No route ahead leads to the `stranded` ones, but they return if another correction restores their branch, unless they're outdated.
+
+**An answer is outdated,** as is a refusal, while any question that its text quotes has a different response from the one that it had when the answer was given. Responses are compared by choice key, and a refusal is one more. An outdated answer is kept, but it's in no count and leads nowhere. It can be replaced, even by the same choice, only when its question is `next`. If the quoted answers are corrected back before then, it returns without being asked again.
 
 **Counts** put each interview in one of four groups for each question: `answered` (split up in `choices`), `refused`, `pending` if some route may still lead it there, and `skipped` if none can.
 

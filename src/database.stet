@@ -12,6 +12,7 @@ pub type Migrations {}
 const path_rule: Sql = embed "path_rule.sql"
 
 const given_for: Sql = embed "given_for.sql"
+const outdated_rule: Sql = embed "outdated_rule.sql"
 
 // At startup the server runs any of these that it hasn't run before. To change a table, add a step
 // at the end, and never edit one that has run.
@@ -110,5 +111,20 @@ pub Migrations is db.Schema {
     ).ignorable(),
     // An older build doesn't say what an answer was given for, so it can't save one.
     db.step("add_answer_given_for", given_for).block_rollback(),
+    db.step("path_stops_at_outdated_answer", outdated_rule),
+    // An answer that counts may be corrected, for the same quoted responses. Any other can only be
+    // replaced by one that counts, and that's given for different ones.
+    db_rules.on_update(
+      "answer_is_corrected_or_asked_again",
+      "answer",
+      """
+        new.interview_id = old.interview_id and new.question = old.question and case
+          when new.given_for <> old.given_for then not old.is_counted and new.is_counted
+          when new.choice is distinct from old.choice then old.is_counted and new.is_counted
+          else true
+        end
+        """,
+    ),
+    db_rules.drop("answer_changes_on_path"),
   ]
 }

@@ -11,8 +11,8 @@ pub type Interview {
   pub readonly given_for: List<List<Size?>>,
   pub readonly path: List<Size>,
 }
-  claim @given_for.size == @responses.size
-  claim are_valid(@flow, @responses) and is_path(@flow, @responses, @path)
+  claim are_valid(@flow, @responses) and @given_for.size == @responses.size
+  claim is_path(@flow, @responses, @given_for, @path)
 
 spec fn are_valid(flow: Flow, responses: [Size?]) -> Bool {
   responses.size == flow.nodes.size and every question, given in responses {
@@ -27,18 +27,19 @@ spec fn are_quoted_now(node: Node, responses: [Size?], given_for: [Size?]) -> Bo
   }
 }
 
-// Where the response to a question leads, or none if it has none.
-spec fn step(flow: Flow, responses: [Size?], from: Int) -> Size? {
+// Where the response to a question leads, or none if it has none or that's outdated.
+spec fn step(flow: Flow, responses: [Size?], given_for: [List<Size?>], from: Int) -> Size? {
   node = try flow.nodes.get(from)
+  if not are_quoted_now(node, responses, try given_for.get(from)) { return none }
   node.exits.get(try (try responses.get(from)))
 }
 
 // It begins at the first question, and follows each response until there's none to follow.
-spec fn is_path(flow: Flow, responses: [Size?], stops: [Size]) -> Bool {
+spec fn is_path(flow: Flow, responses: [Size?], given_for: [List<Size?>], stops: [Size]) -> Bool {
   stops.size > 0
     and stops[0] == 0
-    and (every i in 1..stops.size { step(flow, responses, stops[i - 1]) == stops[i] })
-    and step(flow, responses, stops[stops.size - 1]) is none
+    and (every i in 1..stops.size { step(flow, responses, given_for, stops[i - 1]) == stops[i] })
+    and step(flow, responses, given_for, stops[stops.size - 1]) is none
 }
 
 pub fn Interview.begin(take flow: Flow) -> Interview {
@@ -61,18 +62,25 @@ pub fn Interview.new(
 
   claim result.flow == flow and result.responses == responses and result.given_for == given_for
 
-  path = trace_path(flow, responses)
+  path = trace_path(flow, responses, given_for)
   Interview { flow, responses, given_for, path }
 }
 
-fn trace_path(flow: Flow, responses: [Size?]) -> List<Size> {
-  proved require are_valid(flow, responses)
-  claim is_path(flow, responses, result)
+fn quoted_responses(node: Node, responses: [Size?]) -> List<Size?> {
+  claim are_quoted_now(node, responses, result)
+
+  node.quotes.map(quoted => responses[quoted])
+}
+
+fn trace_path(flow: Flow, responses: [Size?], given_for: [List<Size?>]) -> List<Size> {
+  proved require are_valid(flow, responses) and given_for.size == responses.size
+  claim is_path(flow, responses, given_for, result)
 
   var path: List<Size> = [0], at: Size = 0
   while at != flow.end() and responses[at] is some(response) {
     invariant path.size > 0 and path[0] == 0 and path[path.size - 1] == at
 
+    if given_for[at] != quoted_responses(flow.nodes[at], responses) { break }
     if path.size > flow.end() { panic("an open questionnaire has no loop") }
     at = flow.nodes[at].exits[response]
     path.push(at)
@@ -91,6 +99,12 @@ pub fn Interview.counted(self) -> [Size] {
   }
 
   @path[..@path.size - 1]
+}
+
+// It has a response, and a question that it quotes now has another than it was given for.
+pub fn Interview.is_outdated(self, question: Size) -> Bool {
+  @responses[question] is not none
+    and @given_for[question] != quoted_responses(@flow.nodes[question], @responses)
 }
 
 // Answers the next question, or corrects an earlier one. Returns false for any other.
@@ -125,15 +139,21 @@ pub fn Interview.record(edit self, question: Size, response: Size) -> Bool {
   spec before = self
   spec first = @path.find(question) else 0
   @responses[question] = response
-  @given_for[question] = @flow.nodes[question].quotes.map(quoted => @responses[quoted])
-  @path = trace_path(@flow, @responses)
-  proof keeps_its_start(before, @responses, @path, first)
+  @given_for[question] = quoted_responses(@flow.nodes[question], @responses)
+  @path = trace_path(@flow, @responses, @given_for)
+  proof keeps_its_start(before, @responses, @given_for, @path, first)
   true
 }
 
 // Two paths run together for as long as the responses along them agree.
-proof fn keeps_its_start(before: Interview, responses: [Size?], path: [Size], steps: Int) {
-  require is_path(before.flow, responses, path) and 0 <= steps < before.path.size
+proof fn keeps_its_start(
+  before: Interview,
+  responses: [Size?],
+  given_for: [List<Size?>],
+  path: [Size],
+  steps: Int,
+) {
+  require is_path(before.flow, responses, given_for, path) and 0 <= steps < before.path.size
   require every i in 0..steps {
     responses.get(before.path[i]) == before.responses.get(before.path[i])
   }
@@ -141,7 +161,9 @@ proof fn keeps_its_start(before: Interview, responses: [Size?], path: [Size], st
   claim steps < path.size and path[steps] == before.path[steps]
   decreases steps
 
-  if steps > 0 { keeps_its_start(before, responses, path, steps - 1) }
+  if steps > 0 {
+    keeps_its_start(before, responses, given_for, path, steps - 1)
+  }
 }
 
 // ## What can't happen to a respondent

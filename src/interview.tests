@@ -12,20 +12,31 @@ test "a correction leaves a branch, and undoing it brings the branch back" {
   expect interview.record(0, 0) and interview.path == [0, 1, 3, 4]
 }
 
-test "the path is the one that a fresh interview with the same responses takes" (
+test "the path is a fresh interview's with the same responses, as far as one that's outdated" (
   sketches: Sketches,
   attempts: List<(Pick, Pick)>,
 ) {
   flow = sketches.flow(may_loop: false)
   var interview = Interview.begin(flow), latest = Map<Size, Size>()
+  var at_the_time = Map<Size, Map<Size, Size>>()
   for (which, pick) in attempts {
     (question, response) = (which % flow.end(), pick % 3)
-    if interview.record(question, response) { latest[question] = response }
+    if interview.record(question, response) {
+      latest[question] = response
+      at_the_time[question] = latest
+    }
   }
 
   var fresh = Interview.begin(flow)
   while latest.get(fresh.position()) is some(response) {
-    expect fresh.record(fresh.position(), response)
+    question = fresh.position()
+    if flow.nodes[question].quotes.any(
+      quoted => at_the_time[question].get(quoted) != latest.get(quoted)
+    ) {
+      break
+    }
+
+    expect fresh.record(question, response)
   }
 
   expect fresh.path == interview.path

@@ -7,15 +7,18 @@ import sim
 import server/scenarios
 import ./design { Choice, Design, Question }
 import ./scenes { add_user, answer, open_survey, start_interview, with_server }
-import ./time_use { survey }
+import ./time_use { quoting_survey, survey }
 
 with scenarios
 with Keys, KeyChecks = scenes.server_keys()
 
 const refusal: Str = ""
 
-// A respondent's latest choice for each question that they were ever asked.
-type Latest = Map<Text, Text>
+// A choice, and all of the respondent's choices at the time that it was given.
+data Kept { choice: Text, at_the_time: Map<Text, Text> }
+
+// A respondent's latest answer to each question that they were ever asked.
+type Latest = Map<Text, Kept>
 
 fn find(design: Design, key: Str) -> Question {
   design.questions.first_where(question => question.key == key) else panic("no such question")
@@ -31,12 +34,19 @@ fn responses(question: Question) -> List<Text> {
   question.choices.map(choice => "{choice.key}") + [copy refusal]
 }
 
+fn is_outdated(design: Design, latest: Latest, key: Str) -> Bool {
+  latest[key].at_the_time.any(
+    (other, choice) => find(design, key).text.contains("\{{other}}")
+      and latest[other].choice != choice
+  )
+}
+
 // The questions that were asked, and the one to ask next, or "end".
 fn walk(design: Design, latest: Latest) -> (List<Text>, Text) {
   var asked = List<Text>(), at: Text = design.questions[0].key
-  while latest.get(at) is some(choice) {
+  while latest.get(at) is some(kept) and not is_outdated(design, latest, at) {
     asked.push(at)
-    at = leads_to(find(design, at), choice)
+    at = leads_to(find(design, at), kept.choice)
   }
 
   (asked, at)
@@ -148,6 +158,7 @@ data View is Json {
   next: Next?,
   answers: List<Given>,
   waiting: List<Given>,
+  outdated: List<Given>,
   stranded: List<Given>,
 }
 
@@ -183,12 +194,12 @@ fn outcome(design: Design, latest: Latest, key: Str) -> Outcome {
     return if may_come_to(design, next, key) { :pending } else { :skipped }
   }
 
-  if latest[key] == refusal { :refused } else { :chose(latest[key]) }
+  if latest[key].choice == refusal { :refused } else { :chose(latest[key].choice) }
 }
 
 fn given(latest: Latest, key: Str) -> Given {
-  refused = latest[key] == refusal
-  Given { question: key, choice: if refused { none } else { latest[key] }, refused }
+  refused = latest[key].choice == refusal
+  Given { question: key, choice: if refused { none } else { latest[key].choice }, refused }
 }
 
 fn kept_as(design: Design, latest: Latest, wanted: Outcome) -> List<Given> {
@@ -204,7 +215,7 @@ fn read_out(design: Design, latest: Latest, question: Question) -> Next {
   var text: Text = question.text
   for key in walk(design, latest).0 {
     quoted = find(design, key)
-    chosen = quoted.choices.first_where(choice => choice.key == latest[key])
+    chosen = quoted.choices.first_where(choice => choice.key == latest[key].choice)
     text = text.replace("\{{key}}", chosen?.label else quoted.refused_label else "(refused)")
   }
 
@@ -214,11 +225,13 @@ fn read_out(design: Design, latest: Latest, question: Question) -> Next {
 
 fn view_of(design: Design, latest: Latest) -> View {
   (asked, next) = walk(design, latest)
+  ahead = kept_as(design, latest, :pending)
   View {
     is_finished: next == "end",
     next: if next == "end" { none } else { read_out(design, latest, find(design, next)) },
     answers: asked.map(key => given(latest, key)),
-    waiting: kept_as(design, latest, :pending),
+    waiting: ahead.filter(each => not is_outdated(design, latest, each.question)),
+    outdated: ahead.filter(each => is_outdated(design, latest, each.question)),
     stranded: kept_as(design, latest, :skipped),
   }
 }
@@ -321,7 +334,8 @@ fn compare_interviews(id: Int, design: Design, steps: Int, edit rng: random.Rng)
       continue
     }
 
-    respondents[who][question.key] = choice
+    at_the_time = Map.of_pairs(respondents[who].map((key, kept) => (key, kept.choice)))
+    respondents[who][question.key] = Kept { choice, at_the_time }
     view = view_of(design, respondents[who])
     expect json.decode<View>(reply.body) == view
     expect json.decode<Totals>(ana.get("/questionnaires/{id}/counts").body)
@@ -345,6 +359,18 @@ test "paths and counts match the model after every answer and correction" {
     expect views.any(view => view.stranded.size >= 3)
     expect views.any(view => not view.waiting.is_empty())
     expect views.any(view => view.next?.text == "How long did you work at the office?")
+  })
+}
+
+test "outdated answers match the model, where one quote depends on another" {
+  set_time_limit(120s)
+  with_server(() => {
+    id = open_survey(add_user("dee", :designer), quoting_survey)
+    var rng = random.new(1)
+    views = compare_interviews(id, json.decode<Design>(quoting_survey), 200, edit rng)
+    expect views.any(view => view.outdated.size == 2 and view.waiting.size == 1)
+    expect views.any(view => view.outdated.any(each => each.refused))
+    expect views.any(view => view.stranded.size == 4)
   })
 }
 

@@ -14,13 +14,15 @@ pub data Option { key: Text, label: Text }
 pub data Prompt { question: Text, text: Text, choices: List<Option> }
 pub data Answer { question: Text, choice: Text?, refused: Bool }
 
-// Only `answers` count. A correction took the others off the path. Those that are `waiting` lie
-// beyond `next`, and count again if the path comes to them, but no route leads to the `stranded`.
+// Only `answers` count. A correction took the others off the path. If the path comes to them, those
+// that are `waiting` count again, and the `outdated` are asked again, since an answer that their
+// question quotes has changed. No route leads to the `stranded`.
 pub data Progress {
   is_finished: Bool,
   next: Prompt?,
   answers: List<Answer>,
   waiting: List<Answer>,
+  outdated: List<Answer>,
   stranded: List<Answer>,
 }
 
@@ -73,6 +75,7 @@ pub fn of(questionnaire: Questionnaire, interview: Interview) -> Progress {
     next: if is_finished { none } else { prompt(questionnaire, interview) },
     answers: interview.counted().map(question => answer(questionnaire, interview, question)),
     waiting: [],
+    outdated: [],
     stranded: [],
   }
 
@@ -82,7 +85,14 @@ pub fn of(questionnaire: Questionnaire, interview: Interview) -> Progress {
     invariant shows_those_before(design, interview, progress.stranded, false, question)
 
     if response is none or interview.counted().has(question) { continue }
-    edit kept = if is_ahead[question] { progress.waiting } else { progress.stranded }
+    edit kept = if not is_ahead[question] {
+      progress.stranded
+    } else if interview.is_outdated(question) {
+      progress.outdated
+    } else {
+      progress.waiting
+    }
+
     kept.push(answer(questionnaire, interview, question))
   }
 
