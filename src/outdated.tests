@@ -1,6 +1,7 @@
 // What happens to an answer when one that its question quotes is corrected.
 import keys
-import server/scenarios { TestClient }
+import tasks
+import server/scenarios { Reply, TestClient, kill }
 import server/test_db
 import ./scenes { add_user, answer, answer_all, open_survey, start_interview, with_server }
 import ./time_use { quoting_survey }
@@ -16,6 +17,34 @@ fn with_finished_interview(scene: fn(TestClient, TestClient)) {
     answer_all(ivy, 1, "worked=yes place=home hours=short usual=yes liked")
     scene(ivy, add_user("ana", :analyst))
   })
+}
+
+// The next question's words, and the questions in `answers`, `waiting`, `outdated` and `stranded`.
+fn standing(reply: Reply) -> List<Text> {
+  next: Text = if reply.json_at("is_finished") == "true" {
+    "end"
+  } else {
+    reply.text_at("next.text")
+  }
+
+  [next] + ["answers", "waiting", "outdated", "stranded"].map(
+    list => List
+      .filled_by(reply.int_at("{list}.size"), at => reply.text_at("{list}.{at}.question"))
+      .join(" ")
+  )
+}
+
+// Each question's answered, refused, skipped and pending counts, as four digits.
+fn outcomes(analyst: TestClient) -> Text {
+  counts = analyst.get("/questionnaires/1/counts")
+  List
+    .filled_by(
+      5,
+      at => ["answered", "refused", "skipped", "pending"]
+        .map(name => counts.json_at("questions.{at}.{name}"))
+        .join(""),
+    )
+    .join(" ")
 }
 
 test "the hours at home aren't counted as hours at the office" {
@@ -36,5 +65,95 @@ test "an answer is saved with the responses that its question quotes" {
       ["usual", `{"hours": null}`],
       ["worked", `{}`],
     ]
+  })
+}
+
+test "a correction outdates each answer and refusal that quotes it, and no other" {
+  with_finished_interview((ivy, ana) => {
+    corrected = answer(ivy, 1, "place=office")
+    expect standing(corrected)
+      == ["How long at the office?", "worked place", "usual", "hours liked", ""]
+    expect corrected.json_at("outdated")
+      == `[{"question":"hours","choice":"short","refused":false},{"question":"liked","refused":true}]`
+    expect ana.get("/questionnaires/1/counts").int_at("finished") == 0
+    expect outcomes(ana) == "1000 1000 0001 0001 0001"
+
+    early = answer(ivy, 1, "liked=yes")
+    expect early.status() == 409 and early.text_at("code") == "not_on_path"
+    expect ivy.get("/interviews/1").body == corrected.body
+  })
+}
+
+test "the same choice counts when it's given again, and then belongs to the new wording" {
+  with_finished_interview((ivy, _) => {
+    answer_all(ivy, 1, "place=office")
+    expect standing(answer(ivy, 1, "hours=short"))
+      == ["Did you like it at the office?", "worked place hours usual", "", "liked", ""]
+    expect standing(answer(ivy, 1, "liked=yes"))
+      == ["end", "worked place hours usual liked", "", "", ""]
+    expect standing(answer(ivy, 1, "place=home"))
+      == ["How long at home?", "worked place", "usual", "hours liked", ""]
+  })
+}
+
+test "a different choice outdates the answers that quote it in turn" {
+  with_finished_interview((ivy, _) => {
+    answer_all(ivy, 1, "place=office")
+    expect standing(answer(ivy, 1, "hours=long"))
+      == ["Is 6 hours or more usual?", "worked place hours", "", "usual liked", ""]
+  })
+}
+
+test "outdated answers outlast a restart, and come back if the correction is undone" {
+  with_finished_interview((ivy, ana) => {
+    finished = ivy.get("/interviews/1").body
+    answer_all(ivy, 1, "place=office")
+    kill()
+    scenarios.start([])
+
+    // The second time, it's the same response, which outdates nothing.
+    for _ in 0..2 {
+      expect answer(ivy, 1, "place=home").body == finished
+      expect outcomes(ana) == "1000 1000 1000 1000 0100"
+      expect ana.get("/questionnaires/1/counts").int_at("questions.2.choices.short") == 1
+    }
+  })
+}
+
+test "an outdated answer that no route leads to is stranded, and is still outdated on its return" {
+  with_finished_interview((ivy, ana) => {
+    corrected = answer(ivy, 1, "place=office").body
+    expect standing(answer(ivy, 1, "worked=no"))
+      == ["end", "worked", "", "", "place hours usual liked"]
+    expect outcomes(ana) == "1000 0010 0010 0010 0010"
+    expect answer(ivy, 1, "worked=yes").body == corrected
+    expect outcomes(ana) == "1000 1000 0001 0001 0001"
+  })
+}
+
+test "a refusal is one more response, for the answers that quote it" {
+  with_finished_interview((ivy, _) => {
+    expect answer(ivy, 1, "place").text_at("next.text") == "How long at that place?"
+    expect answer(ivy, 1, "hours").text_at("next.text") == "Is (refused) usual?"
+    expect answer(ivy, 1, "place").text_at("next.text") == "Is (refused) usual?"
+  })
+}
+
+test "an answer that races the correction of its quote is either outdated or given after it" {
+  with_finished_interview((ivy, ana) => {
+    (corrected, answered) = simulate(
+      only: [],
+      () => tasks.all(() => answer(ivy, 1, "place=office"), () => answer(ivy, 1, "hours=long")),
+    )
+    expect corrected.status() == 200 and answered.status() == 200
+    if answered.text_at("answers.1.choice") == "home" {
+      expect standing(ivy.get("/interviews/1"))
+        == ["How long at the office?", "worked place", "", "hours usual liked", ""]
+      expect outcomes(ana) == "1000 1000 0001 0001 0001"
+    } else {
+      expect standing(ivy.get("/interviews/1"))
+        == ["Is 6 hours or more usual?", "worked place hours", "", "usual liked", ""]
+      expect outcomes(ana) == "1000 1000 1000 0001 0001"
+    }
   })
 }

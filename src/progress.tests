@@ -55,6 +55,20 @@ test "a correction that opens a branch asks only what's missing" {
   expect repaired.is_finished and questions(repaired.answers) == "worked place hours traveled cared"
 }
 
+test "responses are compared by key, even if their labels are the same" {
+  alike = survey_with("at the office", "at home")
+  expect questions(after("worked=yes place=home hours=full place=office", alike).outdated)
+    == "hours"
+}
+
+test "an answer stays outdated until all of its quotes are corrected back" {
+  both = quoting_survey.replace(`Is {hours} usual?`, `Is {hours} usual at {place}?`)
+  steps = "worked=yes place=home hours=short usual=yes place=office hours=long place=home"
+  expect questions(after(steps, both).outdated) == "hours usual"
+  expect questions(after("{steps} hours=long", both).outdated) == "usual"
+  expect questions(after("{steps} hours=short", both).answers) == "worked place hours usual"
+}
+
 // This goes by the words alone, which differ for each response in this survey.
 test "an answer counts for the words that were read out, and those aren't read out again" (
   attempts: List<(Pick, Pick)>,

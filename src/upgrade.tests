@@ -72,3 +72,13 @@ test "the upgrade changes no path and no count" {
     expect answer(ivy, 2, "worked=yes").text_at("next.question") == "usual"
   })
 }
+
+test "a correction after the upgrade outdates old answers like any others" {
+  after_upgrade(ivy => {
+    corrected = answer(ivy, 1, "place=home")
+    expect corrected.text_at("next.text") == "How long at home?"
+    expect corrected.json_at("outdated")
+      == `[{"question":"hours","choice":"short","refused":false},{"question":"liked","refused":true}]`
+    expect answer(ivy, 1, "place=office").json_at("is_finished") == "true"
+  })
+}
