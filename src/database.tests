@@ -3,17 +3,19 @@ import keys
 import server/scenarios
 import server/test_db
 import ./scenes { add_user, answer_all, open_survey, start_interview, with_server }
-import ./time_use { survey }
+import ./time_use { quoting_survey, survey }
 
 with scenarios
 with Keys, KeyChecks = scenes.server_keys()
 
 // Questionnaire 1 is open and 2 is a draft. Interview 1 has these steps, and 2 has none.
-fn with_interview(steps: Str, scene: fn()) {
+fn with_interview(steps: Str, scene: fn()) { with_interview_on(survey, steps, scene) }
+
+fn with_interview_on(design: Str, steps: Str, scene: fn()) {
   with_server(() => {
     (dee, ivy) = (add_user("dee", :designer), add_user("ivy", :interviewer))
-    id = open_survey(dee, survey)
-    _ = dee.post("/questionnaires", survey)
+    id = open_survey(dee, design)
+    _ = dee.post("/questionnaires", design)
     for respondent in ["R1", "R2"] { _ = start_interview(ivy, id, respondent) }
     answer_all(ivy, 1, steps)
     scene()
@@ -47,11 +49,11 @@ test "an interview can only be on an open questionnaire, and starts at its first
   })
 }
 
-// Tries each set of the four answers as the counted ones, with each next question.
-fn expect_only_path(path: [Str], position: Str?) {
-  answered = ["worked", "place", "traveled", "cared"]
-  stops: List<Str?> = ["worked", "place", "hours", "traveled", "mode", "cared", "end", none]
-  for bits in 0..16 {
+// Tries each set of the answers as the counted ones, with each of these questions as the next.
+fn expect_only_path(answered: [Str], unanswered: [Str], path: [Str], position: Str?) {
+  var stops: List<Str?> = ["end", none]
+  for key in answered + unanswered { stops.push(key) }
+  for bits in 0..1 << answered.size {
     counted = answered.filter(key => (bits >> (answered.find(key) else 0)) % 2 == 1)
     for next in stops {
       is_saved = commits([
@@ -67,14 +69,77 @@ fn expect_only_path(path: [Str], position: Str?) {
 test "a stranded answer can't be saved as counted, nor a counted one as stranded" {
   set_time_limit(120s)
   with_interview("worked=yes place traveled=no cared=no worked=no", () => {
-    expect_only_path(["worked", "traveled", "cared"], none)
+    expect_only_path(
+      ["worked", "place", "traveled", "cared"],
+      ["hours", "mode"],
+      ["worked", "traveled", "cared"],
+      none,
+    )
   })
 }
 
 test "a waiting answer can't be saved as counted, nor the next question as another" {
   set_time_limit(120s)
   with_interview("worked=yes place traveled=no cared=no place=home", () => {
-    expect_only_path(["worked", "place"], "hours")
+    expect_only_path(
+      ["worked", "place", "traveled", "cared"],
+      ["hours", "mode"],
+      ["worked", "place"],
+      "hours",
+    )
+  })
+}
+
+const quoting_keys: [Str] = ["worked", "place", "hours", "usual", "liked"]
+const at_home: Str = "worked=yes place=home hours=short usual=yes liked"
+
+test "an outdated answer can't be saved as counted" {
+  set_time_limit(120s)
+  with_interview_on(quoting_survey, "{at_home} place=office", () => {
+    expect_only_path(quoting_keys, [], ["worked", "place"], "hours")
+  })
+}
+
+test "nor can an outdated refusal, and the path can't stop at an answer that isn't outdated" {
+  set_time_limit(120s)
+  with_interview_on(quoting_survey, "{at_home} place hours=short", () => {
+    expect_only_path(quoting_keys, [], ["worked", "place", "hours", "usual"], "liked")
+  })
+}
+
+test "a quoted answer can't be corrected while those that quote it stay counted" {
+  with_interview_on(quoting_survey, at_home, () => {
+    to_office: sql.Statement = "update answer set choice = 'office' where question = 'place'"
+    expect not commits([to_office])
+    expect not commits([
+      to_office,
+      `update answer set given_for = '{"place": "office"}' where given_for ? 'place'`,
+    ])
+    expect commits([
+      to_office,
+      "update answer set is_counted = question in ('worked', 'place')",
+      "update interview set next_question = 'hours' where id = 1",
+    ])
+  })
+}
+
+test "an outdated answer is only replaced when it's next, and for just the responses that it quotes" {
+  with_interview_on(quoting_survey, "{at_home} place=office", () => {
+    expect not commits(["update answer set choice = 'long' where question = 'hours'"])
+    for is_counted in [false, true] {
+      at_office = `{"place": "office"}`
+      expect not commits([
+        "update answer set given_for = {at_office}::jsonb, is_counted = {is_counted} where question = 'liked'",
+      ])
+    }
+
+    for quoted in [`{}`, `{"place": null}`, `{"worked": "yes"}`, `{"place": "office"}`] {
+      is_saved = commits([
+        "update answer set choice = 'long', given_for = {quoted}::jsonb, is_counted = true where question = 'hours'",
+        "update interview set next_question = 'usual' where id = 1",
+      ])
+      expect is_saved == (quoted == `{"place": "office"}`)
+    }
   })
 }
 
