@@ -76,23 +76,25 @@ The proofs hold for every design and every route, including those taken by refus
 - **Opening (1).** Whichever route opens a questionnaire has loaded its design in the same transaction, and in that design every question is reachable, every route ends, and every route to a question passes through each one that it quotes. The route for opening never turns down a draft as unsound if it meets those conditions. Apart from the library's own writes, such as migrations, only the functions listed in src/main.stet write to the database.
 - **The check (1, 3).** `can_open` is true for exactly those designs. It lists all the unreachable questions and unsafe quotes, and no others. It has an `endless_route` just when there's a loop, and that and each `bypass` are real routes. Otherwise the shortest and longest routes can both be taken, in the times given, every other route's time is between them, and `is_overlong` says whether any is over the limit.
 - **Paths (3, 4).** Given an interview's answers, the ones that it shows as `answers` start at the first question, and each leads by the design's rules to the one after it, and the last to `next` or the end. So a finished interview took one of the routes that the check has timed.
-- **Corrections (5).** A correction changes no other answer, and an answer to a question off the path is refused. In a design that could open, `answers`, `waiting` and `stranded` together show each kept answer once, with its choice or refusal. One that's off the path is `waiting` just when a route from `next` leads to it.
+- **Corrections (5).** A correction changes no other answer, nor what that was given for, and an answer to a question off the path is refused. In a design that could open, `answers`, `waiting`, `outdated` and `stranded` together show each kept answer once, with its choice or refusal. One that's off the path is `stranded` just when no route from `next` leads to it, and otherwise it's `outdated` or `waiting`, by whether it's outdated.
+- **Outdated answers (4, 8).** An answer is recorded as given for the responses that its question quotes at that moment. Each of the `answers` was given for those responses as they now stand, and `next` is never a question whose kept answer was. What each was given for is read rightly from the rows that were loaded. Saving it, and the upgrade, are only tested.
 - **Quotes (2).** The next question has its own words and choices, with each quote replaced by the label of the answer as it now stands. For a refusal, that's the quoted question's `refused_label`, or else "(refused)". In a design that could open, each question that it quotes is among the `answers`.
 - **Counts (5, 6).** In a design that could open, if the database's totals are right, then each choice's count and `refused` are the numbers of interviews that have that response on their path. `pending` is the number that have no counted answer there and can still reach the question, and `skipped` the number that have none and can't. The four groups add up to the number of interviews.
-- **Routes.** The routes that check, count, show an interview and take an answer reply with just those results, worked out from all the rows that they loaded. An answer that's accepted is among the reply's `answers`, as it was sent.
+- **Routes.** The routes that check, count, show an interview and take an answer reply with just those results, worked out from all the rows that they loaded. In a design that could open, an answer that's accepted is among the reply's `answers`, as it was sent.
 
 **Where the proofs stop.** They don't see what a SQL statement does, or how a request or a reply is read and written as JSON. So it isn't proved that the rows which are loaded are the right ones, that what was recorded is saved, or that the database's totals are right. Only the function that the proof about opening covers can get rows that may be opened. Any other's write to a questionnaire is checked at run time, and fails if it leaves it open.
 
 ## What the database checks at each commit
 These are checked at run time, whichever route or program writes, and aren't proved. src/database.tests and the scenes send a bad write for each.
-- An interview is on an open questionnaire, and its saved `is_counted` and `next_question` are the path that the design's rules make of its saved answers (4, 5, 6). src/path_rule.sql works that out again, with none of the server's code. It relies on an open design having no loop. An interview that was saved before this check was added is checked at its next change, and `update interview set next_question = next_question` checks them all.
-- An answer is only added or changed while it's on the path, and is never moved or deleted (5).
+- An interview is on an open questionnaire, and its saved `is_counted` and `next_question` are the path that the design's rules make of its saved answers, as far as the first that's outdated (4, 5, 6, 8). src/outdated_rule.sql works that out again, with none of the server's code. It relies on an open design having no loop. An interview that was saved before this check was added is checked at its next change, and `update interview set next_question = next_question` checks them all.
+- An answer is only added or changed while it's on the path, or replaced by one that counts and is given for other quoted responses. It's never moved or deleted, and while it counts, what it was given for can't change (5, 8).
 - A respondent has one interview for a questionnaire. It's never deleted, and keeps its interviewer, questionnaire and respondent (6).
 - A questionnaire starts as a draft, and a statement can't both write a design and open it. An open one is never changed or deleted (7).
 - An account's role never changes.
 
 ## What's only tested
-- The SQL and the JSON, including that the totals leave out the answers that are off their path. A separate model checks the whole server on the time use survey and on random designs: the check, opening, and the interview and the counts after each answer or correction. That also covers which route the check gives in a tie, and that its lists have no repeats.
+- The SQL and the JSON, including that the totals leave out the answers that are off their path. A separate model checks the whole server on two surveys and on random designs: the check, opening, and the interview and the counts after each answer or correction. That also covers which route the check gives in a tie, and that its lists have no repeats.
+- That each counted answer was given to the words that its question now has, through random corrections, and that the upgrade changes no path or count.
 - Roles, and keeping interviewers apart. One test finds each route by itself, including new ones, and tries it as each role. Two more check that no reply to an outsider depends on a draft, or on who another interviewer's respondent is, apart from the 409 for starting a second interview. Gaps in the ids do show how many drafts and interviews there are.
 - That no route serves a token which ended while its request was arriving.
 - That no request panics or gets a 500, on generated requests. Other tests race requests, lose replies, take the database away and restart the server.

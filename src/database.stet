@@ -8,7 +8,7 @@ pub type Migrations {}
 
 // The counts rest on `is_counted` and `next_question`, so the database works them out again. This
 // isn't one of db_rules, which would make all interviews take turns, since it reads two tables by
-// different keys.
+// different keys. outdated_rule.sql has the check that's now in use.
 const path_rule: Sql = embed "path_rule.sql"
 
 const given_for: Sql = embed "given_for.sql"

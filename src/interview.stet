@@ -27,6 +27,12 @@ spec fn are_quoted_now(node: Node, responses: [Size?], given_for: [Size?]) -> Bo
   }
 }
 
+pub spec fn Interview.has_outdated_answer(self, question: Int) -> Bool {
+  0 <= question < @responses.size
+    and @responses[question] is not none
+    and not are_quoted_now(@flow.nodes[question], @responses, @given_for[question])
+}
+
 // Where the response to a question leads, or none if it has none or that's outdated.
 spec fn step(flow: Flow, responses: [Size?], given_for: [List<Size?>], from: Int) -> Size? {
   node = try flow.nodes.get(from)
@@ -103,6 +109,8 @@ pub fn Interview.counted(self) -> [Size] {
 
 // It has a response, and a question that it quotes now has another than it was given for.
 pub fn Interview.is_outdated(self, question: Size) -> Bool {
+  claim result == @has_outdated_answer(question)
+
   @responses[question] is not none
     and @given_for[question] != quoted_responses(@flow.nodes[question], @responses)
 }
@@ -125,8 +133,9 @@ pub fn Interview.record(edit self, question: Size, response: Size) -> Bool {
       and @given_for == (old @given_for).with_item_at(question, @given_for[question])
   }
 
-  // The response that was just given always counts.
-  claim if result { passes(@path, question) }
+  // The response that was just given always counts. Only an unsafe quote of it could outdate an
+  // answer that comes before it.
+  claim if result and @flow.quotes_are_safe() { passes(@path, question) }
 
   // No answer goes on counting as the answer to a question that now reads differently.
   claim every other, node in @flow.nodes {
@@ -141,28 +150,41 @@ pub fn Interview.record(edit self, question: Size, response: Size) -> Bool {
   @responses[question] = response
   @given_for[question] = quoted_responses(@flow.nodes[question], @responses)
   @path = trace_path(@flow, @responses, @given_for)
-  proof keeps_its_start(before, @responses, @given_for, @path, first)
+  prove if @flow.quotes_are_safe() { passes(@path, question) } by {
+    keeps_its_start(before, @responses, @given_for, @path, question, first)
+  }
+
   true
 }
 
-// Two paths run together for as long as the responses along them agree.
+// A path is the same as far as the question that has changed, since nothing before it quotes that.
 proof fn keeps_its_start(
   before: Interview,
   responses: [Size?],
   given_for: [List<Size?>],
   path: [Size],
+  changed: Size,
   steps: Int,
 ) {
-  require is_path(before.flow, responses, given_for, path) and 0 <= steps < before.path.size
-  require every i in 0..steps {
-    responses.get(before.path[i]) == before.responses.get(before.path[i])
+  require before.flow.quotes_are_safe() and is_path(before.flow, responses, given_for, path)
+  require 0 <= steps < before.path.size and every i in 0..steps { before.path[i] != changed }
+  require responses.size == before.responses.size and given_for.size == before.given_for.size
+  require every other in 0..responses.size {
+    if other != changed {
+      responses[other] == before.responses[other] and given_for[other] == before.given_for[other]
+    }
   }
 
   claim steps < path.size and path[steps] == before.path[steps]
   decreases steps
 
   if steps > 0 {
-    keeps_its_start(before, responses, given_for, path, steps - 1)
+    keeps_its_start(before, responses, given_for, path, changed, steps - 1)
+    last = before.path[steps - 1]
+    so_far = Route { stops: before.path[..steps] }
+    prove before.flow.is_route(so_far.stops, 0, last) and not passes(so_far.stops, changed)
+    prove not before.flow.nodes[last].quotes.has(changed)
+    prove step(before.flow, responses, given_for, last) == before.path[steps]
   }
 }
 
@@ -170,6 +192,15 @@ proof fn keeps_its_start(
 
 pub proof fn path_is_a_route(interview: Interview) {
   claim interview.flow.is_route(interview.path, 0, interview.position())
+}
+
+// Each answer that counts was given for the responses that its question now quotes.
+pub proof fn nothing_outdated_counts(interview: Interview, question: Size) {
+  require interview.counted().has(question)
+  claim interview.given_for[question].size == interview.flow.nodes[question].quotes.size
+  claim every i, quoted in interview.flow.nodes[question].quotes {
+    interview.given_for[question][i] == interview.responses[quoted]
+  }
 }
 
 // Whatever has been corrected, each question that the next one quotes has a response that counts.

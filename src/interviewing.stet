@@ -12,6 +12,7 @@ import server/row_ids { Id }
 import server/verbs { Verbs }
 import ./access { Interviewer, Interviews }
 import ./design { ChoiceKey, Design, QuestionKey }
+import ./design_rules
 import ./designing
 import ./interview { Interview }
 import ./progress { Progress }
@@ -116,8 +117,12 @@ fn answer(
 ) -> View {
   // The reply counts the answer that was sent.
   claim if succeeds {
-    any shown in result.progress.value.answers {
-      shown.question == question and shown.choice == new.choice and shown.refused == new.refused
+    any designing.load returned found {
+      if design_rules.is_sound(found.design) {
+        any shown in result.progress.value.answers {
+          shown.question == question and shown.choice == new.choice and shown.refused == new.refused
+        }
+      }
     }
   }
 
@@ -129,6 +134,7 @@ fn answer(
           earlier.path.has(at)
         } else {
           changed.responses.get(at) == earlier.responses.get(at)
+            and changed.given_for.get(at) == earlier.given_for.get(at)
         }
       }
     }
@@ -151,6 +157,7 @@ fn answer(
   )
 
   var interview = load(interviewer, edit tx, id, questionnaire)
+  proof design_rules.soundness_agrees(questionnaire)
   if not interview.record(number, response) {
     fail error.conflict("That question isn't on this respondent's path.", code: "not_on_path")
   }
@@ -182,7 +189,25 @@ fn name_quotes(questionnaire: Questionnaire, question: Size, given_for: [Size?])
   saved
 }
 
+// The keys name the same responses as the numbers, for each of these questions.
+spec fn quotes_agree(
+  design: Design,
+  quotes: [Size],
+  saved: SavedQuotes,
+  given_for: [Size?],
+) -> Bool {
+  every at, quoted in quotes {
+    design.questions.get(quoted) is some(question)
+      and given_for.get(at) is some(some(response))
+      and saved.get(question.key) is some(choice)
+      and question.is_response(response, choice)
+  }
+}
+
 fn number_quotes(questionnaire: Questionnaire, question: Size, saved: SavedQuotes) -> List<Size?> {
+  claim result.size == questionnaire.flow.nodes[question].quotes.size
+  claim quotes_agree(questionnaire.design, questionnaire.flow.nodes[question].quotes, saved, result)
+
   questionnaire.flow.nodes[question].quotes.map(quoted => {
     choice = saved[questionnaire.design.questions[quoted].key]
     some(questionnaire.response_of(quoted, choice) else panic("a saved quote names a choice"))
@@ -201,11 +226,36 @@ spec fn are_responses_of(design: Design, rows: [SavedAnswer], responses: [Size?]
   }
 }
 
+// Each response is given for what was saved with it.
+spec fn are_quotes_of(
+  questionnaire: Questionnaire,
+  rows: [SavedAnswer],
+  responses: [Size?],
+  given_for: [List<Size?>],
+) -> Bool {
+  responses.size == questionnaire.flow.nodes.size
+    and given_for.size == responses.size
+    and every at, node in questionnaire.flow.nodes {
+      if responses[at] is not none {
+        given_for[at].size == node.quotes.size and any saved in rows {
+          saved.question == questionnaire.design.questions[at].key
+            and quotes_agree(
+              questionnaire.design,
+              node.quotes,
+              saved.given_for.value,
+              given_for[at],
+            )
+        }
+      }
+    }
+}
+
 fn load(interviewer: Interviewer, edit tx: Tx, id: Int, questionnaire: Questionnaire) -> Interview {
   claim if succeeds {
     result.flow == questionnaire.flow
       and any Tx.all<SavedAnswer> returned found {
         are_responses_of(questionnaire.design, found, result.responses)
+          and are_quotes_of(questionnaire, found, result.responses, result.given_for)
       }
   }
 
@@ -217,6 +267,7 @@ fn load(interviewer: Interviewer, edit tx: Tx, id: Int, questionnaire: Questionn
   var given_for: List<List<Size?>> = List.filled(questionnaire.flow.end(), [])
   for at, saved in rows {
     invariant are_responses_of(questionnaire.design, rows[..at], responses)
+    invariant are_quotes_of(questionnaire, rows[..at], responses, given_for)
 
     (question, response) = questionnaire.saved_response(saved.question, saved.choice)
     responses[question] = response

@@ -32,11 +32,19 @@ pub fn of(questionnaire: Questionnaire, interview: Interview) -> Progress {
   proved require interview.flow == questionnaire.flow
   spec design = questionnaire.design
   claim shows_the_path(design, interview, result.answers)
-  claim shows_the_rest(design, interview, result.waiting, is_ahead: true)
-  claim shows_the_rest(design, interview, result.stranded, is_ahead: false)
+  claim shows_the_rest(design, interview, result.waiting, :waiting)
+  claim shows_the_rest(design, interview, result.outdated, :outdated)
+  claim shows_the_rest(design, interview, result.stranded, :stranded)
   claim result.is_finished == (result.next is none)
   claim result.is_finished == (interview.position() == design.questions.size)
   claim if result.next is some(next) { asks(design, interview, next) }
+
+  // Nobody is asked again a question whose answer still holds.
+  claim every at, question in design.questions {
+    if result.next is some(next) and next.question == question.key {
+      interview.responses[at] is none or interview.has_outdated_answer(at)
+    }
+  }
 
   // The interviewer is never led off the designer's rules.
   claim follows_the_rules(design, result) by {
@@ -55,6 +63,7 @@ pub fn of(questionnaire: Questionnaire, interview: Interview) -> Progress {
     every at, question in design.questions {
       times_shown(result.answers, question)
           + times_shown(result.waiting, question)
+          + times_shown(result.outdated, question)
           + times_shown(result.stranded, question)
         == Int(interview.responses[at] is not none)
     }
@@ -81,8 +90,9 @@ pub fn of(questionnaire: Questionnaire, interview: Interview) -> Progress {
 
   is_ahead = reach.reachable(interview.flow, interview.position())
   for question, response in interview.responses {
-    invariant shows_those_before(design, interview, progress.waiting, true, question)
-    invariant shows_those_before(design, interview, progress.stranded, false, question)
+    invariant shows_those_before(design, interview, progress.waiting, :waiting, question)
+    invariant shows_those_before(design, interview, progress.outdated, :outdated, question)
+    invariant shows_those_before(design, interview, progress.stranded, :stranded, question)
 
     if response is none or interview.counted().has(question) { continue }
     edit kept = if not is_ahead[question] {
@@ -200,23 +210,31 @@ spec fn shows_the_path(design: Design, interview: Interview, answers: [Answer]) 
     and every at, answer in answers { shows(design, interview, interview.path[at], answer) }
 }
 
-spec fn is_set_aside(interview: Interview, question: Int, is_ahead: Bool) -> Bool {
+// The lists of answers that are off the path.
+spec type Aside = waiting | outdated | stranded
+
+spec fn is_set_aside(interview: Interview, question: Int, list: Aside) -> Bool {
+  is_ahead = interview.flow.can_reach(interview.position(), question)
   interview.responses.get(question) is some(some(_))
     and not passes(interview.path, question)
-    and interview.flow.can_reach(interview.position(), question) == is_ahead
+    and match list {
+      :waiting => is_ahead and not interview.has_outdated_answer(question)
+      :outdated => is_ahead and interview.has_outdated_answer(question)
+      :stranded => not is_ahead
+    }
 }
 
 spec fn shows_those_before(
   design: Design,
   interview: Interview,
   answers: [Answer],
-  is_ahead: Bool,
+  list: Aside,
   limit: Int,
 ) -> Bool {
   shows_each(
     design,
     interview,
-    range_list(0, limit).filter(question => is_set_aside(interview, question, is_ahead)),
+    range_list(0, limit).filter(question => is_set_aside(interview, question, list)),
     answers,
   )
 }
@@ -225,9 +243,9 @@ spec fn shows_the_rest(
   design: Design,
   interview: Interview,
   answers: [Answer],
-  is_ahead: Bool,
+  list: Aside,
 ) -> Bool {
-  shows_those_before(design, interview, answers, is_ahead, design.questions.size)
+  shows_those_before(design, interview, answers, list, design.questions.size)
 }
 
 // The prompt has the next question's own words and choices, with its quotes filled in.

@@ -53,23 +53,23 @@ proof fn each_is_shown_once(
 ) {
   require interview.flow == questionnaire.flow and design_rules.is_sound(questionnaire.design)
   require shows_the_path(questionnaire.design, interview, progress.answers)
-  require shows_the_rest(questionnaire.design, interview, progress.waiting, true)
-  require shows_the_rest(questionnaire.design, interview, progress.stranded, false)
+  require shows_the_rest(questionnaire.design, interview, progress.waiting, :waiting)
+  require shows_the_rest(questionnaire.design, interview, progress.outdated, :outdated)
+  require shows_the_rest(questionnaire.design, interview, progress.stranded, :stranded)
   claim every at, question in questionnaire.design.questions {
     times_shown(progress.answers, question)
         + times_shown(progress.waiting, question)
+        + times_shown(progress.outdated, question)
         + times_shown(progress.stranded, question)
       == Int(interview.responses[at] is not none)
   } by {
-    // The path has no question twice, and the other two lists split what it leaves out.
+    // The path has no question twice, and the other three lists split what it leaves out.
     prove not has_repeat(interview.path)
     shown_on_the_path(questionnaire, interview, progress.answers, at, progress.answers.size)
-    shown_aside(
-      questionnaire, interview, progress.waiting, true, at, questionnaire.design.questions.size,
-    )
-    shown_aside(
-      questionnaire, interview, progress.stranded, false, at, questionnaire.design.questions.size,
-    )
+    size = questionnaire.design.questions.size
+    shown_aside(questionnaire, interview, progress.waiting, :waiting, at, size)
+    shown_aside(questionnaire, interview, progress.outdated, :outdated, at, size)
+    shown_aside(questionnaire, interview, progress.stranded, :stranded, at, size)
   }
 }
 
@@ -96,23 +96,23 @@ proof fn shown_aside(
   questionnaire: Questionnaire,
   interview: Interview,
   answers: [Answer],
-  is_ahead: Bool,
+  list: Aside,
   at: Size,
   limit: Int,
 ) {
   require at < questionnaire.design.questions.size and limit >= 0
-  require shows_those_before(questionnaire.design, interview, answers, is_ahead, limit)
+  require shows_those_before(questionnaire.design, interview, answers, list, limit)
   claim times_shown(answers, questionnaire.design.questions[at])
-    == Int(at < limit and is_set_aside(interview, at, is_ahead))
+    == Int(at < limit and is_set_aside(interview, at, list))
   decreases limit
 
   if limit > 0 {
-    earlier = if is_set_aside(interview, limit - 1, is_ahead) {
+    earlier = if is_set_aside(interview, limit - 1, list) {
       answers[..answers.size - 1]
     } else {
       answers
     }
 
-    shown_aside(questionnaire, interview, earlier, is_ahead, at, limit - 1)
+    shown_aside(questionnaire, interview, earlier, list, at, limit - 1)
   }
 }
