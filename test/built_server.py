@@ -13,6 +13,7 @@ ADMIN = "the admin's token for this script"
 PORTS = [int(os.environ["PORT"]), int(os.environ["PORT"]) + 1]
 MAX_BODY = 2_000_000
 MAX_QUESTIONS = 1000
+LONGEST_KEYS = [letter * 40 for letter in "abcd"]
 
 
 def encode(value):
@@ -135,6 +136,43 @@ def check_longest_correction(designer, interviewer, analyst):
     assert timed(interviewer, "PUT", f"{answers}/0", {"choice": "1"}) == finished
 
 
+def check_most_outdated(designer, interviewer, analyst):
+    """Each question quotes up to 421 before it, so one correction outdates every other answer."""
+    questions = [
+        question(
+            n,
+            "?" + "".join(f"{{{quoted}}}" for quoted in range(min(n, 421))),
+            str(n + 1) if n + 1 < MAX_QUESTIONS else "end",
+            [{"key": key, "label": "x"} for key in LONGEST_KEYS],
+        )
+        for n in range(MAX_QUESTIONS)
+    ]
+
+    path = save_largest(designer, questions)
+    new = {"questionnaire_id": call(designer, "POST", f"{path}/open")["id"], "respondent": "R"}
+    interview = call(interviewer, "POST", "/interviews", new, 201)["id"]
+
+    # A thousand requests of this size would take minutes, so all but the last go straight in.
+    last, (first_key, other_key) = MAX_QUESTIONS - 1, LONGEST_KEYS[:2]
+    fill = f"""
+        insert into answer (interview_id, question, choice, is_counted, given_for)
+        select {interview}, n, '{first_key}', true, (
+          select coalesce(jsonb_object_agg(quoted, '{first_key}'::text), '{{}}')
+          from generate_series(0, least(n, 421) - 1) as quoted)
+        from generate_series(0, {last} - 1) as n;
+        update interview set next_question = '{last}' where id = {interview}"""
+    subprocess.run(["psql", os.environ["DATABASE_URL"], "--quiet", "--command", fill], check=True)
+
+    answers = f"/interviews/{interview}/answers"
+    finished = timed(interviewer, "PUT", f"{answers}/{last}", {"choice": first_key})
+    assert finished["is_finished"]
+    assert timed(interviewer, "PUT", f"{answers}/0", {"choice": other_key})["outdated"] == finished["answers"][1:]
+    counts = timed(analyst, "GET", f"{path}/counts")["questions"]
+    assert [each["pending"] for each in counts] == [0] + [1] * last
+    assert timed(interviewer, "PUT", f"{answers}/0", {"choice": first_key}) == finished
+    assert timed(interviewer, "GET", f"/interviews/{interview}") == finished
+
+
 def check_busy_survey(designer, interviewer, analyst):
     """Interviews are answered and corrected at once on both copies, while an analyst counts."""
     size, respondents = 12, 64
@@ -179,4 +217,5 @@ with server(PORTS[0]), server(PORTS[1]):
     check_most_rules(*users)
     check_most_quotes(users[0])
     check_longest_correction(*users)
+    check_most_outdated(*users)
     check_busy_survey(*users)
