@@ -183,8 +183,9 @@ proof fn keeps_its_start(
     last = before.path[steps - 1]
     so_far = Route { stops: before.path[..steps] }
     prove before.flow.is_route(so_far.stops, 0, last) and not passes(so_far.stops, changed)
+
+    // That route would bypass the quote.
     prove not before.flow.nodes[last].quotes.has(changed)
-    prove step(before.flow, responses, given_for, last) == before.path[steps]
   }
 }
 
