@@ -10,7 +10,7 @@ With Postgres 14 or later installed, this serves it on a development database:
 
 `stet release` builds it in out/. That program needs `ADMIN_TOKEN` (16 bytes or more) and `DATABASE_URL`, and listens on `HOST` (127.0.0.1) and `PORT` (8080). Set `HOSTS` to any names that it's called by. Several copies can share a database.
 
-**Upgrading from a build with no `outdated` list.** Answers that it saved count as given for the quoted responses as they stand at the upgrade, since nobody can tell otherwise. So the upgrade changes no path and no count, and an answer whose quote had already been corrected goes on counting. Later corrections outdate them like any others. Stop the older copies first, since they can't save an answer afterward, or start again. With 2 million answers, it takes about half a minute.
+**Upgrading from a build with no `outdated` list.** Answers that it saved count as given for the quoted responses as they stand at the upgrade, since nobody can tell otherwise. So the upgrade changes no path and no count, and an answer whose quote had already been corrected goes on counting. Later corrections outdate them like any others. Stop the older copies first, since they can't save an answer afterward, or start again. With 2 million answers, it takes about half a minute. A request from before it that's repeated with its `Idempotency-Key` gets its first reply, which has no `outdated`.
 
 ## An example
 In a shell with the same `ADMIN_TOKEN`, and on an empty database:
@@ -77,7 +77,7 @@ The proofs hold for every design and every route, including those taken by refus
 - **The check (1, 3).** `can_open` is true for exactly those designs. It lists all the unreachable questions and unsafe quotes, and no others. It has an `endless_route` just when there's a loop, and that and each `bypass` are real routes. Otherwise the shortest and longest routes can both be taken, in the times given, every other route's time is between them, and `is_overlong` says whether any is over the limit.
 - **Paths (3, 4).** Given an interview's answers, the ones that it shows as `answers` start at the first question, and each leads by the design's rules to the one after it, and the last to `next` or the end. So a finished interview took one of the routes that the check has timed.
 - **Corrections (5).** A correction changes no other answer, nor what that was given for, and an answer to a question off the path is refused. In a design that could open, `answers`, `waiting`, `outdated` and `stranded` together show each kept answer once, with its choice or refusal. One that's off the path is `stranded` just when no route from `next` leads to it, and otherwise it's `outdated` or `waiting`, by whether it's outdated.
-- **Outdated answers (4, 8).** An answer is recorded as given for the responses that its question quotes at that moment. Each of the `answers` was given for those responses as they now stand, and `next` is never a question whose kept answer was. What each was given for is read rightly from the rows that were loaded. Saving it, and the upgrade, are only tested.
+- **Outdated answers (4, 8).** An answer is recorded as given for the responses that its question quotes at that moment. Each of the `answers` was given for those responses as they now stand, and if `next` has a kept answer, that one is outdated. What each was given for is just what the loaded rows say. Saving it, and the upgrade, are only tested.
 - **Quotes (2).** The next question has its own words and choices, with each quote replaced by the label of the answer as it now stands. For a refusal, that's the quoted question's `refused_label`, or else "(refused)". In a design that could open, each question that it quotes is among the `answers`.
 - **Counts (5, 6).** In a design that could open, if the database's totals are right, then each choice's count and `refused` are the numbers of interviews that have that response on their path. `pending` is the number that have no counted answer there and can still reach the question, and `skipped` the number that have none and can't. The four groups add up to the number of interviews.
 - **Routes.** The routes that check, count, show an interview and take an answer reply with just those results, worked out from all the rows that they loaded. In a design that could open, an answer that's accepted is among the reply's `answers`, as it was sent.
