@@ -1,27 +1,35 @@
 # Notes
 
 ## Open questions
-- **Should an answer say which wording was read out?** Here it's taken as given for the quoted responses that stand when it arrives. So if "How long at home?" is read from one screen while the place is corrected on another, the answer that's then sent counts for the office. The alternative is to send `next`'s text with the answer, and refuse it if that has changed.
+- **Is a `next` that nothing uses a link?** That's one whose question has a `skip_to` for each choice, an `if_refused`, and either no `ask_if` or an `otherwise`. It has never made a loop, and designs with no `ask_if` keep their answers, so here it's no link, and it puts no condition in play either. Counting it for `too_many_conditions` would only refuse more drafts.
+- **Does a loop that no link from the first question leads to count as one?** It has never been an `endless_route`, so here such a draft has no loop: it's checked with its conditions, and can get `too_many_conditions`. It can't open either way.
 
 ## Rules that must always hold
 1. A questionnaire opens only if every question can be reached and every route ends.
 2. No respondent is asked a question that quotes one they haven't been asked.
 3. No interview is shorter than the shortest route reported, or longer than the longest.
-4. A respondent is asked just the questions that the skip rules give for their answers as they now stand, and nobody is asked again a question whose kept answer isn't outdated.
+4. A respondent is asked just the questions that the skip rules and each `ask_if` give for their answers as they now stand, and nobody is asked again a question whose kept answer isn't outdated.
 5. A correction loses no other answer, and an answer that it strands or outdates is in no count.
 6. Each interview counts once for each question, and a skip is never counted as a refusal.
 7. A questionnaire never changes once it's open.
 8. Every answer that's counted was given for the quoted responses as they now stand, whatever has been corrected, and in whatever order.
+9. No respondent is asked a question, or has an answer to it counted, while its `ask_if` fails on their counted answers.
+10. The check is exact: without a loop, every route that it reports can be taken, and it overlooks none.
+11. An interview is pending at a question just when it has no counted answer there, and can still be asked it.
 
 ## Other rules
 - The service is for one survey organization. Any designer may replace any draft, and the last to save wins. Any analyst may count any open questionnaire.
 - An account has one role, which never changes. An admin's own token can't design, interview or count, but an admin may issue any account a token and use it. That's how to finish the interviews of someone who has left.
 - A token that ends while a request is still arriving gets that request refused. One whose transaction has already begun may finish.
 - A draft is refused with 400 if a key is used twice, or a rule or a quote names no question. It may have any other flaw until it's opened.
-- A skip rule looks only at the answer just given. The owner wants rules that look at earlier answers, as a later change. Until then, each branch needs its own copy of the questions in between.
+- A condition may name a question that comes later, or on another branch. It then never holds.
+- Conditions have the same responses whatever the order of their `choices`, and a choice that's listed twice counts once. An `ask_if` is shown as it was sent.
+- `too_many_conditions` names the first such question in the list, even an unreachable one.
+- With a loop, the check's routes follow links, so they include a question that they leave by its `otherwise`.
+- An answer is taken as given for the quoted responses that stand when it arrives. It needn't say which wording was read out, since an interview has one interviewer.
 - Any question may be refused, so a refusal's route counts for reachability, loops, quotes and times. A refused question takes its full seconds, and is a collected answer for a quote.
 - A loop is an endless route even if it has a way out. A loop or a quote in unreachable questions is only reported once they can be reached.
-- Of routes that tie for shortest or longest, the check gives the one that takes the earlier choice where they part.
+- A `bypass` asks as few questions as any does. Of routes that tie for that, or for shortest or longest, the check gives the one whose responses come first, with a refusal last.
 - Braces in a question's text always make a quote, and a label can't have any.
 - An overlong questionnaire opens, and its check flags it.
 - Opening a questionnaire that's already open succeeds, and changes nothing. Nothing can be closed or deleted.
@@ -29,7 +37,7 @@
 - A finished interview can still be corrected, which may leave it unfinished. A correction replaces that question's own answer, and the old value is only kept with the answers that quoted it.
 - A waiting or stranded answer can't be changed until it's back on the path. A waiting or outdated answer's question counts as pending, and a stranded one's as skipped.
 - Only a question's own quotes can outdate its answer. If it quotes an answer that's itself outdated, it waits, and returns if that one is given again with the same response.
-- Unfinished interviews are in the counts. Whether a question is pending goes by the rules from the interview's next question on, whatever answers are waiting or outdated.
+- Unfinished interviews are in the counts. Whether a question is pending goes by the counted answers, and the rules from the interview's next question on, whatever answers are waiting or outdated.
 - Small counts aren't hidden, though counting before and after one interview shows its answers. Nor are the numbers of drafts and interviews secret.
 - A design can have 2,000,000 bytes, 1,000 questions and 500 choices a question. A question takes 1 to 3,600 seconds, and `max_seconds` is 1 to 10,000,000.
 - A key has 1 to 40 of a-z, 0-9 and _. A question's text can have 2,000 characters, a title or a label 200, and a respondent's code 100.
