@@ -30,6 +30,19 @@ const secret_draft: Str = `
   "seconds": 1, "next": "worked", "choices": [{"key": "yes", "label": "Yes"}]}]}
   `
 
+// The same, with each field that a question can have.
+const full_secret_draft: Str = `
+  {"title": "Unannounced", "questions": [
+  {"key": "worked", "text": "Embargoed?", "seconds": 1, "next": "worked", "if_refused": "why",
+   "refused_label": "that", "choices": [{"key": "yes", "label": "Yes", "skip_to": "place"}]},
+  {"key": "place", "text": "Where?", "seconds": 1, "next": "end",
+   "ask_if": {"all": [{"question": "worked", "choices": ["yes"]}], "otherwise": "why"},
+   "choices": [{"key": "yes", "label": "Yes"}]},
+  {"key": "why", "text": "Why?", "seconds": 1, "next": "end",
+   "ask_if": {"any": [{"question": "worked", "refused": true}]},
+   "choices": [{"key": "yes", "label": "Yes"}]}]}
+  `
+
 // The tests of two worlds try each word that they see on each route, so this has few.
 const short_survey: Str = `
   {"title": "Work", "questions": [{"key": "worked", "text": "Work",
@@ -41,8 +54,8 @@ fn set_up_interviewer(name: Str) -> Customer {
   // The test copies the first request for a token, and that ends the account's last one.
   _ = add_user("spare", :analyst)
   (designer, analyst) = (add_user("dan", :designer), add_user("ana", :analyst))
-  draft = designer.post("/questionnaires", secret_draft).int_at("id")
-  _ = designer.put("/questionnaires/{draft}", secret_draft)
+  draft = designer.post("/questionnaires", full_secret_draft).int_at("id")
+  _ = designer.put("/questionnaires/{draft}", full_secret_draft)
   _ = designer.post("/questionnaires/1/open", "")
   _ = analyst.get("/questionnaires/1/counts")
 

@@ -23,6 +23,25 @@ pub type TimeLimit = Int where 1 <= it <= 10_000_000
 
 pub data Choice { key: ChoiceKey, label: Label, skip_to: QuestionKey? = none }
 
+// It holds if the question has been answered with one of `choices`, or refused and `refused` is
+// true.
+pub data Condition {
+  question: QuestionKey,
+  choices: List<ChoiceKey>? = none,
+  refused: Bool? = none,
+}
+
+pub type Conditions = List<Condition> where 1 <= it.size <= 10, "must have 1 to 10 conditions"
+
+// Unless `all` of the conditions hold, or `any` of them, the question is passed over, and the
+// interview goes on to `otherwise`, or else to the question's `next`.
+pub data AskIf { all: Conditions? = none, any: Conditions? = none, otherwise: QuestionKey? = none }
+
+pub fn AskIf.conditions(self) -> [Condition] {
+  if @all is some(conditions) { return conditions }
+  if @any is some(conditions) { conditions } else { [] }
+}
+
 // The interview goes on to `next`, unless the choice has a `skip_to`, or the question is refused
 // and has an `if_refused`. A quote of its refusal reads the `refused_label`.
 pub data Question {
@@ -33,6 +52,7 @@ pub data Question {
   next: QuestionKey,
   if_refused: QuestionKey? = none,
   refused_label: Label? = none,
+  ask_if: AskIf? = none,
 }
 
 // An interview starts with the first question, and is overlong if it takes over `max_seconds`.
@@ -110,11 +130,40 @@ pub spec fn Question.has_known_quotes(self, questions: [Question]) -> Bool {
   }
 }
 
-// No key is used twice, and every rule and quote names a question. It may still be unsound.
+pub spec fn Condition.lists(self, named: Question, response: Int) -> Bool {
+  if named.choices.get(response) is some(choice) {
+    return @choices is some(keys) and any key in keys { key == choice.key }
+  }
+
+  response == named.choices.size and @refused == true
+}
+
+// It lists at least one response, and only those that this question has.
+pub spec fn Condition.suits(self, named: Question) -> Bool {
+  keys = @choices else return @refused == true
+  (keys.size > 0 or @refused == true) and every key in keys {
+    any choice in named.choices { choice.key == key }
+  }
+}
+
+pub spec fn Condition.makes_sense(self, holder: Question, questions: [Question]) -> Bool {
+  @question != holder.key and any named in questions { named.key == @question and @suits(named) }
+}
+
+pub spec fn Question.has_valid_ask_if(self, questions: [Question]) -> Bool {
+  rule = @ask_if else return true
+  (rule.all is none) != (rule.any is none)
+    and (if rule.otherwise is some(key) { has_stop(questions, key) })
+    and every condition in rule.conditions() { condition.makes_sense(self, questions) }
+}
+
+// No key is used twice, and every rule, quote and condition names a question. It may still be
+// unsound.
 pub spec fn Design.makes_sense(self) -> Bool {
-  has_distinct_keys(@questions) and every question in @questions {
+  has_distinct_keys(@questions) and @questions[0].ask_if is none and every question in @questions {
     question.has_distinct_choices()
       and question.has_known_rules(@questions)
       and question.has_known_quotes(@questions)
+      and question.has_valid_ask_if(@questions)
   }
 }

@@ -3,8 +3,14 @@
 
 pub type Seconds = Int where 1 <= it <= 3600
 
+// `is_met_by` says, for each response to the question, whether it makes the condition hold.
+pub data Condition { question: Size, is_met_by: List<Bool> }
+
+// A question's `ask_if`. When it fails, the interview goes on to `otherwise`.
+pub data Gate { needs_all: Bool, conditions: List<Condition>, otherwise: Size }
+
 // `exits` has, for each possible response, the question that comes next.
-pub data Node { seconds: Seconds, exits: List<Size>, quotes: List<Size> = [] }
+pub data Node { seconds: Seconds, exits: List<Size>, quotes: List<Size> = [], gate: Gate? = none }
 
 pub data Flow { nodes: List<Node> }
   where not nodes.is_empty(), every node in nodes { fits(node, nodes.size) }
@@ -13,6 +19,8 @@ fn fits(node: Node, end: Size) -> Bool {
   not node.exits.is_empty()
     and (node.exits.all(next => next <= end))
     and (node.quotes.all(quoted => quoted < end))
+    and (node.gate is not some(gate)
+      or (gate.otherwise <= end and gate.conditions.all(condition => condition.question < end)))
 }
 
 pub fn Flow.end(self) -> Size { @nodes.size }

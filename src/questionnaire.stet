@@ -1,7 +1,7 @@
 // Turns a design's keys into a flow's numbers, and back.
 import error
 import ./design { Choice, Design, Question, has_distinct_keys, has_question, has_stop, key_at }
-import ./flow { Flow, Node }
+import ./flow { Condition, Flow, Gate, Node }
 import ./wording
 
 // Questions are numbered as they're listed, and so are a question's responses: first its choices,
@@ -13,11 +13,12 @@ pub type Questionnaire {
 }
   claim @design.makes_sense() and are_numbers_of(@numbers, @design.questions)
 
-  // The flow has the designer's own seconds, rules and quotes, and nothing else.
+  // The flow has the designer's own seconds, rules, quotes and conditions, and nothing else.
   claim @flow.nodes.size == @design.questions.size and every at, node in @flow.nodes {
     node.seconds == @design.questions[at].seconds
       and are_exits_of(node.exits, @design.questions[at], @design.questions)
       and are_quotes_of(node.quotes, @design.questions[at], @design.questions)
+      and is_gate_of(node.gate, @design.questions[at], @design.questions)
   }
 
 spec fn are_numbers_of(numbers: Map<Text, Size>, questions: [Question]) -> Bool {
@@ -36,12 +37,44 @@ spec fn are_quotes_of(quotes: [Size], question: Question, questions: [Question])
   every at, other in questions { quotes.has(at) == wording.quotes(question.text, other.key) }
 }
 
-// Fails with 400, and the path of the field, if a key is used twice or names nothing.
+spec fn is_gate_of(numbered: Gate?, question: Question, questions: [Question]) -> Bool {
+  rule = question.ask_if else return numbered is none
+  numbered is some(gate)
+    and gate.needs_all == (rule.all is not none)
+    and gate.otherwise <= questions.size
+    and key_at(questions, gate.otherwise) == (rule.otherwise else question.next)
+    and gate.conditions.size == rule.conditions().size
+    and every at, condition in gate.conditions {
+      is_condition_of(condition, rule.conditions()[at], questions)
+    }
+}
+
+spec fn is_condition_of(
+  condition: Condition,
+  written: design.Condition,
+  questions: [Question],
+) -> Bool {
+  questions.get(condition.question) is some(named)
+    and named.key == written.question
+    and are_responses_of(condition.is_met_by, written, named)
+}
+
+spec fn are_responses_of(is_met_by: [Bool], written: design.Condition, named: Question) -> Bool {
+  is_met_by.size == named.choices.size + 1
+    and every response, is_met in is_met_by { is_met == written.lists(named, response) }
+}
+
+// Fails with 400, and the path of the field, if a key is used twice or names nothing, or an
+// `ask_if` has the wrong form.
 pub fn Questionnaire.new(take design: Design) -> Questionnaire {
   claim succeeds == (old design).makes_sense()
   claim if succeeds { result.design == old design }
 
   numbers = number_questions(design.questions)
+  if design.questions[0].ask_if is not none {
+    fail invalid("questions[0].ask_if", "can't be on the first question")
+  }
+
   var nodes = List<Node>()
   for at, question in design.questions {
     invariant nodes.size == at
@@ -51,6 +84,7 @@ pub fn Questionnaire.new(take design: Design) -> Questionnaire {
       seconds: question.seconds,
       exits: exits_of(question, numbers, path, proof_only(design.questions)),
       quotes: quotes_of(question, numbers, path, proof_only(design.questions)),
+      gate: gate_of(question, numbers, path, design.questions),
     })
   }
 
@@ -191,6 +225,60 @@ fn quotes_of(
   }
 
   quotes
+}
+
+fn gate_of(
+  question: Question,
+  numbers: Map<Text, Size>,
+  path: Str,
+  questions: [Question],
+) -> Gate? {
+  proved require are_numbers_of(numbers, questions) and has_stop(questions, question.next)
+  claim succeeds == question.has_valid_ask_if(questions)
+  claim if succeeds { is_gate_of(result, question, questions) }
+
+  rule = try question.ask_if
+  needs_all = rule.all is not none
+  if needs_all == (rule.any is not none) {
+    fail invalid("{path}.ask_if", "must have either \"all\" or \"any\"")
+  }
+
+  var conditions = List<Condition>()
+  for at, written in rule.conditions() {
+    invariant conditions.size == at and every i in 0..at {
+      rule.conditions()[i].makes_sense(question, questions)
+        and is_condition_of(conditions[i], rule.conditions()[i], questions)
+    }
+
+    field = "{path}.ask_if.{if needs_all { "all" } else { "any" }}[{at}]"
+    named = numbers.get(written.question)
+      else fail invalid("{field}.question", "must be a question's key")
+    if written.question == question.key {
+      fail invalid("{field}.question", "can't be the question that has the condition")
+    }
+
+    is_met_by = responses_of(written, questions[named], field)
+    conditions.push(Condition { question: named, is_met_by })
+  }
+
+  otherwise = destination(rule.otherwise else question.next, numbers, "{path}.ask_if.otherwise")
+  Gate { needs_all, conditions, otherwise }
+}
+
+fn responses_of(written: design.Condition, named: Question, field: Str) -> List<Bool> {
+  claim succeeds == written.suits(named)
+  claim if succeeds { are_responses_of(result, written, named) }
+
+  keys: [design.ChoiceKey] = if written.choices is some(listed) { listed } else { [] }
+  if keys.is_empty() and written.refused != true {
+    fail invalid(field, "must list a choice, or have refused as true")
+  }
+
+  if keys.find_where(key => not named.choices.any(choice => choice.key == key)) is some(at) {
+    fail invalid("{field}.choices[{at}]", "isn't one of that question's choices")
+  }
+
+  named.choices.map(choice => keys.has(choice.key)) + [written.refused == true]
 }
 
 fn invalid(field: Str, reason: error.Sentence) -> error.Error {

@@ -1,5 +1,5 @@
 import json
-import ./time_use { survey, survey_with }
+import ./time_use { conditional_survey, survey, survey_with }
 
 fn read(text: Str) -> Questionnaire { Questionnaire(json.decode<Design>(text)) }
 
@@ -17,6 +17,14 @@ test "each choice and a refusal get an exit" {
   expect nodes[1] == Node { seconds: 15, exits: [2, 2, 3] }
   expect nodes[2] == Node { seconds: 20, exits: [3, 3, 3], quotes: [1] }
   expect nodes[5] == Node { seconds: 10, exits: [6, 7, 7] }
+}
+
+test "a question that's passed over leads to its otherwise, or else to its next" {
+  nodes = read(conditional_survey).flow.nodes
+  worked = Condition { question: 0, is_met_by: [true, false, false] }
+  cared = Condition { ..worked, question: 2 }
+  expect nodes[3].gate == Gate { needs_all: true, conditions: [worked], otherwise: 5 }
+  expect nodes[8].gate == Gate { needs_all: false, conditions: [worked, cared], otherwise: 9 }
 }
 
 test "a key that's used twice, or is reserved, is refused" {

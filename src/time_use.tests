@@ -1,4 +1,6 @@
-// The surveys that most tests use, and a way to make variants of the first.
+// The surveys that most tests use, and ways to make variants of them.
+import json
+import ./design { Design }
 
 pub const survey: Str = `
   {"title": "Time use", "max_seconds": 120, "questions": [
@@ -37,3 +39,44 @@ pub const quoting_survey: Str = `
   {"key": "liked", "text": "Did you like it at {place}?", "seconds": 10, "next": "end",
    "choices": [{"key": "yes", "label": "Yes"}, {"key": "no", "label": "No"}]}]}
   `
+
+// Three questions come first, and the follow-ups are asked only if those call for them.
+pub const conditional_survey: Str = `
+  {"title": "Follow-ups", "max_seconds": 80, "questions": [
+  {"key": "worked", "text": "Did you work?", "seconds": 10, "next": "traveled",
+   "choices": [{"key": "yes", "label": "Yes"}, {"key": "no", "label": "No"}]},
+  {"key": "traveled", "text": "Did you travel?", "seconds": 10, "next": "cared",
+   "choices": [{"key": "yes", "label": "Yes"}, {"key": "no", "label": "No"}]},
+  {"key": "cared", "text": "Did you care for a child?", "seconds": 10, "next": "place",
+   "choices": [{"key": "yes", "label": "Yes"}, {"key": "no", "label": "No"}]},
+  {"key": "place", "text": "Where?", "seconds": 10, "next": "hours",
+   "ask_if": {"all": [{"question": "worked", "choices": ["yes"]}], "otherwise": "mode"},
+   "choices": [{"key": "home", "label": "home"}, {"key": "office", "label": "the office"}]},
+  {"key": "hours", "text": "How long at {place}?", "seconds": 10, "next": "mode",
+   "choices": [{"key": "short", "label": "Under 6 hours"}, {"key": "long", "label": "Longer"}]},
+  {"key": "mode", "text": "Mostly how?", "seconds": 10, "next": "commute",
+   "ask_if": {"all": [{"question": "traveled", "choices": ["yes"]}]},
+   "choices": [{"key": "car", "label": "car"}, {"key": "bus", "label": "bus"}]},
+  {"key": "commute", "text": "By {mode} to {place}?", "seconds": 10, "next": "why",
+   "ask_if": {"all": [
+     {"question": "place", "choices": ["office"]}, {"question": "traveled", "choices": ["yes"]}]},
+   "choices": [{"key": "yes", "label": "Yes"}, {"key": "no", "label": "No"}]},
+  {"key": "why", "text": "Why not?", "seconds": 10, "next": "tired",
+   "ask_if": {"all": [{"question": "worked", "choices": ["no"], "refused": true}]},
+   "choices": [{"key": "ill", "label": "Ill"}, {"key": "off", "label": "A day off"}]},
+  {"key": "tired", "text": "Were you tired?", "seconds": 10, "next": "end",
+   "ask_if": {"any": [
+     {"question": "worked", "choices": ["yes"]}, {"question": "cared", "choices": ["yes"]}]},
+   "choices": [{"key": "yes", "label": "Yes"}, {"key": "no", "label": "No"}]}]}
+  `
+
+// That survey, with another `ask_if` for one question.
+pub fn with_ask_if(key: Str, ask_if: Str) -> Text {
+  var design = json.decode<Design>(conditional_survey)
+  for edit question in design.questions {
+    if question.key == key { question.ask_if = none }
+  }
+
+  start = `"key":` + json.quote(key)
+  json.encode(design).replace(start, start + `,"ask_if":` + ask_if)
+}
