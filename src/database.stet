@@ -8,11 +8,12 @@ pub type Migrations {}
 
 // The counts rest on `is_counted` and `next_question`, so the database works them out again. This
 // isn't one of db_rules, which would make all interviews take turns, since it reads two tables by
-// different keys. outdated_rule.sql has the check that's now in use.
+// different keys. ask_if_rule.sql has the check that's now in use.
 const path_rule: Sql = embed "path_rule.sql"
 
 const given_for: Sql = embed "given_for.sql"
 const outdated_rule: Sql = embed "outdated_rule.sql"
+const ask_if_rule: Sql = embed "ask_if_rule.sql"
 
 // At startup the server runs any of these that it hasn't run before. To change a table, add a step
 // at the end, and never edit one that has run.
@@ -126,5 +127,7 @@ pub Migrations is db.Schema {
         """,
     ),
     db_rules.drop("answer_changes_on_path"),
+    // An older build would check, open and count a design as if it had no `ask_if`.
+    db.step("path_follows_ask_if", ask_if_rule).block_rollback(),
   ]
 }

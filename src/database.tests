@@ -3,7 +3,7 @@ import keys
 import server/scenarios
 import server/test_db
 import ./scenes { add_user, answer_all, open_survey, start_interview, with_server }
-import ./time_use { quoting_survey, survey }
+import ./time_use { conditional_survey, quoting_survey, survey, with_ask_if }
 
 with scenarios
 with Keys, KeyChecks = scenes.server_keys()
@@ -140,6 +140,46 @@ test "an outdated answer is only replaced when it's next, and for just the respo
       ])
       expect is_saved == (quoted == `{"place": "office"}`)
     }
+  })
+}
+
+test "a question that's passed over can't be saved as counted, or as the next" {
+  set_time_limit(120s)
+  steps = "worked=yes traveled=no cared=yes place=home worked"
+  with_interview_on(conditional_survey, steps, () => {
+    expect_only_path(
+      ["worked", "traveled", "cared", "place"],
+      ["hours", "mode", "commute", "why", "tired"],
+      ["worked", "traveled", "cared"],
+      "why",
+    )
+  })
+}
+
+test "an answer can't be corrected while a later ask_if goes by the old one" {
+  with_interview_on(conditional_survey, "worked=no traveled=yes cared=no mode=bus why=off", () => {
+    for (question, choice) in [("traveled", "no"), ("cared", "yes"), ("cared", "maybe")] {
+      expect not commits(["update answer set choice = {choice} where question = {question}"])
+    }
+
+    expect commits(["update answer set choice = null where question in ('worked', 'cared')"])
+  })
+}
+
+test "the database lets no later or stranded answer make a condition hold" {
+  design = with_ask_if(
+    "mode",
+    `{"any":[{"question":"why","choices":["off"]},{"question":"place","refused":true}]}`,
+  )
+  with_interview_on(design, "worked=yes traveled=no cared=no place worked=no why=off", () => {
+    expect not commits(["insert into answer values (1, 'mode', 'car', true, '\{}')"])
+  })
+}
+
+test "an outdated answer can't be saved as counted where there's an ask_if" {
+  steps = "worked=yes traveled=no cared=no place=home hours=long"
+  with_interview_on(conditional_survey, steps, () => {
+    expect not commits(["update answer set choice = 'office' where question = 'place'"])
   })
 }
 

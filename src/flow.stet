@@ -25,7 +25,102 @@ fn fits(node: Node, end: Size) -> Bool {
 
 pub fn Flow.end(self) -> Size { @nodes.size }
 
-// ## The terms that claims use
+// A question that was asked, and the response to it.
+pub data Step { question: Size, response: Size }
+
+pub fn Condition.is_met(self, steps: [Step]) -> Bool {
+  claim result == @holds(steps)
+
+  steps.any(step => step.question == @question and @is_met_by[step.response])
+}
+
+fn Gate.is_open(self, steps: [Step]) -> Bool {
+  claim result == @admits(steps)
+
+  if @needs_all {
+    @conditions.all(condition => condition.is_met(steps))
+  } else {
+    @conditions.any(condition => condition.is_met(steps))
+  }
+}
+
+// The question to ask after these steps, or the end.
+pub fn Flow.next_stop(self, steps: [Step]) -> Size {
+  claim result == @stop_after(steps)
+  claim @detour(steps, result) is none
+
+  var stop: Size = if steps.last() is some(last) {
+    @nodes[last.question].exits[last.response]
+  } else {
+    0
+  }
+
+  var hops_left = @end()
+  while stop != @end() and @nodes[stop].gate is some(gate) and not gate.is_open(steps) {
+    invariant @first_asked(steps, stop, hops_left) == @stop_after(steps)
+
+    if hops_left == 0 { panic("an open questionnaire has no loop") }
+    hops_left -= 1
+    stop = gate.otherwise
+  }
+
+  stop
+}
+
+// ## The terms that claims use for the routes that responses really give
+
+pub spec fn Condition.holds(self, steps: [Step]) -> Bool {
+  any step in steps {
+    step.question == @question and @is_met_by.get(step.response) == true
+  }
+}
+
+pub spec fn Gate.admits(self, steps: [Step]) -> Bool {
+  if @needs_all {
+    every condition in @conditions { condition.holds(steps) }
+  } else {
+    any condition in @conditions { condition.holds(steps) }
+  }
+}
+
+// Where the interview goes if this stop is passed over after these steps, or none if it isn't.
+pub spec fn Flow.detour(self, steps: [Step], stop: Int) -> Size? {
+  gate = try (try @nodes.get(stop)).gate
+  if gate.admits(steps) { none } else { gate.otherwise }
+}
+
+pub spec fn Flow.first_asked(self, steps: [Step], from: Size, hops_left: Int) -> Size {
+  decreases hops_left
+
+  if hops_left > 0 and @detour(steps, from) is some(next) {
+    return @first_asked(steps, next, hops_left - 1)
+  }
+
+  from
+}
+
+// Where the skip rules lead from the last step.
+pub spec fn Flow.exit_after(self, steps: [Step]) -> Size {
+  last = steps.last() else return 0
+  node = @nodes.get(last.question) else return 0
+  node.exits.get(last.response) else 0
+}
+
+// Only a loop could pass over more questions than there are.
+pub spec fn Flow.stop_after(self, steps: [Step]) -> Size {
+  @first_asked(steps, @exit_after(steps), @nodes.size)
+}
+
+// An interview can begin with these steps.
+pub spec fn Flow.allows(self, steps: [Step]) -> Bool {
+  every i, step in steps {
+    step.question == @stop_after(steps[..i])
+      and step.question < @nodes.size
+      and step.response < @nodes[step.question].exits.size
+  }
+}
+
+// ## The terms that claims use for routes by links alone
 
 pub spec fn Flow.links(self, from: Int, to: Int) -> Bool {
   0 <= from < @nodes.size and any next in @nodes[from].exits { next == to }

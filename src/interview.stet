@@ -1,18 +1,19 @@
-// One respondent's responses, and the path that the skip rules make of them.
-import ./flow { Flow, Node, Route, has_repeat, passes }
+// One respondent's responses, and the path that the skip rules and conditions make of them.
+import ./flow { Flow, Node, Route, Step, has_repeat, passes }
 
 // A response is the position of one of its question's exits. The path lists the questions whose
-// responses count, and then the stop where the interview stands. For each question that has a
-// response, `given_for` has those that its quotes had when it was given, in the order of the
-// quotes.
+// responses count, and then the stop where the interview stands, and `steps` has those responses.
+// For each question that has a response, `given_for` has those that its quotes had when it was
+// given, in the order of the quotes.
 pub type Interview {
   pub readonly flow: Flow,
   pub readonly responses: List<Size?>,
   pub readonly given_for: List<List<Size?>>,
   pub readonly path: List<Size>,
+  pub readonly steps: List<Step>,
 }
   claim are_valid(@flow, @responses) and @given_for.size == @responses.size
-  claim is_path(@flow, @responses, @given_for, @path)
+  claim is_path(@flow, @responses, @given_for, @path, @steps)
 
 spec fn are_valid(flow: Flow, responses: [Size?]) -> Bool {
   responses.size == flow.nodes.size and every question, given in responses {
@@ -33,19 +34,45 @@ pub spec fn Interview.has_outdated_answer(self, question: Int) -> Bool {
     and not are_quoted_now(@flow.nodes[question], @responses, @given_for[question])
 }
 
-// Where the response to a question leads, or none if it has none or that's outdated.
-spec fn step(flow: Flow, responses: [Size?], given_for: [List<Size?>], from: Int) -> Size? {
-  node = try flow.nodes.get(from)
-  if not are_quoted_now(node, responses, try given_for.get(from)) { return none }
-  node.exits.get(try (try responses.get(from)))
+// The response to a question, or none if it has none or that's outdated.
+spec fn current_response(
+  flow: Flow,
+  responses: [Size?],
+  given_for: [List<Size?>],
+  question: Int,
+) -> Size? {
+  node = try flow.nodes.get(question)
+  if not are_quoted_now(node, responses, try given_for.get(question)) { return none }
+  try responses.get(question)
 }
 
-// It begins at the first question, and follows each response until there's none to follow.
-spec fn is_path(flow: Flow, responses: [Size?], given_for: [List<Size?>], stops: [Size]) -> Bool {
-  stops.size > 0
-    and stops[0] == 0
-    and (every i in 1..stops.size { step(flow, responses, given_for, stops[i - 1]) == stops[i] })
-    and step(flow, responses, given_for, stops[stops.size - 1]) is none
+// Each stop is the one that the steps before it lead to, as far as one with no response to follow.
+spec fn is_path(
+  flow: Flow,
+  responses: [Size?],
+  given_for: [List<Size?>],
+  stops: [Size],
+  steps: [Step],
+) -> Bool {
+  starts_the_path(flow, responses, given_for, stops, steps)
+    and current_response(flow, responses, given_for, stops[steps.size]) is none
+}
+
+spec fn starts_the_path(
+  flow: Flow,
+  responses: [Size?],
+  given_for: [List<Size?>],
+  stops: [Size],
+  steps: [Step],
+) -> Bool {
+  stops.size == steps.size + 1
+    and (every i, stop in stops {
+      stop == flow.stop_after(steps[..i]) and flow.detour(steps[..i], stop) is none
+    })
+    and every i, step in steps {
+      step.question == stops[i]
+        and current_response(flow, responses, given_for, stops[i]) == step.response
+    }
 }
 
 pub fn Interview.begin(take flow: Flow) -> Interview {
@@ -68,8 +95,8 @@ pub fn Interview.new(
 
   claim result.flow == flow and result.responses == responses and result.given_for == given_for
 
-  path = trace_path(flow, responses, given_for)
-  Interview { flow, responses, given_for, path }
+  (path, steps) = trace_path(flow, responses, given_for)
+  Interview { flow, responses, given_for, path, steps }
 }
 
 fn quoted_responses(node: Node, responses: [Size?]) -> List<Size?> {
@@ -78,21 +105,27 @@ fn quoted_responses(node: Node, responses: [Size?]) -> List<Size?> {
   node.quotes.map(quoted => responses[quoted])
 }
 
-fn trace_path(flow: Flow, responses: [Size?], given_for: [List<Size?>]) -> List<Size> {
+fn trace_path(
+  flow: Flow,
+  responses: [Size?],
+  given_for: [List<Size?>],
+) -> (List<Size>, List<Step>) {
   proved require are_valid(flow, responses) and given_for.size == responses.size
-  claim is_path(flow, responses, given_for, result)
+  claim is_path(flow, responses, given_for, result.0, result.1)
 
-  var path: List<Size> = [0], at: Size = 0
+  var steps = List<Step>(), at = flow.next_stop(steps)
+  var path: List<Size> = [at]
   while at != flow.end() and responses[at] is some(response) {
-    invariant path.size > 0 and path[0] == 0 and path[path.size - 1] == at
+    invariant starts_the_path(flow, responses, given_for, path, steps) and path[steps.size] == at
 
     if given_for[at] != quoted_responses(flow.nodes[at], responses) { break }
     if path.size > flow.end() { panic("an open questionnaire has no loop") }
-    at = flow.nodes[at].exits[response]
+    steps.push(Step { question: at, response })
+    at = flow.next_stop(steps)
     path.push(at)
   }
 
-  path
+  (path, steps)
 }
 
 // The next question to ask, or the end.
@@ -149,9 +182,11 @@ pub fn Interview.record(edit self, question: Size, response: Size) -> Bool {
   spec first = @path.find(question) else 0
   @responses[question] = response
   @given_for[question] = quoted_responses(@flow.nodes[question], @responses)
-  @path = trace_path(@flow, @responses, @given_for)
+  (path, steps) = trace_path(@flow, @responses, @given_for)
+  @path = path
+  @steps = steps
   prove if @flow.quotes_are_safe() { passes(@path, question) } by {
-    keeps_its_start(before, @responses, @given_for, @path, question, first)
+    keeps_its_start(before, @responses, @given_for, @path, @steps, question, first)
   }
 
   true
@@ -163,11 +198,12 @@ proof fn keeps_its_start(
   responses: [Size?],
   given_for: [List<Size?>],
   path: [Size],
+  steps: [Step],
   changed: Size,
-  steps: Int,
+  count: Int,
 ) {
-  require before.flow.quotes_are_safe() and is_path(before.flow, responses, given_for, path)
-  require 0 <= steps < before.path.size and every i in 0..steps { before.path[i] != changed }
+  require before.flow.quotes_are_safe() and is_path(before.flow, responses, given_for, path, steps)
+  require 0 <= count < before.path.size and every i in 0..count { before.path[i] != changed }
   require responses.size == before.responses.size and given_for.size == before.given_for.size
   require every other in 0..responses.size {
     if other != changed {
@@ -175,17 +211,15 @@ proof fn keeps_its_start(
     }
   }
 
-  claim steps < path.size and path[steps] == before.path[steps]
-  decreases steps
+  claim count < path.size and steps[..count] == before.steps[..count]
+  claim path[count] == before.path[count]
+  decreases count
 
-  if steps > 0 {
-    keeps_its_start(before, responses, given_for, path, changed, steps - 1)
-    last = before.path[steps - 1]
-    so_far = Route { stops: before.path[..steps] }
-    prove before.flow.is_route(so_far.stops, 0, last) and not passes(so_far.stops, changed)
+  if count > 0 {
+    keeps_its_start(before, responses, given_for, path, steps, changed, count - 1)
 
-    // That route would bypass the quote.
-    prove not before.flow.nodes[last].quotes.has(changed)
+    // The steps before it would bypass the quote.
+    prove not before.flow.nodes[before.path[count - 1]].quotes.has(changed)
   }
 }
 

@@ -1,6 +1,6 @@
 import ./design { Design }
 import ./sample_flows { Pick }
-import ./time_use { quoting_survey, survey, survey_with }
+import ./time_use { conditional_survey, quoting_survey, survey, survey_with }
 
 // Each step is like "worked=yes", or just a question's key for a refusal.
 fn after(steps: Str, design_text: Str = survey) -> Progress {
@@ -53,6 +53,22 @@ test "a correction that opens a branch asks only what's missing" {
 
   repaired = after("{steps} place=home hours=part")
   expect repaired.is_finished and questions(repaired.answers) == "worked place hours traveled cared"
+}
+
+test "a question is passed over unless all of its conditions hold, or any" {
+  for (steps, next) in [
+    ("worked=yes traveled=no cared=no", "place"),
+    ("worked=no traveled=yes cared=no", "mode"),
+    ("worked traveled cared", "why"),
+    ("worked=yes traveled=yes cared=no place=office hours mode", "commute"),
+    ("worked=yes traveled=yes cared=no place=home hours mode", "tired"),
+    ("worked=yes traveled=no cared=no place=office hours", "tired"),
+    ("worked=no traveled=no cared=yes why", "tired"),
+  ] {
+    expect after(steps, conditional_survey).next?.question == next
+  }
+
+  expect after("worked=no traveled=no cared why", conditional_survey).is_finished
 }
 
 test "responses are compared by key, even if their labels are the same" {
