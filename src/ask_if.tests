@@ -1,8 +1,9 @@
 // Questions that are asked only if earlier answers call for them.
+import json
 import keys
 import server/scenarios
 import ./scenes { add_user, with_server }
-import ./time_use { conditional_survey, with_ask_if }
+import ./time_use { conditional_survey, sections, with_ask_if }
 
 with scenarios
 with Keys, KeyChecks = scenes.server_keys()
@@ -51,5 +52,23 @@ test "an ask_if of the wrong form isn't saved, and the reply names the field" {
     reply = dee.post("/questionnaires", on_first)
     expect reply.status() == 400 and reply.text_at("field") == "questions[0].ask_if"
     expect dee.get("/questionnaires").int_at("items.size") == 1
+  })
+}
+
+test "a draft can have ten conditions in play, and more only if it has a loop" {
+  with_server(() => {
+    dee = add_user("dee", :designer)
+    expect dee.post("/questionnaires", json.encode(sections(2, 10))).status() == 201
+
+    var draft = sections(1, 11)
+    body = json.encode(draft)
+    for reply in [dee.post("/questionnaires", body), dee.put("/questionnaires/1", body)] {
+      expect reply.status() == 400 and reply.text_at("code") == "too_many_conditions"
+      expect reply.text_at("field") == "questions[11]" and reply.contains("in play at q11")
+    }
+
+    draft.questions[65].next = "q0"
+    expect dee.put("/questionnaires/1", json.encode(draft)).status() == 200
+    expect dee.get("/questionnaires/1/check").int_at("endless_route.size") == 67
   })
 }

@@ -11,7 +11,9 @@ import server/verbs { Verbs }
 import ./access { AnyRole, Designer, Questionnaires }
 import ./design { Design }
 import ./design_rules
+import ./in_play
 import ./inspection
+import ./ordering
 import ./questionnaire { Questionnaire }
 import ./report { Report }
 
@@ -41,7 +43,7 @@ fn show(user: AnyRole, id: Int) -> Saved {
 fn add(designer: Designer, edit tx: Tx, new: Design) -> Created<Summary> {
   claim if succeeds { new.makes_sense() }
 
-  _ = Questionnaire(new)
+  limit_conditions(Questionnaire(new))
   Created(row.required(tx.execute_one<Summary>("""
     insert into {access.editable_questionnaires(designer)} (design, title)
     values ({json.AsText(new)}, {new.title}) returning id, title, is_open
@@ -57,11 +59,25 @@ fn replace_draft(designer: Designer, edit tx: Tx, id: Int, new: Design) -> Summa
     fail error.conflict("An open questionnaire can't change.", code: "already_open")
   }
 
-  _ = Questionnaire(new)
+  limit_conditions(Questionnaire(new))
   tx.must_change(
     "update {rows} set design = {json.AsText(new)}, title = {new.title} where id = {id}"
   )
   Summary { ..saved, title: new.title }
+}
+
+// Each condition in play doubles the work of a check, unless a loop has it go by links alone.
+fn limit_conditions(draft: Questionnaire) {
+  _ = in_play.find(draft.flow) catch in_play.TooMany { question } {
+    if ordering.sort(draft.flow) is :loops(_) { return }
+
+    // A key is only a-z, 0-9 and _, so it's safe in a message.
+    reason = error.any_text("over ten conditions are in play at {draft.key_of(question)}")
+    fail error.with_field(
+      error.bad_request(reason, code: "too_many_conditions"),
+      "questions[{question}]",
+    )
+  }
 }
 
 // Fails with 404 if it isn't among these rows.

@@ -25,6 +25,15 @@ fn fits(node: Node, end: Size) -> Bool {
 
 pub fn Flow.end(self) -> Size { @nodes.size }
 
+// A question's links are its exits, and then its gate's `otherwise`.
+pub fn Node.link_count(self) -> Size { @exits.size + Int(@gate is not none) }
+
+pub fn Node.link(self, at: Size) -> Size {
+  require at < @link_count()
+
+  if at == @exits.size and @gate is some(gate) { gate.otherwise } else { @exits[at] }
+}
+
 // A question that was asked, and the response to it.
 pub data Step { question: Size, response: Size }
 
@@ -123,10 +132,10 @@ pub spec fn Flow.allows(self, steps: [Step]) -> Bool {
 // ## The terms that claims use for routes by links alone
 
 pub spec fn Flow.links(self, from: Int, to: Int) -> Bool {
-  0 <= from < @nodes.size and any next in @nodes[from].exits { next == to }
+  0 <= from < @nodes.size and any at in 0..@nodes[from].link_count() { @nodes[from].link(at) == to }
 }
 
-// Some responses take an interview through these stops, in this order. The last may be the end.
+// Each of these stops has a link to the one after it. The last may be the end.
 pub spec fn Flow.is_route(self, stops: [Size], from: Int, to: Int) -> Bool {
   stops.size > 0
     and stops[0] == from

@@ -1,5 +1,5 @@
-// Finds where an interview can get to from one question, and by which route.
-import ./flow { Flow, Route, passes }
+// Finds where links lead from one question, whatever the conditions, and by which route.
+import ./flow { Flow, Node, Route, passes }
 
 data Arrival { from: Size, steps: Size }
 
@@ -8,12 +8,14 @@ pub type Reach { pub readonly start: Size, pub readonly barrier: Size, arrivals:
 
 pub fn Reach.has(self, stop: Size) -> Bool { @arrivals.get(stop) is some(some(_)) }
 
+spec fn Reach.has_links_of(self, node: Node) -> Bool {
+  every at in 0..node.link_count() { @has(node.link(at)) }
+}
+
 // No rule leads out of what was found, except from the barrier.
 spec fn Reach.is_closed(self, flow: Flow) -> Bool {
   every from in 0..flow.nodes.size {
-    if @has(from) and from != @barrier {
-      every next in flow.nodes[from].exits { @has(next) }
-    }
+    if @has(from) and from != @barrier { @has_links_of(flow.nodes[from]) }
   }
 }
 
@@ -44,17 +46,17 @@ pub fn search(flow: Flow, start: Size, barrier: Size) -> Reach {
   while done < queue.size {
     invariant reach.leads_back(flow)
 
-    // Every exit of a question that's done has been found, so an empty queue leaves nothing out.
+    // Every link of a question that's done has been found, so an empty queue leaves nothing out.
     invariant every i in 0..done {
       if queue[i] != barrier and queue[i] < flow.nodes.size {
-        every next in flow.nodes[queue[i]].exits { reach.has(next) }
+        reach.has_links_of(flow.nodes[queue[i]])
       }
     }
 
     from = queue[done]
     if from != barrier and from != flow.end() {
       steps = (reach.arrivals[from] else panic("a queued stop has been reached")).steps + 1
-      for at, next in flow.nodes[from].exits {
+      for at in 0..flow.nodes[from].link_count() {
         invariant reach.arrivals[from] is some(here) and here.steps < steps
         invariant every stop in queue { reach.has(stop) }
         invariant every stop in 0..flow.nodes.size {
@@ -63,12 +65,13 @@ pub fn search(flow: Flow, start: Size, barrier: Size) -> Reach {
 
         invariant every i in 0..done {
           if queue[i] != barrier and queue[i] < flow.nodes.size {
-            every later in flow.nodes[queue[i]].exits { reach.has(later) }
+            reach.has_links_of(flow.nodes[queue[i]])
           }
         }
 
-        invariant every i in 0..at { reach.has(flow.nodes[from].exits[i]) }
+        invariant every i in 0..at { reach.has(flow.nodes[from].link(i)) }
 
+        next = flow.nodes[from].link(at)
         if reach.arrivals[next] is none {
           reach.arrivals[next] = Arrival { from, steps }
           queue.push(next)

@@ -1,5 +1,5 @@
 import ./design { Design }
-import ./time_use { survey, survey_with }
+import ./time_use { survey, survey_with, with_ask_if }
 
 fn report_on(text: Str) -> Report { of(Questionnaire(json.decode<Design>(text))) }
 
@@ -33,6 +33,21 @@ test "a loop that only a refusal takes is still a loop" {
   report = report_on(survey_with(`"if_refused": "traveled"`, `"if_refused": "worked"`))
   expect report.endless_route == ["worked", "place", "worked"] and not report.can_open
   expect report.longest is none and report.is_overlong is none
+}
+
+test "a loop through an otherwise counts even if nobody could take it" {
+  report = report_on(
+    with_ask_if(
+      "mode",
+      `{"all":[{"question":"traveled","choices":["yes","no"],"refused":true}],"otherwise":"cared"}`,
+    )
+  )
+  expect report == Report {
+    can_open: false,
+    unreachable: [],
+    unsafe_quotes: [],
+    endless_route: ["worked", "traveled", "cared", "place", "hours", "mode", "cared"],
+  }
 }
 
 test "a quote is unsafe if only a refusal bypasses it" {

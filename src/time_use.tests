@@ -1,6 +1,6 @@
 // The surveys that most tests use, and ways to make variants of them.
 import json
-import ./design { Design }
+import ./design { AskIf, Choice, Condition, Design, Question }
 
 pub const survey: Str = `
   {"title": "Time use", "max_seconds": 120, "questions": [
@@ -79,4 +79,27 @@ pub fn with_ask_if(key: Str, ask_if: Str) -> Text {
 
   start = `"key":` + json.quote(key)
   json.encode(design).replace(start, start + `,"ask_if":` + ask_if)
+}
+
+fn yes_or_no(key: Str, next: Str) -> Question {
+  choices = ["yes", "no"].map(each => Choice { key: each, label: each })
+  Question { key, text: "Did you?", seconds: 10, choices, next }
+}
+
+// A section has `width` questions, and then five follow-ups for each, which are asked after a yes.
+// The keys are q0, q1 and so on.
+pub fn sections(count: Int, width: Int) -> Design {
+  size = count * width * 6
+  keys = List.filled_by(size, at => "q{at}") + ["end"]
+  var questions = List.filled_by(size, at => yes_or_no(keys[at], keys[at + 1]))
+  for section in 0..count {
+    start = section * width * 6
+    for number in 0..width {
+      first = start + width + 5 * number
+      condition = Condition { question: keys[start + number], choices: ["yes"] }
+      questions[first].ask_if = AskIf { all: [condition], otherwise: keys[first + 5] }
+    }
+  }
+
+  Design { title: "Sections", questions }
 }

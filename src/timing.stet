@@ -1,5 +1,6 @@
 // Finds the shortest and the longest route through a flow, or else a route that never ends.
 import ./flow { Flow, Route, has_repeat, passes }
+import ./ordering
 
 pub data Timed { seconds: Size, stops: List<Size> }
 pub type Timing = ends(shortest: Timed, longest: Timed) | loops(List<Size>)
@@ -27,17 +28,12 @@ pub fn measure(flow: Flow) -> Timing {
     }
   }
 
-  slowest = plan(flow, :longest)
-  if slowest[0] is none { return :loops(find_loop(flow, :longest, slowest)) }
-  quickest = plan(flow, :shortest)
-  if quickest[0] is none { return :loops(find_loop(flow, :shortest, quickest)) }
-
-  prove every route: Route {
-    if flow.starts_an_interview(route.stops) { not has_repeat(route.stops) }
-  } by {
-    never_repeats(flow, slowest, route.stops)
+  order = match ordering.sort(flow) {
+    :sorted(sorted) => sorted
+    :loops(route) => return :loops(route)
   }
 
+  (quickest, slowest) = (plan(flow, order, :shortest), plan(flow, order, :longest))
   prove every route: Route {
     if flow.is_route(route.stops, 0, flow.nodes.size) {
       seconds_left(quickest, 0) <= flow.seconds_along(route.stops) <= seconds_left(slowest, 0)
@@ -92,35 +88,14 @@ spec fn has_best_legs(flow: Flow, goal: Goal, legs: [Leg?]) -> Bool {
     }
 }
 
-// Each question in this range has a leg, or an exit to one that has none.
-spec fn is_settled(flow: Flow, legs: [Leg?], first: Int) -> Bool {
-  every from in max(first, 0)..flow.nodes.size {
-    has_leg(legs, from) or any next in flow.nodes[from].exits { not has_leg(legs, next) }
-  }
-}
-
-// Works back from the end. If every rule skips forward, the first sweep finds all the legs.
-fn plan(flow: Flow, goal: Goal) -> List<Leg?> {
-  claim has_best_legs(flow, goal, result) and is_settled(flow, result, 0)
+// Works back from the end.
+fn plan(flow: Flow, order: [Size], goal: Goal) -> List<Leg?> {
+  claim has_best_legs(flow, goal, result)
 
   var legs: List<Leg?> = List.filled(flow.end() + 1, none)
   legs[flow.end()] = Leg { seconds: 0, next: flow.end() }
-  loop {
-    // A leg is only added once all of its exits have theirs, so it never needs revising.
-    invariant has_best_legs(flow, goal, legs)
-
-    var has_grown = false
-    for from in reverse 0..flow.end() {
-      invariant has_grown or is_settled(flow, legs, from)
-
-      if legs[from] is none and best_leg(flow, goal, legs, from) is some(leg) {
-        legs[from] = leg
-        has_grown = true
-      }
-    }
-
-    if not has_grown { return legs }
-  }
+  for from in order { legs[from] = best_leg(flow, goal, legs, from) }
+  legs
 }
 
 // Of exits that tie, it takes the first.
@@ -158,26 +133,6 @@ fn follow(flow: Flow, goal: Goal, legs: [Leg?]) -> Timed {
   Timed { seconds: (legs[0] else panic("the first question has a leg")).seconds, stops }
 }
 
-// Keeps to the questions that have no leg, until it meets one of them again.
-fn find_loop(flow: Flow, goal: Goal, legs: [Leg?]) -> List<Size> {
-  proved require has_best_legs(flow, goal, legs)
-    and is_settled(flow, legs, 0)
-    and not has_leg(legs, 0)
-  claim flow.starts_an_interview(result) and has_repeat(result)
-  claim passes(result, result[result.size - 1])
-
-  var stops: List<Size> = [0], at: Size = 0
-  loop {
-    invariant flow.is_route(stops, 0, at)
-
-    at = flow.nodes[at].exits.first_where(next => legs[next] is none)
-      else panic("a question without a leg leads to another")
-    is_repeat = stops.has(at)
-    stops.push(at)
-    if is_repeat { return stops }
-  }
-}
-
 // ## Lemmas
 
 // No route's first steps, with the plan's best from there on, beat the plan.
@@ -193,15 +148,4 @@ proof fn is_no_better(flow: Flow, goal: Goal, legs: [Leg?], route: [Size], steps
   decreases steps
 
   if steps > 0 { is_no_better(flow, goal, legs, route, steps - 1) }
-}
-
-// Each question takes some time, so the longest time that's left falls at every step.
-proof fn never_repeats(flow: Flow, legs: [Leg?], route: [Size]) {
-  require has_best_legs(flow, :longest, legs) and has_leg(legs, 0)
-  require flow.starts_an_interview(route)
-  claim not has_repeat(route)
-
-  prove every i in 1..route.size {
-    seconds_left(legs, route[i]) < seconds_left(legs, route[i - 1])
-  }
 }
