@@ -79,9 +79,11 @@ pub fn Flow.next_stop(self, steps: [Step]) -> Size {
 // ## The terms that claims use for the routes that responses really give
 
 pub spec fn Condition.holds(self, steps: [Step]) -> Bool {
-  any step in steps {
-    step.question == @question and @is_met_by.get(step.response) == true
-  }
+  any step in steps { @accepts(step) }
+}
+
+pub spec fn Condition.accepts(self, step: Step) -> Bool {
+  step.question == @question and @is_met_by.get(step.response) == true
 }
 
 pub spec fn Gate.admits(self, steps: [Step]) -> Bool {
@@ -127,6 +129,24 @@ pub spec fn Flow.allows(self, steps: [Step]) -> Bool {
       and step.question < @nodes.size
       and step.response < @nodes[step.question].exits.size
   }
+}
+
+// A list of steps with no limit on its length, for a claim about all responses.
+pub spec data Given { steps: List<Step> }
+
+// The stops are the questions that these steps answer, and then the one that they lead to.
+pub spec fn Flow.is_trace(self, steps: [Step], stops: [Size]) -> Bool {
+  @allows(steps)
+    and stops.size == steps.size + 1
+    and stops[steps.size] == @stop_after(steps)
+    and every i, step in steps { stops[i] == step.question }
+}
+
+// Some responses have an interview ask just these questions, as far as `to`, which may be the end.
+pub spec fn Flow.can_take(self, stops: [Size], to: Int) -> Bool {
+  stops.size > 0
+    and stops[stops.size - 1] == to
+    and any given: Given { @is_trace(given.steps, stops) }
 }
 
 // ## The terms that claims use for routes by links alone

@@ -1,9 +1,12 @@
 // Finds everything that keeps a questionnaire from opening.
 import ./flow { Flow, passes }
 import ./reach
-import ./timing { Timing }
+import ./situations { Loop, Situations }
+import ./timing { Timed }
 
 pub data Quote { question: Size, quoted: Size }
+
+pub type Timing = ends(shortest: Timed, longest: Timed) | loops(List<Size>)
 
 pub data Findings { unreachable: List<Size>, timing: Timing, unsafe_quotes: List<Quote> }
 
@@ -19,9 +22,14 @@ pub fn inspect(flow: Flow) -> Findings {
 
   Findings {
     unreachable: find_unreachable(flow),
-    timing: timing.measure(flow),
+    timing: measure(flow),
     unsafe_quotes: find_unsafe_quotes(flow),
   }
+}
+
+fn measure(flow: Flow) -> Timing {
+  situations = Situations(flow) catch Loop { route } { return :loops(route) }
+  :ends(timing.best_route(situations, :shortest), timing.best_route(situations, :longest))
 }
 
 pub spec fn are_the_unreachable(flow: Flow, questions: [Size]) -> Bool {

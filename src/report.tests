@@ -1,5 +1,5 @@
 import ./design { Design }
-import ./time_use { survey, survey_with, with_ask_if }
+import ./time_use { conditional_survey, survey, survey_with, with_ask_if }
 
 fn report_on(text: Str) -> Report { of(Questionnaire(json.decode<Design>(text))) }
 
@@ -12,6 +12,20 @@ test "a sound survey has its shortest and longest routes" {
     longest: TimedRoute {
       seconds: 120,
       questions: ["worked", "place", "hours", "traveled", "mode", "cared", "care"],
+    },
+    is_overlong: false,
+  }
+}
+
+test "a question that's passed over takes no time, and is no part of a route" {
+  expect report_on(conditional_survey) == Report {
+    can_open: true,
+    unreachable: [],
+    unsafe_quotes: [],
+    shortest: TimedRoute { seconds: 40, questions: ["worked", "traveled", "cared", "why"] },
+    longest: TimedRoute {
+      seconds: 80,
+      questions: ["worked", "traveled", "cared", "place", "hours", "mode", "commute", "tired"],
     },
     is_overlong: false,
   }

@@ -1,5 +1,6 @@
 // Small flows for tests, and a slow way to list their routes that shares nothing with the searches.
-import ./flow { Flow, Node }
+import random
+import ./flow { Condition, Flow, Gate, Node, Step }
 
 pub type Pick = Int where 0 <= it <= 59
 pub data Sketch { seconds: Pick, exits: [Pick; 3], quote: Pick? }
@@ -41,3 +42,53 @@ pub fn all_routes(flow: Flow, start: Size) -> List<List<Size>> {
 }
 
 pub fn repeats(route: [Size]) -> Bool { Set.of(route).size < route.size }
+
+// It has no loop, and most of its questions have conditions. A few of those name a later question.
+pub fn draw_with_gates(edit rng: random.Rng) -> Flow {
+  size = rng.between(2, 6)
+  Flow {
+    nodes: List.filled_by(size, at => Node {
+      seconds: rng.between(1, 2),
+      exits: List.filled_by(3, _ => draw_later(edit rng, at, size)),
+      quotes: [rng.below(min(at + 2, size))],
+      gate: if at == 0 or rng.below(3) == 0 { none } else { draw_gate(edit rng, at, size) },
+    }),
+  }
+}
+
+fn draw_later(edit rng: random.Rng, at: Size, size: Size) -> Size {
+  if rng.below(4) == 0 { rng.between(at + 1, size) } else { at + 1 }
+}
+
+fn draw_gate(edit rng: random.Rng, at: Size, size: Size) -> Gate {
+  Gate {
+    needs_all: rng.below(2) == 0,
+    conditions: List.filled_by(rng.between(1, 2), _ => Condition {
+      question: rng.below(if rng.below(8) == 0 { size } else { at }),
+      is_met_by: List.filled_by(3, _ => rng.below(2) == 0),
+    }),
+    otherwise: draw_later(edit rng, at, size),
+  }
+}
+
+pub fn stop_after(flow: Flow, steps: [Step]) -> Size {
+  var stop = steps.last().map(last => flow.nodes[last.question].exits[last.response]) else 0
+  while flow.nodes.get(stop)?.gate is some(gate) {
+    held = gate.conditions.count(
+      each => steps.any(step => step.question == each.question and each.is_met_by[step.response])
+    )
+    if held >= (if gate.needs_all { gate.conditions.size } else { 1 }) { break }
+    stop = gate.otherwise
+  }
+
+  stop
+}
+
+// The route to the end for each way of responding after these steps, with earlier responses first.
+pub fn real_routes(flow: Flow, steps: List<Step>) -> List<List<Size>> {
+  question = stop_after(flow, steps)
+  node = flow.nodes.get(question) else return [steps.map(step => step.question) + [question]]
+  List
+    .filled_by(node.exits.size, response => Step { question, response })
+    .flat_map(step => real_routes(flow, steps + [step]))
+}

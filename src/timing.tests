@@ -1,4 +1,9 @@
-import ./sample_flows { Sketches, all_routes, repeats, with_exits }
+import random
+import sim
+import ./inspection { Timing }
+import ./sample_flows { Sketches, all_routes, draw_with_gates, real_routes, repeats, with_exits }
+
+fn measure(flow: Flow) -> Timing { inspection.inspect(flow).timing }
 
 test "a rule may skip back up the list, if it makes no loop" {
   :ends(shortest, longest) = measure(with_exits([[2], [3], [1, 3]])) else panic("it ends")
@@ -25,4 +30,15 @@ test "the timing agrees with a list of all the routes" (sketches: Sketches, may_
       expect routes.has(shortest.stops) and routes.has(longest.stops)
     }
   }
+}
+
+test "with conditions, it gives the first of the best routes that can be taken" (seed: sim.Seed) {
+  var rng = random.new(seed)
+  flow = draw_with_gates(edit rng)
+  routes = real_routes(flow, []).map(stops => {
+    Timed { seconds: stops[..stops.size - 1].sum(stop => flow.nodes[stop].seconds), stops }
+  })
+
+  expect measure(flow)
+    == :ends(routes.sorted_by(each => each.seconds)[0], routes.sorted_by(each => -each.seconds)[0])
 }
