@@ -170,7 +170,7 @@ test "the database lets no later or stranded answer make a condition hold" {
   design = with_ask_if(
     "mode",
     `{"any":[{"question":"why","choices":["off"]},{"question":"place","refused":true}]}`,
-  )
+  ).replace(`By {mode} to`, "To")
   with_interview_on(design, "worked=yes traveled=no cared=no place worked=no why=off", () => {
     expect not commits(["insert into answer values (1, 'mode', 'car', true, '\{}')"])
   })

@@ -149,6 +149,17 @@ pub spec fn Flow.can_take(self, stops: [Size], to: Int) -> Bool {
     and any given: Given { @is_trace(given.steps, stops) }
 }
 
+pub spec fn answers(steps: [Step], question: Int) -> Bool {
+  any step in steps { step.question == question }
+}
+
+// Some responses lead to the stop, and none of them is to this question.
+pub spec fn Flow.can_miss(self, stop: Int, question: Int) -> Bool {
+  any given: Given {
+    @allows(given.steps) and @stop_after(given.steps) == stop and not answers(given.steps, question)
+  }
+}
+
 // ## The terms that claims use for routes by links alone
 
 pub spec fn Flow.links(self, from: Int, to: Int) -> Bool {
@@ -182,6 +193,11 @@ pub spec fn has_repeat(stops: [Size]) -> Bool {
   }
 }
 
+// It starts an interview, and its last stop is one that it has passed.
+pub spec fn Flow.is_endless(self, stops: [Size]) -> Bool {
+  @starts_an_interview(stops) and has_repeat(stops) and passes(stops, stops[stops.size - 1])
+}
+
 // Every question has an exit, so a route that can't repeat one has to come to the end.
 pub spec fn Flow.every_route_ends(self) -> Bool {
   every route: Route {
@@ -205,15 +221,32 @@ pub spec fn Flow.can_avoid(self, from: Int, to: Int, question: Int) -> Bool {
   }
 }
 
-// Every route to a question has already passed through each question that it quotes.
+// ## The terms that claims use for the check
+
+// It goes by the routes that responses give, or by links alone if there's a loop.
+pub spec fn Flow.is_checked_route(self, stops: [Size], to: Int) -> Bool {
+  if @every_route_ends() { @can_take(stops, to) } else { @is_route(stops, 0, to) }
+}
+
+pub spec fn Flow.is_reachable(self, question: Int) -> Bool {
+  any route: Route { @is_checked_route(route.stops, question) }
+}
+
+pub spec fn Flow.can_bypass(self, question: Int, other: Int) -> Bool {
+  any route: Route {
+    @is_checked_route(route.stops, question) and not passes(route.stops, other)
+  }
+}
+
+// Every route to a question has already asked each question that it quotes.
 pub spec fn Flow.quotes_are_safe(self) -> Bool {
   every question, node in @nodes {
-    every quoted in node.quotes { not @can_avoid(0, question, quoted) }
+    every quoted in node.quotes { not @can_bypass(question, quoted) }
   }
 }
 
 pub spec fn Flow.is_sound(self) -> Bool {
-  (every question in 0..@nodes.size { @can_reach(0, question) })
+  (every question in 0..@nodes.size { @is_reachable(question) })
     and @every_route_ends()
     and @quotes_are_safe()
 }

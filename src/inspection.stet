@@ -1,5 +1,7 @@
 // Finds everything that keeps a questionnaire from opening.
-import ./flow { Flow, passes }
+import bitset { BitSet }
+import ./bypasses
+import ./flow { Flow, Route, has_repeat, passes }
 import ./reach
 import ./situations { Loop, Situations }
 import ./timing { Timed }
@@ -8,7 +10,15 @@ pub data Quote { question: Size, quoted: Size }
 
 pub type Timing = ends(shortest: Timed, longest: Timed) | loops(List<Size>)
 
-pub data Findings { unreachable: List<Size>, timing: Timing, unsafe_quotes: List<Quote> }
+// The routes that the check goes by: those that responses give, or with a loop, all that links do.
+pub type Routes = by_responses(Situations, missed: List<BitSet>) | by_links(endless: List<Size>)
+
+pub data Findings {
+  routes: Routes,
+  unreachable: List<Size>,
+  timing: Timing,
+  unsafe_quotes: List<Quote>,
+}
 
 pub fn Findings.can_open(self) -> Bool {
   @unreachable.is_empty() and @timing is :ends(_, _) and @unsafe_quotes.is_empty()
@@ -17,32 +27,90 @@ pub fn Findings.can_open(self) -> Bool {
 pub fn inspect(flow: Flow) -> Findings {
   // A sound questionnaire can always open, and no other can.
   claim result.can_open() == flow.is_sound()
+  claim result.routes.are_of(flow) and result.timing.is_of(flow)
   claim are_the_unreachable(flow, result.unreachable)
   claim are_the_unsafe_quotes(flow, result.unsafe_quotes)
 
+  routes = find_routes(flow)
   Findings {
-    unreachable: find_unreachable(flow),
-    timing: measure(flow),
-    unsafe_quotes: find_unsafe_quotes(flow),
+    unreachable: find_unreachable(flow, routes),
+    timing: measure(routes, proof_only(flow)),
+    unsafe_quotes: find_unsafe_quotes(flow, routes),
+    routes,
   }
 }
 
-fn measure(flow: Flow) -> Timing {
-  situations = Situations(flow) catch Loop { route } { return :loops(route) }
-  :ends(timing.best_route(situations, :shortest), timing.best_route(situations, :longest))
+pub spec fn Routes.are_of(self, flow: Flow) -> Bool {
+  match self {
+    :by_responses(situations, missed) =>
+      situations.flow == flow and bypasses.are_missed(flow, missed)
+    :by_links(endless) => not flow.every_route_ends() and flow.is_endless(endless)
+  }
+}
+
+fn find_routes(flow: Flow) -> Routes {
+  claim result.are_of(flow)
+
+  situations = Situations(flow) catch Loop { route } { return :by_links(route) }
+  missed = bypasses.find_missed(situations)
+  :by_responses(situations, missed)
+}
+
+// It has a loop just when there is one. Otherwise both routes can be taken, in the time that's
+// given, and every other is between them.
+pub spec fn Timing.is_of(self, flow: Flow) -> Bool {
+  match self {
+    :loops(route) => not flow.every_route_ends() and flow.is_endless(route)
+    :ends(shortest, longest) => flow.every_route_ends()
+      and shortest.is_interview(flow)
+      and longest.is_interview(flow)
+      and every route: Route {
+        if flow.can_take(route.stops, flow.nodes.size) {
+          shortest.seconds <= flow.seconds_along(route.stops) <= longest.seconds
+        }
+      }
+  }
+}
+
+fn measure(routes: Routes, flow: ProofOnly<Flow>) -> Timing {
+  proved require routes.are_of(flow)
+  claim result.is_of(flow)
+
+  match routes {
+    :by_responses(situations, _) =>
+      :ends(timing.best_route(situations, :shortest), timing.best_route(situations, :longest))
+    :by_links(endless) => :loops(endless)
+  }
+}
+
+// For each question, whether some route comes to it without having passed the barrier.
+fn Routes.around(self, flow: Flow, barrier: Size) -> List<Bool> {
+  proved require @are_of(flow) and barrier <= flow.nodes.size
+  claim result.size == flow.nodes.size
+  claim every question, is_reached in result { is_reached == flow.can_bypass(question, barrier) }
+
+  match self {
+    :by_responses(_, missed) =>
+      List.filled_by(flow.end(), question => missed[question].has(barrier))
+    :by_links(_) => {
+      found = reach.search(flow, 0, barrier)
+      List.filled_by(flow.end(), question => found.has(question))
+    }
+  }
 }
 
 pub spec fn are_the_unreachable(flow: Flow, questions: [Size]) -> Bool {
   every question: Size {
-    questions.has(question) == (question < flow.nodes.size and not flow.can_reach(0, question))
+    questions.has(question) == (question < flow.nodes.size and not flow.is_reachable(question))
   }
 }
 
-fn find_unreachable(flow: Flow) -> List<Size> {
+fn find_unreachable(flow: Flow, routes: Routes) -> List<Size> {
+  proved require routes.are_of(flow)
   claim are_the_unreachable(flow, result)
-  claim result.is_empty() == every question in 0..flow.nodes.size { flow.can_reach(0, question) }
+  claim result.is_empty() == every question in 0..flow.nodes.size { flow.is_reachable(question) }
 
-  is_reached = reach.reachable(flow, 0)
+  is_reached = routes.around(flow, barrier: flow.end())
   var found = List<Size>()
   for question in 0..flow.end() {
     if not is_reached[question] { found.push(question) }
@@ -54,22 +122,23 @@ fn find_unreachable(flow: Flow) -> List<Size> {
 spec fn is_unsafe(flow: Flow, quote: Quote) -> Bool {
   quote.question < flow.nodes.size
     and flow.nodes[quote.question].quotes.has(quote.quoted)
-    and flow.can_avoid(0, quote.question, quote.quoted)
+    and flow.can_bypass(quote.question, quote.quoted)
 }
 
 pub spec fn are_the_unsafe_quotes(flow: Flow, quotes: [Quote]) -> Bool {
   every quote: Quote { quotes.has(quote) == is_unsafe(flow, quote) }
 }
 
-// This makes one search for each question that's quoted, however many others quote it.
-fn find_unsafe_quotes(flow: Flow) -> List<Quote> {
+// With a loop, this makes one search for each question that's quoted, however many quote it.
+fn find_unsafe_quotes(flow: Flow, routes: Routes) -> List<Quote> {
+  proved require routes.are_of(flow)
   claim are_the_unsafe_quotes(flow, result)
   claim result.is_empty() == flow.quotes_are_safe()
 
   var found = List<Quote>()
   for quoted in 0..flow.end() {
     if not flow.nodes.any(node => node.quotes.has(quoted)) { continue }
-    around = reach.search(flow, 0, barrier: quoted)
+    is_reached = routes.around(flow, barrier: quoted)
     for question in 0..flow.end() {
       invariant every quote: Quote {
         found.has(quote)
@@ -77,8 +146,7 @@ fn find_unsafe_quotes(flow: Flow) -> List<Quote> {
             and is_unsafe(flow, quote))
       }
 
-      proof around.is_exact(flow, question)
-      if around.has(question) and flow.nodes[question].quotes.has(quoted) {
+      if is_reached[question] and flow.nodes[question].quotes.has(quoted) {
         found.push(Quote { question, quoted })
       }
     }
@@ -88,10 +156,16 @@ fn find_unsafe_quotes(flow: Flow) -> List<Quote> {
 }
 
 // A route to the question that hasn't passed through the one that it quotes.
-pub fn bypass(flow: Flow, quote: Quote) -> List<Size> {
-  claim flow.is_route(result, 0, quote.question) and not passes(result, quote.quoted)
+pub fn Routes.bypass(self, flow: Flow, quote: Quote) -> List<Size> {
+  proved require @are_of(flow)
+  claim flow.is_checked_route(result, quote.question) and not passes(result, quote.quoted)
 
-  around = reach.search(flow, 0, barrier: quote.quoted)
-  if not around.has(quote.question) { panic("an unsafe quote has a bypass") }
-  around.route_to(flow, quote.question)
+  match self {
+    :by_responses(situations, _) => bypasses.find_route(situations, quote.question, quote.quoted)
+    :by_links(_) => {
+      around = reach.search(flow, 0, barrier: quote.quoted)
+      if not around.has(quote.question) { panic("an unsafe quote has a bypass") }
+      around.route_to(flow, quote.question)
+    }
+  }
 }

@@ -1,4 +1,6 @@
-import ./sample_flows { Sketches, all_routes, repeats, with_exits }
+import random
+import sim
+import ./sample_flows { Sketches, all_routes, draw_with_gates, real_routes, repeats, with_exits }
 
 fn diamond_quoting(question: Size, quoted: Size) -> Flow {
   var nodes = copy with_exits([[1, 2], [3], [3], [4]]).nodes
@@ -10,7 +12,7 @@ test "after two branches join, only what came before them may be quoted" {
   expect inspect(diamond_quoting(3, 0)).can_open()
   quote = Quote { question: 3, quoted: 1 }
   expect inspect(diamond_quoting(3, 1)).unsafe_quotes == [quote]
-  expect bypass(diamond_quoting(3, 1), quote) == [0, 2, 3]
+  expect inspect(diamond_quoting(3, 1)).routes.bypass(diamond_quoting(3, 1), quote) == [0, 2, 3]
 }
 
 test "a question can't quote itself, or one that comes later" {
@@ -38,4 +40,21 @@ test "the findings agree with a list of all the routes" (sketches: Sketches, may
   }
 
   expect findings.can_open() == is_sound
+}
+
+test "with conditions, they agree with a list of all the ways to respond" (seed: sim.Seed) {
+  var rng = random.new(seed)
+  flow = draw_with_gates(edit rng)
+  (findings, routes) = (inspect(flow), real_routes(flow, []))
+  for question, node in flow.nodes {
+    before = routes.filter_map(route => copy route[..try route.find(question)])
+    expect findings.unreachable.has(question) == before.is_empty()
+
+    quote = Quote { question, quoted: node.quotes[0] }
+    missing = before.filter(asked => not asked.has(quote.quoted)).sorted_by(asked => asked.size)
+    expect findings.unsafe_quotes.has(quote) == not missing.is_empty()
+    if missing.first() is some(asked) {
+      expect findings.routes.bypass(flow, quote) == asked + [question]
+    }
+  }
 }

@@ -3,7 +3,7 @@ import json { Json }
 import ./design { Design, has_question }
 import ./design_rules { Asked, is_whole_route, seconds_along }
 import ./flow { passes }
-import ./inspection
+import ./inspection { Routes }
 import ./questionnaire { Questionnaire }
 import ./timing { Timed }
 
@@ -51,7 +51,7 @@ pub fn of(questionnaire: Questionnaire) -> Report {
   var report = Report {
     can_open: findings.can_open(),
     unreachable: describe_unreachable(questionnaire, findings.unreachable),
-    unsafe_quotes: describe_quotes(questionnaire, findings.unsafe_quotes),
+    unsafe_quotes: describe_quotes(questionnaire, findings.routes, findings.unsafe_quotes),
   }
 
   match findings.timing {
@@ -101,7 +101,12 @@ fn describe_route(questionnaire: Questionnaire, route: Timed) -> TimedRoute {
   TimedRoute { seconds: route.seconds, questions }
 }
 
-fn describe_quotes(questionnaire: Questionnaire, quotes: [inspection.Quote]) -> List<UnsafeQuote> {
+fn describe_quotes(
+  questionnaire: Questionnaire,
+  routes: Routes,
+  quotes: [inspection.Quote],
+) -> List<UnsafeQuote> {
+  proved require routes.are_of(questionnaire.flow)
   proved require inspection.are_the_unsafe_quotes(questionnaire.flow, quotes)
   claim are_the_unsafe_quotes(questionnaire.design, result)
 
@@ -118,11 +123,20 @@ fn describe_quotes(questionnaire: Questionnaire, quotes: [inspection.Quote]) -> 
   List.filled_by(quotes.size, at => UnsafeQuote {
     question: questionnaire.key_of(quotes[at].question),
     quotes: questionnaire.key_of(quotes[at].quoted),
-    bypass: if at < max_bypasses { describe_bypass(questionnaire, quotes[at]) } else { none },
+    bypass: if at < max_bypasses {
+      describe_bypass(questionnaire, routes, quotes[at])
+    } else {
+      none
+    },
   })
 }
 
-fn describe_bypass(questionnaire: Questionnaire, quote: inspection.Quote) -> List<Text> {
+fn describe_bypass(
+  questionnaire: Questionnaire,
+  routes: Routes,
+  quote: inspection.Quote,
+) -> List<Text> {
+  proved require routes.are_of(questionnaire.flow)
   require quote.question < questionnaire.flow.end() and quote.quoted < questionnaire.flow.end()
   claim design_rules.is_bypass(
     questionnaire.design,
@@ -131,7 +145,7 @@ fn describe_bypass(questionnaire: Questionnaire, quote: inspection.Quote) -> Lis
     questionnaire.key_of(quote.quoted),
   )
 
-  route = inspection.bypass(questionnaire.flow, quote)
+  route = routes.bypass(questionnaire.flow, quote)
   keys = questionnaire.keys_of(route)
   proof design_rules.routes_agree(questionnaire, keys, route)
   keys

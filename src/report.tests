@@ -81,3 +81,26 @@ test "every unsafe quote is listed, and the first ten have a bypass" {
   expect report.unsafe_quotes.size == 14
   expect report.unsafe_quotes.count(quote => quote.bypass is not none) == 10
 }
+
+test "a question that's always passed over is unreachable, and its quotes aren't unsafe" {
+  report = report_on(
+    with_ask_if(
+      "commute",
+      `{"all":[{"question":"place","choices":["office"]},{"question":"worked","choices":["no"]}]}`,
+    )
+  )
+  expect report.unreachable == ["commute"] and report.unsafe_quotes.is_empty()
+  expect report.longest?.seconds == 70 and not report.can_open
+}
+
+test "a quote is unsafe if the quoted question can be passed over when this one is asked" {
+  report = report_on(with_ask_if("commute", `{"all":[{"question":"place","choices":["office"]}]}`))
+  expect report.unreachable.is_empty() and not report.can_open
+  expect report.unsafe_quotes == [
+    UnsafeQuote {
+      question: "commute",
+      quotes: "mode",
+      bypass: ["worked", "traveled", "cared", "place", "hours", "commute"],
+    },
+  ]
+}
