@@ -149,6 +149,15 @@ pub spec fn Flow.can_take(self, stops: [Size], to: Int) -> Bool {
     and any given: Given { @is_trace(given.steps, stops) }
 }
 
+// Some more responses after these steps would have the question asked.
+pub spec fn Flow.may_yet_ask(self, steps: [Step], question: Int) -> Bool {
+  any given: Given {
+    steps.is_prefix_of(given.steps)
+      and @allows(given.steps)
+      and @stop_after(given.steps) == question
+  }
+}
+
 pub spec fn answers(steps: [Step], question: Int) -> Bool {
   any step in steps { step.question == question }
 }

@@ -1,13 +1,14 @@
 // What an interviewer sees of an interview: what to ask next, and where each answer stands.
 part proofs/progress
 
+import bitset { BitSet }
 import json { Json }
+import ./ahead
 import ./design { Design, Question, end, key_at }
 import ./design_rules
 import ./flow { has_repeat, passes }
 import ./interview { Interview, quotes_are_collected }
 import ./questionnaire { Questionnaire }
-import ./reach
 import ./wording { Piece }
 
 pub data Option { key: Text, label: Text }
@@ -88,14 +89,14 @@ pub fn of(questionnaire: Questionnaire, interview: Interview) -> Progress {
     stranded: [],
   }
 
-  is_ahead = reach.reachable(interview.flow, interview.position())
+  still_ahead = answers_ahead(interview)
   for question, response in interview.responses {
     invariant shows_those_before(design, interview, progress.waiting, :waiting, question)
     invariant shows_those_before(design, interview, progress.outdated, :outdated, question)
     invariant shows_those_before(design, interview, progress.stranded, :stranded, question)
 
     if response is none or interview.counted().has(question) { continue }
-    edit kept = if not is_ahead[question] {
+    edit kept = if not still_ahead.has(question) {
       progress.stranded
     } else if interview.is_outdated(question) {
       progress.outdated
@@ -107,6 +108,24 @@ pub fn of(questionnaire: Questionnaire, interview: Interview) -> Progress {
   }
 
   progress
+}
+
+// Says which of the answers that are off the path lie ahead. Most interviews have none off it, and
+// need no search.
+fn answers_ahead(interview: Interview) -> BitSet {
+  claim every question, response in interview.responses {
+    if response is not none and not passes(interview.path, question) {
+      result.has(question) == interview.flow.may_yet_ask(interview.steps, question)
+    }
+  }
+
+  for question, response in interview.responses {
+    if response is not none and not interview.counted().has(question) {
+      return ahead.after(interview.flow, interview.steps)
+    }
+  }
+
+  BitSet()
 }
 
 fn answer(questionnaire: Questionnaire, interview: Interview, question: Size) -> Answer {
@@ -214,7 +233,7 @@ spec fn shows_the_path(design: Design, interview: Interview, answers: [Answer]) 
 spec type Aside = waiting | outdated | stranded
 
 spec fn is_set_aside(interview: Interview, question: Int, list: Aside) -> Bool {
-  is_ahead = interview.flow.can_reach(interview.position(), question)
+  is_ahead = interview.flow.may_yet_ask(interview.steps, question)
   interview.responses.get(question) is some(some(_))
     and not passes(interview.path, question)
     and match list {

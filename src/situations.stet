@@ -41,6 +41,12 @@ pub fn Situations.new(take flow: Flow) -> Situations {
   Situations { flow, in_play: conditions, all, arrivals, moves }
 }
 
+pub fn Situations.of_open(take flow: Flow) -> Situations {
+  claim result.flow == old flow
+
+  Situations(flow) catch _ { panic("an open questionnaire has no loop") }
+}
+
 fn list_all(
   flow: Flow,
   conditions: [List<Condition>],
