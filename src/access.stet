@@ -195,25 +195,62 @@ pub fn own_answers(interviewer: Interviewer) -> sql.Writable<Answers, sql.Childr
 data InterviewToCount is Row { id: Int, next_question: Text? }
 data AnswerToCount is Row { interview_id: Int, question: Text, choice: Text? }
 
-pub data StandingGroup is Row { next_question: Text?, interviews: Size }
+// `held` has the bit of each condition that's in play at `next_question`, and holds.
+pub data StandingGroup is Row { next_question: Text?, held: Size, interviews: Size }
 pub data AnswerGroup is Row { question: Text, choice: Text?, interviews: Size }
 
 fn interviews_to_count(questionnaire_id: Int) -> sql.Rows<InterviewToCount> {
   Interviews.whole().any_owner_read<InterviewToCount>("questionnaire_id = {questionnaire_id}")
 }
 
-pub fn standing_groups(_: Analyst, questionnaire_id: Int) -> sql.Rows<StandingGroup> {
+// A condition may list 500 choices and be in play at 1,000 questions, so `listed` is only the
+// position of its responses in `lists`. A refusal is none.
+pub data ConditionToCount { bit: Int, question: Text, listed: Size }
+ConditionToCount is Json
+
+pub data ConditionsToCount {
+  in_play_at: Map<Text, List<ConditionToCount>>,
+  lists: List<List<Text?>>,
+}
+
+pub fn standing_groups(
+  _: Analyst,
+  questionnaire_id: Int,
+  conditions: ConditionsToCount,
+) -> sql.Rows<StandingGroup> {
+  interviews = interviews_to_count(questionnaire_id)
+  if conditions.in_play_at.is_empty() {
+    return """
+      select next_question, 0::bigint as held, count(*) as interviews from {interviews}
+      group by next_question
+      """
+  }
+
+  // Each of these gets a select of its own, so that it's parsed once and not for each row.
+  (in_play_at, lists) = (json.AsText(conditions.in_play_at), json.AsText(conditions.lists))
   """
-    select next_question, count(*) as interviews from {interviews_to_count(questionnaire_id)}
-    group by next_question
+    select next_question, held, count(*) as interviews from (
+      select next_question, coalesce(sum(in_play.bit) filter (
+        where counted.question is not null
+          and (select {lists}::jsonb) -> listed @> jsonb_build_array(counted.choice)), 0) as held
+      from (select * from {interviews}) as standing
+      left join jsonb_to_recordset((select {in_play_at}::jsonb) -> next_question)
+        as in_play ("bit" int, question text, listed int) on true
+      left join (select * from {counted_answers()}) as counted
+        on counted.interview_id = standing.id and counted.question = in_play.question
+      group by standing.id, next_question) as situations
+    group by next_question, held
     """
 }
 
 // This is the only way to count answers, and it leaves out those that are off their path.
+fn counted_answers() -> sql.Rows<AnswerToCount> {
+  Answers.whole(Interviews.whole()).any_owner_read<AnswerToCount>("is_counted")
+}
+
 pub fn answer_groups(_: Analyst, questionnaire_id: Int) -> sql.Rows<AnswerGroup> {
-  answers = Answers.whole(Interviews.whole()).any_owner_read<AnswerToCount>("is_counted")
   """
-    select question, choice, count(*) as interviews from {answers}
+    select question, choice, count(*) as interviews from {counted_answers()}
     where interview_id in (select id from {interviews_to_count(questionnaire_id)})
     group by question, choice
     """

@@ -1,9 +1,15 @@
 // Questions that are asked only if earlier answers call for them.
 import json
 import keys
-import server/scenarios
-import ./scenes { add_user, with_server }
-import ./time_use { conditional_survey, sections, with_ask_if }
+import tasks
+import server/scenarios { TestClient, kill }
+import ./scenes {
+  add_user, answer, answer_all, open_survey, outcomes, standing, start_interview, with_server,
+}
+import ./time_use {
+  conditional_survey, loops_by_otherwise, never_commutes, commutes_without_mode, sections,
+  with_ask_if,
+}
 
 with scenarios
 with Keys, KeyChecks = scenes.server_keys()
@@ -70,5 +76,90 @@ test "a draft can have ten conditions in play, and more only if it has a loop" {
     draft.questions[65].next = "q0"
     expect dee.put("/questionnaires/1", json.encode(draft)).status() == 200
     expect dee.get("/questionnaires/1/check").int_at("endless_route.size") == 67
+  })
+}
+
+const whole_interview: Str =
+  "worked=yes traveled=yes cared=no place=office hours=long mode=bus commute=yes tired=no"
+
+// The scene gets the interviewer of an interview with these steps, and an analyst.
+fn with_interview(steps: Str, scene: fn(TestClient, TestClient)) {
+  with_server(() => {
+    ivy = add_user("ivy", :interviewer)
+    _ = start_interview(ivy, open_survey(add_user("dee", :designer), conditional_survey), "R1")
+    answer_all(ivy, 1, steps)
+    scene(ivy, add_user("ana", :analyst))
+  })
+}
+
+test "two interviews at the same question can have different ones ahead" {
+  with_interview("worked=yes", (ivy, ana) => {
+    _ = start_interview(ivy, 1, "R2")
+    expect answer(ivy, 2, "worked=no").text_at("next.question") == "traveled"
+    expect ivy.get("/interviews/1").text_at("next.question") == "traveled"
+    expect outcomes(ana) == "2000 0002 0002 0011 0011 0002 0011 0011 0002"
+  })
+}
+
+test "a refusal can call for a question, and one that's passed over is skipped, not refused" {
+  with_interview("worked traveled=no cared=yes", (ivy, ana) => {
+    expect ivy.get("/interviews/1").text_at("next.question") == "why"
+    refusal = answer(ivy, 1, "mode=car")
+    expect refusal.status() == 409 and refusal.text_at("code") == "not_on_path"
+    expect answer(ivy, 1, "why=off").text_at("next.question") == "tired"
+    expect outcomes(ana) == "0100 1000 1000 0010 0010 0010 0010 1000 0001"
+  })
+}
+
+test "a correction takes effect at every later ask_if, and can be undone after a restart" {
+  with_interview(whole_interview, (ivy, ana) => {
+    first_answers = ivy.get("/interviews/1").json_at("answers")
+    expect standing(answer(ivy, 1, "worked=no"))
+      == ["Why not?", "worked traveled cared mode", "", "", "place hours commute tired"]
+    expect outcomes(ana) == "1000 1000 1000 0010 0010 1000 0010 0001 0010"
+    expect answer(ivy, 1, "why=off").json_at("is_finished") == "true"
+
+    kill()
+    scenarios.start([])
+    restored = answer(ivy, 1, "worked=yes")
+    expect standing(restored)
+      == ["end", "worked traveled cared place hours mode commute tired", "", "", "why"]
+    expect restored.json_at("answers") == first_answers
+  })
+}
+
+test "an answer whose question will be passed over is stranded, even if it's outdated" {
+  with_interview(whole_interview, (ivy, ana) => {
+    expect standing(answer(ivy, 1, "place=home"))
+      == ["How long at home?", "worked traveled cared place", "mode tired", "hours", "commute"]
+    expect standing(answer(ivy, 1, "hours=long"))
+      == ["end", "worked traveled cared place hours mode tired", "", "", "commute"]
+    expect outcomes(ana) == "1000 1000 1000 1000 1000 1000 0010 0010 1000"
+  })
+}
+
+test "an answer that races the correction which passes it over isn't left counted" {
+  with_interview("worked=no traveled=yes cared=no", (ivy, ana) => {
+    (answered, corrected) = simulate(
+      only: [],
+      () => tasks.all(
+        () => answer(ivy, 1, "mode=bus").status(),
+        () => answer(ivy, 1, "traveled=no").status(),
+      ),
+    )
+    expect (answered, corrected) is (200, 200) | (409, 200)
+    expect ivy.get("/interviews/1").int_at("stranded.size") == Int(answered == 200)
+    expect outcomes(ana) == "1000 1000 1000 0010 0010 0010 0010 0001 0010"
+  })
+}
+
+test "a draft whose conditions make it unsound doesn't open" {
+  with_server(() => {
+    dee = add_user("dee", :designer)
+    for draft in [never_commutes(), commutes_without_mode(), loops_by_otherwise()] {
+      id = dee.post("/questionnaires", draft).int_at("id")
+      refusal = dee.post("/questionnaires/{id}/open", "")
+      expect refusal.status() == 409 and refusal.text_at("code") == "unsound"
+    }
   })
 }

@@ -2,9 +2,12 @@
 import server/db { Tx }
 import server/http
 import server/verbs { Verbs }
-import ./access { Analyst, AnswerGroup, StandingGroup }
+import ./access { Analyst, AnswerGroup, ConditionToCount, ConditionsToCount, StandingGroup }
 import ./counts { Counts }
 import ./designing
+import ./flow { Condition }
+import ./questionnaire { Questionnaire }
+import ./situations { Situations }
 
 pub fn add_routes(edit router: http.Router<access.Bearer>) {
   router.query("GET /questionnaires/:id/counts", show)
@@ -12,7 +15,7 @@ pub fn add_routes(edit router: http.Router<access.Bearer>) {
 
 // Both statements see the same moment, so no correction can fall between them.
 fn show(analyst: Analyst, edit tx: Tx, id: Int) -> Counts {
-  claim before counts.of(counted, standing, given) {
+  claim before counts.of(counted, _, standing, given) {
     (any designing.load(id: loaded) returned found { loaded == id and found == counted })
       and (any Tx.all<StandingGroup> returned rows { rows == standing })
       and any Tx.all<AnswerGroup> returned rows { rows == given }
@@ -23,7 +26,39 @@ fn show(analyst: Analyst, edit tx: Tx, id: Int) -> Counts {
   }
 
   questionnaire = designing.load(edit tx, access.open_questionnaires(), id)
-  stops = tx.all<StandingGroup>("select * from {access.standing_groups(analyst, id)}")
+  situations = Situations.of_open(questionnaire.flow)
+  conditions = name_conditions(questionnaire, situations.in_play)
+  stops = tx.all<StandingGroup>("select * from {access.standing_groups(analyst, id, conditions)}")
   answers = tx.all<AnswerGroup>("select * from {access.answer_groups(analyst, id)}")
-  counts.of(questionnaire, stops, answers)
+  counts.of(questionnaire, situations, stops, answers)
+}
+
+fn name_conditions(questionnaire: Questionnaire, in_play: [List<Condition>]) -> ConditionsToCount {
+  var in_play_at = Map<Text, List<ConditionToCount>>(), positions = Map<Condition, Size>()
+  for stop, conditions in in_play {
+    for at, condition in conditions {
+      if not positions.has(condition) { positions[condition] = positions.size }
+      in_play_at.get_or_insert(questionnaire.key_of(stop), []).push(ConditionToCount {
+        bit: 1 << at,
+        question: questionnaire.key_of(condition.question),
+        listed: positions[condition],
+      })
+    }
+  }
+
+  ConditionsToCount {
+    in_play_at,
+    lists: positions.map((condition, _) => name_responses(questionnaire, condition)),
+  }
+}
+
+fn name_responses(questionnaire: Questionnaire, condition: Condition) -> List<Text?> {
+  var keys = List<Text?>()
+  for response, is_met in condition.is_met_by {
+    if is_met {
+      keys.push(questionnaire.choice_of(condition.question, response)?.key)
+    }
+  }
+
+  keys
 }

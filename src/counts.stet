@@ -2,10 +2,10 @@
 import json { Json }
 import ./access { AnswerGroup, StandingGroup }
 import ./design { Design, Question }
-import ./design_rules
 import ./interview { Interview }
 import ./questionnaire { Questionnaire }
-import ./tally { Count, counts_as }
+import ./situations { Situation, Situations }
+import ./tally { Count, Group, counts_as }
 
 pub data QuestionCounts {
   question: Text,
@@ -19,59 +19,46 @@ pub data QuestionCounts {
 pub data Counts { interviews: Int, finished: Int, questions: List<QuestionCounts> }
 pub Counts is Json
 
-pub fn of(questionnaire: Questionnaire, stops: [StandingGroup], answers: [AnswerGroup]) -> Counts {
-  spec design = questionnaire.design
+pub fn of(
+  questionnaire: Questionnaire,
+  situations: Situations,
+  stops: [StandingGroup],
+  answers: [AnswerGroup],
+) -> Counts {
+  proved require situations.flow == questionnaire.flow
 
   // If the database's groups are right about some interviews, so is every count.
   claim every interviews: List<Interview> {
-    if design_rules.is_sound(design) and are_groups_of(questionnaire, interviews, stops, answers) {
-      are_counts_of(design, interviews, result)
+    if are_groups_of(questionnaire, situations, interviews, stops, answers) {
+      are_counts_of(questionnaire.design, interviews, result)
     }
   }
 
-  proof design_rules.soundness_agrees(questionnaire)
-  standing = count_standing(questionnaire, stops)
+  standing = stops.map(group => number_group(questionnaire, group))
   given = count_given(questionnaire, answers)
-  prove every interviews: List<Interview> {
-    if are_groups_of(questionnaire, interviews, stops, answers) {
-      tally.are_totals_of(questionnaire.flow, interviews, standing, given)
-    }
-  }
-
-  counts = tally.count(questionnaire.flow, standing, given)
+  counts = tally.count(situations, standing, given)
   questions = questionnaire.design.questions
   Counts {
-    interviews: standing.sum(),
-    finished: standing[questionnaire.flow.end()],
+    interviews: standing.sum(group => group.interviews),
+    finished: standing.sum(group => if group.situation.stop == questions.size {
+      group.interviews
+    } else {
+      0
+    }),
     questions: List.filled_by(counts.size, at => describe(questions[at], counts[at])),
   }
 }
 
-fn count_standing(questionnaire: Questionnaire, groups: [StandingGroup]) -> List<Size> {
-  spec design = questionnaire.design
-  claim result.size == design.questions.size + 1
-  claim every stop, total in result {
-    (any group in groups { is_at(design, group, stop) and total == group.interviews })
-      or (total == 0 and every group in groups { not is_at(design, group, stop) })
+fn number_group(questionnaire: Questionnaire, group: StandingGroup) -> Group {
+  claim is_at(questionnaire.design, group, result.situation.stop)
+  claim result.situation.held == group.held and result.interviews == group.interviews
+
+  stop = match group.next_question {
+    some(key) => questionnaire.number_of(key) else panic("an interview stands at a question")
+    none => questionnaire.flow.end()
   }
 
-  var standing: List<Size> = List.filled(questionnaire.flow.end() + 1, 0)
-  for at, group in groups {
-    invariant standing.size == design.questions.size + 1
-    invariant every stop, total in standing {
-      (any done in groups[..at] { is_at(design, done, stop) and total == done.interviews })
-        or (total == 0 and every done in groups[..at] { not is_at(design, done, stop) })
-    }
-
-    stop = match group.next_question {
-      some(key) => questionnaire.number_of(key) else panic("an interview stands at a question")
-      none => questionnaire.flow.end()
-    }
-
-    standing[stop] = group.interviews
-  }
-
-  standing
+  Group { situation: Situation { stop, held: group.held }, interviews: group.interviews }
 }
 
 fn count_given(questionnaire: Questionnaire, groups: [AnswerGroup]) -> List<List<Size>> {
@@ -134,12 +121,13 @@ spec fn are_copied_from(design: Design, groups: [AnswerGroup], given: [List<Size
 
 spec fn are_groups_of(
   questionnaire: Questionnaire,
+  situations: Situations,
   interviews: [Interview],
   stops: [StandingGroup],
   answers: [AnswerGroup],
 ) -> Bool {
   (every interview in interviews { interview.flow == questionnaire.flow })
-    and are_standing_groups_of(questionnaire.design, interviews, stops)
+    and are_standing_groups_of(questionnaire.design, situations, interviews, stops)
     and are_answer_groups_of(questionnaire.design, interviews, answers)
 }
 
@@ -154,21 +142,40 @@ spec fn is_for(question: Question, group: AnswerGroup, response: Int) -> Bool {
   group.question == question.key and question.is_response(response, group.choice)
 }
 
-// Each group has the number of interviews at its stop, and a stop with no group has none.
+// The interview is at the group's stop, and just the group's conditions hold for it there.
+spec fn is_in(
+  design: Design,
+  situations: Situations,
+  interview: Interview,
+  group: StandingGroup,
+) -> Bool {
+  is_at(design, group, interview.position())
+    and situations.describes(
+      Situation { stop: interview.position(), held: group.held },
+      interview.steps,
+    )
+}
+
+// Each interview is in one group, and each group has the number that are in it.
 spec fn are_standing_groups_of(
   design: Design,
+  situations: Situations,
   interviews: [Interview],
   groups: [StandingGroup],
 ) -> Bool {
-  every stop in 0..=design.questions.size {
-    total = interviews.count(interview => interview.position() == stop)
-    (every group in groups {
-      if is_at(design, group, stop) { group.interviews == total }
-    }) and (total == 0 or any group in groups { is_at(design, group, stop) })
-  }
+  (every interview in interviews {
+    any group in groups { is_in(design, situations, interview, group) }
+  })
+    and every at, group in groups {
+      group.interviews == interviews.count(interview => is_in(design, situations, interview, group))
+        and every other in 0..at {
+          groups[other].next_question != group.next_question or groups[other].held != group.held
+        }
+    }
 }
 
-// The same, for the interviews that have each response on their path.
+// Each group has the number of interviews with its response on their path, and a response with no
+// group has none.
 spec fn are_answer_groups_of(
   design: Design,
   interviews: [Interview],

@@ -3,7 +3,9 @@ import keys
 import tasks
 import server/scenarios { Reply, TestClient, kill }
 import server/test_db
-import ./scenes { add_user, answer, answer_all, open_survey, start_interview, with_server }
+import ./scenes {
+  add_user, answer, answer_all, open_survey, outcomes, standing, start_interview, with_server,
+}
 import ./time_use { quoting_survey }
 
 with scenarios
@@ -17,34 +19,6 @@ fn with_finished_interview(scene: fn(TestClient, TestClient)) {
     answer_all(ivy, 1, "worked=yes place=home hours=short usual=yes liked")
     scene(ivy, add_user("ana", :analyst))
   })
-}
-
-// The next question's words, and the questions in `answers`, `waiting`, `outdated` and `stranded`.
-fn standing(reply: Reply) -> List<Text> {
-  next: Text = if reply.json_at("is_finished") == "true" {
-    "end"
-  } else {
-    reply.text_at("next.text")
-  }
-
-  [next] + ["answers", "waiting", "outdated", "stranded"].map(
-    list => List
-      .filled_by(reply.int_at("{list}.size"), at => reply.text_at("{list}.{at}.question"))
-      .join(" ")
-  )
-}
-
-// Each question's answered, refused, skipped and pending counts, as four digits.
-fn outcomes(analyst: TestClient) -> Text {
-  counts = analyst.get("/questionnaires/1/counts")
-  List
-    .filled_by(
-      5,
-      at => ["answered", "refused", "skipped", "pending"]
-        .map(name => counts.json_at("questions.{at}.{name}"))
-        .join(""),
-    )
-    .join(" ")
 }
 
 test "the hours at home aren't counted as hours at the office" {

@@ -1,5 +1,8 @@
 import ./design { Design }
-import ./time_use { conditional_survey, survey, survey_with, with_ask_if }
+import ./time_use {
+  conditional_survey, survey, survey_with, loops_by_otherwise, never_commutes,
+  commutes_without_mode,
+}
 
 fn report_on(text: Str) -> Report { of(Questionnaire(json.decode<Design>(text))) }
 
@@ -50,12 +53,7 @@ test "a loop that only a refusal takes is still a loop" {
 }
 
 test "a loop through an otherwise counts even if nobody could take it" {
-  report = report_on(
-    with_ask_if(
-      "mode",
-      `{"all":[{"question":"traveled","choices":["yes","no"],"refused":true}],"otherwise":"cared"}`,
-    )
-  )
+  report = report_on(loops_by_otherwise())
   expect report == Report {
     can_open: false,
     unreachable: [],
@@ -83,18 +81,13 @@ test "every unsafe quote is listed, and the first ten have a bypass" {
 }
 
 test "a question that's always passed over is unreachable, and its quotes aren't unsafe" {
-  report = report_on(
-    with_ask_if(
-      "commute",
-      `{"all":[{"question":"place","choices":["office"]},{"question":"worked","choices":["no"]}]}`,
-    )
-  )
+  report = report_on(never_commutes())
   expect report.unreachable == ["commute"] and report.unsafe_quotes.is_empty()
   expect report.longest?.seconds == 70 and not report.can_open
 }
 
 test "a quote is unsafe if the quoted question can be passed over when this one is asked" {
-  report = report_on(with_ask_if("commute", `{"all":[{"question":"place","choices":["office"]}]}`))
+  report = report_on(commutes_without_mode())
   expect report.unreachable.is_empty() and not report.can_open
   expect report.unsafe_quotes == [
     UnsafeQuote {

@@ -55,3 +55,31 @@ pub fn answer(interviewer: TestClient, id: Int, step: Str) -> Reply {
 pub fn answer_all(interviewer: TestClient, id: Int, steps: Str) {
   for step in steps.words() { expect answer(interviewer, id, step).status() == 200 }
 }
+
+// The next question's words, and the questions in `answers`, `waiting`, `outdated` and `stranded`.
+pub fn standing(reply: Reply) -> List<Text> {
+  next: Text = if reply.json_at("is_finished") == "true" {
+    "end"
+  } else {
+    reply.text_at("next.text")
+  }
+
+  [next] + ["answers", "waiting", "outdated", "stranded"].map(
+    list => List
+      .filled_by(reply.int_at("{list}.size"), at => reply.text_at("{list}.{at}.question"))
+      .join(" ")
+  )
+}
+
+// Each question's answered, refused, skipped and pending counts, as four digits.
+pub fn outcomes(analyst: TestClient) -> Text {
+  counts = analyst.get("/questionnaires/1/counts")
+  List
+    .filled_by(
+      counts.int_at("questions.size"),
+      at => ["answered", "refused", "skipped", "pending"]
+        .map(name => counts.json_at("questions.{at}.{name}"))
+        .join(""),
+    )
+    .join(" ")
+}

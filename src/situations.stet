@@ -143,3 +143,12 @@ pub fn Situations.follow(self, number: Size, response: Size) -> Size {
   move = @moves[from.stop].by_response[response]
   @arrivals[move.to][held.carry(from.held, move.sources)]
 }
+
+// ## The terms that claims use
+
+// These steps lead to the situation's stop, and make just its conditions hold.
+pub spec fn Situations.describes(self, situation: Situation, steps: [Step]) -> Bool {
+  situation.stop == @flow.stop_after(steps)
+    and @in_play.get(situation.stop) is some(conditions)
+    and situation.held == held.of(conditions, steps)
+}

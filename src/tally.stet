@@ -1,35 +1,34 @@
 // Works out how many interviews answered, refused, skipped or may yet reach each question.
 part proofs/tally
 
+import ./ahead
 import ./flow { Flow, passes }
-import ./interview { Interview, nothing_is_asked_twice, path_is_a_route }
-import ./reach
+import ./interview { Interview, nothing_is_asked_twice }
+import ./situations { Situation, Situations }
 
 // `by_choice` is in the order of the question's choices.
 pub data Count { by_choice: List<Size>, refused: Size, skipped: Size, pending: Size }
 
-// `standing` has the number of interviews at each stop, including the end. `given` has, for each
-// response to each question, the number of interviews in which it counts.
-pub fn count(flow: Flow, standing: [Size], given: [List<Size>]) -> List<Count> {
-  require standing.size == flow.nodes.size + 1 and given.size == flow.nodes.size
-  claim result.size == flow.nodes.size
-  claim every question, counted in result {
-    agrees_with_totals(flow, standing, given[question], question, counted)
-  }
+// The number of interviews that are in one situation.
+pub data Group { situation: Situation, interviews: Size }
+
+// `given` has, for each response to each question, the number of interviews in which it counts.
+pub fn count(situations: Situations, standing: [Group], given: [List<Size>]) -> List<Count> {
+  require given.size == situations.flow.nodes.size
+  claim result.size == situations.flow.nodes.size
+  claim every question, counted in result { agrees_with_totals(standing, given[question], counted) }
 
   // Whichever interviews those totals came from, each count is the number of them that it names.
   claim every interviews: List<Interview> {
-    if flow.is_sound() and are_totals_of(flow, interviews, standing, given) {
-      standing.sum() == interviews.size
+    if are_totals_of(situations, interviews, standing, given) {
+      standing.sum(group => group.interviews) == interviews.size
         and every question, counted in result { is_count_of(interviews, question, counted) }
     }
-  } by {
-    totals_decide(flow, interviews, standing, given, result)
   }
 
-  total = standing.sum()
-  pending = count_pending(flow, standing)
-  List.filled_by(flow.end(), question => {
+  total = standing.sum(group => group.interviews)
+  pending = count_pending(situations, standing)
+  List.filled_by(situations.flow.end(), question => {
     responses = given[question]
     Count {
       by_choice: responses[..responses.size - 1],
@@ -41,37 +40,28 @@ pub fn count(flow: Flow, standing: [Size], given: [List<Size>]) -> List<Count> {
   })
 }
 
-spec fn agrees_with_totals(
-  flow: Flow,
-  standing: [Size],
-  given: [Size],
-  question: Int,
-  counted: Count,
-) -> Bool {
+spec fn agrees_with_totals(standing: [Group], given: [Size], counted: Count) -> Bool {
   counted.by_choice + [counted.refused] == given
-    and counted.pending == may_yet_reach(flow, standing, question)
-    and given.sum() + counted.skipped + counted.pending == standing.sum()
+    and given.sum() + counted.skipped + counted.pending == standing.sum(group => group.interviews)
 }
 
-spec fn may_yet_reach(flow: Flow, standing: [Size], question: Int) -> Int {
-  if standing.size == 0 { return 0 }
-  last = standing.size - 1
-  may_yet_reach(flow, standing[..last], question)
-    + if flow.can_reach(last, question) { standing[last] } else { 0 }
-}
+fn count_pending(situations: Situations, standing: [Group]) -> List<Size> {
+  claim result.size == situations.flow.nodes.size
+  claim every interviews: List<Interview> {
+    if are_groups_of(situations, interviews, standing) {
+      every question, pending in result {
+        pending == interviews.count(interview => is_pending(interview, question))
+      }
+    }
+  }
 
-fn count_pending(flow: Flow, standing: [Size]) -> List<Size> {
-  require standing.size == flow.nodes.size + 1
-  claim result.size == flow.nodes.size
-  claim every question, pending in result { pending == may_yet_reach(flow, standing, question) }
-
-  var pending: List<Size> = List.filled(flow.end(), 0)
-  for stop, interviews in standing {
-    if interviews == 0 { continue }
-    is_ahead = reach.reachable(flow, stop)
+  lie_ahead = ahead.of_each(situations)
+  var pending: List<Size> = List.filled(situations.flow.end(), 0)
+  for group in standing {
+    stops = lie_ahead[situations.number_of(group.situation)]
     pending = List.filled_by(
-      flow.end(),
-      question => pending[question] + if is_ahead[question] { interviews } else { 0 },
+      pending.size,
+      question => pending[question] + if stops.has(question) { group.interviews } else { 0 },
     )
   }
 
@@ -88,26 +78,42 @@ pub spec fn counts_as(interview: Interview, question: Int, response: Int) -> Boo
 }
 
 pub spec fn is_pending(interview: Interview, question: Int) -> Bool {
-  not passes(interview.path, question) and interview.flow.can_reach(interview.position(), question)
+  not passes(interview.path, question) and interview.flow.may_yet_ask(interview.steps, question)
 }
 
 pub spec fn is_skipped(interview: Interview, question: Int) -> Bool {
-  not passes(interview.path, question)
-    and not interview.flow.can_reach(interview.position(), question)
+  not passes(interview.path, question) and not interview.flow.may_yet_ask(interview.steps, question)
+}
+
+pub spec fn is_in(situations: Situations, interview: Interview, group: Group) -> Bool {
+  situations.describes(group.situation, interview.steps)
+}
+
+// Each interview is in one group, and each group has the number that are in it.
+pub spec fn are_groups_of(
+  situations: Situations,
+  interviews: [Interview],
+  groups: [Group],
+) -> Bool {
+  (every interview in interviews {
+    interview.flow == situations.flow
+      and any group in groups { is_in(situations, interview, group) }
+  })
+    and every at, group in groups {
+      group.interviews == interviews.count(interview => is_in(situations, interview, group))
+        and every other in 0..at { groups[other].situation != group.situation }
+    }
 }
 
 pub spec fn are_totals_of(
-  flow: Flow,
+  situations: Situations,
   interviews: [Interview],
-  standing: [Size],
+  standing: [Group],
   given: [List<Size>],
 ) -> Bool {
-  (every interview in interviews { interview.flow == flow })
-    and standing.size == flow.nodes.size + 1
+  flow = situations.flow
+  are_groups_of(situations, interviews, standing)
     and given.size == flow.nodes.size
-    and (every stop, total in standing {
-      total == interviews.count(interview => interview.position() == stop)
-    })
     and every question, totals in given {
       totals.size == flow.nodes[question].exits.size and every response, total in totals {
         total == interviews.count(interview => counts_as(interview, question, response))

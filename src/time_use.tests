@@ -81,6 +81,25 @@ pub fn with_ask_if(key: Str, ask_if: Str) -> Text {
   json.encode(design).replace(start, start + `,"ask_if":` + ask_if)
 }
 
+// Three variants that can't open.
+pub fn loops_by_otherwise() -> Text {
+  with_ask_if(
+    "mode",
+    `{"all":[{"question":"traveled","choices":["yes","no"],"refused":true}],"otherwise":"cared"}`,
+  )
+}
+
+pub fn never_commutes() -> Text {
+  with_ask_if(
+    "commute",
+    `{"all":[{"question":"place","choices":["office"]},{"question":"worked","choices":["no"]}]}`,
+  )
+}
+
+pub fn commutes_without_mode() -> Text {
+  with_ask_if("commute", `{"all":[{"question":"place","choices":["office"]}]}`)
+}
+
 fn yes_or_no(key: Str, next: Str) -> Question {
   choices = ["yes", "no"].map(each => Choice { key: each, label: each })
   Question { key, text: "Did you?", seconds: 10, choices, next }
