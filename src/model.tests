@@ -5,9 +5,9 @@ import keys
 import random
 import sim
 import server/scenarios
-import ./design { Choice, Design, Question }
+import ./design { AskIf, Choice, Condition, Design, Question }
 import ./scenes { add_user, answer, open_survey, start_interview, with_server }
-import ./time_use { quoting_survey, survey }
+import ./time_use { conditional_survey, quoting_survey, survey }
 
 with scenarios
 with Keys, KeyChecks = scenes.server_keys()
@@ -41,35 +41,82 @@ fn is_outdated(design: Design, latest: Latest, key: Str) -> Bool {
   )
 }
 
-// The questions that were asked, and the one to ask next, or "end".
-fn walk(design: Design, latest: Latest) -> (List<Text>, Text) {
-  var asked = List<Text>(), at: Text = design.questions[0].key
-  while latest.get(at) is some(kept) and not is_outdated(design, latest, at) {
-    asked.push(at)
-    at = leads_to(find(design, at), kept.choice)
+// The choice for each question that's been asked so far, in order.
+type Counted = Map<Text, Text>
+
+fn holds(condition: Condition, counted: Counted) -> Bool {
+  choice = counted.get(condition.question) else return false
+  if choice == refusal { return condition.refused == true }
+  condition.choices is some(listed) and listed.any(each => each == choice)
+}
+
+fn otherwise(question: Question) -> Text { question.ask_if?.otherwise else question.next }
+
+fn pass_over(design: Design, counted: Counted, key: Str) -> Text {
+  if key == "end" { return key }
+  question = find(design, key)
+  is_passed_over = (question.ask_if?.all is some(needed)
+      and not needed.all(each => holds(each, counted)))
+    or (question.ask_if?.any is some(enough) and not enough.any(each => holds(each, counted)))
+  if is_passed_over { pass_over(design, counted, otherwise(question)) } else { key }
+}
+
+// The answers that count after one more, and the question to ask next, or "end".
+fn respond(design: Design, take counted: Counted, key: Str, choice: Str) -> (Counted, Text) {
+  counted[key] = choice
+  next = pass_over(design, counted, leads_to(find(design, key), choice))
+  (counted, next)
+}
+
+fn walk(design: Design, latest: Latest) -> (Counted, Text) {
+  var so_far = (Counted(), "{design.questions[0].key}")
+  while latest.get(so_far.1) is some(kept) and not is_outdated(design, latest, so_far.1) {
+    so_far = respond(design, so_far.0, so_far.1, kept.choice)
   }
 
-  (asked, at)
+  so_far
 }
 
-fn may_come_to(design: Design, from: Str, key: Str) -> Bool {
-  if from == "end" { return false }
-  question = find(design, from)
-  from == key or responses(question).any(each => may_come_to(design, leads_to(question, each), key))
+// Every route that responses give from this question to "end". Earlier choices come first.
+fn ways_on(design: Design, counted: Counted, key: Text) -> List<List<Text>> {
+  if key == "end" { return [[key]] }
+  question = find(design, key)
+  is_named = design.questions.any(
+    other => (other.ask_if?.all else other.ask_if?.any) is some(conditions)
+      and conditions.any(each => each.question == key)
+  )
+
+  // If no condition names the question, responses with the same exit give the same routes.
+  var routes = List<List<Text>>(), exits = Set<Text>()
+  for choice in responses(question) {
+    if not exits.add(leads_to(question, choice)) and not is_named { continue }
+    (then, next) = respond(design, counted, key, choice)
+    for rest in ways_on(design, then, next) { routes.push_unique([key] + rest) }
+  }
+
+  routes
 }
 
-// Every route that begins with `asked`, as far as "end" or a repeat. Earlier choices come first.
-fn routes_from(design: Design, asked: List<Text>) -> List<List<Text>> {
+// Every chain of links that begins with `asked`, as far as "end" or a repeat.
+fn chains_from(design: Design, asked: List<Text>) -> List<List<Text>> {
   last = asked[asked.size - 1]
   if last == "end" or asked[..asked.size - 1].has(last) { return [asked] }
   question = find(design, last)
   var exits = List<Text>()
   for response in responses(question) { exits.push_unique(leads_to(question, response)) }
-  exits.flat_map(exit => routes_from(design, asked + [exit]))
+  if question.ask_if is not none { exits.push_unique(otherwise(question)) }
+  exits.flat_map(exit => chains_from(design, asked + [exit]))
 }
 
+// The routes that the check goes by.
 fn all_routes(design: Design) -> List<List<Text>> {
-  routes_from(design, ["{design.questions[0].key}"])
+  first = "{design.questions[0].key}"
+  chains = chains_from(design, [first])
+  if chains.any(chain => chain.last() != "end") {
+    chains
+  } else {
+    ways_on(design, Counted(), first)
+  }
 }
 
 // Each way to come to a question for the first time, including that question.
@@ -118,8 +165,41 @@ fn draw_stop(edit rng: random.Rng, stops: [Text]) -> Text {
 
 fn add_quote(edit question: Question, key: Str) { question.text = "\{{key}}, {question.text}" }
 
+// It mostly names earlier keys, and its `otherwise` is a later one unless `may_loop`.
+fn draw_ask_if(edit rng: random.Rng, questions: [Question], at: Size, may_loop: Bool) -> AskIf {
+  rank = question_keys.find(questions[at].key) else panic("it has one of those keys")
+  others = questions.filter(other => other.key != questions[at].key)
+  earlier = others.filter(other => question_keys[..rank].has(other.key))
+  conditions = List.filled_by(rng.between(1, 2), _ => {
+    among = if rng.below(6) == 0 { others[..] } else { earlier[..] }
+    named = among[rng.below(among.size)]
+    choices = named.choices.filter(_ => rng.below(2) == 0).map(choice => choice.key)
+    Condition { question: named.key, choices, refused: choices.is_empty() or rng.below(3) == 0 }
+  })
+
+  stops =
+    others.filter(other => may_loop or not earlier.has(other)).map(other => "{other.key}") + ["end"]
+  rule = AskIf { otherwise: if rng.below(2) == 0 { draw_stop(edit rng, stops) } else { none } }
+  if rng.below(2) == 0 {
+    AskIf { ..rule, all: conditions }
+  } else {
+    AskIf { ..rule, any: conditions }
+  }
+}
+
+// Five questions can't have over ten conditions between them.
+fn draw_holders(edit rng: random.Rng, size: Size) -> List<Size> {
+  if size == 1 or rng.below(3) == 0 { return [] }
+  List.filled_by(5, _ => rng.between(1, size - 1))
+}
+
 fn draw_any_design(edit rng: random.Rng) -> Design {
-  var questions = draw_rules(edit rng, may_loop: rng.below(2) == 0)
+  may_loop = rng.below(2) == 0
+  var questions = draw_rules(edit rng, may_loop)
+  for at in draw_holders(edit rng, questions.size) {
+    questions[at].ask_if = draw_ask_if(edit rng, questions, at, may_loop)
+  }
+
   for _ in 0..rng.below(4) {
     quoted = copy questions[rng.below(questions.size)].key
     add_quote(edit questions[rng.below(questions.size)], quoted)
@@ -138,9 +218,20 @@ fn draw_sound_design(edit rng: random.Rng) -> Design {
   var questions = drawn.questions.filter(question => reached.has(question.key))
   for edit question in questions {
     if not reached.has(question.next) { question.next = "end" }  // No response was using it.
+  }
+
+  for at in draw_holders(edit rng, questions.size) {
+    var tried = copy questions
+    tried[at].ask_if = draw_ask_if(edit rng, questions, at, may_loop: false)
+    routes = all_routes(Design { ..drawn, questions: tried })
+    if Set.of(routes.flat_map(route => route)) == reached { questions = tried }
+  }
+
+  unquoted = Design { ..drawn, questions }
+  for edit question in questions {
     for _ in 0..3 {
       quoted = drawn.questions[rng.below(drawn.questions.size)].key
-      if bypasses(drawn, question.key, quoted).is_empty() { add_quote(edit question, quoted) }
+      if bypasses(unquoted, question.key, quoted).is_empty() { add_quote(edit question, quoted) }
     }
   }
 
@@ -191,7 +282,11 @@ type Outcome = chose(Text) | refused | skipped | pending
 fn outcome(design: Design, latest: Latest, key: Str) -> Outcome {
   (asked, next) = walk(design, latest)
   if not asked.has(key) {
-    return if may_come_to(design, next, key) { :pending } else { :skipped }
+    return if ways_on(design, asked, next).any(route => route.any(each => each == key)) {
+      :pending
+    } else {
+      :skipped
+    }
   }
 
   if latest[key].choice == refusal { :refused } else { :chose(latest[key].choice) }
@@ -213,7 +308,7 @@ fn kept_as(design: Design, latest: Latest, wanted: Outcome) -> List<Given> {
 // Only the answers on the path are filled in, so a quote of any other would keep its braces.
 fn read_out(design: Design, latest: Latest, question: Question) -> Next {
   var text: Text = question.text
-  for key in walk(design, latest).0 {
+  for key, _ in walk(design, latest).0 {
     quoted = find(design, key)
     chosen = quoted.choices.first_where(choice => choice.key == latest[key].choice)
     text = text.replace("\{{key}}", chosen?.label else quoted.refused_label else "(refused)")
@@ -229,7 +324,7 @@ fn view_of(design: Design, latest: Latest) -> View {
   View {
     is_finished: next == "end",
     next: if next == "end" { none } else { read_out(design, latest, find(design, next)) },
-    answers: asked.map(key => given(latest, key)),
+    answers: asked.map((key, _) => given(latest, key)),
     waiting: ahead.filter(each => not is_outdated(design, latest, each.question)),
     outdated: ahead.filter(each => is_outdated(design, latest, each.question)),
     stranded: kept_as(design, latest, :skipped),
@@ -374,6 +469,18 @@ test "outdated answers match the model, where one quote depends on another" {
   })
 }
 
+test "questions that are passed over match the model, after every answer and correction" {
+  set_time_limit(120s)
+  with_server(() => {
+    design = json.decode<Design>(conditional_survey)
+    id = compare_opening(add_user("dee", :designer), design) else panic("it opens")
+    var rng = random.new(1)
+    views = compare_interviews(id, design, 400, edit rng)
+    expect views.any(view => view.stranded.size >= 4)
+    expect views.any(view => view.outdated.size > 0 and view.waiting.size > 0)
+  })
+}
+
 test "a random design's check, opening, paths and counts match the model" (seed: sim.Seed) {
   set_time_limit(120s)
   with_server(() => {
@@ -387,7 +494,7 @@ test "a random design's check, opening, paths and counts match the model" (seed:
   })
 }
 
-test "the random designs have loops and unreachable questions, and sound ones have branches and quotes" {
+test "the random designs have loops and unreachable questions, and sound ones have every kind of rule" {
   var rng = random.new(0)
   flawed = List.filled_by(100, _ => draw_any_design(edit rng))
   expect flawed.count(design => all_routes(design).any(route => route.last() != "end")) >= 10
@@ -397,6 +504,7 @@ test "the random designs have loops and unreachable questions, and sound ones ha
 
   sound = List.filled_by(100, _ => draw_sound_design(edit rng))
   expect sound.count(design => all_routes(design).size >= 4) >= 25
+  expect sound.count(design => design.questions.count(each => each.ask_if is not none) >= 2) >= 25
   expect sound.count(design => design.questions.any(question => question.text.count("\{") >= 2))
     >= 25
 }
