@@ -86,7 +86,15 @@ pub fn load(edit tx: Tx, rows: sql.Rows<Questionnaires>, id: Int) -> Questionnai
     any Tx.find<Saved>(_, _, _) returned some(saved) { saved.design.value == result.design }
   }
 
-  Questionnaire(error.found(tx.find<Saved>(rows, id)).design.value)
+  loaded = Questionnaire(error.found(tx.find<Saved>(rows, id)).design.value)
+  if loaded.design.questions.any(question => question.ask_if is not none) { allow_pauses(edit tx) }
+  loaded
+}
+
+// The database ends a transaction that's idle for 3 s, and going through the situations of the
+// largest design takes longer.
+fn allow_pauses(edit tx: Tx) {
+  _ = tx.one<Text>("select set_config('idle_in_transaction_session_timeout', '30s', true)")
 }
 
 fn check_routes(user: AnyRole, edit tx: Tx, id: Int) -> Report {

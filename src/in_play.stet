@@ -3,16 +3,20 @@
 import ./flow { Condition, Flow }
 import ./reach
 
-pub const max_conditions = 10
+const max_conditions = 10
 
 pub data TooMany { question: Size }
+
+pub spec fn has_condition(flow: Flow, holder: Int, condition: Condition) -> Bool {
+  0 <= holder < flow.nodes.size
+    and flow.nodes[holder].gate is some(gate)
+    and gate.conditions.has(condition)
+}
 
 // The holder has the condition, and the stop is the holder, or lies strictly between the question
 // that the condition names and the holder.
 pub spec fn is_in_play_for(flow: Flow, condition: Condition, stop: Int, holder: Int) -> Bool {
-  0 <= holder < flow.nodes.size
-    and flow.nodes[holder].gate is some(gate)
-    and gate.conditions.has(condition)
+  has_condition(flow, holder, condition)
     and (stop == holder
       or (flow.can_reach(stop, holder) and comes_after(flow, stop, condition.question)))
 }
@@ -38,44 +42,100 @@ pub fn find(flow: Flow) -> List<List<Condition>> {
       and every stop, conditions in result { are_in_play(flow, conditions, stop) }
   }
 
-  // This saves a search from each question.
-  if flow.nodes.all(node => node.gate is none) { return List.filled(flow.end() + 1, []) }
+  // With no conditions, there's no need for a search from each question.
+  holders = find_holders(flow)
+  if holders.is_empty() { return List.filled(flow.end() + 1, []) }
 
   reaches = List.filled_by(flow.end() + 1, stop => reach.reachable(flow, stop))
   var found = List<List<Condition>>()
-  for stop in 0..flow.end() + 1 { found.push(find_at(flow, reaches, stop)) }
+  for stop in 0..flow.end() + 1 {
+    invariant found.size == stop and every done, each in found { are_in_play(flow, each, done) }
+
+    conditions = find_at(holders, reaches, stop, proof_only(flow))
+    if conditions.size > max_conditions { fail TooMany { question: stop } }
+    found.push(conditions)
+  }
+
   found
 }
 
-fn find_at(flow: Flow, reaches: [List<Bool>], stop: Size) -> List<Condition> {
+// The questions that have each condition.
+type Holders = Map<Condition, List<Size>>
+
+spec fn lists(holders: Holders, condition: Condition, holder: Size) -> Bool {
+  holders.get(condition) is some(questions) and questions.has(holder)
+}
+
+spec fn are_holders_of(holders: Holders, flow: Flow) -> Bool {
+  every condition: Condition {
+    every holder: Size {
+      lists(holders, condition, holder) == has_condition(flow, holder, condition)
+    }
+  }
+}
+
+fn find_holders(flow: Flow) -> Holders {
+  claim are_holders_of(result, flow)
+
+  var holders = Holders()
+  for question, node in flow.nodes {
+    invariant every each: Condition {
+      every holder: Size {
+        lists(holders, each, holder) == (holder < question and has_condition(flow, holder, each))
+      }
+    }
+
+    gate = node.gate else continue
+    add_holder(edit holders, gate.conditions, question)
+  }
+
+  holders
+}
+
+fn add_holder(edit holders: Holders, conditions: [Condition], question: Size) {
+  claim every each: Condition {
+    every holder: Size {
+      lists(holders, each, holder)
+        == (lists(old holders, each, holder) or (holder == question and conditions.has(each)))
+    }
+  }
+
+  for at, condition in conditions {
+    invariant every each: Condition {
+      every holder: Size {
+        lists(holders, each, holder)
+          == (lists(old holders, each, holder)
+            or (holder == question and conditions[..at].has(each)))
+      }
+    }
+
+    holders.get_or_insert(condition, []).push(question)
+  }
+}
+
+fn find_at(
+  holders: Holders,
+  reaches: [List<Bool>],
+  stop: Size,
+  flow: ProofOnly<Flow>,
+) -> List<Condition> {
+  proved require are_holders_of(holders, flow) and stop <= flow.nodes.size
   proved require reaches.size == flow.nodes.size + 1 and every from, row in reaches {
     row.size == flow.nodes.size + 1
       and every to, is_reached in row { is_reached == flow.can_reach(from, to) }
   }
 
-  claim if succeeds { are_in_play(flow, result, stop) }
+  claim every condition: Condition { result.has(condition) == is_in_play(flow, condition, stop) }
 
   var found = List<Condition>()
-  for holder, node in flow.nodes {
-    invariant found.size <= 10 and every each: Condition {
-      found.has(each) == any done in 0..holder { is_in_play_for(flow, each, stop, done) }
+  for condition, questions in holders {
+    invariant every each: Condition {
+      found.has(each) == (not _rest.has(each) and is_in_play(flow, each, stop))
     }
 
-    gate = node.gate else continue
-    if stop != holder and not reaches[stop][holder] { continue }
-    spec before = found
-    for at, condition in gate.conditions {
-      invariant found.size <= 10 and every each: Condition {
-        found.has(each)
-          == (before.has(each)
-            or (gate.conditions[..at].has(each) and is_in_play_for(flow, each, stop, holder)))
-      }
-
-      is_after = stop != condition.question and reaches[condition.question][stop]
-      if (stop == holder or is_after) and not found.has(condition) {
-        if found.size == max_conditions { fail TooMany { question: stop } }
-        found.push(condition)
-      }
+    is_after = stop != condition.question and reaches[condition.question][stop]
+    if questions.any(holder => holder == stop or (is_after and reaches[stop][holder])) {
+      found.push(condition)
     }
   }
 

@@ -56,8 +56,9 @@ fn main() {
     fail config.invalid("ADMIN_TOKEN", "it's under 16 bytes, so it could be guessed")
   }
 
-  // Most routes read a whole design, and a check or a count may search it from each question.
-  http_config = http.Config { max_body: 65_536, cpu: 5s, staff_role: Int(Role.admin) }
+  // Most routes read a whole design, and some go through all its situations. The largest design has
+  // a million of those, and its check takes about 10 s.
+  http_config = http.Config { max_body: 65_536, cpu: 30s, staff_role: Int(Role.admin) }
 
   // Check the settings first, since a migration can't be undone.
   http_config.validate(host)

@@ -274,11 +274,25 @@ fn responses_of(written: design.Condition, named: Question, field: Str) -> List<
     fail invalid(field, "must list a choice, or have refused as true")
   }
 
-  if keys.find_where(key => not named.choices.any(choice => choice.key == key)) is some(at) {
+  listed = Set.of(keys)
+  var is_met_by = List<Bool>(), known = Set<design.ChoiceKey>()
+  for at, choice in named.choices {
+    invariant is_met_by.size == at
+    invariant every response, is_met in is_met_by { is_met == written.lists(named, response) }
+    invariant every key in keys {
+      known.has(key) == any i in 0..at { named.choices[i].key == key }
+    }
+
+    is_listed = listed.has(choice.key)
+    is_met_by.push(is_listed)
+    if is_listed { known.add(choice.key) }
+  }
+
+  if keys.find_where(key => not known.has(key)) is some(at) {
     fail invalid("{field}.choices[{at}]", "isn't one of that question's choices")
   }
 
-  named.choices.map(choice => keys.has(choice.key)) + [written.refused == true]
+  is_met_by + [written.refused == true]
 }
 
 fn invalid(field: Str, reason: error.Sentence) -> error.Error {

@@ -30,11 +30,17 @@ def call(token, method, path, body=None, status=200, port=PORTS[0]):
     return json.loads(text)
 
 
-def timed(token, method, path, body=None, status=200):
+def timed(token, method, path, body=None, status=200, max_seconds=None):
     began = time.monotonic()
     reply = call(token, method, path, body, status)
-    print(f"{time.monotonic() - began:6.2f} s  {method} {path}", flush=True)
+    seconds = time.monotonic() - began
+    print(f"{seconds:6.2f} s  {method} {path}", flush=True)
+    assert max_seconds is None or seconds <= max_seconds
     return reply
+
+
+def run_sql(statements):
+    subprocess.run(["psql", os.environ["DATABASE_URL"], "--quiet", "--command", statements], check=True)
 
 
 @contextlib.contextmanager
@@ -98,7 +104,7 @@ def check_most_rules(designer, interviewer, analyst):
     assert timed(analyst, "GET", f"{path}/counts")["questions"][1]["pending"] == 1
 
 
-def check_most_quotes(designer):
+def check_most_quotes(designer, vary=lambda questions: questions):
     """Each question quotes 350 that come at the end, so most of the quotes are unsafe."""
     quoted = range(MAX_QUESTIONS - 350, MAX_QUESTIONS)
     text = "".join(f"{{{number}}}" for number in quoted)
@@ -107,7 +113,7 @@ def check_most_quotes(designer):
         for n in range(MAX_QUESTIONS)
     ]
 
-    path = save_largest(designer, questions)
+    path = save_largest(designer, vary(questions))
     report = timed(designer, "GET", f"{path}/check")
     assert len(report["unsafe_quotes"]) == sum(number + 1 for number in quoted)
     assert timed(designer, "POST", f"{path}/open", status=409)["code"] == "unsound"
@@ -161,7 +167,7 @@ def check_most_outdated(designer, interviewer, analyst):
           from generate_series(0, least(n, 421) - 1) as quoted)
         from generate_series(0, {last} - 1) as n;
         update interview set next_question = '{last}' where id = {interview}"""
-    subprocess.run(["psql", os.environ["DATABASE_URL"], "--quiet", "--command", fill], check=True)
+    run_sql(fill)
 
     answers = f"/interviews/{interview}/answers"
     finished = timed(interviewer, "PUT", f"{answers}/{last}", {"choice": first_key})
@@ -212,10 +218,11 @@ def check_busy_survey(designer, interviewer, analyst):
         assert found == {name: outcomes.count(name) for name in found} and counts["pending"] == 0
 
 
-with server(PORTS[0]), server(PORTS[1]):
-    users = [add_user(role) for role in ("designer", "interviewer", "analyst")]
-    check_most_rules(*users)
-    check_most_quotes(users[0])
-    check_longest_correction(*users)
-    check_most_outdated(*users)
-    check_busy_survey(*users)
+if __name__ == "__main__":
+    with server(PORTS[0]), server(PORTS[1]):
+        users = [add_user(role) for role in ("designer", "interviewer", "analyst")]
+        check_most_rules(*users)
+        check_most_quotes(users[0])
+        check_longest_correction(*users)
+        check_most_outdated(*users)
+        check_busy_survey(*users)

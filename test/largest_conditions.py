@@ -1,0 +1,117 @@
+#!/usr/bin/env python3
+"""Runs the built server on the largest designs that have an ask_if."""
+import functools
+
+from built_server import (
+    MAX_QUESTIONS, PORTS, add_user, call, check_most_quotes, plain_choices, question, run_sql,
+    save_largest, server, timed,
+)
+
+
+def stop(number, size=MAX_QUESTIONS):
+    return str(number) if number < size else "end"
+
+
+def start_interview(interviewer, path):
+    new = {"questionnaire_id": int(path.split("/")[-1]), "respondent": "R"}
+    return call(interviewer, "POST", "/interviews", new, 201)["id"]
+
+
+def check_sections(designer, interviewer, analyst):
+    """Sixteen sections each have ten questions, and then five follow-ups for each of those."""
+    size = 960
+    questions = [dict(question(n, "Did you?", stop(n + 1, size), plain_choices(2)), seconds=10) for n in range(size)]
+    for section in range(0, size, 60):
+        for number in range(10):
+            first = section + 10 + 5 * number
+            condition = {"question": str(section + number), "choices": ["0"]}
+            questions[first]["ask_if"] = {"all": [condition], "otherwise": stop(first + 5, size)}
+
+    quick = functools.partial(timed, max_seconds=2)
+    survey = quick(designer, "POST", "/questionnaires", {"title": "Sections", "questions": questions}, 201)
+    path = f"/questionnaires/{survey['id']}"
+    report = quick(designer, "GET", f"{path}/check")
+    assert (report["shortest"]["seconds"], report["longest"]["seconds"]) == (1600, 9600)
+    quick(designer, "POST", f"{path}/open")
+    quick(interviewer, "PUT", f"/interviews/{start_interview(interviewer, path)}/answers/0", {"choice": "1"})
+    counts = quick(analyst, "GET", f"{path}/counts")["questions"]
+    assert [n for n, each in enumerate(counts) if each["skipped"]] == [10, 11, 12, 13, 14]
+
+    # One more interview for each way to answer the first ten questions, put straight in.
+    run_sql(f"""
+        with added as (
+          insert into interview (interviewer_id, questionnaire_id, respondent, next_question)
+          select interviewer_id, questionnaire_id, way,
+            (select 10 + 5 * min(n) from generate_series(0, 10) as n where (way >> n) % 2 = 0)
+          from interview, generate_series(0, 1023) as way where questionnaire_id = {survey['id']}
+          returning id, respondent::int as way)
+        insert into answer (interview_id, question, choice, is_counted, given_for)
+        select id, n, (way >> n) % 2, true, '{{}}' from added, generate_series(0, 9) as n order by id""")
+    counts = quick(analyst, "GET", f"{path}/counts")["questions"]
+    assert [each["skipped"] for each in counts] == [0] * 10 + [513] * 5 + [512] * 45 + [0] * 900
+
+
+def with_ten_in_play(questions):
+    """The last question depends on the first ten, so each one between has 1,024 situations."""
+    questions[-1]["ask_if"] = {"all": [{"question": str(n), "choices": ["0"]} for n in range(10)]}
+    return questions
+
+
+def check_most_situations(designer, interviewer, analyst):
+    """Each situation has 46 ways on. First every quote is unsafe, and then none is."""
+    questions = [question(n, "Next?", stop(n + 1), plain_choices(46)) for n in range(MAX_QUESTIONS)]
+    for number in range(10, MAX_QUESTIONS):
+        questions[number]["text"] = "After {999}?"
+        for at, choice in enumerate(questions[number]["choices"]):
+            choice["skip_to"] = stop(number + 1 + at)
+
+    path = save_largest(designer, with_ten_in_play(questions))
+    assert len(timed(designer, "GET", f"{path}/check")["unsafe_quotes"]) == MAX_QUESTIONS - 10
+    for each in questions[10:]:
+        each["text"] = "After {9}?"
+    call(designer, "PUT", path, {"title": "Largest", "questions": questions})
+    timed(designer, "POST", f"{path}/open")
+
+    answers = f"/interviews/{start_interview(interviewer, path)}/answers"
+    number = "0"
+    while number:
+        choice = "0" if int(number) < 10 else "42"
+        number = call(interviewer, "PUT", f"{answers}/{number}", {"choice": choice}).get("next", {}).get("question")
+    assert timed(interviewer, "PUT", f"{answers}/10", {"choice": "0"})["waiting"][-1]["question"] == "999"
+    assert timed(interviewer, "PUT", f"{answers}/0", {"choice": "1"})["stranded"][0]["question"] == "999"
+    counts = timed(analyst, "GET", f"{path}/counts")["questions"]
+    assert [each["pending"] for each in counts] == [0] * 11 + [1] * 988 + [0]
+
+
+def check_most_conditions(designer, interviewer, analyst):
+    """Every question has ten conditions, which list many of the first one's 500 choices."""
+    conditions = [{"question": "0", "choices": [str(n), *map(str, range(475, 500))]} for n in range(465, 475)]
+    questions = [question(0, "Which?", "1", plain_choices(500))] + [
+        dict(question(n, "Next?", stop(n + 1), plain_choices(1)), ask_if={"any": conditions})
+        for n in range(1, MAX_QUESTIONS)
+    ]
+
+    path = save_largest(designer, questions)
+    assert timed(designer, "GET", f"{path}/check")["shortest"]["questions"] == ["0"]
+    timed(designer, "POST", f"{path}/open")
+    interview = start_interview(interviewer, path)
+    answers = f"/interviews/{interview}/answers"
+    timed(interviewer, "PUT", f"{answers}/0", {"choice": "499"})
+    timed(interviewer, "PUT", f"{answers}/1", {"choice": "0"})
+    assert timed(analyst, "GET", f"{path}/counts")["questions"][-1]["pending"] == 1
+
+    run_sql(f"""
+        insert into answer (interview_id, question, choice, is_counted, given_for)
+        select {interview}, n, '0', true, '{{}}' from generate_series(2, {MAX_QUESTIONS} - 1) as n;
+        update interview set next_question = null where id = {interview}""")
+    finished = timed(interviewer, "GET", f"/interviews/{interview}")
+    assert timed(interviewer, "PUT", f"{answers}/0", {"choice": "464"})["stranded"] == finished["answers"][1:]
+    assert timed(interviewer, "PUT", f"{answers}/0", {"choice": "499"}) == finished
+
+
+with server(PORTS[0]):
+    users = [add_user(role) for role in ("designer", "interviewer", "analyst")]
+    check_sections(*users)
+    check_most_conditions(*users)
+    check_most_quotes(users[0], with_ten_in_play)
+    check_most_situations(*users)
