@@ -1,5 +1,6 @@
 // A questionnaire without its words: questions numbered from 0, and the skip rules between them.
 // Every interview starts at question 0. The number after the last question stands for the end.
+part proofs/flow
 
 pub type Seconds = Int where 1 <= it <= 3600
 
@@ -101,6 +102,7 @@ pub spec fn Flow.detour(self, steps: [Step], stop: Int) -> Size? {
 }
 
 pub spec fn Flow.first_asked(self, steps: [Step], from: Size, hops_left: Int) -> Size {
+  claim if from <= @nodes.size { result <= @nodes.size }
   decreases hops_left
 
   if hops_left > 0 and @detour(steps, from) is some(next) {
@@ -222,6 +224,15 @@ pub spec fn Flow.seconds_along(self, stops: [Size]) -> Int { stops.sum(stop => @
 
 pub spec fn Flow.can_reach(self, from: Int, to: Int) -> Bool {
   any route: Route { @is_route(route.stops, from, to) }
+}
+
+pub spec fn Flow.comes_after(self, stop: Int, question: Int) -> Bool {
+  stop != question and @can_reach(question, stop)
+}
+
+// Links lead to the stop from the first question, and from each one that these steps answer.
+pub spec fn Flow.is_beyond(self, stop: Int, steps: [Step]) -> Bool {
+  @can_reach(0, stop) and every step in steps { @comes_after(stop, step.question) }
 }
 
 pub spec fn Flow.can_avoid(self, from: Int, to: Int, question: Int) -> Bool {

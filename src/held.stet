@@ -1,5 +1,7 @@
 // Packs whether each of the conditions in play holds into one number, whose lowest bit is for the
 // first, and carries that from one question to the next.
+part proofs/held
+
 import ./flow { Condition, Step }
 
 // Where a condition's bit comes from: one of the ten that a number has, or one of these.
@@ -45,7 +47,7 @@ pub fn has(bits: Size, source: Source) -> Bool {
 
 pub fn carry(bits: Size, from: [Source]) -> Size {
   require from.size <= 10
-  claim result == packed(from.map(each => reads(bits, each)))
+  claim result == carried_by(bits, from)
 
   var carried: Size = 0
   for at, source in reverse from {
@@ -74,6 +76,10 @@ pub spec fn packed(flags: [Bool]) -> Int {
 spec fn is_set(bits: Int, at: Int) -> Bool { at >= 0 and (bits >> at) % 2 == 1 }
 
 pub spec fn reads(bits: Int, source: Int) -> Bool { is_set(bits + 1024, source) }
+
+pub spec fn carried_by(bits: Int, from: [Source]) -> Int {
+  packed(from.map(each => reads(bits, each)))
+}
 
 pub spec fn source_of(known: [Condition], step: Step?, condition: Condition) -> Int {
   if step is some(taken) and condition.accepts(taken) { return always_set }

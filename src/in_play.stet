@@ -1,6 +1,6 @@
 // Finds the conditions that are in play at each question. Whether those hold is all that an
 // interview's earlier answers can decide about what's asked from there on.
-import ./flow { Condition, Flow }
+import ./flow { Condition, Flow, Step }
 import ./reach
 
 const max_conditions = 10
@@ -18,11 +18,7 @@ pub spec fn has_condition(flow: Flow, holder: Int, condition: Condition) -> Bool
 pub spec fn is_in_play_for(flow: Flow, condition: Condition, stop: Int, holder: Int) -> Bool {
   has_condition(flow, holder, condition)
     and (stop == holder
-      or (flow.can_reach(stop, holder) and comes_after(flow, stop, condition.question)))
-}
-
-pub spec fn comes_after(flow: Flow, stop: Int, question: Int) -> Bool {
-  stop != question and flow.can_reach(question, stop)
+      or (flow.can_reach(stop, holder) and flow.comes_after(stop, condition.question)))
 }
 
 pub spec fn is_in_play(flow: Flow, condition: Condition, stop: Int) -> Bool {
@@ -35,12 +31,27 @@ pub spec fn are_in_play(flow: Flow, conditions: [Condition], stop: Int) -> Bool 
   }
 }
 
+pub spec fn are_of(flow: Flow, by_stop: [List<Condition>]) -> Bool {
+  by_stop.size == flow.nodes.size + 1
+    and every stop, conditions in by_stop { are_in_play(flow, conditions, stop) }
+}
+
+pub spec fn has_too_many(flow: Flow, question: Int) -> Bool {
+  any conditions: List<Condition> {
+    conditions.size > 10 and are_each_in_play(flow, conditions, question)
+  }
+}
+
+spec fn are_each_in_play(flow: Flow, conditions: [Condition], stop: Int) -> Bool {
+  every at, condition in conditions {
+    is_in_play(flow, condition, stop) and every other in 0..at { conditions[other] != condition }
+  }
+}
+
 // Lists them for each stop, including the end. Fails if a question has more than the limit.
 pub fn find(flow: Flow) -> List<List<Condition>> {
-  claim if succeeds {
-    result.size == flow.nodes.size + 1
-      and every stop, conditions in result { are_in_play(flow, conditions, stop) }
-  }
+  claim if succeeds { are_of(flow, result) }
+  claim if fails TooMany { question } { has_too_many(flow, question) }
 
   // With no conditions, there's no need for a search from each question.
   holders = find_holders(flow)
@@ -126,9 +137,11 @@ fn find_at(
   }
 
   claim every condition: Condition { result.has(condition) == is_in_play(flow, condition, stop) }
+  claim are_each_in_play(flow, result, stop)
 
   var found = List<Condition>()
   for condition, questions in holders {
+    invariant are_each_in_play(flow, found, stop)
     invariant every each: Condition {
       found.has(each) == (not _rest.has(each) and is_in_play(flow, each, stop))
     }
@@ -140,4 +153,27 @@ fn find_at(
   }
 
   found
+}
+
+// ## Lemmas
+
+// Nothing is lost by forgetting the other conditions: none that comes into play holds already.
+pub proof fn none_is_forgotten(
+  flow: Flow,
+  steps: [Step],
+  from: Size,
+  to: Size,
+  condition: Condition,
+) {
+  require flow.is_beyond(from, steps) and flow.links(from, to) and is_in_play(flow, condition, to)
+  claim is_in_play(flow, condition, from) or not condition.holds(steps)
+
+  prove every holder in 0..flow.nodes.size {
+    if is_in_play_for(flow, condition, to, holder) and condition.holds(steps) {
+      is_in_play_for(flow, condition, from, holder)
+    }
+  } by {
+    flow.link_reaches(from, to)
+    if to != holder { flow.routes_join(from, to, holder) }
+  }
 }
