@@ -1,6 +1,8 @@
 // Finds the routes that responses give to one question without asking another.
+part proofs/bypasses
+
 import bitset { BitSet }
-import ./flow { Flow, passes }
+import ./flow { Flow, Given, Step, answers, passes }
 import ./situations { Situations }
 
 pub spec fn are_missed(flow: Flow, by_stop: [BitSet]) -> Bool {
@@ -17,21 +19,47 @@ pub fn find_missed(situations: Situations) -> List<BitSet> {
   stop_count = situations.flow.end() + 1
   var by_stop = List.filled(stop_count, BitSet())
   var arriving = List.filled(situations.all.size, BitSet())
-  arriving[situations.first()] = BitSet().complement(stop_count)
-  while arriving.pop() is some(missed) {
-    from = arriving.size
-    by_stop[situations.all[from].stop].add_all(missed)
-    pass_on(situations, from, missed, edit arriving)
+  first = situations.first()
+  arriving[first] = BitSet().complement(stop_count)
+  proof sweep_starts(situations, first, arriving, by_stop)
+  while not arriving.is_empty() {
+    invariant is_swept_to(situations, arriving, by_stop)
+
+    spec before = arriving
+    spec stops_before = by_stop
+    sweep_one(situations, edit arriving, edit by_stop)
+    proof sweep_goes_on(situations, before, stops_before, arriving, by_stop)
   }
 
+  proof sweep_ends(situations, arriving, by_stop)
   by_stop
 }
 
-// The routes that leave a situation have missed what those that came to it had, but its own
-// question.
-fn pass_on(situations: Situations, from: Size, take missed: BitSet, edit arriving: List<BitSet>) {
-  missed.remove(situations.all[from].stop)
-  for response in situations.responses(from) {
+// Takes the last situation off the list, since all that lead to it are done.
+fn sweep_one(situations: Situations, edit arriving: List<BitSet>, edit by_stop: List<BitSet>) {
+  claim is_recorded(situations, old arriving, old by_stop, by_stop)
+  claim is_passed_on(situations, old arriving, arriving)
+
+  from = arriving.size - 1
+  stop = situations.all[from].stop
+  var missed = arriving.remove(from)
+  by_stop[stop].add_all(missed)
+
+  // The routes that leave it have asked its own question.
+  missed.remove(stop)
+  responses = situations.responses(from)
+  for at, response in responses {
+    invariant arriving.size == from
+    invariant every i in 0..at { 0 <= situations.next(from, responses[i]) < from }
+    invariant every number in 0..from {
+      every question: Size {
+        arriving[number].has(question)
+          == ((old arriving)[number].has(question)
+            or (missed.has(question)
+              and any i in 0..at { situations.next(from, responses[i]) == number }))
+      }
+    }
+
     arriving[situations.follow(from, response)].add_all(missed)
   }
 }
@@ -45,6 +73,12 @@ pub fn find_route(situations: Situations, question: Size, missed: Size) -> List<
 
   var legs = List<Leg?>()
   for from, situation in situations.all {
+    invariant legs.size == from and every number, leg in legs {
+      leg is none
+        or situations.all[number].stop == question
+        or situations.all[number].stop != missed
+    }
+
     legs.push(
       if situation.stop == question {
         Leg { questions: 0, response: 0 }
@@ -57,12 +91,20 @@ pub fn find_route(situations: Situations, question: Size, missed: Size) -> List<
   }
 
   var at = situations.first(), stops: List<Size> = [situations.all[at].stop]
+  spec var steps: [Step] = []
   while situations.all[at].stop != question {
-    leg = legs[at] else panic("an unsafe quote has a bypass")
-    at = situations.follow(at, leg.response)
+    invariant situations.is_after(at, steps) and situations.flow.is_trace(steps, stops)
+    invariant not answers(steps, missed)
+
+    response = (legs[at] else panic("an unsafe quote has a bypass")).response
+    next = situations.follow(at, response)
+    proof situations.next_is_right(at, steps, response)
+    spec steps = steps + [Step { question: situations.all[at].stop, response }]
+    at = next
     stops.push(situations.all[at].stop)
   }
 
+  proof situations.flow.trace_can_be_taken(steps, stops)
   stops
 }
 

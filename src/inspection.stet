@@ -43,7 +43,7 @@ pub fn inspect(flow: Flow) -> Findings {
 pub spec fn Routes.are_of(self, flow: Flow) -> Bool {
   match self {
     :by_responses(situations, missed) =>
-      situations.flow == flow and bypasses.are_missed(flow, missed)
+      flow.every_route_ends() and situations.flow == flow and bypasses.are_missed(flow, missed)
     :by_links(endless) => not flow.every_route_ends() and flow.is_endless(endless)
   }
 }
@@ -90,10 +90,23 @@ fn Routes.around(self, flow: Flow, barrier: Size) -> List<Bool> {
   claim every question, is_reached in result { is_reached == flow.can_bypass(question, barrier) }
 
   match self {
-    :by_responses(_, missed) =>
+    :by_responses(_, missed) => {
+      prove every question in 0..flow.nodes.size {
+        flow.can_bypass(question, barrier) == missed[question].has(barrier)
+      } by {
+        flow.bypasses_miss(question, barrier)
+      }
+
       List.filled_by(flow.end(), question => missed[question].has(barrier))
+    }
     :by_links(_) => {
       found = reach.search(flow, 0, barrier)
+      prove every question in 0..flow.nodes.size {
+        flow.can_bypass(question, barrier) == found.has(question)
+      } by {
+        found.is_exact(flow, question)
+      }
+
       List.filled_by(flow.end(), question => found.has(question))
     }
   }
@@ -109,6 +122,12 @@ fn find_unreachable(flow: Flow, routes: Routes) -> List<Size> {
   proved require routes.are_of(flow)
   claim are_the_unreachable(flow, result)
   claim result.is_empty() == every question in 0..flow.nodes.size { flow.is_reachable(question) }
+
+  prove every question in 0..flow.nodes.size {
+    flow.is_reachable(question) == flow.can_bypass(question, flow.end())
+  } by {
+    flow.routes_bypass_the_end(question)
+  }
 
   is_reached = routes.around(flow, barrier: flow.end())
   var found = List<Size>()

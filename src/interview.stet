@@ -1,5 +1,5 @@
 // One respondent's responses, and the path that the skip rules and conditions make of them.
-import ./flow { Flow, Node, Route, Step, has_repeat, passes }
+import ./flow { Flow, Given, Node, Route, Step, has_repeat, passes }
 
 // A response is the position of one of its question's exits. The path lists the questions whose
 // responses count, and then the stop where the interview stands, and `steps` has those responses.
@@ -168,7 +168,9 @@ pub fn Interview.record(edit self, question: Size, response: Size) -> Bool {
 
   // The response that was just given always counts. Only an unsafe quote of it could outdate an
   // answer that comes before it.
-  claim if result and @flow.quotes_are_safe() { passes(@path, question) }
+  claim if result and @flow.every_route_ends() and @flow.quotes_are_safe() {
+    passes(@path, question)
+  }
 
   // No answer goes on counting as the answer to a question that now reads differently.
   claim every other, node in @flow.nodes {
@@ -185,7 +187,7 @@ pub fn Interview.record(edit self, question: Size, response: Size) -> Bool {
   (path, steps) = trace_path(@flow, @responses, @given_for)
   @path = path
   @steps = steps
-  prove if @flow.quotes_are_safe() { passes(@path, question) } by {
+  prove if @flow.every_route_ends() and @flow.quotes_are_safe() { passes(@path, question) } by {
     keeps_its_start(before, @responses, @given_for, @path, @steps, question, first)
   }
 
@@ -202,7 +204,8 @@ proof fn keeps_its_start(
   changed: Size,
   count: Int,
 ) {
-  require before.flow.quotes_are_safe() and is_path(before.flow, responses, given_for, path, steps)
+  require before.flow.every_route_ends() and before.flow.quotes_are_safe()
+  require is_path(before.flow, responses, given_for, path, steps)
   require 0 <= count < before.path.size and every i in 0..count { before.path[i] != changed }
   require responses.size == before.responses.size and given_for.size == before.given_for.size
   require every other in 0..responses.size {
@@ -219,14 +222,41 @@ proof fn keeps_its_start(
     keeps_its_start(before, responses, given_for, path, steps, changed, count - 1)
 
     // The steps before it would bypass the quote.
-    prove not before.flow.nodes[before.path[count - 1]].quotes.has(changed)
+    last = before.path[count - 1]
+    if before.flow.nodes[last].quotes.has(changed) {
+      quotes_come_earlier(before, count - 1, changed)
+    }
+
+    prove not before.flow.nodes[last].quotes.has(changed)
+    prove current_response(before.flow, responses, given_for, last)
+      == current_response(before.flow, before.responses, before.given_for, last)
+    prove count <= steps.size and steps[count - 1] == before.steps[count - 1]
+    prove steps[..count] == before.steps[..count]
   }
 }
 
 // ## What can't happen to a respondent
 
 pub proof fn path_is_a_route(interview: Interview) {
-  claim interview.flow.is_route(interview.path, 0, interview.position())
+  claim interview.flow.is_trace(interview.steps, interview.path)
+  claim interview.flow.can_take(interview.path, interview.position())
+
+  interview.flow.trace_can_be_taken(interview.steps, interview.path)
+}
+
+// Each start of the path is a route too, so it has asked whatever its last question quotes.
+proof fn quotes_come_earlier(interview: Interview, count: Int, quoted: Size) {
+  require interview.flow.every_route_ends() and interview.flow.quotes_are_safe()
+  require 0 <= count < interview.path.size
+  require interview.flow.nodes.get(interview.path[count]) is some(node) and node.quotes.has(quoted)
+  claim any i in 0..count { interview.path[i] == quoted }
+
+  (flow, so_far) = (interview.flow, Route { stops: interview.path[..count + 1] })
+  path_is_a_route(interview)
+  flow.allows_fewer(interview.steps, count)
+  flow.trace_can_be_taken(interview.steps[..count], so_far.stops)
+  prove flow.is_checked_route(so_far.stops, interview.path[count])
+  prove passes(so_far.stops, quoted)
 }
 
 // Each answer that counts was given for the responses that its question now quotes.
@@ -244,25 +274,38 @@ pub proof fn quotes_are_collected(interview: Interview, quoted: Size) {
   require interview.flow.nodes.get(interview.position()) is some(node) and node.quotes.has(quoted)
   claim interview.counted().has(quoted) and interview.responses[quoted] is not none
 
-  path_is_a_route(interview)
+  quotes_come_earlier(interview, interview.steps.size, quoted)
 }
 
 // No question that has been counted can come up again, so none is both answered and pending.
 pub proof fn nothing_is_asked_twice(interview: Interview, question: Size) {
-  require interview.flow.is_sound() and interview.counted().has(question)
+  require interview.flow.every_route_ends() and interview.counted().has(question)
   claim not has_repeat(interview.path)
-  claim not interview.flow.can_reach(interview.position(), question)
+  claim not interview.flow.may_yet_ask(interview.steps, question)
 
-  (flow, counted) = (interview.flow, interview.counted())
-  prove every rest: Route {
-    not flow.is_route(rest.stops, interview.position(), question)
-  } by {
-    if flow.is_route(rest.stops, interview.position(), question) {
-      whole = Route { stops: counted + rest.stops }
-      prove flow.is_route(whole.stops, 0, question)
-
-      // That route would have the question twice, which a sound flow rules out.
-      prove has_repeat(whole.stops)
+  (flow, steps) = (interview.flow, interview.steps)
+  path_has_no_repeat(interview)
+  at = interview.counted().find(question) else 0
+  prove every whole: Given {
+    if steps.is_prefix_of(whole.steps) and flow.allows(whole.steps) {
+      flow.stop_after(whole.steps) != question
     }
+  } by {
+    flow.steps_go_beyond(whole.steps)
+    prove whole.steps[at] == steps[at]
+  }
+}
+
+pub proof fn path_has_no_repeat(interview: Interview) {
+  require interview.flow.every_route_ends()
+  claim not has_repeat(interview.path)
+
+  path_is_a_route(interview)
+  prove every later in 0..interview.path.size {
+    every at in 0..later { interview.path[at] != interview.path[later] }
+  } by {
+    interview.flow.allows_fewer(interview.steps, later)
+    interview.flow.steps_go_beyond(interview.steps[..later])
+    prove interview.steps[..later][at].question == interview.path[at]
   }
 }

@@ -297,3 +297,17 @@ pub proof fn Situations.next_is_right(self, number: Size, steps: [Step], respons
   prove @next(number, response) == @arrival(move.to, held_at(@in_play, move.to, steps + [step]))
   @arrives(move.to, steps + [step])
 }
+
+// The same, for one of a longer list of steps.
+pub proof fn Situations.goes_on(self, number: Size, steps: [Step], count: Int) {
+  require 0 <= count < steps.size and @flow.allows(steps) and @is_after(number, steps[..count])
+
+  spec response = steps[count].response
+  claim steps[count].question == @all[number].stop and response < @response_count(number)
+  claim if @next(number, response) >= 0 { @is_after(@next(number, response), steps[..count + 1]) }
+
+  if @next(number, response) >= 0 {
+    @next_is_right(number, steps[..count], response)
+    prove steps[..count] + [Step { question: @all[number].stop, response }] == steps[..count + 1]
+  }
+}
