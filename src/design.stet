@@ -85,6 +85,11 @@ pub spec fn Question.leads_to(self, response: Int) -> [u8] {
   rule else @next
 }
 
+// The key that comes next if the question is passed over.
+pub spec fn Question.passes_to(self) -> [u8] {
+  if @ask_if is some(rule) and rule.otherwise is some(key) { key } else { @next }
+}
+
 // The key of the question at this position, or "end" after the last.
 pub spec fn key_at(questions: [Question], stop: Int) -> [u8] {
   if 0 <= stop < questions.size { questions[stop].key } else { end }

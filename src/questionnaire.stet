@@ -42,7 +42,7 @@ spec fn is_gate_of(numbered: Gate?, question: Question, questions: [Question]) -
   numbered is some(gate)
     and gate.needs_all == (rule.all is not none)
     and gate.otherwise <= questions.size
-    and key_at(questions, gate.otherwise) == (rule.otherwise else question.next)
+    and key_at(questions, gate.otherwise) == question.passes_to()
     and gate.conditions.size == rule.conditions().size
     and every at, condition in gate.conditions {
       is_condition_of(condition, rule.conditions()[at], questions)

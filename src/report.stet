@@ -84,10 +84,10 @@ fn describe_unreachable(questionnaire: Questionnaire, questions: [Size]) -> List
 fn describe_loop(questionnaire: Questionnaire, route: [Size]) -> List<Text> {
   proved require questionnaire.flow.starts_an_interview(route)
     and passes(route, route[route.size - 1])
-  claim design_rules.can_ask(questionnaire.design, result) and design_rules.asks_twice(result)
+  claim design_rules.follows_links(questionnaire.design, result) and design_rules.asks_twice(result)
 
   keys = questionnaire.keys_of(route)
-  proof design_rules.routes_agree(questionnaire, keys, route)
+  proof design_rules.chains_agree(questionnaire, keys, route)
   keys
 }
 
@@ -146,8 +146,9 @@ fn describe_bypass(
   )
 
   route = routes.bypass(questionnaire.flow, quote)
+  proof design_rules.has_only_questions(questionnaire, route, quote.question)
   keys = questionnaire.keys_of(route)
-  proof design_rules.routes_agree(questionnaire, keys, route)
+  proof design_rules.routes_agree(questionnaire, keys, route, quote.question)
   keys
 }
 
@@ -181,7 +182,7 @@ spec fn are_the_unsafe_quotes(design: Design, listed: [UnsafeQuote]) -> Bool {
 
 spec fn has_loop(design: Design, report: Report) -> Bool {
   report.endless_route is some(keys)
-    and design_rules.can_ask(design, keys)
+    and design_rules.follows_links(design, keys)
     and design_rules.asks_twice(keys)
     and (report.shortest, report.longest, report.is_overlong) is (none, none, none)
 }

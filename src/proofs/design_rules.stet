@@ -7,17 +7,156 @@ proof fn links_agree(questionnaire: Questionnaire, from: Size, to: Size) {
     questionnaire.design.questions[from].key,
     key_at(questionnaire.design.questions, to),
   )
+
+  (questions, node) = (questionnaire.design.questions, questionnaire.flow.nodes[from])
+  prove every response in 0..node.exits.size {
+    key_at(questions, node.link(response)) == questions[from].leads_to(response)
+  }
+
+  if node.gate is not none {
+    prove key_at(questions, node.link(node.exits.size)) == questions[from].passes_to()
+  }
+
+  prove questionnaire.flow.links(from, to) == has_link(questions[from], key_at(questions, to))
 }
 
-pub proof fn routes_agree(questionnaire: Questionnaire, keys: [Text], stops: [Size]) {
+pub proof fn chains_agree(questionnaire: Questionnaire, keys: [Text], stops: [Size]) {
   require are_keys_of(questionnaire.design, keys, stops)
-  claim can_ask(questionnaire.design, keys) == questionnaire.flow.starts_an_interview(stops)
+  claim follows_links(questionnaire.design, keys) == questionnaire.flow.starts_an_interview(stops)
   claim asks_twice(keys) == has_repeat(stops)
 
   prove every i in 1..stops.size {
     questionnaire.flow.links(stops[i - 1], stops[i])
       == links(questionnaire.design, keys[i - 1], keys[i])
+  } by {
+    links_agree(questionnaire, stops[i - 1], stops[i])
   }
+}
+
+pub proof fn gates_agree(questionnaire: Questionnaire, steps: [Step], at: Size) {
+  require at < questionnaire.design.questions.size
+
+  spec question = questionnaire.design.questions[at]
+  claim (questionnaire.flow.detour(steps, at) is none)
+    == is_called_for(questionnaire.design, question, steps)
+
+  if questionnaire.flow.nodes[at].gate is some(gate) and question.ask_if is some(rule) {
+    prove gate.conditions.size == rule.conditions().size
+    prove every i in 0..gate.conditions.size {
+      gate.conditions[i].holds(steps) == holds(questionnaire.design, rule.conditions()[i], steps)
+    }
+  }
+}
+
+proof fn passing_over_agrees(
+  questionnaire: Questionnaire,
+  steps: [Step],
+  from: Size,
+  hops_left: Int,
+) {
+  spec questions = questionnaire.design.questions
+
+  require from <= questions.size
+
+  claim first_asked(questionnaire.design, steps, key_at(questions, from), hops_left)
+    == key_at(questions, questionnaire.flow.first_asked(steps, from, hops_left))
+
+  decreases hops_left
+
+  key = key_at(questions, from)
+  if from < questions.size {
+    prove questions.find_where(question => question.key == key) == from
+    gates_agree(questionnaire, steps, from)
+    if hops_left > 0 and questionnaire.flow.detour(steps, from) is some(next) {
+      prove key_at(questions, next) == questions[from].passes_to()
+      passing_over_agrees(questionnaire, steps, next, hops_left - 1)
+    }
+  }
+}
+
+pub proof fn next_stops_agree(questionnaire: Questionnaire, steps: [Step]) {
+  spec questions = questionnaire.design.questions
+
+  require every step in steps {
+    step.question < questions.size and step.response <= questions[step.question].choices.size
+  }
+
+  claim key_after(questionnaire.design, steps)
+    == key_at(questions, questionnaire.flow.stop_after(steps))
+  claim questionnaire.flow.stop_after(steps) <= questions.size
+
+  prove exit_after(questionnaire.design, steps)
+    == key_at(questions, questionnaire.flow.exit_after(steps))
+  passing_over_agrees(questionnaire, steps, questionnaire.flow.exit_after(steps), questions.size)
+}
+
+proof fn steps_agree(questionnaire: Questionnaire, steps: [Step]) {
+  spec design = questionnaire.design
+  spec flow = questionnaire.flow
+  claim can_give(design, steps) == flow.allows(steps)
+  claim if flow.allows(steps) {
+    flow.stop_after(steps) <= design.questions.size
+      and key_after(design, steps) == key_at(design.questions, flow.stop_after(steps))
+  }
+
+  if can_give(design, steps) or flow.allows(steps) {
+    next_stops_agree(questionnaire, steps)
+    prove every i, step in steps {
+      (design.questions[step.question].key == key_after(design, steps[..i]))
+        == (step.question == flow.stop_after(steps[..i]))
+    } by {
+      next_stops_agree(questionnaire, steps[..i])
+    }
+  }
+}
+
+pub proof fn traces_agree(questionnaire: Questionnaire, keys: [Text], stops: [Size], to: Size) {
+  spec design = questionnaire.design
+
+  require stops.last() == to and to <= design.questions.size
+  require are_keys_of(design, keys, stops[..stops.size - 1])
+
+  claim asks_before(design, keys, key_at(design.questions, to))
+    == questionnaire.flow.can_take(stops, to)
+
+  prove every given: Given {
+    is_account_of(design, given.steps, keys, key_at(design.questions, to))
+      == questionnaire.flow.is_trace(given.steps, stops)
+  } by {
+    steps_agree(questionnaire, given.steps)
+  }
+}
+
+pub proof fn routes_agree(questionnaire: Questionnaire, keys: [Text], stops: [Size], at: Size) {
+  spec design = questionnaire.design
+
+  require are_keys_of(design, keys, stops) and at < design.questions.size
+
+  claim can_lead_to(design, keys, design.questions[at].key)
+    == questionnaire.flow.is_checked_route(stops, at)
+
+  endings_agree(questionnaire)
+  chains_agree(questionnaire, keys, stops)
+  if stops.last() == at {
+    traces_agree(questionnaire, keys[..keys.size - 1], stops, at)
+  }
+}
+
+pub proof fn has_only_questions(questionnaire: Questionnaire, stops: [Size], at: Size) {
+  require questionnaire.flow.is_checked_route(stops, at) and at < questionnaire.flow.nodes.size
+  claim every stop in stops { stop < questionnaire.design.questions.size }
+}
+
+proof fn asks_only_known_keys(design: Design, keys: [Text], next: [u8]) {
+  require asks_before(design, keys, next)
+  claim every key in keys { has_question(design.questions, key) }
+}
+
+proof fn has_only_known_keys(design: Design, keys: [Text], last: [u8]) {
+  require can_lead_to(design, keys, last) and has_question(design.questions, last)
+  claim every key in keys { has_question(design.questions, key) }
+
+  if every_route_ends(design) { asks_only_known_keys(design, keys[..keys.size - 1], last) }
 }
 
 spec fn keys_for(design: Design, stops: [Size]) -> Asked {
@@ -41,23 +180,25 @@ spec fn stops_for(questionnaire: Questionnaire, keys: [Text]) -> Route {
 
 pub proof fn reach_agrees(questionnaire: Questionnaire, at: Size) {
   require at < questionnaire.design.questions.size
-  claim questionnaire.flow.can_reach(0, at)
+  claim questionnaire.flow.is_reachable(at)
     == is_reachable(questionnaire.design, questionnaire.design.questions[at].key)
 
   (design, flow, key) =
     (questionnaire.design, questionnaire.flow, questionnaire.design.questions[at].key)
   prove every route: Route {
-    if flow.is_route(route.stops, 0, at) { is_reachable(design, key) }
+    if flow.is_checked_route(route.stops, at) { is_reachable(design, key) }
   } by {
+    has_only_questions(questionnaire, route.stops, at)
     asked = keys_for(design, route.stops)
-    routes_agree(questionnaire, asked.keys, route.stops)
+    routes_agree(questionnaire, asked.keys, route.stops, at)
   }
 
   prove every asked: Asked {
-    if can_lead_to(design, asked.keys, key) { flow.can_reach(0, at) }
+    if can_lead_to(design, asked.keys, key) { flow.is_reachable(at) }
   } by {
+    has_only_known_keys(design, asked.keys, key)
     route = stops_for(questionnaire, asked.keys)
-    routes_agree(questionnaire, asked.keys, route.stops)
+    routes_agree(questionnaire, asked.keys, route.stops, at)
   }
 }
 
@@ -77,14 +218,14 @@ pub proof fn endings_agree(questionnaire: Questionnaire) {
     }
 
     asked = keys_for(design, stops)
-    routes_agree(questionnaire, asked.keys, stops)
+    chains_agree(questionnaire, asked.keys, stops)
   }
 
   prove every asked: Asked {
-    if can_ask(design, asked.keys) and asks_twice(asked.keys) { not flow.every_route_ends() }
+    if follows_links(design, asked.keys) and asks_twice(asked.keys) { not flow.every_route_ends() }
   } by {
     route = stops_for(questionnaire, asked.keys)
-    routes_agree(questionnaire, asked.keys, route.stops)
+    chains_agree(questionnaire, asked.keys, route.stops)
   }
 }
 
@@ -94,28 +235,28 @@ pub proof fn unsafe_quotes_agree(questionnaire: Questionnaire, at: Size, other: 
     questionnaire.design,
     questionnaire.design.questions[at],
     questionnaire.design.questions[other],
-  )
-    == (questionnaire.flow.nodes[at].quotes.has(other)
-      and questionnaire.flow.can_avoid(0, at, other))
+  ) == (questionnaire.flow.nodes[at].quotes.has(other) and questionnaire.flow.can_bypass(at, other))
 
   (design, flow) = (questionnaire.design, questionnaire.flow)
   (key, quoted) = (design.questions[at].key, design.questions[other].key)
   prove every route: Route {
-    if flow.is_route(route.stops, 0, at) and not passes(route.stops, other) {
+    if flow.is_checked_route(route.stops, at) and not passes(route.stops, other) {
       any asked: Asked { is_bypass(design, asked.keys, key, quoted) }
     }
   } by {
+    has_only_questions(questionnaire, route.stops, at)
     found = keys_for(design, route.stops)
-    routes_agree(questionnaire, found.keys, route.stops)
+    routes_agree(questionnaire, found.keys, route.stops, at)
     prove is_bypass(design, found.keys, key, quoted)
   }
 
   prove every asked: Asked {
-    if is_bypass(design, asked.keys, key, quoted) { flow.can_avoid(0, at, other) }
+    if is_bypass(design, asked.keys, key, quoted) { flow.can_bypass(at, other) }
   } by {
+    has_only_known_keys(design, asked.keys, key)
     route = stops_for(questionnaire, asked.keys)
-    routes_agree(questionnaire, asked.keys, route.stops)
-    prove flow.is_route(route.stops, 0, at) and not passes(route.stops, other)
+    routes_agree(questionnaire, asked.keys, route.stops, at)
+    prove flow.is_checked_route(route.stops, at) and not passes(route.stops, other)
   }
 }
 
@@ -124,15 +265,11 @@ pub proof fn whole_routes_agree(questionnaire: Questionnaire, keys: [Text], stop
   require stops.last() == questionnaire.flow.nodes.size
   require are_keys_of(questionnaire.design, keys, stops[..stops.size - 1])
   claim is_whole_route(questionnaire.design, keys)
-    == questionnaire.flow.is_route(stops, 0, questionnaire.flow.nodes.size)
+    == questionnaire.flow.can_take(stops, questionnaire.flow.nodes.size)
   claim seconds_along(questionnaire.design, keys) == questionnaire.flow.seconds_along(stops)
 
-  asked = stops[..stops.size - 1]
-  routes_agree(questionnaire, keys, asked)
-  times_agree(questionnaire, keys, asked)
-  if asked.last() is some(last) {
-    links_agree(questionnaire, last, questionnaire.flow.nodes.size)
-  }
+  traces_agree(questionnaire, keys, stops, questionnaire.flow.end())
+  times_agree(questionnaire, keys, stops[..stops.size - 1])
 }
 
 proof fn times_agree(questionnaire: Questionnaire, keys: [Text], stops: [Size]) {
@@ -148,7 +285,7 @@ proof fn times_agree(questionnaire: Questionnaire, keys: [Text], stops: [Size]) 
 // Limits on the flow's routes are limits on the design's.
 pub proof fn limits_carry_over(questionnaire: Questionnaire, least: Int, most: Int) {
   require every route: Route {
-    if questionnaire.flow.is_route(route.stops, 0, questionnaire.flow.nodes.size) {
+    if questionnaire.flow.can_take(route.stops, questionnaire.flow.nodes.size) {
       least <= questionnaire.flow.seconds_along(route.stops) <= most
     }
   }
@@ -158,6 +295,7 @@ pub proof fn limits_carry_over(questionnaire: Questionnaire, least: Int, most: I
       least <= seconds_along(questionnaire.design, asked.keys) <= most
     }
   } by {
+    asks_only_known_keys(questionnaire.design, asked.keys, end)
     route = Route { stops: stops_for(questionnaire, asked.keys).stops + [questionnaire.flow.end()] }
     whole_routes_agree(questionnaire, asked.keys, route.stops)
   }
