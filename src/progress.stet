@@ -4,10 +4,10 @@ part proofs/progress
 import bitset { BitSet }
 import json { Json }
 import ./ahead
-import ./design { Design, Question, end, key_at }
+import ./design { Condition, Design, Question, end, key_at }
 import ./design_rules
-import ./flow { has_repeat, passes }
-import ./interview { Interview, quotes_are_collected }
+import ./flow { Step, has_repeat, passes }
+import ./interview { Interview, path_has_no_repeat, path_is_a_route, quotes_are_collected }
 import ./questionnaire { Questionnaire }
 import ./wording { Piece }
 
@@ -48,15 +48,24 @@ pub fn of(questionnaire: Questionnaire, interview: Interview) -> Progress {
   }
 
   // The interviewer is never led off the designer's rules.
-  claim follows_the_rules(design, result) by {
+  claim follows_the_rules(design, interview.steps, result) by {
     path_follows_the_rules(questionnaire, interview, result)
+  }
+
+  // Nobody is asked a question, or has an answer to it counted, while its `ask_if` fails.
+  claim every at in 0..=result.answers.size {
+    every question in design.questions {
+      if question.key == key_asked(result, at) { is_called_for(question, result.answers[..at]) }
+    }
+  } by {
+    none_was_to_be_passed_over(questionnaire, interview, result, at)
   }
 
   // So a finished interview took one of the routes that the report has timed.
   claim if result.is_finished {
     design_rules.is_whole_route(design, result.answers.map(answer => answer.question))
   } by {
-    path_follows_the_rules(questionnaire, interview, result)
+    finished_path_is_whole(questionnaire, interview, result.answers)
   }
 
   // No answer goes missing, none is made up, and none is shown in two places.
@@ -119,6 +128,7 @@ fn answers_ahead(interview: Interview) -> BitSet {
     }
   }
 
+  proof path_is_a_route(interview)
   for question, response in interview.responses {
     if response is not none and not interview.counted().has(question) {
       return ahead.after(interview.flow, interview.steps)
@@ -171,11 +181,22 @@ fn quote(questionnaire: Questionnaire, interview: Interview, key: Str) -> Text {
 
 // ## What an interviewer has to be shown
 
-// Each answer is to the question that the one before it leads to, and the last leads to `next`.
-spec fn follows_the_rules(design: Design, progress: Progress) -> Bool {
-  key_asked(progress, 0) == design.questions[0].key and every at, answer in progress.answers {
-    leads_to(design, answer, key_asked(progress, at + 1))
+// The answers are these steps. Each is to the question that those before it lead to, and all of
+// them lead to `next`.
+spec fn follows_the_rules(design: Design, steps: [Step], progress: Progress) -> Bool {
+  are_steps_of(design, steps, progress.answers) and every at in 0..=steps.size {
+    key_asked(progress, at) == design_rules.key_after(design, steps[..at])
   }
+}
+
+spec fn are_steps_of(design: Design, steps: [Step], answers: [Answer]) -> Bool {
+  steps.size == answers.size and every at, step in steps { is_step_of(design, step, answers[at]) }
+}
+
+spec fn is_step_of(design: Design, step: Step, answer: Answer) -> Bool {
+  design.questions.get(step.question) is some(asked)
+    and answer.question == asked.key
+    and asked.is_response(step.response, answer.choice)
 }
 
 spec fn key_asked(progress: Progress, at: Int) -> [u8] {
@@ -183,12 +204,26 @@ spec fn key_asked(progress: Progress, at: Int) -> [u8] {
   if progress.next is some(next) { next.question } else { end }
 }
 
-spec fn leads_to(design: Design, answer: Answer, key: [u8]) -> Bool {
-  any question in design.questions {
-    question.key == answer.question and any response in 0..=question.choices.size {
-      question.is_response(response, answer.choice) and question.leads_to(response) == key
+// This goes by the keys in the reply alone.
+spec fn is_called_for(question: Question, answers: [Answer]) -> Bool {
+  rule = question.ask_if else return true
+  (if rule.all is some(needed) {
+    every condition in needed { is_met(condition, answers) }
+  })
+    and if rule.any is some(enough) {
+      any condition in enough { is_met(condition, answers) }
     }
+}
+
+spec fn is_met(condition: Condition, answers: [Answer]) -> Bool {
+  any answer in answers {
+    answer.question == condition.question and is_listed(condition, answer)
   }
+}
+
+spec fn is_listed(condition: Condition, answer: Answer) -> Bool {
+  chosen = answer.choice else return condition.refused == true
+  condition.choices is some(keys) and any key in keys { key == chosen }
 }
 
 spec fn times_shown(answers: [Answer], question: Question) -> Int {

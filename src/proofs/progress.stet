@@ -9,15 +9,71 @@ proof fn path_follows_the_rules(
   require shows_the_path(questionnaire.design, interview, progress.answers)
   require key_asked(progress, progress.answers.size)
     == key_at(questionnaire.design.questions, interview.position())
-  claim follows_the_rules(questionnaire.design, progress)
+  claim follows_the_rules(questionnaire.design, interview.steps, progress)
 
-  design = questionnaire.design
-  prove every at, answer in progress.answers {
-    leads_to(design, answer, key_at(design.questions, interview.path[at + 1]))
+  prove are_steps_of(questionnaire.design, interview.steps, progress.answers)
+  prove every at in 0..=interview.steps.size {
+    key_asked(progress, at) == design_rules.key_after(questionnaire.design, interview.steps[..at])
   } by {
-    (from, to) = (interview.path[at], interview.path[at + 1])
-    response = interview.responses[from] else 0
-    prove design.questions[from].leads_to(response) == key_at(design.questions, to)
+    design_rules.next_stops_agree(questionnaire, interview.steps[..at])
+    prove key_asked(progress, at) == key_at(questionnaire.design.questions, interview.path[at])
+  }
+}
+
+proof fn finished_path_is_whole(
+  questionnaire: Questionnaire,
+  interview: Interview,
+  answers: [Answer],
+) {
+  require interview.flow == questionnaire.flow and interview.position() == interview.flow.nodes.size
+  require shows_the_path(questionnaire.design, interview, answers)
+  claim design_rules.is_whole_route(questionnaire.design, answers.map(answer => answer.question))
+
+  path_is_a_route(interview)
+  design_rules.whole_routes_agree(
+    questionnaire,
+    answers.map(answer => answer.question),
+    interview.path,
+  )
+}
+
+proof fn none_was_to_be_passed_over(
+  questionnaire: Questionnaire,
+  interview: Interview,
+  progress: Progress,
+  at: Int,
+) {
+  spec design = questionnaire.design
+
+  require interview.flow == questionnaire.flow and 0 <= at <= progress.answers.size
+  require shows_the_path(design, interview, progress.answers)
+  require key_asked(progress, progress.answers.size)
+    == key_at(design.questions, interview.position())
+
+  claim every question in design.questions {
+    if question.key == key_asked(progress, at) { is_called_for(question, progress.answers[..at]) }
+  }
+
+  stop = interview.path[at]
+  prove key_asked(progress, at) == key_at(design.questions, stop)
+  if stop < design.questions.size {
+    prove are_steps_of(design, interview.steps, progress.answers)
+    design_rules.gates_agree(questionnaire, interview.steps[..at], stop)
+    calls_agree(design, design.questions[stop], interview.steps[..at], progress.answers[..at])
+  }
+}
+
+proof fn calls_agree(design: Design, question: Question, steps: [Step], answers: [Answer]) {
+  require are_steps_of(design, steps, answers) and question.has_valid_ask_if(design.questions)
+  claim is_called_for(question, answers) == design_rules.is_called_for(design, question, steps)
+
+  prove every condition: Condition {
+    is_met(condition, answers) == design_rules.holds(design, condition, steps)
+  } by {
+    prove every at, step in steps {
+      is_listed(condition, answers[at])
+        == condition.lists(design.questions[step.question], step.response)
+    }
   }
 }
 
@@ -64,7 +120,8 @@ proof fn each_is_shown_once(
       == Int(interview.responses[at] is not none)
   } by {
     // The path has no question twice, and the other three lists split what it leaves out.
-    prove not has_repeat(interview.path)
+    design_rules.endings_agree(questionnaire)
+    path_has_no_repeat(interview)
     shown_on_the_path(questionnaire, interview, progress.answers, at, progress.answers.size)
     size = questionnaire.design.questions.size
     shown_aside(questionnaire, interview, progress.waiting, :waiting, at, size)
