@@ -36,22 +36,25 @@ pub fn of(
 
   standing = stops.map(group => number_group(questionnaire, group))
   given = count_given(questionnaire, answers)
+  prove every interviews: List<Interview> {
+    if are_groups_of(questionnaire, situations, interviews, stops, answers) {
+      tally.are_totals_of(situations, interviews, standing, given)
+    }
+  } by {
+    groups_agree(questionnaire, situations, interviews, stops, standing)
+  }
+
   counts = tally.count(situations, standing, given)
   questions = questionnaire.design.questions
   Counts {
     interviews: standing.sum(group => group.interviews),
-    finished: standing.sum(group => if group.situation.stop == questions.size {
-      group.interviews
-    } else {
-      0
-    }),
+    finished: tally.count_finished(situations, standing),
     questions: List.filled_by(counts.size, at => describe(questions[at], counts[at])),
   }
 }
 
 fn number_group(questionnaire: Questionnaire, group: StandingGroup) -> Group {
-  claim is_at(questionnaire.design, group, result.situation.stop)
-  claim result.situation.held == group.held and result.interviews == group.interviews
+  claim is_numbered(questionnaire.design, group, result)
 
   stop = match group.next_question {
     some(key) => questionnaire.number_of(key) else panic("an interview stands at a question")
@@ -102,6 +105,46 @@ fn describe(question: Question, count: Count) -> QuestionCounts {
     refused: count.refused,
     skipped: count.skipped,
     pending: count.pending,
+  }
+}
+
+spec fn is_numbered(design: Design, row: StandingGroup, group: Group) -> Bool {
+  is_at(design, row, group.situation.stop)
+    and group.situation.held == row.held
+    and group.interviews == row.interviews
+}
+
+proof fn groups_agree(
+  questionnaire: Questionnaire,
+  situations: Situations,
+  interviews: [Interview],
+  rows: [StandingGroup],
+  groups: [Group],
+) {
+  spec design = questionnaire.design
+
+  require every interview in interviews { interview.flow == situations.flow }
+  require are_standing_groups_of(design, situations, interviews, rows)
+  require rows.size == groups.size
+    and every at, row in rows { is_numbered(design, row, groups[at]) }
+
+  claim tally.are_groups_of(situations, interviews, groups)
+
+  prove every at in 0..rows.size {
+    every interview in interviews {
+      is_in(design, situations, interview, rows[at])
+        == tally.is_in(situations, interview, groups[at])
+    }
+  }
+
+  prove every at, group in groups {
+    group.interviews == interviews.count(interview => tally.is_in(situations, interview, group))
+  } by {
+    count_same(
+      interviews,
+      each => is_in(design, situations, each, rows[at]),
+      each => tally.is_in(situations, each, group),
+    )
   }
 }
 

@@ -1,9 +1,10 @@
 // Works out how many interviews answered, refused, skipped or may yet reach each question.
 part proofs/tally
 
+import bitset { BitSet }
 import ./ahead
 import ./flow { Flow, passes }
-import ./interview { Interview, nothing_is_asked_twice }
+import ./interview { Interview, nothing_is_asked_twice, path_is_a_route }
 import ./situations { Situation, Situations }
 
 // `by_choice` is in the order of the question's choices.
@@ -24,6 +25,8 @@ pub fn count(situations: Situations, standing: [Group], given: [List<Size>]) -> 
       standing.sum(group => group.interviews) == interviews.size
         and every question, counted in result { is_count_of(interviews, question, counted) }
     }
+  } by {
+    totals_decide(situations, interviews, standing, given, result)
   }
 
   total = standing.sum(group => group.interviews)
@@ -57,7 +60,13 @@ fn count_pending(situations: Situations, standing: [Group]) -> List<Size> {
 
   lie_ahead = ahead.of_each(situations)
   var pending: List<Size> = List.filled(situations.flow.end(), 0)
-  for group in standing {
+  for at, group in standing {
+    invariant pending.size == situations.flow.nodes.size
+    invariant every done in standing[..at] { 0 <= number_of(situations, done) < lie_ahead.size }
+    invariant every question, total in pending {
+      total == size_of(standing[..at], each => may_be_asked(situations, lie_ahead, each, question))
+    }
+
     stops = lie_ahead[situations.number_of(group.situation)]
     pending = List.filled_by(
       pending.size,
@@ -65,7 +74,33 @@ fn count_pending(situations: Situations, standing: [Group]) -> List<Size> {
     )
   }
 
+  prove every interviews: List<Interview> {
+    every question, total in pending {
+      if are_groups_of(situations, interviews, standing) {
+        total == interviews.count(interview => is_pending(interview, question))
+      }
+    }
+  } by {
+    pending_adds_up(situations, interviews, standing, lie_ahead, question)
+  }
+
   pending
+}
+
+pub fn count_finished(situations: Situations, standing: [Group]) -> Int {
+  claim every interviews: List<Interview> {
+    if are_groups_of(situations, interviews, standing) {
+      result == interviews.count(interview => interview.position() == situations.flow.nodes.size)
+    }
+  } by {
+    finished_add_up(situations, interviews, standing)
+  }
+
+  standing.sum(group => if group.situation.stop == situations.flow.end() {
+    group.interviews
+  } else {
+    0
+  })
 }
 
 // ## The terms that claims use
