@@ -1,6 +1,6 @@
 # Survey Skip Checker
 
-An HTTP service for questionnaires with skip rules, written in Stet, with its data in Postgres. It finds questions that no route reaches, routes that never end, unsafe quotes of earlier answers, and the shortest and longest interviews. Interviewers record and correct answers, and it repairs the respondent's path. Analysts get counts that tell a skipped question from a refused one.
+An HTTP service for questionnaires with skip rules and conditions on earlier answers, written in Stet, with its data in Postgres. It finds questions that no route reaches, routes that never end, unsafe quotes of earlier answers, and the shortest and longest interviews. Interviewers record and correct answers, and it repairs the respondent's path. Analysts get counts that tell a skipped question from a refused one.
 
 ## Running it
 With Postgres 14 or later installed, this serves it on a development database:
@@ -11,6 +11,8 @@ With Postgres 14 or later installed, this serves it on a development database:
 `stet release` builds it in out/. That program needs `ADMIN_TOKEN` (16 bytes or more) and `DATABASE_URL`, and listens on `HOST` (127.0.0.1) and `PORT` (8080). Set `HOSTS` to any names that it's called by. Several copies can share a database.
 
 **Upgrading from a build with no `outdated` list.** Answers that it saved count as given for the quoted responses as they stand at the upgrade, since nobody can tell otherwise. So the upgrade changes no path and no count, and an answer whose quote had already been corrected goes on counting. Later corrections outdate them like any others. Stop the older copies first, since they can't save an answer afterward, or start again. With 2 million answers, it takes about half a minute. A request from before it that's repeated with its `Idempotency-Key` gets its first reply, which has no `outdated`.
+
+**Upgrading from a build with no `ask_if`.** No saved row changes. Stop the older copies before anyone saves an `ask_if`, since they don't know it. They can't start again afterward.
 
 ## An example
 In a shell with the same `ADMIN_TOKEN`, and on an empty database:
@@ -46,7 +48,7 @@ api "$ana" GET /questionnaires/1/counts                          # both now coun
 |-|-|-|
 | `POST /accounts` | admin | Adds a `designer`, an `interviewer`, an `analyst` or an `admin` |
 | `POST /accounts/:id/token` | admin | Issues a bearer token, and ends the account's last one. Account 1 gives 409 `token_is_a_setting`, since its only token is `ADMIN_TOKEN` |
-| `POST /questionnaires` | designer | Saves a draft |
+| `POST /questionnaires` | designer | Saves a draft, or gives 400, which may be `too_many_conditions` |
 | `PUT /questionnaires/:id` | designer | Replaces a draft |
 | `GET /questionnaires`, `GET /questionnaires/:id` | any role | Lists or shows them. Only designers see drafts |
 | `GET /questionnaires/:id/check` | any role | Reports on its routes |
@@ -61,41 +63,49 @@ A list takes `limit`, and `after` with the last page's `next`. A write that's se
 
 **A design** starts at its first question. After each one, the interview goes to the choice's `skip_to`, or on a refusal to `if_refused`, and otherwise to `next`. Each of those is a question's key, or `end`. `{key}` in a question's text quotes the label that was chosen for that question. If it was refused, the quote reads that question's `refused_label`, which has the limits of any label, or "(refused)" if it has none.
 
-**A check** has `can_open`, the `unreachable` questions, an `endless_route` if there is one, and the `unsafe_quotes`. The first ten of those have a `bypass`, which is a route that misses the quoted question. If every route ends, it also has the `shortest` and `longest`, and `is_overlong` if the longest is over `max_seconds`.
+**A question may have an `ask_if`,** unless it's the first:
 
-**An interview** has the `next` question, or `is_finished`, and four lists of answers. `answers` are on the path, and only they count. `waiting` ones lie beyond a question that a correction has opened up, and return without being asked again if the path comes to them. `outdated` ones are at `next` or beyond it, and are asked again if the path comes to them. No route ahead leads to the `stranded` ones, but they return if another correction restores their branch, unless they're outdated.
+    "ask_if": {"all": [{"question": "worked", "choices": ["yes"], "refused": true}], "otherwise": "mode"}
+
+It has either `all` or `any`, with 1 to 10 conditions on other questions. One holds if its question has a counted answer earlier on the path, which is among `choices`, or is a refusal and `refused` is true. It has to list at least one response. When the `ask_if` fails, the question is passed over: it isn't asked, can't be answered, and takes no time. The path goes on to `otherwise`, or without one to that question's `next`.
+
+A condition is *in play* at the question that has it, and at each one strictly between the one it names and that one, along any chain of links (`next`, `skip_to`, `if_refused` and `otherwise`). Those with the same question and responses count once. A draft with no loop gets 400 `too_many_conditions` if over ten are in play at a question, and the reply has its key and position. Each one in play doubles the work there. A design with 960 questions in sections of ten conditions is checked in under 0.1 s. One with ten in play at 1,000 questions, each with 46 different skips, takes about 10 s to check, and 2 to 3 s to open, to count, or to show an interview that has answers off its path.
+
+**A check** has `can_open`, the `unreachable` questions, an `endless_route` if there is one, and the `unsafe_quotes`. The first ten of those have a `bypass`, which is a route that misses the quoted question. If every route ends, it also has the `shortest` and `longest`, and `is_overlong` if the longest is over `max_seconds`. Loops are judged by links alone, whatever the conditions, and with a loop so is the rest of the check. Otherwise a route is only one that some responses really give, so a question that's always passed over is unreachable.
+
+**An interview** has the `next` question, or `is_finished`, and four lists of answers. `answers` are on the path, and only they count. `waiting` ones lie beyond a question that a correction has opened up, and return without being asked again if the path comes to them. `outdated` ones are at `next` or beyond it, and are asked again if the path comes to them. No responses from `next` on would have the `stranded` ones asked, given the answers that count, but they return if another correction restores their branch, unless they're outdated.
 
 **An answer is outdated,** as is a refusal, while any question that its text quotes has a different response from the one that it had when the answer was given. Responses are compared by choice key, and a refusal is one more. An outdated answer is kept, but it's in no count and leads nowhere. It can be replaced, even by the same choice, only when its question is `next`. If the quoted answers are corrected back before then, it returns without being asked again.
 
-**Counts** put each interview in one of four groups for each question: `answered` (split up in `choices`), `refused`, `pending` if some route may still lead it there, and `skipped` if none can.
+**Counts** put each interview in one of four groups for each question: `answered` (split up in `choices`), `refused`, `pending` if some responses may still have it asked, given the answers that count, and `skipped` if none can.
 
 ## What's proved
-The proofs hold for every design and every route, including those taken by refusals. They're stated in the designer's own keys, rules and seconds (src/design.stet and src/design_rules.stet), or on a numbered flow that's proved to have just those. They cover the calls that return, so they don't rule out a panic. The numbers are those of the rules in NOTES.md.
+The proofs hold for every design and every route, including those taken by refusals. They're stated in the designer's own keys, rules, conditions and seconds (src/design.stet and src/design_rules.stet), or on a numbered flow that's proved to have just those. They cover the calls that return, so they don't rule out a panic. The numbers are those of the rules in NOTES.md.
 
-- **Drafts.** A design passes the check of its keys just when none is used twice, its braces are paired, and each rule and quote names a question. Saving or replacing a draft succeeds only if it passes.
+- **Drafts.** A design passes the check of its keys just when none is used twice, its braces are paired, each rule and quote names a question, and each `ask_if` has the form above. Saving or replacing a draft succeeds only if it passes. The conditions that are found in play at a question are just those that are, and too many are found only where there are over ten. Refusing the draft for that is only tested.
 - **Opening (1).** Whichever route opens a questionnaire has loaded its design in the same transaction, and in that design every question is reachable, every route ends, and every route to a question passes through each one that it quotes. The route for opening never turns down a draft as unsound if it meets those conditions. Apart from the library's own writes, such as migrations, only the functions listed in src/main.stet write to the database.
-- **The check (1, 3).** `can_open` is true for exactly those designs. It lists all the unreachable questions and unsafe quotes, and no others. It has an `endless_route` just when there's a loop, and that and each `bypass` are real routes. Otherwise the shortest and longest routes can both be taken, in the times given, every other route's time is between them, and `is_overlong` says whether any is over the limit.
-- **Paths (3, 4).** Given an interview's answers, the ones that it shows as `answers` start at the first question, and each leads by the design's rules to the one after it, and the last to `next` or the end. So a finished interview took one of the routes that the check has timed.
-- **Corrections (5).** A correction changes no other answer, nor what that was given for, and an answer to a question off the path is refused. In a design that could open, `answers`, `waiting`, `outdated` and `stranded` together show each kept answer once, with its choice or refusal. One that's off the path is `stranded` just when no route from `next` leads to it, and otherwise it's `outdated` or `waiting`, by whether it's outdated.
+- **The check (1, 3, 10).** A route here is one that some responses give, or with a loop, any chain of links. `can_open` is true for exactly those designs. It lists all the unreachable questions and unsafe quotes, and no others. It has an `endless_route` just when there's a loop, and that and each `bypass` are real routes. Otherwise the shortest and longest routes can both be taken, in the times given, every other route's time is between them, and `is_overlong` says whether any is over the limit.
+- **Paths (3, 4, 9).** Given an interview's answers, the ones that it shows as `answers` start at the first question, and each leads by the design's rules and conditions to the one after it, and the last to `next` or the end. If one of those questions, or `next`, has an `ask_if`, it holds on the `answers` before it. A finished interview took one of the routes that the check has timed.
+- **Corrections (5).** A correction changes no other answer, nor what that was given for, and an answer to a question off the path is refused. In a design that could open, `answers`, `waiting`, `outdated` and `stranded` together show each kept answer once, with its choice or refusal. One that's off the path is `stranded` just when no responses from `next` on would have it asked, after the answers that count, and otherwise it's `outdated` or `waiting`, by whether it's outdated.
 - **Outdated answers (4, 8).** An answer is recorded as given for the responses that its question quotes at that moment. Each of the `answers` was given for those responses as they now stand, and if `next` has a kept answer, that one is outdated. What each was given for is just what the loaded rows say. Saving it, and the upgrade, are only tested.
 - **Quotes (2).** The next question has its own words and choices, with each quote replaced by the label of the answer as it now stands. For a refusal, that's the quoted question's `refused_label`, or else "(refused)". In a design that could open, each question that it quotes is among the `answers`.
-- **Counts (5, 6).** In a design that could open, if the database's totals are right, then each choice's count and `refused` are the numbers of interviews that have that response on their path. `pending` is the number that have no counted answer there and can still reach the question, and `skipped` the number that have none and can't. The four groups add up to the number of interviews.
+- **Counts (5, 6, 11).** The database counts the interviews with each response, and those at each next question, split up by which conditions in play there hold. If those totals are right, then each choice's count and `refused` are the numbers of interviews that have that response on their path. `pending` is the number that have no counted answer there and can still be asked the question, and `skipped` the number that have none and can't. The four groups add up to the number of interviews.
 - **Routes.** The routes that check, count, show an interview and take an answer reply with just those results, worked out from all the rows that they loaded. In a design that could open, an answer that's accepted is among the reply's `answers`, as it was sent.
 
 **Where the proofs stop.** They don't see what a SQL statement does, or how a request or a reply is read and written as JSON. So it isn't proved that the rows which are loaded are the right ones, that what was recorded is saved, or that the database's totals are right. Only the function that the proof about opening covers can get rows that may be opened. Any other's write to a questionnaire is checked at run time, and fails if it leaves it open.
 
 ## What the database checks at each commit
 These are checked at run time, whichever route or program writes, and aren't proved. src/database.tests and the scenes send a bad write for each.
-- An interview is on an open questionnaire, and its saved `is_counted` and `next_question` are the path that the design's rules make of its saved answers, as far as the first that's outdated (4, 5, 6, 8). src/outdated_rule.sql works that out again, with none of the server's code. It relies on an open design having no loop. An interview that was saved before this check was added is checked at its next change, and `update interview set next_question = next_question` checks them all.
+- An interview is on an open questionnaire, and its saved `is_counted` and `next_question` are the path that the design's rules and each `ask_if` make of its saved answers, as far as the first that's outdated (4, 5, 6, 8, 9). src/ask_if_rule.sql works that out again, with none of the server's code. It relies on an open design having no loop. An interview that was saved before this check was added is checked at its next change, and `update interview set next_question = next_question` checks them all.
 - An answer is only added or changed while it's on the path, or replaced by one that counts and is given for other quoted responses. It's never moved or deleted, and while it counts, what it was given for can't change (5, 8).
 - A respondent has one interview for a questionnaire. It's never deleted, and keeps its interviewer, questionnaire and respondent (6).
 - A questionnaire starts as a draft, and a statement can't both write a design and open it. An open one is never changed or deleted (7).
 - An account's role never changes.
 
 ## What's only tested
-- The SQL and the JSON, including that the totals leave out the answers that are off their path. A separate model checks the whole server on two surveys and on random designs: the check, opening, and the interview and the counts after each answer or correction. That also covers which route the check gives in a tie, and that its lists have no repeats.
+- The SQL and the JSON, including that the totals leave out the answers that are off their path, and split interviews by the right conditions. A separate model checks the whole server on three surveys and on random designs, with and without `ask_if`: the check, opening, and the interview and the counts after each answer or correction. That also covers which shortest and longest routes the check gives in a tie, and that its lists have no repeats. Another test covers which `bypass` it gives.
 - That each counted answer was given to the words that its question now has, through random corrections, and that the upgrade changes no path or count.
 - Roles, and keeping interviewers apart. One test finds each route by itself, including new ones, and tries it as each role. Two more check that no reply to an outsider depends on a draft, or on who another interviewer's respondent is, apart from the 409 for starting a second interview. Gaps in the ids do show how many drafts and interviews there are.
 - That no route serves a token which ended while its request was arriving.
 - That no request panics or gets a 500, on generated requests. Other tests race requests, lose replies, take the database away and restart the server.
-- test/built_server.py runs the largest designs, the longest correction, an interview with 330,000 quotes, and a busy survey on two copies of the server. It needs `psql`.
+- test/built_server.py runs the largest designs, the longest correction, an interview with 330,000 quotes, and a busy survey on two copies of the server. test/largest_conditions.py runs the largest designs that have an `ask_if`. Both need `psql`.
