@@ -76,6 +76,5 @@ pub fn after(flow: Flow, steps: [Step]) -> BitSet {
   situations = Situations.of_open(flow)
   number = situations.after(steps)
   stops = of_each(situations)[number]
-  proof applies(situations, number, stops, steps)
   stops
 }

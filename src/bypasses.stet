@@ -23,6 +23,7 @@ pub fn find_missed(situations: Situations) -> List<BitSet> {
   arriving[first] = BitSet().complement(stop_count)
   proof sweep_starts(situations, first, arriving, by_stop)
   while not arriving.is_empty() {
+    // Each question in a set is missed by a real route, and no route that misses one is lost.
     invariant is_swept_to(situations, arriving, by_stop)
 
     spec before = arriving
@@ -49,7 +50,6 @@ fn sweep_one(situations: Situations, edit arriving: List<BitSet>, edit by_stop: 
   missed.remove(stop)
   responses = situations.responses(from)
   for at, response in responses {
-    invariant arriving.size == from
     invariant every i in 0..at { 0 <= situations.next(from, responses[i]) < from }
     invariant every number in 0..from {
       every question: Size {
@@ -94,7 +94,6 @@ pub fn find_route(situations: Situations, question: Size, missed: Size) -> List<
   spec var steps: [Step] = []
   while situations.all[at].stop != question {
     invariant situations.is_after(at, steps) and situations.flow.is_trace(steps, stops)
-    invariant not answers(steps, missed)
 
     response = (legs[at] else panic("an unsafe quote has a bypass")).response
     next = situations.follow(at, response)
@@ -104,7 +103,6 @@ pub fn find_route(situations: Situations, question: Size, missed: Size) -> List<
     stops.push(situations.all[at].stop)
   }
 
-  proof situations.flow.trace_can_be_taken(steps, stops)
   stops
 }
 

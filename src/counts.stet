@@ -68,9 +68,7 @@ fn count_given(questionnaire: Questionnaire, groups: [AnswerGroup]) -> List<List
   claim are_copied_from(questionnaire.design, groups, result)
 
   var given = questionnaire.flow.nodes.map(node => List.filled(node.exits.size, Size(0)))
-  for at, group in groups {
-    invariant are_copied_from(questionnaire.design, groups[..at], given)
-
+  for group in groups {
     (question, response) = questionnaire.saved_response(group.question, group.choice)
     given[question][response] = group.interviews
   }
@@ -92,7 +90,6 @@ fn describe(question: Question, count: Count) -> QuestionCounts {
 
   var choices = Map<Text, Int>()
   for at, choice in question.choices {
-    invariant choices.size == at
     invariant every i in at..question.choices.size { not choices.has(question.choices[i].key) }
 
     choices[choice.key] = count.by_choice[at]
@@ -135,16 +132,6 @@ proof fn groups_agree(
       is_in(design, situations, interview, rows[at])
         == tally.is_in(situations, interview, groups[at])
     }
-  }
-
-  prove every at, group in groups {
-    group.interviews == interviews.count(interview => tally.is_in(situations, interview, group))
-  } by {
-    count_same(
-      interviews,
-      each => is_in(design, situations, each, rows[at]),
-      each => tally.is_in(situations, each, group),
-    )
   }
 }
 

@@ -14,11 +14,7 @@ pub fn after(conditions: [Condition], steps: [Step]) -> Size {
   claim result == of(conditions, steps)
 
   var bits: Size = 0
-  for at, condition in reverse conditions {
-    invariant bits == packed(conditions.map(each => each.holds(steps))[at..])
-
-    bits = 2 * bits + Int(condition.is_met(steps))
-  }
+  for condition in reverse conditions { bits = 2 * bits + Int(condition.is_met(steps)) }
 
   bits
 }

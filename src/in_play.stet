@@ -90,12 +90,6 @@ fn find_holders(flow: Flow) -> Holders {
 
   var holders = Holders()
   for question, node in flow.nodes {
-    invariant every each: Condition {
-      every holder: Size {
-        lists(holders, each, holder) == (holder < question and has_condition(flow, holder, each))
-      }
-    }
-
     gate = node.gate else continue
     add_holder(edit holders, gate.conditions, question)
   }

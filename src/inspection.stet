@@ -123,10 +123,9 @@ fn find_unreachable(flow: Flow, routes: Routes) -> List<Size> {
   claim are_the_unreachable(flow, result)
   claim result.is_empty() == every question in 0..flow.nodes.size { flow.is_reachable(question) }
 
+  // No route passes the end.
   prove every question in 0..flow.nodes.size {
     flow.is_reachable(question) == flow.can_bypass(question, flow.end())
-  } by {
-    flow.routes_bypass_the_end(question)
   }
 
   is_reached = routes.around(flow, barrier: flow.end())

@@ -226,12 +226,6 @@ proof fn keeps_its_start(
     if before.flow.nodes[last].quotes.has(changed) {
       quotes_come_earlier(before, count - 1, changed)
     }
-
-    prove not before.flow.nodes[last].quotes.has(changed)
-    prove current_response(before.flow, responses, given_for, last)
-      == current_response(before.flow, before.responses, before.given_for, last)
-    prove count <= steps.size and steps[count - 1] == before.steps[count - 1]
-    prove steps[..count] == before.steps[..count]
   }
 }
 
@@ -240,8 +234,6 @@ proof fn keeps_its_start(
 pub proof fn path_is_a_route(interview: Interview) {
   claim interview.flow.is_trace(interview.steps, interview.path)
   claim interview.flow.can_take(interview.path, interview.position())
-
-  interview.flow.trace_can_be_taken(interview.steps, interview.path)
 }
 
 // Each start of the path is a route too, so it has asked whatever its last question quotes.
@@ -252,11 +244,7 @@ proof fn quotes_come_earlier(interview: Interview, count: Int, quoted: Size) {
   claim any i in 0..count { interview.path[i] == quoted }
 
   (flow, so_far) = (interview.flow, Route { stops: interview.path[..count + 1] })
-  path_is_a_route(interview)
   flow.allows_fewer(interview.steps, count)
-  flow.trace_can_be_taken(interview.steps[..count], so_far.stops)
-  prove flow.is_checked_route(so_far.stops, interview.path[count])
-  prove passes(so_far.stops, quoted)
 }
 
 // Each answer that counts was given for the responses that its question now quotes.
@@ -285,14 +273,12 @@ pub proof fn nothing_is_asked_twice(interview: Interview, question: Size) {
 
   (flow, steps) = (interview.flow, interview.steps)
   path_has_no_repeat(interview)
-  at = interview.counted().find(question) else 0
   prove every whole: Given {
     if steps.is_prefix_of(whole.steps) and flow.allows(whole.steps) {
       flow.stop_after(whole.steps) != question
     }
   } by {
     flow.steps_go_beyond(whole.steps)
-    prove whole.steps[at] == steps[at]
   }
 }
 
@@ -300,12 +286,9 @@ pub proof fn path_has_no_repeat(interview: Interview) {
   require interview.flow.every_route_ends()
   claim not has_repeat(interview.path)
 
-  path_is_a_route(interview)
   prove every later in 0..interview.path.size {
     every at in 0..later { interview.path[at] != interview.path[later] }
   } by {
-    interview.flow.allows_fewer(interview.steps, later)
     interview.flow.steps_go_beyond(interview.steps[..later])
-    prove interview.steps[..later][at].question == interview.path[at]
   }
 }

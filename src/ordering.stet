@@ -26,8 +26,6 @@ pub fn sort(flow: Flow) -> Ordering {
 
     var has_grown = false
     for question in reverse 0..flow.end() {
-      invariant is_sorted(flow, order) and are_placed(flow, order, is_placed)
-
       if not is_placed[question] and first_unplaced(flow, is_placed, question) is none {
         order.push(question)
         is_placed[question] = true

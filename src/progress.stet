@@ -128,7 +128,6 @@ fn answers_ahead(interview: Interview) -> BitSet {
     }
   }
 
-  proof path_is_a_route(interview)
   for question, response in interview.responses {
     if response is not none and not interview.counted().has(question) {
       return ahead.after(interview.flow, interview.steps)

@@ -278,7 +278,6 @@ fn responses_of(written: design.Condition, named: Question, field: Str) -> List<
   var is_met_by = List<Bool>(), known = Set<design.ChoiceKey>()
   for at, choice in named.choices {
     invariant is_met_by.size == at
-    invariant every response, is_met in is_met_by { is_met == written.lists(named, response) }
     invariant every key in keys {
       known.has(key) == any i in 0..at { named.choices[i].key == key }
     }

@@ -146,7 +146,6 @@ fn describe_bypass(
   )
 
   route = routes.bypass(questionnaire.flow, quote)
-  proof design_rules.has_only_questions(questionnaire, route, quote.question)
   keys = questionnaire.keys_of(route)
   proof design_rules.routes_agree(questionnaire, keys, route, quote.question)
   keys

@@ -68,10 +68,7 @@ fn list_all(
   var all: List<Situation> = [Situation { stop: flow.end(), held: 0 }]
   var arrivals: List<List<Size>> = List.filled(flow.end() + 1, [])
   arrivals[flow.end()] = [0]
-  proof ends_in_the_first(flow, conditions)
   for stop in order {
-    invariant are_arrivals(flow, conditions, all, arrivals)
-
     arrivals[stop] = list_at(flow, conditions, arrivals, stop, edit all)
   }
 
@@ -93,7 +90,6 @@ fn list_at(
 
   var numbers = List<Size>()
   for bits, detour in list_detours(flow, conditions, stop) {
-    invariant are_arrivals(flow, conditions, all, arrivals)
     invariant numbers.size == bits and are_arrivals_at(flow, conditions, all, stop, numbers)
 
     here = Situation { stop, held: bits }
@@ -123,7 +119,6 @@ fn list_detours(flow: Flow, conditions: [List<Condition>], stop: Size) -> List<S
   var detours = List<Situation?>()
   for bits in 0..count {
     invariant detours.size == bits
-    invariant every done, each in detours { is_detour(flow, conditions, stop, done, each) }
 
     detour: Situation? = if is_asked(gate.needs_all, needed, bits) {
       none

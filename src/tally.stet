@@ -61,7 +61,6 @@ fn count_pending(situations: Situations, standing: [Group]) -> List<Size> {
   lie_ahead = ahead.of_each(situations)
   var pending: List<Size> = List.filled(situations.flow.end(), 0)
   for at, group in standing {
-    invariant pending.size == situations.flow.nodes.size
     invariant every done in standing[..at] { 0 <= number_of(situations, done) < lie_ahead.size }
     invariant every question, total in pending {
       total == size_of(standing[..at], each => may_be_asked(situations, lie_ahead, each, question))

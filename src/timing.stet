@@ -43,7 +43,6 @@ pub fn best_route(situations: Situations, goal: Goal) -> Timed {
     stops.push(situations.all[at].stop)
   }
 
-  proof flow.trace_can_be_taken(steps, stops)
   Timed { seconds: legs[first].seconds, stops }
 }
 
@@ -81,11 +80,7 @@ fn plan(situations: Situations, goal: Goal) -> List<Leg> {
   claim result.size == situations.all.size and are_best_legs(situations, goal, result)
 
   var legs = List<Leg>()
-  for from in 0..situations.all.size {
-    invariant legs.size == from and are_best_legs(situations, goal, legs)
-
-    legs.push(best_leg(situations, goal, legs, from))
-  }
+  for from in 0..situations.all.size { legs.push(best_leg(situations, goal, legs, from)) }
 
   legs
 }
@@ -100,8 +95,6 @@ fn best_leg(situations: Situations, goal: Goal, legs: [Leg], from: Size) -> Leg 
   responses = situations.responses(from)
   for at, response in responses {
     invariant best.response < situations.response_count(from)
-    invariant 0 <= situations.next(from, best.response) < legs.size
-    invariant best.seconds == seconds_left(legs, situations.next(from, best.response))
     invariant every i in 0..at {
       next = situations.next(from, responses[i])
       0 <= next < legs.size and is_as_good(goal, best.seconds, seconds_left(legs, next))

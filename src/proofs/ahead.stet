@@ -3,9 +3,6 @@ part of ahead
 pub proof fn applies(situations: Situations, number: Int, stops: BitSet, steps: [Step]) {
   require is_of(situations, number, stops) and situations.is_after(number, steps)
   claim are_ahead(situations.flow, steps, stops)
-
-  given = Given { steps }
-  prove situations.is_after(number, given.steps)
 }
 
 proof fn gathering_is_right(situations: Situations, found: [BitSet], from: Size, stops: BitSet) {
@@ -37,16 +34,13 @@ proof fn gathers_no_more(
   require gathers(situations, found, from, stops) and situations.is_after(from, steps)
   claim if stops.has(stop) { situations.flow.may_yet_ask(steps, stop) }
 
-  situations.flow.next_stop_lies_ahead(steps)
   prove every response in 0..situations.response_count(from) {
     if was_found(found, situations.next(from, response), stop) {
       situations.flow.may_yet_ask(steps, stop)
     }
   } by {
-    next = situations.next(from, response)
     step = Step { question: situations.all[from].stop, response }
     situations.next_is_right(from, steps, response)
-    applies(situations, next, found[next], steps + [step])
     situations.flow.lay_ahead_before(steps, step, stop)
   }
 }
@@ -76,7 +70,6 @@ proof fn gathers_no_less(
       next = situations.next(from, whole.steps[steps.size].response)
       longer = whole.steps[..steps.size + 1]
       applies(situations, next, found[next], longer)
-      prove longer.is_prefix_of(whole.steps)
       prove was_found(found, next, stop)
     }
   }

@@ -113,29 +113,12 @@ proof fn sweep_starts(situations: Situations, first: Size, arriving: [BitSet], b
 
   claim is_swept_to(situations, arriving, by_stop)
 
-  no_steps = Given { steps: [] }
-  prove situations.is_after(first, no_steps.steps)
-  prove every given: Given { is_on_the_way(situations, first, given.steps) } by {
-    prove situations.is_after(first, given.steps[..0])
-  }
-
-  prove every question in 0..=situations.flow.nodes.size {
-    is_swept_for(situations, arriving, by_stop, question)
-  }
+  prove every given: Given { is_on_the_way(situations, first, given.steps) }
 }
 
 proof fn sweep_ends(situations: Situations, arriving: [BitSet], by_stop: [BitSet]) {
   require is_swept_to(situations, arriving, by_stop) and arriving.size == 0
   claim are_missed(situations.flow, by_stop)
-
-  prove by_stop.size == situations.flow.nodes.size + 1
-  prove every stop, missed in by_stop {
-    every question in 0..=situations.flow.nodes.size {
-      missed.has(question) == situations.flow.can_miss(stop, question)
-    }
-  } by {
-    prove is_swept_for(situations, arriving, by_stop, question)
-  }
 }
 
 proof fn sweep_goes_on(
@@ -153,7 +136,6 @@ proof fn sweep_goes_on(
   prove every question in 0..=situations.flow.nodes.size {
     is_swept_for(situations, arriving, by_stop, question)
   } by {
-    prove is_swept_for(situations, before, stops_before, question)
     stay_real(situations, before, stops_before, arriving, by_stop, question)
     prove every given: Given {
       if situations.flow.allows(given.steps) and not answers(given.steps, question) {
@@ -180,7 +162,6 @@ proof fn stay_real(
 
   from = arriving.size
   if before[from].has(question) {
-    prove situations.flow.can_miss(situations.all[from].stop, question)
     if question != situations.all[from].stop {
       prove every response in 0..situations.response_count(from) {
         arrives_without(situations, situations.next(from, response), question)
@@ -204,8 +185,6 @@ proof fn leaves_without(situations: Situations, from: Size, response: Size, ques
     }
   } by {
     situations.next_is_right(from, given.steps, response)
-    longer = Given { steps: given.steps + [Step { question: situations.all[from].stop, response }] }
-    prove situations.is_after(next, longer.steps) and not answers(longer.steps, question)
   }
 }
 
@@ -235,7 +214,6 @@ proof fn stays_covered(
       situations.goes_on(from, steps, count)
       next = situations.next(from, steps[count].response)
       prove is_on_the_way(situations, next, steps) and leads(situations, from, next)
-      prove arriving[next].has(question)
     }
   }
 }

@@ -16,8 +16,6 @@ proof fn links_agree(questionnaire: Questionnaire, from: Size, to: Size) {
   if node.gate is not none {
     prove key_at(questions, node.link(node.exits.size)) == questions[from].passes_to()
   }
-
-  prove questionnaire.flow.links(from, to) == has_link(questions[from], key_at(questions, to))
 }
 
 pub proof fn chains_agree(questionnaire: Questionnaire, keys: [Text], stops: [Size]) {
@@ -41,7 +39,6 @@ pub proof fn gates_agree(questionnaire: Questionnaire, steps: [Step], at: Size) 
     == is_called_for(questionnaire.design, question, steps)
 
   if questionnaire.flow.nodes[at].gate is some(gate) and question.ask_if is some(rule) {
-    prove gate.conditions.size == rule.conditions().size
     prove every i in 0..gate.conditions.size {
       gate.conditions[i].holds(steps) == holds(questionnaire.design, rule.conditions()[i], steps)
     }
@@ -63,12 +60,9 @@ proof fn passing_over_agrees(
 
   decreases hops_left
 
-  key = key_at(questions, from)
   if from < questions.size {
-    prove questions.find_where(question => question.key == key) == from
     gates_agree(questionnaire, steps, from)
     if hops_left > 0 and questionnaire.flow.detour(steps, from) is some(next) {
-      prove key_at(questions, next) == questions[from].passes_to()
       passing_over_agrees(questionnaire, steps, next, hops_left - 1)
     }
   }
@@ -85,8 +79,6 @@ pub proof fn next_stops_agree(questionnaire: Questionnaire, steps: [Step]) {
     == key_at(questions, questionnaire.flow.stop_after(steps))
   claim questionnaire.flow.stop_after(steps) <= questions.size
 
-  prove exit_after(questionnaire.design, steps)
-    == key_at(questions, questionnaire.flow.exit_after(steps))
   passing_over_agrees(questionnaire, steps, questionnaire.flow.exit_after(steps), questions.size)
 }
 
@@ -100,7 +92,6 @@ proof fn steps_agree(questionnaire: Questionnaire, steps: [Step]) {
   }
 
   if can_give(design, steps) or flow.allows(steps) {
-    next_stops_agree(questionnaire, steps)
     prove every i, step in steps {
       (design.questions[step.question].key == key_after(design, steps[..i]))
         == (step.question == flow.stop_after(steps[..i]))
@@ -147,16 +138,9 @@ pub proof fn has_only_questions(questionnaire: Questionnaire, stops: [Size], at:
   claim every stop in stops { stop < questionnaire.design.questions.size }
 }
 
-proof fn asks_only_known_keys(design: Design, keys: [Text], next: [u8]) {
-  require asks_before(design, keys, next)
-  claim every key in keys { has_question(design.questions, key) }
-}
-
 proof fn has_only_known_keys(design: Design, keys: [Text], last: [u8]) {
   require can_lead_to(design, keys, last) and has_question(design.questions, last)
   claim every key in keys { has_question(design.questions, key) }
-
-  if every_route_ends(design) { asks_only_known_keys(design, keys[..keys.size - 1], last) }
 }
 
 spec fn keys_for(design: Design, stops: [Size]) -> Asked {
@@ -295,7 +279,6 @@ pub proof fn limits_carry_over(questionnaire: Questionnaire, least: Int, most: I
       least <= seconds_along(questionnaire.design, asked.keys) <= most
     }
   } by {
-    asks_only_known_keys(questionnaire.design, asked.keys, end)
     route = Route { stops: stops_for(questionnaire, asked.keys).stops + [questionnaire.flow.end()] }
     whole_routes_agree(questionnaire, asked.keys, route.stops)
   }

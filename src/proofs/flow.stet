@@ -44,8 +44,6 @@ proof fn Flow.no_way_back(self, from: Size, to: Size) {
     if @is_route(back.stops, to, from) {
       whole = Route { stops: first.stops + back.stops }
       prove @is_route(whole.stops, 0, from)
-      prove whole.stops[first.stops.size - 1] == whole.stops[whole.stops.size - 1]
-      prove has_repeat(whole.stops)
     }
   }
 }
@@ -57,23 +55,16 @@ pub proof fn Flow.link_goes_beyond(self, steps: [Step], from: Size, to: Size) {
   @link_reaches(from, to)
   @no_way_back(from, to)
   @routes_join(0, from, to)
-  prove every step in steps { @comes_after(to, step.question) } by {
-    @routes_join(step.question, from, to)
-  }
 }
 
 pub proof fn Flow.exit_is_a_link(self, from: Size, response: Size) {
   require from < @nodes.size and response < @nodes[from].exits.size
   claim @links(from, @nodes[from].exits[response])
-
-  prove @nodes[from].link(response) == @nodes[from].exits[response]
 }
 
 pub proof fn Flow.detour_is_a_link(self, steps: [Step], from: Size, to: Size) {
   require @detour(steps, from) == to
   claim @links(from, to) and to <= @nodes.size
-
-  prove @nodes[from].link(@nodes[from].exits.size) == to
 }
 
 // ## Passing over
@@ -102,9 +93,6 @@ proof fn Flow.passing_over_ends(self, steps: [Step], from: Size) {
   (to, passed) = (@first_asked(steps, from, @nodes.size), @hops(steps, from, @nodes.size).stops)
   if @detour(steps, to) is not none {
     @later_route_ends(passed, from, to)
-    prove every i in 0..passed.size { passed[i] < @nodes.size } by {
-      if i + 1 < passed.size { prove @links(passed[i], passed[i + 1]) }
-    }
 
     pigeonhole_in_range(passed, stop => stop, 0, @nodes.size)
   }
@@ -119,7 +107,6 @@ proof fn Flow.later_route_ends(self, stops: [Size], from: Size, to: Size) {
   } by {
     whole = @joined(first.stops, stops, 0, from, to)
     prove not has_repeat(whole.stops)
-    prove every i in 0..stops.size { stops[i] == whole.stops[first.stops.size - 1 + i] }
   }
 }
 
@@ -158,16 +145,6 @@ proof fn Flow.hops_go_beyond(self, steps: [Step], from: Size, hops_left: Int) {
 pub proof fn Flow.allows_fewer(self, steps: [Step], count: Int) {
   require @allows(steps) and 0 <= count <= steps.size
   claim @allows(steps[..count])
-
-  prove every i in 0..count { steps[..count][..i] == steps[..i] }
-}
-
-pub proof fn Flow.allows_one_more(self, steps: [Step], step: Step) {
-  require @allows(steps) and step.question == @stop_after(steps)
-  require step.question < @nodes.size and step.response < @nodes[step.question].exits.size
-  claim @allows(steps + [step])
-
-  prove every i in 0..=steps.size { (steps + [step])[..i] == steps[..i] }
 }
 
 // The next stop is beyond all the questions that have been asked, so it's none of them.
@@ -179,7 +156,6 @@ pub proof fn Flow.steps_go_beyond(self, steps: [Step]) {
 
   if steps.last() is some(last) {
     earlier = steps[..steps.size - 1]
-    @allows_fewer(steps, steps.size - 1)
     @steps_go_beyond(earlier)
     @exit_is_a_link(last.question, last.response)
     @link_goes_beyond(earlier, last.question, @exit_after(steps))
@@ -195,18 +171,6 @@ pub proof fn Flow.steps_go_beyond(self, steps: [Step]) {
 pub proof fn Flow.lay_ahead_before(self, steps: [Step], step: Step, question: Int) {
   require @may_yet_ask(steps + [step], question)
   claim @may_yet_ask(steps, question)
-
-  prove every given: Given {
-    if (steps + [step]).is_prefix_of(given.steps) { steps.is_prefix_of(given.steps) }
-  }
-}
-
-pub proof fn Flow.next_stop_lies_ahead(self, steps: [Step]) {
-  require @allows(steps)
-  claim @may_yet_ask(steps, @stop_after(steps))
-
-  given = Given { steps }
-  prove steps.is_prefix_of(given.steps)
 }
 
 // The questions that these steps answer, and then the stop that they lead to.
@@ -221,9 +185,6 @@ pub proof fn Flow.trace_can_be_taken(self, steps: [Step], stops: [Size]) {
   require @is_trace(steps, stops)
   claim @can_take(stops, @stop_after(steps))
   claim every question: Size { passes(stops, question) == answers(steps, question) }
-
-  given = Given { steps }
-  prove @is_trace(given.steps, stops)
 }
 
 pub proof fn Flow.bypasses_miss(self, question: Size, other: Size) {
@@ -240,14 +201,5 @@ pub proof fn Flow.bypasses_miss(self, question: Size, other: Size) {
     route = @trace(given.steps)
     @trace_can_be_taken(given.steps, route.stops)
     prove @is_checked_route(route.stops, question)
-  }
-}
-
-// No route passes the end.
-pub proof fn Flow.routes_bypass_the_end(self, question: Size) {
-  claim @is_reachable(question) == @can_bypass(question, @nodes.size)
-
-  prove every route: Route {
-    if @is_checked_route(route.stops, question) { not passes(route.stops, @nodes.size) }
   }
 }

@@ -1,28 +1,16 @@
 part of held
 
-proof fn halves(bits: Int, at: Int) {
-  require bits >= 0 and 1 <= at < 10
-  claim is_set(bits, at) == is_set(bits / 2, at - 1) by { cases at }
-}
-
 proof fn unpacks(flags: [Bool], at: Int) {
   require 0 <= at < flags.size <= 10
   claim is_set(packed(flags), at) == flags[at]
   decreases at
 
-  if at > 0 {
-    unpacks(flags[1..], at - 1)
-    halves(packed(flags), at)
-  }
+  if at > 0 { unpacks(flags[1..], at - 1) }
 }
-
-proof fn fits(flags: [Bool]) { claim packed(flags) < 1 << flags.size }
 
 proof fn reads_bit(bits: Int, source: Int) {
   require 0 <= bits < 1024 and 0 <= source <= 11
-  claim reads(bits, source) == (source == always_set or (source < 10 and is_set(bits, source))) by {
-    cases source
-  }
+  claim reads(bits, source) == (source == always_set or (source < 10 and is_set(bits, source)))
 }
 
 // A condition's source says whether it holds after the step, if it's known or didn't hold before.
@@ -32,7 +20,6 @@ pub proof fn source_is_right(known: [Condition], steps: [Step], step: Step?, con
     == (condition.holds(steps) or (step is some(taken) and condition.accepts(taken)))
 
   flags = known.map(each => each.holds(steps))
-  fits(flags)
   reads_bit(packed(flags), source_of(known, step, condition))
   if known.find(condition) is some(at) { unpacks(flags, at) }
 }
@@ -54,6 +41,4 @@ pub proof fn carry_is_right(
   prove every at, condition in wanted { reads(bits, from[at]) == condition.holds(later) } by {
     source_is_right(known, steps, step, condition)
   }
-
-  prove from.map(each => reads(bits, each)) == wanted.map(each => each.holds(later))
 }

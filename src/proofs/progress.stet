@@ -11,12 +11,10 @@ proof fn path_follows_the_rules(
     == key_at(questionnaire.design.questions, interview.position())
   claim follows_the_rules(questionnaire.design, interview.steps, progress)
 
-  prove are_steps_of(questionnaire.design, interview.steps, progress.answers)
   prove every at in 0..=interview.steps.size {
     key_asked(progress, at) == design_rules.key_after(questionnaire.design, interview.steps[..at])
   } by {
     design_rules.next_stops_agree(questionnaire, interview.steps[..at])
-    prove key_asked(progress, at) == key_at(questionnaire.design.questions, interview.path[at])
   }
 }
 
@@ -55,9 +53,7 @@ proof fn none_was_to_be_passed_over(
   }
 
   stop = interview.path[at]
-  prove key_asked(progress, at) == key_at(design.questions, stop)
   if stop < design.questions.size {
-    prove are_steps_of(design, interview.steps, progress.answers)
     design_rules.gates_agree(questionnaire, interview.steps[..at], stop)
     calls_agree(design, design.questions[stop], interview.steps[..at], progress.answers[..at])
   }
@@ -66,15 +62,6 @@ proof fn none_was_to_be_passed_over(
 proof fn calls_agree(design: Design, question: Question, steps: [Step], answers: [Answer]) {
   require are_steps_of(design, steps, answers) and question.has_valid_ask_if(design.questions)
   claim is_called_for(question, answers) == design_rules.is_called_for(design, question, steps)
-
-  prove every condition: Condition {
-    is_met(condition, answers) == design_rules.holds(design, condition, steps)
-  } by {
-    prove every at, step in steps {
-      is_listed(condition, answers[at])
-        == condition.lists(design.questions[step.question], step.response)
-    }
-  }
 }
 
 proof fn quotes_are_on_the_path(

@@ -135,10 +135,6 @@ spec fn are_moves(flow: Flow, conditions: [List<Condition>], question: Size, mov
 
 // ## Making them
 
-proof fn ends_in_the_first(flow: Flow, conditions: [List<Condition>]) {
-  claim lands_in(flow, conditions, flow.end(), 0, Situation { stop: flow.end(), held: 0 })
-}
-
 proof fn link_carries(
   flow: Flow,
   conditions: [List<Condition>],
@@ -188,7 +184,6 @@ proof fn gate_is_right(
   prove every at, condition in gate.conditions {
     held.reads(held.of(known, steps), needed[at]) == condition.holds(steps)
   } by {
-    prove in_play.is_in_play_for(flow, condition, stop, stop)
     held.source_is_right(known, steps, none, condition)
   }
 }
@@ -247,9 +242,7 @@ proof fn lands_after_detour(
       is_first_asked(flow, conditions, here.stop, given.steps, to)
     }
   } by {
-    prove is_detour_after(flow, conditions, here.stop, given.steps, next)
     flow.passes_over(given.steps, here.stop, next.stop)
-    prove fits(flow, conditions, next.stop, next.held, given.steps)
   }
 }
 
@@ -261,11 +254,6 @@ proof fn Situations.arrives(self, stop: Size, steps: [Step]) {
   require @flow.is_beyond(stop, steps) and number >= 0
 
   claim number < @all.size and is_first_asked(@flow, @in_play, stop, steps, @all[number])
-
-  (given, bits) = (Given { steps }, held_at(@in_play, stop, steps))
-  prove are_arrivals_at(@flow, @in_play, @all, stop, @arrivals[stop])
-  prove lands_in(@flow, @in_play, stop, bits, @all[number])
-  prove fits(@flow, @in_play, stop, bits, given.steps)
 }
 
 pub proof fn Situations.number_is_right(self, situation: Situation, steps: [Step]) {
@@ -287,14 +275,8 @@ pub proof fn Situations.next_is_right(self, number: Size, steps: [Step], respons
 
   prove are_moves(@flow, @in_play, step.question, @moves[step.question])
   move = @moves[step.question].by_response[response]
-  prove is_move(@flow, @in_play, step.question, response, move)
   @flow.steps_go_beyond(steps)
-  @flow.exit_is_a_link(step.question, response)
   link_carries(@flow, @in_play, steps, step.question, step, move.to, move.sources)
-  @flow.allows_one_more(steps, step)
-  @flow.steps_go_beyond(steps + [step])
-  prove @flow.exit_after(steps + [step]) == move.to
-  prove @next(number, response) == @arrival(move.to, held_at(@in_play, move.to, steps + [step]))
   @arrives(move.to, steps + [step])
 }
 
@@ -306,8 +288,5 @@ pub proof fn Situations.goes_on(self, number: Size, steps: [Step], count: Int) {
   claim steps[count].question == @all[number].stop and response < @response_count(number)
   claim if @next(number, response) >= 0 { @is_after(@next(number, response), steps[..count + 1]) }
 
-  if @next(number, response) >= 0 {
-    @next_is_right(number, steps[..count], response)
-    prove steps[..count] + [Step { question: @all[number].stop, response }] == steps[..count + 1]
-  }
+  if @next(number, response) >= 0 { @next_is_right(number, steps[..count], response) }
 }

@@ -42,7 +42,6 @@ proof fn count_is_exact(
 
   given_adds_up(interviews, totals, question)
   groups_add_up(flow, interviews, question)
-  prove every choice, total in counted.by_choice { total == totals[choice] }
 }
 
 spec fn size_of(groups: [Group], is_picked: fn(Group) -> Bool) -> Int {
@@ -84,23 +83,7 @@ proof fn picked_add_up(
     last = groups[limit - 1]
     prove interviews.count(each => is_wanted(each) and is_in(situations, each, last))
       == if is_picked(last) { last.interviews } else { 0 }
-    count_splits(
-      interviews,
-      each => is_wanted(each) and is_in_first(situations, each, groups, limit),
-      each => is_wanted(each) and is_in_first(situations, each, groups, limit - 1),
-      each => is_wanted(each) and is_in(situations, each, last),
-    )
   }
-}
-
-proof fn count_splits(
-  interviews: [Interview],
-  whole: fn(Interview) -> Bool,
-  first: fn(Interview) -> Bool,
-  second: fn(Interview) -> Bool,
-) {
-  require every each in interviews { Int(whole(each)) == Int(first(each)) + Int(second(each)) }
-  claim interviews.count(whole) == interviews.count(first) + interviews.count(second)
 }
 
 proof fn standing_adds_up(situations: Situations, interviews: [Interview], groups: [Group]) {
@@ -161,10 +144,7 @@ proof fn pending_adds_up(
       }
     }
   } by {
-    number = number_of(situations, group)
-    path_is_a_route(interview)
     situations.number_is_right(group.situation, interview.steps)
-    ahead.applies(situations, number, lie_ahead[number], interview.steps)
     if interview.counted().has(question) { nothing_is_asked_twice(interview, question) }
   }
 
@@ -210,8 +190,7 @@ proof fn groups_add_up(flow: Flow, interviews: [Interview], question: Size) {
     == interviews.size
   decreases interviews.size
 
-  if interviews.last() is some(last) {
+  if interviews.size > 0 {
     groups_add_up(flow, interviews[..interviews.size - 1], question)
-    if last.counted().has(question) { nothing_is_asked_twice(last, question) }
   }
 }
