@@ -79,6 +79,24 @@ test "a draft can have ten conditions in play, and more only if it has a loop" {
   })
 }
 
+test "neither a next that nothing uses nor a loop that nothing leads to lifts that limit" {
+  with_server(() => {
+    dee = add_user("dee", :designer)
+    var unused = sections(1, 11), apart = sections(1, 11)
+    edit last = unused.questions[65]
+    last.next = "q0"
+    last.if_refused = "end"
+    for edit choice in last.choices { choice.skip_to = "end" }
+
+    apart.questions[64].next = "end"
+    apart.questions[65].next = "q65"
+    for draft in [unused, apart] {
+      expect dee.post("/questionnaires", json.encode(draft)).text_at("code")
+        == "too_many_conditions"
+    }
+  })
+}
+
 const whole_interview: Str =
   "worked=yes traveled=yes cared=no place=office hours=long mode=bus commute=yes tired=no"
 
