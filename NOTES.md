@@ -1,8 +1,7 @@
 # Notes
 
 ## Open questions
-- **Is a `next` that nothing uses a link?** That's one whose question has a `skip_to` for each choice, an `if_refused`, and either no `ask_if` or an `otherwise`. It has never made a loop, and designs with no `ask_if` keep their answers, so here it's no link, and it puts no condition in play either. Counting it for `too_many_conditions` would only refuse more drafts.
-- **Does a loop that no link from the first question leads to count as one?** It has never been an `endless_route`, so here such a draft has no loop: it's checked with its conditions, and can get `too_many_conditions`. It can't open either way.
+- **Is a required question's `if_refused` a link?** Nobody can take it, so by rules 10 and 11 it's on no route, and a question that only it leads to is unreachable. Here it's no link either, like a `next` that nothing uses: it makes no loop, and puts no condition in play. Counting it would only refuse more drafts.
 
 ## Rules that must always hold
 1. A questionnaire opens only if every question can be reached and every route ends.
@@ -16,6 +15,8 @@
 9. No respondent is asked a question, or has an answer to it counted, while its `ask_if` fails on their counted answers.
 10. The check is exact: without a loop, every route that it reports can be taken, and it overlooks none.
 11. An interview is pending at a question just when it has no counted answer there, and can still be asked it.
+12. No refusal of a required question is ever saved or counted.
+13. A refusal that's turned away changes nothing.
 
 ## Other rules
 - The service is for one survey organization. Any designer may replace any draft, and the last to save wins. Any analyst may count any open questionnaire.
@@ -27,8 +28,11 @@
 - `too_many_conditions` names the first such question in the list, even an unreachable one.
 - With a loop, the check's routes follow links, so they include a question that they leave by its `otherwise`.
 - An answer is taken as given for the quoted responses that stand when it arrives. It needn't say which wording was read out, since an interview has one interviewer.
-- Any question may be refused, so a refusal's route counts for reachability, loops, quotes and times. A refused question takes its full seconds, and is a collected answer for a quote.
-- A loop is an endless route even if it has a way out. A loop or a quote in unreachable questions is only reported once they can be reached.
+- Any question that isn't required may be refused, so that refusal's route counts for reachability, loops, quotes, times, and what's pending or stranded. A refused question takes its full seconds, and is a collected answer for a quote.
+- A required question may have an `if_refused` and a `refused_label`, and a condition may list its refusal. They're validated and shown like any others, and never take effect. For `too_many_conditions`, conditions still differ by the responses that they list.
+- A `required` that's null counts as left out, like a design's other optional fields.
+- A `next` that nothing uses is no link, so it makes no loop and puts no condition in play. That's one whose question has a `skip_to` for each choice, is required or has an `if_refused`, and has either no `ask_if` or an `otherwise`.
+- A loop is an endless route even if it has a way out. One that no link from the first question leads to isn't a loop, so that draft is checked with its conditions, and can get `too_many_conditions`. A quote in an unreachable question is only reported once that can be reached.
 - A `bypass` asks as few questions as any does. Of routes that tie for that, or for shortest or longest, the check gives the one whose responses come first, with a refusal last.
 - Braces in a question's text always make a quote, and a label can't have any.
 - An overlong questionnaire opens, and its check flags it.
