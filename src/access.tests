@@ -35,7 +35,7 @@ const full_secret_draft: Str = `
   {"title": "Unannounced", "questions": [
   {"key": "worked", "text": "Embargoed?", "seconds": 1, "next": "worked", "if_refused": "why",
    "refused_label": "that", "choices": [{"key": "yes", "label": "Yes", "skip_to": "place"}]},
-  {"key": "place", "text": "Where?", "seconds": 1, "next": "end",
+  {"key": "place", "text": "Where?", "seconds": 1, "next": "end", "required": true,
    "ask_if": {"all": [{"question": "worked", "choices": ["yes"]}], "otherwise": "why"},
    "choices": [{"key": "yes", "label": "Yes"}]},
   {"key": "why", "text": "Why?", "seconds": 1, "next": "end",

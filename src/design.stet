@@ -43,7 +43,8 @@ pub fn AskIf.conditions(self) -> [Condition] {
 }
 
 // The interview goes on to `next`, unless the choice has a `skip_to`, or the question is refused
-// and has an `if_refused`. A quote of its refusal reads the `refused_label`.
+// and has an `if_refused`. A quote of its refusal reads the `refused_label`. One that's `required`
+// can't be refused.
 pub data Question {
   key: QuestionKey,
   text: Wording,
@@ -53,6 +54,7 @@ pub data Question {
   if_refused: QuestionKey? = none,
   refused_label: Label? = none,
   ask_if: AskIf? = none,
+  required: Bool? = none,
 }
 
 // An interview starts with the first question, and is overlong if it takes over `max_seconds`.

@@ -40,6 +40,22 @@ pub const quoting_survey: Str = `
    "choices": [{"key": "yes", "label": "Yes"}, {"key": "no", "label": "No"}]}]}
   `
 
+// `consent` and `place` can't be refused.
+pub const consent_survey: Str = `
+  {"title": "Consent", "questions": [
+  {"key": "consent", "text": "Do you consent?", "seconds": 10, "next": "worked", "required": true,
+   "choices": [{"key": "yes", "label": "yes"}, {"key": "no", "label": "no", "skip_to": "end"}]},
+  {"key": "worked", "text": "Did you work?", "seconds": 10, "next": "place",
+   "choices": [{"key": "yes", "label": "yes"}, {"key": "no", "label": "no"}]},
+  {"key": "place", "text": "Where?", "seconds": 10, "next": "hours", "required": true,
+   "ask_if": {"all": [{"question": "worked", "choices": ["yes"]}], "otherwise": "tired"},
+   "choices": [{"key": "home", "label": "home"}, {"key": "office", "label": "office"}]},
+  {"key": "hours", "text": "How long at {place}?", "seconds": 10, "next": "tired",
+   "choices": [{"key": "short", "label": "short"}, {"key": "long", "label": "long"}]},
+  {"key": "tired", "text": "Were you tired?", "seconds": 10, "next": "end", "required": false,
+   "choices": [{"key": "yes", "label": "yes"}, {"key": "no", "label": "no"}]}]}
+  `
+
 // Three questions come first, and the follow-ups are asked only if those call for them.
 pub const conditional_survey: Str = `
   {"title": "Follow-ups", "max_seconds": 80, "questions": [
