@@ -57,6 +57,8 @@ pub data Question {
   required: Bool? = none,
 }
 
+pub fn Question.is_required(self) -> Bool { @required == true }
+
 // An interview starts with the first question, and is overlong if it takes over `max_seconds`.
 pub data Design { title: Title, max_seconds: TimeLimit? = none, questions: Questions }
 pub Design is Json { is_saved = true }
@@ -77,7 +79,7 @@ pub fn is_prose(text: Str, max_characters: Int) -> Bool {
 pub spec fn Question.is_response(self, response: Int, choice: Str?) -> Bool {
   match choice {
     some(key) => 0 <= response < @choices.size and @choices[response].key == key
-    none => response == @choices.size
+    none => response == @choices.size and @required != true
   }
 }
 

@@ -150,6 +150,10 @@ fn answer(
   case = error.found(tx.find_for_update<Case>(access.own_interviews(interviewer), id))
   questionnaire = designing.load(edit tx, access.open_questionnaires(), case.questionnaire_id)
   number = error.found(questionnaire.number_of(question))
+  if new.refused and questionnaire.design.questions[number].is_required() {
+    fail error.bad_request("That question can't be refused.", code: "answer_required")
+  }
+
   response = error.check_field(
     "choice",
     questionnaire.response_of(number, new.choice),

@@ -12,7 +12,7 @@ import ./questionnaire { Questionnaire }
 import ./wording { Piece }
 
 pub data Option { key: Text, label: Text }
-pub data Prompt { question: Text, text: Text, choices: List<Option> }
+pub data Prompt { question: Text, text: Text, choices: List<Option>, required: Bool? }
 pub data Answer { question: Text, choice: Text?, refused: Bool }
 
 // Only `answers` count. A correction took the others off the path. If the path comes to them, those
@@ -166,6 +166,7 @@ fn prompt(questionnaire: Questionnaire, interview: Interview) -> Prompt {
     question: question.key,
     text,
     choices: question.choices.map(choice => Option { key: choice.key, label: choice.label }),
+    required: if question.is_required() { true } else { none },
   }
 }
 
@@ -301,10 +302,12 @@ spec fn shows_the_rest(
   shows_those_before(design, interview, answers, list, design.questions.size)
 }
 
-// The prompt has the next question's own words and choices, with its quotes filled in.
+// The prompt has the next question's own words and choices, with its quotes filled in, and says if
+// it's required.
 spec fn asks(design: Design, interview: Interview, prompt: Prompt) -> Bool {
   design.questions.get(interview.position()) is some(question)
     and prompt.question == question.key
+    and (if question.required == true { prompt.required == true } else { prompt.required is none })
     and prompt.choices.size == question.choices.size
     and (every at, choice in question.choices {
       prompt.choices[at].key == choice.key and prompt.choices[at].label == choice.label

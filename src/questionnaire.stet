@@ -110,7 +110,7 @@ pub fn Questionnaire.keys_of(self, questions: [Size]) -> List<Text> {
 }
 
 // Turns a choice's key, or none for a refusal, into a response. It's none if there's no such
-// choice.
+// choice, or the question can't be refused.
 pub fn Questionnaire.response_of(self, question: Size, choice: Str?) -> Size? {
   require question < @design.questions.size
   claim every response in 0..=@design.questions[question].choices.size {
@@ -119,9 +119,9 @@ pub fn Questionnaire.response_of(self, question: Size, choice: Str?) -> Size? {
 
   claim if result is some(response) { response < @flow.nodes[question].exits.size }
 
-  choices = @design.questions[question].choices
-  key = choice else return choices.size
-  choices.find_where(each => each.key == key)
+  asked = @design.questions[question]
+  key = choice else return if asked.is_required() { none } else { asked.choices.size }
+  asked.choices.find_where(each => each.key == key)
 }
 
 // The question and response of an answer that was checked against this design when it was saved.

@@ -1,7 +1,11 @@
 // Questions that can't be refused.
 import keys
-import server/scenarios
-import ./scenes { add_user, open_survey, with_server }
+import tasks
+import server/scenarios { Reply, TestClient, kill }
+import server/test_db
+import ./scenes {
+  add_user, answer, answer_all, open_survey, outcomes, standing, start_interview, with_server,
+}
 import ./time_use { consent_survey }
 
 with scenarios
@@ -38,5 +42,111 @@ test "a required of another type isn't saved, and the reply names the field" {
 
     expect dee.get("/questionnaires").int_at("items.size") == 1
     expect not dee.get("/questionnaires/1").json_at("design.questions.0").contains("required")
+  })
+}
+
+// The scene gets the interviewer of an interview with these steps, and an analyst.
+fn with_interview(design: Str, steps: Str, scene: fn(TestClient, TestClient)) {
+  with_server(() => {
+    ivy = add_user("ivy", :interviewer)
+    _ = start_interview(ivy, open_survey(add_user("dee", :designer), design), "R1")
+    answer_all(ivy, 1, steps)
+    scene(ivy, add_user("ana", :analyst))
+  })
+}
+
+fn saved_rows() -> List<List<Text?>> {
+  test_db.rows("select * from interview") + test_db.rows("select * from answer order by question")
+}
+
+fn expect_turned_away(interviewer: TestClient, question: Str) {
+  before = saved_rows()
+  refusal = answer(interviewer, 1, question)
+  expect refusal.status() == 400 and refusal.text_at("code") == "answer_required"
+  expect saved_rows() == before
+}
+
+fn asks_optional(reply: Reply, question: Str) -> Bool {
+  reply.text_at("next.question") == question and not reply.json_at("next").contains("required")
+}
+
+test "a required question says so when it's next, and can't be refused" {
+  with_interview(consent_survey, "", (ivy, ana) => {
+    started = ivy.get("/interviews/1")
+    expect started.text_at("next.question") == "consent"
+    expect started.json_at("next.required") == "true"
+
+    expect_turned_away(ivy, "consent")
+    expect ivy.get("/interviews/1").int_at("answers.size") == 0
+    expect outcomes(ana) == "0001 0001 0001 0001 0001"
+    expect asks_optional(answer(ivy, 1, "consent=yes"), "worked")
+    expect start_interview(ivy, 1, "R2").json_at("next.required") == "true"
+  })
+}
+
+const whole_interview: Str = "consent=yes worked=yes place=home hours=long tired=no"
+
+test "a required answer can be corrected to another choice, but not to a refusal" {
+  with_interview(consent_survey, whole_interview, (ivy, ana) => {
+    counts = ana.get("/questionnaires/1/counts").body
+    expect_turned_away(ivy, "place")
+    expect standing(ivy.get("/interviews/1"))
+      == ["end", "consent worked place hours tired", "", "", ""]
+    expect ana.get("/questionnaires/1/counts").body == counts
+    expect standing(answer(ivy, 1, "place=office"))
+      == ["How long at office?", "consent worked place", "tired", "hours", ""]
+  })
+}
+
+test "a required question can be passed over, and its refusal gets 400 even off the path" {
+  with_interview(consent_survey, "consent=yes worked", (ivy, ana) => {
+    expect asks_optional(ivy.get("/interviews/1"), "tired")
+    expect_turned_away(ivy, "place")
+    off_path = answer(ivy, 1, "place=home")
+    expect off_path.status() == 409 and off_path.text_at("code") == "not_on_path"
+    expect answer(ivy, 1, "tired").json_at("is_finished") == "true"
+    expect outcomes(ana) == "1000 0100 0010 0010 0100"
+  })
+}
+
+test "a question is still required after a restart, and a correction can strand one" {
+  with_interview(consent_survey, "consent=yes worked=yes place=home", (ivy, _) => {
+    kill()
+    scenarios.start([])
+    expect_turned_away(ivy, "consent")
+    expect standing(answer(ivy, 1, "consent=no")) == ["end", "consent", "", "", "worked place"]
+    expect_turned_away(ivy, "place")
+  })
+}
+
+test "a required question that's asked again can't be refused either" {
+  design = consent_survey.replace(`"next": "tired",`, `"next": "tired", "required": true,`)
+  with_interview(design, "{whole_interview} place=office", (ivy, _) => {
+    expect ivy.get("/interviews/1").json_at("next.required") == "true"
+    expect_turned_away(ivy, "hours")
+    expect answer(ivy, 1, "hours=long").json_at("is_finished") == "true"
+  })
+}
+
+test "another interviewer's refusal gets 404, and one that's turned away uses up no key" {
+  with_interview(consent_survey, "", (ivy, _) => {
+    expect answer(add_user("ian", :interviewer), 1, "consent").status() == 404
+    retrying = ivy.with_header("idempotency-key", "consent")
+    expect_turned_away(retrying, "consent")
+    expect answer(retrying, 1, "consent=yes").status() == 200
+  })
+}
+
+test "a refusal that races an answer is turned away, whichever comes first" {
+  with_interview(consent_survey, "", (ivy, ana) => {
+    statuses = simulate(
+      only: [],
+      () => tasks.all(
+        () => answer(ivy, 1, "consent").status(),
+        () => answer(ivy, 1, "consent=no").status(),
+      ),
+    )
+    expect statuses == (400, 200)
+    expect outcomes(ana) == "1000 0010 0010 0010 0010"
   })
 }
