@@ -67,7 +67,8 @@ fn number_group(questionnaire: Questionnaire, group: StandingGroup) -> Group {
 fn count_given(questionnaire: Questionnaire, groups: [AnswerGroup]) -> List<List<Size>> {
   claim are_copied_from(questionnaire.design, groups, result)
 
-  var given = questionnaire.flow.nodes.map(node => List.filled(node.exits.size, Size(0)))
+  var given =
+    questionnaire.design.questions.map(question => List.filled(question.choices.size + 1, Size(0)))
   for group in groups {
     (question, response) = questionnaire.saved_response(group.question, group.choice)
     given[question][response] = group.interviews

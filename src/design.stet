@@ -75,7 +75,10 @@ pub fn is_prose(text: Str, max_characters: Int) -> Bool {
 
 // ## The terms that claims use
 
-// A response is a choice's position, or the one after the last for a refusal, which has no key.
+// A response is a choice's position, or the one after the last for a refusal, which has no key. A
+// required question has only its choices.
+pub spec fn Question.response_count(self) -> Int { @choices.size + Int(@required != true) }
+
 pub spec fn Question.is_response(self, response: Int, choice: Str?) -> Bool {
   match choice {
     some(key) => 0 <= response < @choices.size and @choices[response].key == key

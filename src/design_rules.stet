@@ -18,7 +18,7 @@ pub spec fn links(design: Design, from: [u8], to: [u8]) -> Bool {
 }
 
 spec fn has_link(question: Question, to: [u8]) -> Bool {
-  (any response in 0..=question.choices.size { question.leads_to(response) == to })
+  (any response in 0..question.response_count() { question.leads_to(response) == to })
     or (question.ask_if is not none and question.passes_to() == to)
 }
 
@@ -75,7 +75,7 @@ spec fn can_give(design: Design, steps: [Step]) -> Bool {
   every i, step in steps {
     step.question < design.questions.size
       and design.questions[step.question].key == key_after(design, steps[..i])
-      and step.response <= design.questions[step.question].choices.size
+      and step.response < design.questions[step.question].response_count()
   }
 }
 

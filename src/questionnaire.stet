@@ -5,7 +5,7 @@ import ./flow { Condition, Flow, Gate, Node }
 import ./wording
 
 // Questions are numbered as they're listed, and so are a question's responses: first its choices,
-// and then a refusal.
+// and then a refusal, unless it's required.
 pub type Questionnaire {
   pub readonly design: Design,
   pub readonly flow: Flow,
@@ -28,7 +28,7 @@ spec fn are_numbers_of(numbers: Map<Text, Size>, questions: [Question]) -> Bool 
 }
 
 spec fn are_exits_of(exits: [Size], question: Question, questions: [Question]) -> Bool {
-  exits.size == question.choices.size + 1 and every response, next in exits {
+  exits.size == question.response_count() and every response, next in exits {
     next <= questions.size and key_at(questions, next) == question.leads_to(response)
   }
 }
@@ -183,11 +183,13 @@ fn exits_of(
     })
   }
 
-  exits.push(match question.if_refused {
+  // The rule has to name a question even if nobody can take it.
+  if_refused = match question.if_refused {
     some(key) => destination(key, numbers, "{path}.if_refused")
     none => next
-  })
+  }
 
+  if not question.is_required() { exits.push(if_refused) }
   exits
 }
 

@@ -1,5 +1,5 @@
 import json
-import ./time_use { conditional_survey, survey, survey_with }
+import ./time_use { conditional_survey, survey, survey_with, with_required }
 
 fn read(text: Str) -> Questionnaire { Questionnaire(json.decode<Design>(text)) }
 
@@ -17,6 +17,12 @@ test "each choice and a refusal get an exit" {
   expect nodes[1] == Node { seconds: 15, exits: [2, 2, 3] }
   expect nodes[2] == Node { seconds: 20, exits: [3, 3, 3], quotes: [1] }
   expect nodes[5] == Node { seconds: 10, exits: [6, 7, 7] }
+}
+
+test "a required question has no exit for a refusal, but its if_refused has to name a question" {
+  expect read(with_required(survey, "place")).flow.nodes[1].exits == [2, 2]
+  expect complaint(`"if_refused": "traveled"`, `"required": true, "if_refused": "x"`)
+    == `questions[1].if_refused: must be a question's key, or "end"`
 }
 
 test "a question that's passed over leads to its otherwise, or else to its next" {

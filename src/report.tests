@@ -1,7 +1,7 @@
 import ./design { Design }
 import ./time_use {
   conditional_survey, survey, survey_with, loops_by_otherwise, never_commutes,
-  commutes_without_mode,
+  commutes_without_mode, refusal_survey, with_ask_if, with_required,
 }
 
 fn report_on(text: Str) -> Report { of(Questionnaire(json.decode<Design>(text))) }
@@ -96,4 +96,37 @@ test "a quote is unsafe if the quoted question can be passed over when this one 
       bypass: ["worked", "traveled", "cared", "place", "hours", "commute"],
     },
   ]
+}
+
+test "a required question's refusal reaches nothing, takes no time and bypasses no quote" {
+  optional = report_on(refusal_survey)
+  expect optional.unreachable.is_empty() and optional.unsafe_quotes.size == 1
+  expect optional.longest?.seconds == 50
+
+  only_route = TimedRoute { seconds: 30, questions: ["consent", "place", "hours"] }
+  expect report_on(with_required(refusal_survey, "consent")) == Report {
+    can_open: false,
+    unreachable: ["why"],
+    unsafe_quotes: [],
+    shortest: only_route,
+    longest: only_route,
+    is_overlong: false,
+  }
+}
+
+test "a required question's if_refused makes no loop, and nor does a next that only a refusal used" {
+  looping = each(
+    survey_with(`"if_refused": "traveled"`, `"if_refused": "worked"`),
+    survey_with(`"next": "hours", "if_refused": "traveled"`, `"next": "worked"`)
+      .replace(`"label": "at `, `"skip_to": "hours", "label": "at `),
+  )
+  expect report_on(looping).endless_route == ["worked", "place", "worked"]
+  expect report_on(with_required(looping, "place")) == report_on(survey)
+}
+
+test "a condition never holds by the refusal of a required question" {
+  if_refused = with_ask_if("why", `{"all":[{"question":"worked","refused":true}]}`)
+  expect report_on(if_refused).can_open
+  expect report_on(with_required(if_refused, "worked")).unreachable == ["why"]
+  expect report_on(with_required(conditional_survey, "worked")) == report_on(conditional_survey)
 }

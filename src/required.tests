@@ -1,4 +1,5 @@
 // Questions that can't be refused.
+import json
 import keys
 import tasks
 import server/scenarios { Reply, TestClient, kill }
@@ -6,7 +7,7 @@ import server/test_db
 import ./scenes {
   add_user, answer, answer_all, open_survey, outcomes, standing, start_interview, with_server,
 }
-import ./time_use { consent_survey }
+import ./time_use { consent_survey, sections }
 
 with scenarios
 with Keys, KeyChecks = scenes.server_keys()
@@ -148,5 +149,49 @@ test "a refusal that races an answer is turned away, whichever comes first" {
     )
     expect statuses == (400, 200)
     expect outcomes(ana) == "1000 0010 0010 0010 0010"
+  })
+}
+
+// `why` follows a no to `worked`, or else only a refusal of `place`, which has a skip rule for
+// that.
+const skips_if_refused: Str = `
+  {"title": "By a rule", "questions": [
+  {"key": "worked", "text": "Did you work?", "seconds": 10, "next": "place",
+   "choices": [{"key": "yes", "label": "yes"}, {"key": "no", "label": "no", "skip_to": "why"}]},
+  {"key": "place", "text": "Where?", "seconds": 10, "next": "end", "if_refused": "why",
+   "required": true, "choices": [{"key": "home", "label": "home"}]},
+  {"key": "why", "text": "Why not?", "seconds": 10, "next": "end",
+   "choices": [{"key": "ill", "label": "ill"}]}]}
+  `
+
+// The same, by a condition.
+const asks_if_refused: Str = `
+  {"title": "By a condition", "questions": [
+  {"key": "worked", "text": "Did you work?", "seconds": 10, "next": "place",
+   "choices": [{"key": "yes", "label": "yes"}, {"key": "no", "label": "no", "skip_to": "why"}]},
+  {"key": "place", "text": "Where?", "seconds": 10, "next": "why",
+   "required": true, "choices": [{"key": "home", "label": "home"}]},
+  {"key": "why", "text": "Why not?", "seconds": 10, "next": "end",
+   "ask_if": {"any": [
+     {"question": "worked", "choices": ["no"]}, {"question": "place", "refused": true}]},
+   "choices": [{"key": "ill", "label": "ill"}]}]}
+  `
+
+test "what only a required question's refusal could lead to is skipped, and its answer stranded" {
+  design = each(skips_if_refused, asks_if_refused)
+  with_interview(design, "worked=no why=ill", (ivy, ana) => {
+    expect standing(answer(ivy, 1, "worked=yes")) == ["Where?", "worked", "", "", "why"]
+    expect outcomes(ana) == "1000 0001 0010"
+  })
+}
+
+test "a required question's if_refused doesn't lift the limit on conditions by making a loop" {
+  with_server(() => {
+    dee = add_user("dee", :designer)
+    var draft = sections(1, 11)
+    draft.questions[65].if_refused = "q0"
+    expect dee.post("/questionnaires", json.encode(draft)).status() == 201
+    draft.questions[65].required = true
+    expect dee.post("/questionnaires", json.encode(draft)).text_at("code") == "too_many_conditions"
   })
 }

@@ -14,6 +14,7 @@ pub data Count { by_choice: List<Size>, refused: Size, skipped: Size, pending: S
 pub data Group { situation: Situation, interviews: Size }
 
 // `given` has, for each response to each question, the number of interviews in which it counts.
+// Its last is for a refusal, even if the question has no exit for one.
 pub fn count(situations: Situations, standing: [Group], given: [List<Size>]) -> List<Count> {
   require given.size == situations.flow.nodes.size
   claim result.size == situations.flow.nodes.size
@@ -149,7 +150,7 @@ pub spec fn are_totals_of(
   are_groups_of(situations, interviews, standing)
     and given.size == flow.nodes.size
     and every question, totals in given {
-      totals.size == flow.nodes[question].exits.size and every response, total in totals {
+      totals.size >= flow.nodes[question].exits.size and every response, total in totals {
         total == interviews.count(interview => counts_as(interview, question, response))
       }
     }

@@ -56,6 +56,26 @@ pub const consent_survey: Str = `
    "choices": [{"key": "yes", "label": "yes"}, {"key": "no", "label": "no"}]}]}
   `
 
+// Only a refusal of `consent` leads to `why`, or to `hours` without `place`.
+pub const refusal_survey: Str = `
+  {"title": "Refusals", "questions": [
+  {"key": "consent", "text": "Do you consent?", "seconds": 10, "next": "place", "if_refused": "why",
+   "refused_label": "that", "choices": [{"key": "yes", "label": "yes"}]},
+  {"key": "why", "text": "Why not?", "seconds": 30, "next": "hours",
+   "choices": [{"key": "busy", "label": "busy"}]},
+  {"key": "place", "text": "Where?", "seconds": 10, "next": "hours",
+   "choices": [{"key": "home", "label": "home"}]},
+  {"key": "hours", "text": "How long at {place}?", "seconds": 10, "next": "end",
+   "choices": [{"key": "long", "label": "long"}]}]}
+  `
+
+pub fn with_required(design: Str, key: Str) -> Text {
+  var changed = json.decode<Design>(design)
+  edit question = changed.questions.first_where(each => each.key == key) else panic("no such key")
+  question.required = true
+  json.encode(changed)
+}
+
 // Three questions come first, and the follow-ups are asked only if those call for them.
 pub const conditional_survey: Str = `
   {"title": "Follow-ups", "max_seconds": 80, "questions": [

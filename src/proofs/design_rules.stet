@@ -72,7 +72,7 @@ pub proof fn next_stops_agree(questionnaire: Questionnaire, steps: [Step]) {
   spec questions = questionnaire.design.questions
 
   require every step in steps {
-    step.question < questions.size and step.response <= questions[step.question].choices.size
+    step.question < questions.size and step.response < questions[step.question].response_count()
   }
 
   claim key_after(questionnaire.design, steps)

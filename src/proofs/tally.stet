@@ -30,7 +30,7 @@ proof fn count_is_exact(
   counted: Count,
 ) {
   require flow.every_route_ends() and every interview in interviews { interview.flow == flow }
-  require question < flow.nodes.size and totals.size == flow.nodes[question].exits.size
+  require question < flow.nodes.size and totals.size >= flow.nodes[question].exits.size
   require every response, total in totals {
     total == interviews.count(interview => counts_as(interview, question, response))
   }
