@@ -8,12 +8,13 @@ pub type Migrations {}
 
 // The counts rest on `is_counted` and `next_question`, so the database works them out again. This
 // isn't one of db_rules, which would make all interviews take turns, since it reads two tables by
-// different keys. ask_if_rule.sql has the check that's now in use.
+// different keys. required_rule.sql has the check that's now in use.
 const path_rule: Sql = embed "path_rule.sql"
 
 const given_for: Sql = embed "given_for.sql"
 const outdated_rule: Sql = embed "outdated_rule.sql"
 const ask_if_rule: Sql = embed "ask_if_rule.sql"
+const required_rule: Sql = embed "required_rule.sql"
 
 // At startup the server runs any of these that it hasn't run before. To change a table, add a step
 // at the end, and never edit one that has run.
@@ -129,5 +130,7 @@ pub Migrations is db.Schema {
     db_rules.drop("answer_changes_on_path"),
     // An older build would check, open and count a design as if it had no `ask_if`.
     db.step("path_follows_ask_if", ask_if_rule).block_rollback(),
+    // An older build would check, open and count a design as if any question could be refused.
+    db.step("required_is_never_refused", required_rule).block_rollback(),
   ]
 }

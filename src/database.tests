@@ -3,7 +3,9 @@ import keys
 import server/scenarios
 import server/test_db
 import ./scenes { add_user, answer_all, open_survey, start_interview, with_server }
-import ./time_use { conditional_survey, quoting_survey, survey, with_ask_if }
+import ./time_use {
+  conditional_survey, consent_survey, quoting_survey, survey, with_ask_if, with_required,
+}
 
 with scenarios
 with Keys, KeyChecks = scenes.server_keys()
@@ -180,6 +182,32 @@ test "an outdated answer can't be saved as counted where there's an ask_if" {
   steps = "worked=yes traveled=no cared=no place=home hours=long"
   with_interview_on(conditional_survey, steps, () => {
     expect not commits(["update answer set choice = 'office' where question = 'place'"])
+  })
+}
+
+test "a required question's refusal can't be saved, even with the path that it would make" {
+  is_required = each(false, true)
+  design: Text = if is_required { with_required(survey, "worked") } else { survey }
+  with_interview_on(design, "worked=no", () => {
+    expect commits(["update answer set choice = null"]) == not is_required
+    expect commits([
+      "insert into answer values (2, 'worked', null, true, '\{}')",
+      "update interview set next_question = 'traveled' where id = 2",
+    ]) == not is_required
+  })
+}
+
+test "nor can it be saved and stranded at once, though a question that isn't required can be refused" {
+  steps = "consent=yes worked=yes place=home hours=long tired=no"
+  with_interview_on(consent_survey, steps, () => {
+    for question in ["place", "tired"] {
+      is_saved = commits([
+        "update answer set choice = null where question = {question}",
+        "update answer set choice = 'no' where question = 'consent'",
+        "update answer set is_counted = (question = 'consent')",
+      ])
+      expect is_saved == (question == "tired")
+    }
   })
 }
 
