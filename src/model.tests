@@ -7,7 +7,7 @@ import sim
 import server/scenarios
 import ./design { AskIf, Choice, Condition, Design, Question }
 import ./scenes { add_user, answer, open_survey, start_interview, with_server }
-import ./time_use { conditional_survey, quoting_survey, survey }
+import ./time_use { conditional_survey, consent_survey, quoting_survey, survey }
 
 with scenarios
 with Keys, KeyChecks = scenes.server_keys()
@@ -30,8 +30,13 @@ fn leads_to(question: Question, choice: Str) -> Text {
   chosen.skip_to else question.next
 }
 
-fn responses(question: Question) -> List<Text> {
+// What an interviewer might send.
+fn attempts(question: Question) -> List<Text> {
   question.choices.map(choice => "{choice.key}") + [copy refusal]
+}
+
+fn responses(question: Question) -> List<Text> {
+  attempts(question).filter(choice => choice != refusal or question.required != true)
 }
 
 fn is_outdated(design: Design, latest: Latest, key: Str) -> Bool {
@@ -151,6 +156,7 @@ fn draw_rules(edit rng: random.Rng, may_loop: Bool) -> List<Question> {
       next: draw_stop(edit rng, ahead),
       if_refused: if rng.below(3) == 0 { draw_stop(edit rng, ahead) } else { none },
       refused_label: if rng.below(2) == 0 { "no answer to {stops[at]}" } else { none },
+      required: if rng.below(2) == 0 { rng.below(3) > 0 } else { none },
     }
   })
 
@@ -218,6 +224,7 @@ fn draw_sound_design(edit rng: random.Rng) -> Design {
   var questions = drawn.questions.filter(question => reached.has(question.key))
   for edit question in questions {
     if not reached.has(question.next) { question.next = "end" }  // No response was using it.
+    if question.if_refused is some(key) and not reached.has(key) { question.if_refused = "end" }
   }
 
   for at in draw_holders(edit rng, questions.size) {
@@ -242,7 +249,7 @@ fn draw_sound_design(edit rng: random.Rng) -> Design {
 
 data Given { question: Text, choice: Text?, refused: Bool }
 data Offer { key: Text, label: Text }
-data Next { question: Text, text: Text, choices: List<Offer> }
+data Next { question: Text, text: Text, choices: List<Offer>, required: Bool? }
 
 data View is Json {
   is_finished: Bool,
@@ -315,7 +322,8 @@ fn read_out(design: Design, latest: Latest, question: Question) -> Next {
   }
 
   choices = question.choices.map(choice => Offer { key: choice.key, label: choice.label })
-  Next { question: question.key, text, choices }
+  required: Bool? = if question.required == true { true } else { none }
+  Next { question: question.key, text, choices, required }
 }
 
 fn view_of(design: Design, latest: Latest) -> View {
@@ -418,12 +426,19 @@ fn compare_interviews(id: Int, design: Design, steps: Int, edit rng: random.Rng)
     (asked, next) = walk(design, respondents[who])
     any_question = design.questions[rng.below(design.questions.size)]
     question = if next != "end" and rng.below(2) == 0 { find(design, next) } else { any_question }
-    choice = responses(question)[rng.below(question.choices.size + 1)]
+    choice = attempts(question)[rng.below(question.choices.size + 1)]
     reply = answer(
       ivy,
       ids[who],
       if choice == refusal { question.key } else { "{question.key}={choice}" },
     )
+    if choice == refusal and question.required == true {
+      expect reply.status() == 400 and reply.text_at("code") == "answer_required"
+      expect json.decode<View>(ivy.get("/interviews/{ids[who]}").body)
+        == view_of(design, respondents[who])
+      continue
+    }
+
     if question.key != next and not asked.has(question.key) {
       expect reply.status() == 409
       continue
@@ -481,6 +496,18 @@ test "questions that are passed over match the model, after every answer and cor
   })
 }
 
+test "required questions match the model, after every answer, refusal and correction" {
+  set_time_limit(120s)
+  with_server(() => {
+    design = json.decode<Design>(consent_survey)
+    id = compare_opening(add_user("dee", :designer), design) else panic("it opens")
+    var rng = random.new(1)
+    views = compare_interviews(id, design, 200, edit rng)
+    expect views.any(view => view.next?.required == true)
+    expect views.any(view => view.stranded.any(each => each.question == "place"))
+  })
+}
+
 test "a random design's check, opening, paths and counts match the model" (seed: sim.Seed) {
   set_time_limit(120s)
   with_server(() => {
@@ -507,4 +534,17 @@ test "the random designs have loops and unreachable questions, and sound ones ha
   expect sound.count(design => design.questions.count(each => each.ask_if is not none) >= 2) >= 25
   expect sound.count(design => design.questions.any(question => question.text.count("\{") >= 2))
     >= 25
+}
+
+fn has_fewer_routes_than_if_optional(design: Design) -> Bool {
+  optional = design.questions.map(question => Question { ..question, required: none })
+  all_routes(design).size < all_routes(Design { ..design, questions: optional }).size
+}
+
+test "in many random designs, a required question takes away a route" {
+  var rng = random.new(0)
+  flawed = List.filled_by(100, _ => draw_any_design(edit rng))
+  sound = List.filled_by(100, _ => draw_sound_design(edit rng))
+  expect flawed.count(has_fewer_routes_than_if_optional) >= 10
+  expect sound.count(has_fewer_routes_than_if_optional) >= 10
 }
