@@ -179,6 +179,33 @@ def check_most_outdated(designer, interviewer, analyst):
     assert timed(interviewer, "GET", f"/interviews/{interview}") == finished
 
 
+def check_most_required(designer, interviewer, analyst):
+    """Every other question is required, with an if_refused that would loop, and the rest are refused."""
+    questions = [
+        question(n, "Next?", str(n + 1) if n + 1 < MAX_QUESTIONS else "end", plain_choices(75))
+        for n in range(MAX_QUESTIONS)
+    ]
+    for each in questions[1::2]:
+        each.update(required=True, if_refused="0")
+
+    path = save_largest(designer, questions)
+    assert timed(designer, "GET", f"{path}/check")["shortest"]["seconds"] == 3600 * MAX_QUESTIONS
+    new = {"questionnaire_id": timed(designer, "POST", f"{path}/open")["id"], "respondent": "R"}
+    interview = timed(interviewer, "POST", "/interviews", new, 201)["id"]
+    last = MAX_QUESTIONS - 1
+    run_sql(f"""
+        insert into answer (interview_id, question, choice, is_counted, given_for)
+        select {interview}, n, nullif(n % 2, 0), true, '{{}}' from generate_series(0, {last} - 1) as n;
+        update interview set next_question = '{last}' where id = {interview}""")
+
+    assert timed(interviewer, "GET", f"/interviews/{interview}")["next"]["required"] is True
+    answer = f"/interviews/{interview}/answers/{last}"
+    assert timed(interviewer, "PUT", answer, {"refused": True}, 400)["code"] == "answer_required"
+    assert timed(interviewer, "PUT", answer, {"choice": "74"})["is_finished"]
+    counts = timed(analyst, "GET", f"{path}/counts")["questions"]
+    assert [each["refused"] for each in counts] == [1, 0] * (MAX_QUESTIONS // 2)
+
+
 def check_busy_survey(designer, interviewer, analyst):
     """Interviews are answered and corrected at once on both copies, while an analyst counts."""
     size, respondents = 12, 64
@@ -225,4 +252,5 @@ if __name__ == "__main__":
         check_most_quotes(users[0])
         check_longest_correction(*users)
         check_most_outdated(*users)
+        check_most_required(*users)
         check_busy_survey(*users)
