@@ -34,6 +34,11 @@ pub fn of(
     }
   }
 
+  // No refusal of a required question is counted. A row for one would panic.
+  claim every at, question in questionnaire.design.questions {
+    if question.required == true { result.questions[at].refused == 0 }
+  }
+
   standing = stops.map(group => number_group(questionnaire, group))
   given = count_given(questionnaire, answers)
   prove every interviews: List<Interview> {

@@ -4,7 +4,7 @@ import format
 import json { Json }
 import sql { Row }
 import unicode
-import server/db { Page, Tx }
+import server/db { Db, Page, Tx }
 import server/http { Created }
 import server/owned
 import server/row
@@ -126,6 +126,12 @@ fn answer(
     }
   }
 
+  // A refusal of a required question fails, and nothing is written.
+  claim if new.refused
+      and any designing.load returned found { requires_answer(found.design, question) } {
+    fails and Db.write never called
+  }
+
   // Its question was on the path, and every other answer is as it was loaded.
   claim before view(_, asked, changed) {
     any load(id: loaded) returned earlier {
@@ -176,6 +182,10 @@ fn answer(
     """)
   save_path(interviewer, edit tx, id, questionnaire, interview)
   view(case, questionnaire, interview)
+}
+
+spec fn requires_answer(design: Design, key: [u8]) -> Bool {
+  any question in design.questions { question.key == key and question.required == true }
 }
 
 // The key of each question that's quoted, with its choice, or none for a refusal.

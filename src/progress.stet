@@ -81,6 +81,13 @@ pub fn of(questionnaire: Questionnaire, interview: Interview) -> Progress {
     each_is_shown_once(questionnaire, interview, result)
   }
 
+  // No list shows a refusal of a required question.
+  claim every answer in result.answers + result.waiting + result.outdated + result.stranded {
+    every question in design.questions {
+      if question.key == answer.question and question.required == true { not answer.refused }
+    }
+  }
+
   // A respondent never hears a quote of an answer that doesn't count.
   claim if design_rules.is_sound(design) and result.next is some(next) {
     quotes_only(design, next.question, result.answers)
