@@ -14,6 +14,8 @@ With Postgres 14 or later installed, this serves it on a development database:
 
 **Upgrading from a build with no `ask_if`.** No saved row changes. Stop the older copies before anyone saves an `ask_if`, since they don't know it. They can't start again afterward.
 
+**Upgrading from a build with no `required`.** The same goes for that: no saved row changes, and the older copies have to be stopped before anyone saves one.
+
 ## An example
 In a shell with the same `ADMIN_TOKEN`, and on an empty database:
 
@@ -55,13 +57,15 @@ api "$ana" GET /questionnaires/1/counts                          # both now coun
 | `POST /questionnaires/:id/open` | designer | Opens it for good, or gives 409 `unsound` |
 | `POST /interviews` | interviewer | Starts an interview, or gives 409 if the respondent has one |
 | `GET /interviews`, `GET /interviews/:id` | interviewer | Lists or shows their own. Filter by `questionnaire_id` and `respondent` |
-| `PUT /interviews/:id/answers/:question` | interviewer | Answers the next question or corrects an earlier one, or gives 409 `not_on_path` |
+| `PUT /interviews/:id/answers/:question` | interviewer | Answers the next question or corrects an earlier one, or gives 409 `not_on_path`, or 400 `answer_required` |
 | `GET /questionnaires/:id/counts` | analyst | Counts each question's outcomes |
 | `GET /healthz` | anyone | Says whether this copy is serving. It doesn't ask the database |
 
 A list takes `limit`, and `after` with the last page's `next`. A write that's sent again within a day with the same `Idempotency-Key` header isn't done twice, apart from issuing a token. A field with no value is left out of a reply.
 
 **A design** starts at its first question. After each one, the interview goes to the choice's `skip_to`, or on a refusal to `if_refused`, and otherwise to `next`. Each of those is a question's key, or `end`. `{key}` in a question's text quotes the label that was chosen for that question. If it was refused, the quote reads that question's `refused_label`, which has the limits of any label, or "(refused)" if it has none.
+
+**Any question may have `"required": true`,** and then it can't be refused. With `false`, or without the field, it can. A refusal gets 400 `answer_required` and changes nothing, as a first answer or a correction, and whether or not the question is on the path. When it's an interview's `next`, that has `"required": true`, and otherwise has no such field. It can still be skipped, passed over or corrected to another choice. No route goes by its refusal, in the check, the counts or an interview's lists. So its `if_refused` is no link, a condition never holds by its refusal, and a question that only those lead to is unreachable.
 
 **A question may have an `ask_if`,** unless it's the first:
 
@@ -80,7 +84,7 @@ A condition is *in play* at the question that has it, and at each one strictly b
 **Counts** put each interview in one of four groups for each question: `answered` (split up in `choices`), `refused`, `pending` if some responses may still have it asked, given the answers that count, and `skipped` if none can.
 
 ## What's proved
-The proofs hold for every design and every route, including those taken by refusals. They're stated in the designer's own keys, rules, conditions and seconds (src/design.stet and src/design_rules.stet), or on a numbered flow that's proved to have just those. They cover the calls that return, so they don't rule out a panic. The numbers are those of the rules in NOTES.md.
+The proofs hold for every design and every route, including those taken by refusing a question that isn't required. They're stated in the designer's own keys, rules, conditions and seconds (src/design.stet and src/design_rules.stet), or on a numbered flow that's proved to have just those. They cover the calls that return, so they don't rule out a panic. The numbers are those of the rules in NOTES.md.
 
 - **Drafts.** A design passes the check of its keys just when none is used twice, its braces are paired, each rule and quote names a question, and each `ask_if` has the form above. Saving or replacing a draft succeeds only if it passes. The conditions that are found in play at a question are just those that are, and too many are found only where there are over ten. Refusing the draft for that is only tested.
 - **Opening (1).** Whichever route opens a questionnaire has loaded its design in the same transaction, and in that design every question is reachable, every route ends, and every route to a question passes through each one that it quotes. The route for opening never turns down a draft as unsound if it meets those conditions. Apart from the library's own writes, such as migrations, only the functions listed in src/main.stet write to the database.
@@ -89,6 +93,7 @@ The proofs hold for every design and every route, including those taken by refus
 - **Corrections (5).** A correction changes no other answer, nor what that was given for, and an answer to a question off the path is refused. In a design that could open, `answers`, `waiting`, `outdated` and `stranded` together show each kept answer once, with its choice or refusal. One that's off the path is `stranded` just when no responses from `next` on would have it asked, after the answers that count, and otherwise it's `outdated` or `waiting`, by whether it's outdated.
 - **Outdated answers (4, 8).** An answer is recorded as given for the responses that its question quotes at that moment. Each of the `answers` was given for those responses as they now stand, and if `next` has a kept answer, that one is outdated. What each was given for is just what the loaded rows say. Saving it, and the upgrade, are only tested.
 - **Quotes (2).** The next question has its own words and choices, with each quote replaced by the label of the answer as it now stands. For a refusal, that's the quoted question's `refused_label`, or else "(refused)". In a design that could open, each question that it quotes is among the `answers`.
+- **Required questions (12, 13).** Once the route that takes an answer has loaded a design in which that question is required, a refusal fails, and the route has written nothing. `next` has `required` just when its question is. No list of an interview shows a refusal of one, and its `refused` count is 0. For saved rows that's checked on every call, which would panic on such a refusal. The 400 and its code, and that the route takes other questions' refusals, are only tested.
 - **Counts (5, 6, 11).** The database counts the interviews with each response, and those at each next question, split up by which conditions in play there hold. If those totals are right, then each choice's count and `refused` are the numbers of interviews that have that response on their path. `pending` is the number that have no counted answer there and can still be asked the question, and `skipped` the number that have none and can't. The four groups add up to the number of interviews.
 - **Routes.** The routes that check, count, show an interview and take an answer reply with just those results, worked out from all the rows that they loaded. In a design that could open, an answer that's accepted is among the reply's `answers`, as it was sent.
 
@@ -96,14 +101,15 @@ The proofs hold for every design and every route, including those taken by refus
 
 ## What the database checks at each commit
 These are checked at run time, whichever route or program writes, and aren't proved. src/database.tests and the scenes send a bad write for each.
-- An interview is on an open questionnaire, and its saved `is_counted` and `next_question` are the path that the design's rules and each `ask_if` make of its saved answers, as far as the first that's outdated (4, 5, 6, 8, 9). src/ask_if_rule.sql works that out again, with none of the server's code. It relies on an open design having no loop. An interview that was saved before this check was added is checked at its next change, and `update interview set next_question = next_question` checks them all.
+- An interview is on an open questionnaire, and its saved `is_counted` and `next_question` are the path that the design's rules and each `ask_if` make of its saved answers, as far as the first that's outdated (4, 5, 6, 8, 9). src/required_rule.sql works that out again, with src/ask_if_rule.sql's functions and none of the server's code. It relies on an open design having no loop. An interview that was saved before this check was added is checked at its next change, and `update interview set next_question = next_question` checks them all.
+- No answer is a refusal of a required question, on the path or off it (12).
 - An answer is only added or changed while it's on the path, or replaced by one that counts and is given for other quoted responses. It's never moved or deleted, and while it counts, what it was given for can't change (5, 8).
 - A respondent has one interview for a questionnaire. It's never deleted, and keeps its interviewer, questionnaire and respondent (6).
 - A questionnaire starts as a draft, and a statement can't both write a design and open it. An open one is never changed or deleted (7).
 - An account's role never changes.
 
 ## What's only tested
-- The SQL and the JSON, including that the totals leave out the answers that are off their path, and split interviews by the right conditions. A separate model checks the whole server on three surveys and on random designs, with and without `ask_if`: the check, opening, and the interview and the counts after each answer or correction. That also covers which shortest and longest routes the check gives in a tie, and that its lists have no repeats. Another test covers which `bypass` it gives.
+- The SQL and the JSON, including that the totals leave out the answers that are off their path, and split interviews by the right conditions. A separate model checks the whole server on four surveys and on random designs, with and without `ask_if` and `required`: the check, opening, and the interview and the counts after each answer or correction. That also covers which shortest and longest routes the check gives in a tie, and that its lists have no repeats. Another test covers which `bypass` it gives.
 - That each counted answer was given to the words that its question now has, through random corrections, and that the upgrade changes no path or count.
 - Roles, and keeping interviewers apart. One test finds each route by itself, including new ones, and tries it as each role. Two more check that no reply to an outsider depends on a draft, or on who another interviewer's respondent is, apart from the 409 for starting a second interview. Gaps in the ids do show how many drafts and interviews there are.
 - That no route serves a token which ended while its request was arriving.
