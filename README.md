@@ -84,20 +84,24 @@ A condition is *in play* at the question that has it, and at each one strictly b
 **Counts** put each interview in one of four groups for each question: `answered` (split up in `choices`), `refused`, `pending` if some responses may still have it asked, given the answers that count, and `skipped` if none can.
 
 ## What's proved
-The proofs hold for every design and every route, including those taken by refusing a question that isn't required. They're stated in the designer's own keys, rules, conditions and seconds (src/design.stet and src/design_rules.stet), or on a numbered flow that's proved to have just those. They cover the calls that return, so they don't rule out a panic. The numbers are those of the rules in NOTES.md.
+The proofs hold for every design and every route through it, including those taken by refusing a question that isn't required. src/design.stet and src/design_rules.stet define their terms, in the designer's own keys, rules, conditions and seconds. The numbers are those of the rules in NOTES.md.
 
-- **Drafts.** A design passes the check of its keys just when none is used twice, its braces are paired, each rule and quote names a question, and each `ask_if` has the form above. Saving or replacing a draft succeeds only if it passes. The conditions that are found in play at a question are just those that are, and too many are found only where there are over ten. Refusing the draft for that is only tested.
-- **Opening (1).** Whichever route opens a questionnaire has loaded its design in the same transaction, and in that design every question is reachable, every route ends, and every route to a question passes through each one that it quotes. The route for opening never turns down a draft as unsound if it meets those conditions. Apart from the library's own writes, such as migrations, only the functions listed in src/main.stet write to the database.
-- **The check (1, 3, 10).** A route here is one that some responses give, or with a loop, any chain of links. `can_open` is true for exactly those designs. It lists all the unreachable questions and unsafe quotes, and no others. It has an `endless_route` just when there's a loop, and that and each `bypass` are real routes. Otherwise the shortest and longest routes can both be taken, in the times given, every other route's time is between them, and `is_overlong` says whether any is over the limit.
-- **Paths (3, 4, 9).** Given an interview's answers, the ones that it shows as `answers` start at the first question, and each leads by the design's rules and conditions to the one after it, and the last to `next` or the end. If one of those questions, or `next`, has an `ask_if`, it holds on the `answers` before it. A finished interview took one of the routes that the check has timed.
-- **Corrections (5).** A correction changes no other answer, nor what that was given for, and an answer to a question off the path is refused. In a design that could open, `answers`, `waiting`, `outdated` and `stranded` together show each kept answer once, with its choice or refusal. One that's off the path is `stranded` just when no responses from `next` on would have it asked, after the answers that count, and otherwise it's `outdated` or `waiting`, by whether it's outdated.
-- **Outdated answers (4, 8).** An answer is recorded as given for the responses that its question quotes at that moment. Each of the `answers` was given for those responses as they now stand, and if `next` has a kept answer, that one is outdated. What each was given for is just what the loaded rows say. Saving it, and the upgrade, are only tested.
+- **Drafts.** A draft is saved only if no key is used twice, its braces are paired, each rule and quote names a question, and each `ask_if` has the form above. Any design that meets those conditions passes that test. The conditions in play at each question are found exactly, and too many are found only where there are over ten. Refusing the draft for that is only tested.
+- **Opening (1).** A questionnaire opens only if, in the design that was loaded in the same transaction, every question is reachable, every route ends, and every route to a question passes through each one that it quotes. A draft that meets those conditions is never turned down as `unsound`. Only one function can get rows that may be opened. Any other's write is checked at run time, and fails if it leaves a questionnaire open.
+- **The check (1, 3, 10).** A route here is one that some responses give, or with a loop, any chain of links. `can_open` is true for exactly the designs that meet the conditions for opening. The check lists all the unreachable questions and unsafe quotes, and no others, and each `bypass` is a real route. It has an `endless_route` just when there's a loop, and that's a real route too. With no loop, the shortest and longest routes can both be taken, in the times given, every other route's time is between them, and `is_overlong` says whether any is over the limit.
+- **Paths (3, 4, 9).** An interview's `answers` start at the first question. Each leads by the design's rules and conditions to the one after it, and the last to `next` or the end. If one of those questions, or `next`, has an `ask_if`, it holds on the `answers` before it. A finished interview took one of the routes that the check has timed.
+- **Corrections (5).** A correction changes no other answer, nor the quoted responses that another was given for. An answer to a question off the path is refused. In a design that could open, `answers`, `waiting`, `outdated` and `stranded` together show each kept answer once, with its choice or refusal. One that's off the path is `stranded` just when no responses from `next` on would have it asked, given the answers that count. Otherwise it's in `outdated` if it's outdated, and in `waiting` if not.
+- **Outdated answers (4, 8).** An answer is recorded with the responses that its question quotes at that moment. It's among the `answers` only while those are unchanged, and `next` has a kept answer only if that's outdated. Saving those responses with the answer, and the upgrade, are only tested.
 - **Quotes (2).** The next question has its own words and choices, with each quote replaced by the label of the answer as it now stands. For a refusal, that's the quoted question's `refused_label`, or else "(refused)". In a design that could open, each question that it quotes is among the `answers`.
-- **Required questions (12, 13).** Once the route that takes an answer has loaded a design in which that question is required, a refusal fails, and the route has written nothing. `next` has `required` just when its question is. No list of an interview shows a refusal of one, and its `refused` count is 0. For saved rows that's checked on every call, which would panic on such a refusal. The 400 and its code, and that the route takes other questions' refusals, are only tested.
-- **Counts (5, 6, 11).** The database counts the interviews with each response, and those at each next question, split up by which conditions in play there hold. If those totals are right, then each choice's count and `refused` are the numbers of interviews that have that response on their path. `pending` is the number that have no counted answer there and can still be asked the question, and `skipped` the number that have none and can't. The four groups add up to the number of interviews.
-- **Routes.** The routes that check, count, show an interview and take an answer reply with just those results, worked out from all the rows that they loaded. In a design that could open, an answer that's accepted is among the reply's `answers`, as it was sent.
+- **Required questions (12, 13).** A request to refuse a required question fails, and writes nothing. Its 400 and its code are only tested. `next` has `required` just when its question is required. No list of an interview shows a refusal of one, and its `refused` count is 0. That's checked on every call: if the database held such a refusal, the request would panic before showing or counting it.
+- **Counts (5, 6, 11).** The counts are worked out from the database's totals, and are right if those are. Then each choice's count and `refused` are the numbers of interviews that have that response on their path. `pending` is the number that have no counted answer there and can still be asked the question, and `skipped` the number that have none and can't. The four groups add up to the number of interviews. The totals themselves are only tested, including that they leave out stranded, waiting and outdated answers, and which conditions they split the interviews by.
+- **Replies.** A request to check, count, show an interview or take an answer is answered with just the results above, worked out from all the rows that it loaded. In a design that could open, an answer that's accepted is among the reply's `answers`, as it was sent.
+- **Writes.** Only the functions listed in src/main.stet write to the database, apart from the library's own writes, such as migrations.
 
-**Where the proofs stop.** They don't see what a SQL statement does, or how a request or a reply is read and written as JSON. So it isn't proved that the rows which are loaded are the right ones, that what was recorded is saved, or that the database's totals are right. Only the function that the proof about opening covers can get rows that may be opened. Any other's write to a questionnaire is checked at run time, and fails if it leaves it open.
+**Where the proofs stop.**
+- They don't see what a SQL statement does, or how a request or a reply is read and written as JSON. So it isn't proved that the right rows are loaded, or that an answer and its path are saved as the reply shows them.
+- They don't say that a good request succeeds. That a valid draft is saved, and that an answer, a correction or an allowed refusal on the path is accepted, is only tested.
+- They cover the calls that return, so they don't rule out a panic, or a request that runs out of time.
 
 ## What the database checks at each commit
 These are checked at run time, whichever route or program writes, and aren't proved. src/database.tests and the scenes send a bad write for each.
