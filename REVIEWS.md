@@ -6,7 +6,7 @@
 - **Rules.** A brute-force model of my own agreed on about 1,700 random designs with skips, conditions, quotes and `required`, and keys such as `null`, `0` and `00`. It compared the check and opening, and the interview and counts after each of 25,000 answers, corrections and refusals.
 - **Input.** Wrong types, nulls, misspelled and repeated fields, odd Unicode, the edges of the limits on text, seconds and ids, paging, another interviewer's interview, and reused `Idempotency-Key`s.
 - **Several at once.** 100 interviewers while an analyst counted, racing corrections to one interview, racing starts for one respondent, and replacing a draft while it was opened. A second copy was killed four times under load, and retries with a key lost and doubled nothing.
-- **Size.** Five designs of nearly 2 MB, one with 9,990 different conditions. Counting 30,000 unfinished interviews with 2 million answers took 0.5 s, or 3.4 s with ten conditions in play.
+- **Size.** Four designs of nearly 2 MB, two with 9,990 different conditions. Counting 30,000 unfinished interviews with 2 million answers took 0.5 s, or 3.4 s with ten conditions in play.
 - **Not tried.** Upgrades from older builds, and losing the database.
 
 ### For the owner to decide
