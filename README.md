@@ -86,7 +86,7 @@ A condition is *in play* at the question that has it, and at each one strictly b
 ## What's proved
 The proofs hold for every design and every route through it, including those taken by refusing a question that isn't required. src/design.stet and src/design_rules.stet define their terms, in the designer's own keys, rules, conditions and seconds. The numbers are those of the rules in NOTES.md.
 
-- **Drafts.** A draft is saved only if no key is used twice, its braces are paired, each rule and quote names a question, and each `ask_if` has the form above. Any design that meets those conditions passes that test. The conditions in play at each question are found exactly, and too many are found only where there are over ten. Refusing the draft for that is only tested.
+- **Drafts.** A draft is saved only if no key is used twice, its braces are paired, each rule and quote names a question, and each `ask_if` has the form above. The test for those flaws finds none in a design that has none. The conditions in play at each question are found exactly, and too many are found only where there are over ten. Refusing the draft for that is only tested.
 - **Opening (1).** A questionnaire opens only if, in the design that was loaded in the same transaction, every question is reachable, every route ends, and every route to a question passes through each one that it quotes. A draft that meets those conditions is never turned down as `unsound`. Only one function can get rows that may be opened. Any other's write is checked at run time, and fails if it leaves a questionnaire open.
 - **The check (1, 3, 10).** A route here is one that some responses give, or with a loop, any chain of links. `can_open` is true for exactly the designs that meet the conditions for opening. The check lists all the unreachable questions and unsafe quotes, and no others, and each `bypass` is a real route. It has an `endless_route` just when there's a loop, and that's a real route too. With no loop, the shortest and longest routes can both be taken, in the times given, every other route's time is between them, and `is_overlong` says whether any is over the limit.
 - **Paths (3, 4, 9).** An interview's `answers` start at the first question. Each leads by the design's rules and conditions to the one after it, and the last to `next` or the end. If one of those questions, or `next`, has an `ask_if`, it holds on the `answers` before it. A finished interview took one of the routes that the check has timed.
