@@ -1,5 +1,7 @@
 import keys
 import server/scenarios { Reply, TestClient, anonymous }
+import server/test_db
+import ./access { Role }
 import ./scenes { add_user, open_survey, start_interview, with_server }
 import ./time_use { survey }
 
@@ -46,5 +48,59 @@ test "counts have no filter and an answer has no dry run, but a health check tak
     )
     expect ivy.get("/interviews/1").int_at("answers.size") == 0
     expect anonymous().get("/healthz?x=1").status() == 200
+  })
+}
+
+// Each name that some route takes, and some that none does, as it's sent and as it's meant.
+const names: [(Str, Str)] = [
+  ("after", "after"),
+  ("limit", "limit"),
+  ("questionnaire_id", "questionnaire_id"),
+  ("respondent", "respondent"),
+  ("%72espondent", "respondent"),
+  ("Respondent", "Respondent"),
+  ("respondent%5B%5D", "respondent[]"),
+  ("+limit", " limit"),
+  ("id", "id"),
+  ("choice", "choice"),
+  ("%C3%A9", "é"),
+]
+
+table good_body(pattern: Str) -> Str {
+  "/accounts"                                => `{"name":"ann","role":"analyst"}`
+  "/questionnaires" or "/questionnaires/:id" => survey
+  "/interviews"                              => `{"questionnaire_id":1,"respondent":"T"}`
+  else                                       => ""
+}
+
+fn saved_rows() -> List<List<List<Text?>>> {
+  [
+    test_db.rows("select account::text from account order by id"),
+    test_db.rows("select questionnaire::text from questionnaire order by id"),
+    test_db.rows("select interview::text from interview order by id"),
+    test_db.rows("select answer::text from answer"),
+  ]
+}
+
+// %FF isn't text, so a route that doesn't refuse it has ignored it. This finds each route by
+// itself, including any that are added later.
+test "no route ignores a query parameter" {
+  with_server(() => {
+    _ = two_interviews()
+    _ = add_user("dan", :designer).post("/questionnaires", survey)
+    users = Role.all.map(role => add_user(role.name, role))
+    before = saved_rows()
+    for (method, pattern) in scenarios.served_routes() {
+      if pattern == "/healthz" { continue }
+      path = scenarios.fill_in_path(pattern, ["2"])[0]
+      body = if method == "GET" { "" } else { good_body(pattern) }
+      for (sent, meant) in names {
+        replies = users.map(user => user.call(method, "{path}?{sent}=%FF", body))
+        expect replies.any(reply => reply.status() != 403)
+        expect replies.all(reply => reply.status() == 403 or refuses(reply, meant))
+      }
+    }
+
+    expect saved_rows() == before
   })
 }
