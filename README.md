@@ -61,7 +61,7 @@ api "$ana" GET /questionnaires/1/counts                          # both now coun
 | `GET /questionnaires/:id/counts` | analyst | Counts each question's outcomes |
 | `GET /healthz` | anyone | Says whether this copy is serving. It doesn't ask the database |
 
-A list takes `limit`, and `after` with the last page's `next`. A write that's sent again within a day with the same `Idempotency-Key` header isn't done twice, apart from issuing a token. A field with no value is left out of a reply.
+A list takes `limit`, and `after` with the last page's `next`, or empty for the first page. On every route but `/healthz`, a query parameter that the route doesn't take gets 400, with its name in `field`, and changes nothing. So does an empty `respondent` or `questionnaire_id`. A write that's sent again within a day with the same `Idempotency-Key` header isn't done twice, apart from issuing a token. A field with no value is left out of a reply.
 
 **A design** starts at its first question. After each one, the interview goes to the choice's `skip_to`, or on a refusal to `if_refused`, and otherwise to `next`. Each of those is a question's key, or `end`. `{key}` in a question's text quotes the label that was chosen for that question. If it was refused, the quote reads that question's `refused_label`, which has the limits of any label, or "(refused)" if it has none.
 
@@ -116,6 +116,7 @@ These are checked at run time, whichever route or program writes, and aren't pro
 - The SQL and the JSON, including that the totals leave out the answers that are off their path, and split interviews by the right conditions. A separate model checks the whole server on four surveys and on random designs, with and without `ask_if` and `required`: the check, opening, and the interview and the counts after each answer or correction. That also covers which shortest and longest routes the check gives in a tie, and that its lists have no repeats. Another test covers which `bypass` it gives.
 - That each counted answer was given to the words that its question now has, through random corrections, and that the upgrade changes no path or count.
 - Roles, and keeping interviewers apart. One test finds each route by itself, including new ones, and tries it as each role. Two more check that no reply to an outsider depends on a draft, or on who another interviewer's respondent is, apart from the 409 for starting a second interview. Gaps in the ids do show how many drafts and interviews there are.
+- That no route ignores a query parameter (14). The test finds each route by itself, including new ones.
 - That no route serves a token which ended while its request was arriving.
 - That no request panics or gets a 500, on generated requests. Other tests race requests, lose replies, take the database away and restart the server.
 - test/built_server.py runs the largest designs, the longest correction, an interview with 330,000 quotes, and a busy survey on two copies of the server. test/largest_conditions.py runs the largest designs that have an `ask_if`. Both need `psql`.

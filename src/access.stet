@@ -11,6 +11,7 @@ import server/http { SignedIn, Staff }
 import server/row_ids
 import server/tables
 import server/verbs
+import ./parameters
 
 // ## Callers
 
@@ -61,6 +62,14 @@ fn confirm_token(user: SignedIn<Bearer>, edit tx: Tx) {
   }
 }
 
+pub data Given { request: http.Request }
+
+// Every caller goes through this, once its role is known to be right.
+fn let_in(user: SignedIn<Bearer>, given: Given, edit tx: Tx) {
+  confirm_token(user, edit tx)
+  parameters.refuse_unknown(given.request)
+}
+
 // No role includes another. An account's role never changes, so `sign_in`'s word for it is enough.
 fn has_role(user: SignedIn<Bearer>, role: Role) -> Bool { user.role == Int(role) }
 
@@ -72,9 +81,9 @@ pub check Designer {}
 
 pub Designer is verbs.Caller<Bearer> {
   checks = all_but(:designer)
-  fn admit(take by: SignedIn<Bearer>, _given: (), edit tx: Tx) -> Designer {
+  fn admit(take by: SignedIn<Bearer>, given: Given, edit tx: Tx) -> Designer {
     if not has_role(by, :designer) { fail error.forbidden() }
-    confirm_token(by, edit tx)
+    let_in(by, given, edit tx)
     Designer {}
   }
 }
@@ -83,9 +92,9 @@ pub check Interviewer { me: auth.Owner }
 
 pub Interviewer is verbs.Caller<Bearer> {
   checks = all_but(:interviewer)
-  fn admit(take by: SignedIn<Bearer>, _given: (), edit tx: Tx) -> Interviewer {
+  fn admit(take by: SignedIn<Bearer>, given: Given, edit tx: Tx) -> Interviewer {
     if not has_role(by, :interviewer) { fail error.forbidden() }
-    confirm_token(by, edit tx)
+    let_in(by, given, edit tx)
     Interviewer { me: by.owner() }
   }
 }
@@ -94,9 +103,9 @@ pub check Analyst {}
 
 pub Analyst is verbs.Caller<Bearer> {
   checks = all_but(:analyst)
-  fn admit(take by: SignedIn<Bearer>, _given: (), edit tx: Tx) -> Analyst {
+  fn admit(take by: SignedIn<Bearer>, given: Given, edit tx: Tx) -> Analyst {
     if not has_role(by, :analyst) { fail error.forbidden() }
-    confirm_token(by, edit tx)
+    let_in(by, given, edit tx)
     Analyst {}
   }
 }
@@ -105,8 +114,8 @@ pub check Admin { staff: Staff<Bearer> }
 
 pub Admin is verbs.Caller<Bearer> {
   checks = all_but(:admin)
-  fn admit(take by: Staff<Bearer>, _given: (), edit tx: Tx) -> Admin {
-    confirm_token(http.caller_of_staff(by), edit tx)
+  fn admit(take by: Staff<Bearer>, given: Given, edit tx: Tx) -> Admin {
+    let_in(http.caller_of_staff(by), given, edit tx)
     Admin { staff: by }
   }
 }
@@ -115,8 +124,8 @@ pub check AnyRole { is_designer: Bool }
 
 pub AnyRole is verbs.Caller<Bearer> {
   checks = []
-  fn admit(take by: SignedIn<Bearer>, _given: (), edit tx: Tx) -> AnyRole {
-    confirm_token(by, edit tx)
+  fn admit(take by: SignedIn<Bearer>, given: Given, edit tx: Tx) -> AnyRole {
+    let_in(by, given, edit tx)
     AnyRole { is_designer: has_role(by, :designer) }
   }
 }

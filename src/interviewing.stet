@@ -82,7 +82,8 @@ type SavedCode = Text
   where design.is_prose(it, 100) and it == it.trim(),
     "must be 1 to 100 printable characters, with no space around them"
 
-data Filter is http.Query { questionnaire_id: Int? = none, respondent: SavedCode? = none }
+data Filter { questionnaire_id: Int? = none, respondent: SavedCode? = none }
+Filter is http.Query { null_is_none = false }  // An empty filter would otherwise match everything.
 
 fn list(interviewer: Interviewer, filter: Filter, paging: owned.Wanted<100>) -> Page<Case> {
   var rows = access.own_interviews(interviewer).read_only()

@@ -51,6 +51,26 @@ test "counts have no filter and an answer has no dry run, but a health check tak
   })
 }
 
+test "a parameter that a route takes still works, however it's escaped, and for HEAD too" {
+  with_server(() => {
+    ivy = two_interviews()
+    found = ivy.get("/interviews?&%72espondent=S&questionnaire%5Fid=1&")
+    expect found.int_at("items.size") == 1 and found.text_at("items.0.respondent") == "S"
+    expect ivy.get("/interviews?").int_at("items.size") == 2
+    expect ivy.get("/questionnaires?limit=1&after=").int_at("items.size") == 1
+    expect ivy.call("HEAD", "/interviews?respondent=R", "").status() == 200
+    expect ivy.call("HEAD", "/interviews?respondnt=R", "").status() == 400
+    expect ivy.get("/interviews?=R").status() == 400
+  })
+}
+
+test "a caller who may not use a route is told that first" {
+  with_server(() => {
+    expect anonymous().get("/interviews?x=1").status() == 401
+    expect add_user("ana", :analyst).get("/interviews?x=1").status() == 403
+  })
+}
+
 // Each name that some route takes, and some that none does, as it's sent and as it's meant.
 const names: [(Str, Str)] = [
   ("after", "after"),
