@@ -18,6 +18,18 @@ test "an admin adds an account with a known role" {
   })
 }
 
+test "an account's name can't be blank" {
+  with_server(() => {
+    for name in [" ", "\n", "\u{200b}"] {
+      body = json.object().text("name", name).text("role", "analyst").finish()
+      refusal = admin().post("/accounts", body)
+      expect refusal.status() == 400 and refusal.text_at("field") == "name"
+    }
+
+    expect admin().post("/accounts", `{"name":"Field team 2","role":"analyst"}`).status() == 201
+  })
+}
+
 test "only an admin hands out tokens, and a new token ends the last one" {
   with_server(() => {
     ann = add_user("ann", :designer)

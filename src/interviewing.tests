@@ -37,6 +37,25 @@ test "a code that's pasted with a no-break space or a byte order mark starts no 
   })
 }
 
+test "a code with another kind of space or something invisible inside starts no second interview" {
+  with_server(() => {
+    (ivy, ana) = (add_user("ivy", :interviewer), add_user("ana", :analyst))
+    id = open_survey(add_user("dee", :designer), survey)
+    expect start_interview(ivy, id, "case 17").status() == 201
+    spaced = ["\u{a0}", "\u{2028}", "\n", "  "].map(gap => "case{gap}17")
+    hidden = ["\u{200b}", "\u{ad}", "\u{202e}", "\u{7f}"].map(unseen => "ca{unseen}se 17")
+    for code in spaced + hidden {
+      refusal = start_interview(ivy, id, code)
+      expect refusal.status() == 400 and refusal.text_at("field") == "respondent"
+    }
+
+    expect ana.get("/questionnaires/{id}/counts").int_at("interviews") == 1
+    for code in ["Case 17", "José 4", "a+b/7 50%"] {
+      expect start_interview(ivy, id, code).status() == 201
+    }
+  })
+}
+
 fn is_code(text: Str) -> Bool { Respondent.of(text) is not none }
 
 test "no space, control character or invisible one can begin or end a code" {
