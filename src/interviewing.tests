@@ -1,11 +1,11 @@
 import keys
 import tasks
-import unicode
 import server/db
 import server/scenarios { TestClient, kill }
 import server/test_db
 import ./scenes { add_user, answer_all, open_survey, start_interview, with_server }
 import ./time_use { survey }
+import ./unseen
 
 with scenarios
 with Keys, KeyChecks = scenes.server_keys()
@@ -59,17 +59,15 @@ test "a code with another kind of space or something invisible inside starts no 
 fn is_code(text: Str) -> Bool { Respondent.of(text) is not none }
 
 test "no space, control character or invisible one can begin or end a code" {
-  for listed in [
-    unicode.property_ranges("White_Space"),
-    unicode.property_ranges("Default_Ignorable_Code_Point"),
-    unicode.category_ranges("Cc"),
-  ] {
-    for range in (listed else panic("Unicode has this list")).chunks(2) {
-      for number in range[0]..=range[1] {
-        unseen = Char.of(u32(number)) else panic("it's a character")
-        expect not is_code("R1{unseen}") and not is_code("{unseen}R1")
-      }
-    }
+  for character in unseen.characters() {
+    expect not is_code("R1{character}") and not is_code("{character}R1")
+  }
+}
+
+test "of those, only an ordinary space can be inside a code, and only one at a time" {
+  for character in unseen.characters() {
+    expect is_code("R{character}1") == (character == ' ')
+    expect not is_code("R {character}1") and not is_code("R{character} 1")
   }
 }
 
