@@ -39,11 +39,11 @@
 - Braces in a question's text always make a quote, and a label can't have any.
 - An overlong questionnaire opens, and its check flags it.
 - Opening a questionnaire that's already open succeeds, and changes nothing. Nothing can be closed or deleted.
-- A respondent's code is compared exactly, and a new one can't begin or end with any kind of space, control character or invisible one. It's unique within a questionnaire across all interviewers, so a 409 tells one interviewer that another has that respondent.
+- The invisible characters that a new code can't have include the joiners that some scripts and emoji use. A code is unique within a questionnaire across all interviewers, so a 409 tells one interviewer that another has that respondent.
 - A finished interview can still be corrected, which may leave it unfinished. A correction replaces that question's own answer, and the old value is only kept with the answers that quoted it.
 - A waiting or stranded answer can't be changed until it's back on the path. A waiting or outdated answer's question counts as pending, and a stranded one's as skipped.
 - Only a question's own quotes can outdate its answer. If it quotes an answer that's itself outdated, it waits, and returns if that one is given again with the same response.
 - Unfinished interviews are in the counts. Whether a question is pending goes by the counted answers, and the rules from the interview's next question on, whatever answers are waiting or outdated.
 - Small counts aren't hidden, though counting before and after one interview shows its answers. Nor are the numbers of drafts and interviews secret.
 - A design can have 2,000,000 bytes, 1,000 questions and 500 choices a question. A question takes 1 to 3,600 seconds, and `max_seconds` is 1 to 10,000,000.
-- A key has 1 to 40 of a-z, 0-9 and _. A question's text can have 2,000 characters, a title or a label 200, and a respondent's code 100.
+- A key has 1 to 40 of a-z, 0-9 and _. A question's text can have 2,000 characters, a title or a label 200, and a respondent's code or an account's name 100.

@@ -48,7 +48,7 @@ api "$ana" GET /questionnaires/1/counts                          # both now coun
 ## Routes
 | Route | Who | What it does |
 |-|-|-|
-| `POST /accounts` | admin | Adds a `designer`, an `interviewer`, an `analyst` or an `admin` |
+| `POST /accounts` | admin | Adds a `designer`, an `interviewer`, an `analyst` or an `admin`. Its `name` can't be just spaces, control characters or invisible ones |
 | `POST /accounts/:id/token` | admin | Issues a bearer token, and ends the account's last one. Account 1 gives 409 `token_is_a_setting`, since its only token is `ADMIN_TOKEN` |
 | `POST /questionnaires` | designer | Saves a draft, or gives 400, which may be `too_many_conditions` |
 | `PUT /questionnaires/:id` | designer | Replaces a draft |
@@ -76,6 +76,8 @@ It has either `all` or `any`, with 1 to 10 conditions on other questions. One ho
 A condition is *in play* at the question that has it, and at each one strictly between the one it names and that one, along any chain of links (`next`, `skip_to`, `if_refused` and `otherwise`). Those with the same question and responses count once. A draft with no loop gets 400 `too_many_conditions` if over ten are in play at a question, and the reply has its key and position. Each one in play doubles the work there. A design with 960 questions in sections of ten conditions is checked in under 0.1 s. One with ten in play at 1,000 questions, each with 46 different skips, takes about 10 s to check, and 2 to 3 s to open, to count, or to show an interview that has answers off its path.
 
 **A check** has `can_open`, the `unreachable` questions, an `endless_route` if there is one, and the `unsafe_quotes`. The first ten of those have a `bypass`, which is a route that misses the quoted question. If every route ends, it also has the `shortest` and `longest`, and `is_overlong` if the longest is over `max_seconds`. Loops are judged by links alone, whatever the conditions, and with a loop so is the rest of the check. Otherwise a route is only one that some responses really give, so a question that's always passed over is unreachable.
+
+**A respondent's code** is compared exactly. **Capitals and look-alike letters make different respondents,** so `case 17`, `Case 17` and `case 17` with a Cyrillic `с` start three interviews, and none can be taken out of the counts. So does an accent that's encoded another way. A new code can have ordinary spaces inside it, one at a time. Any other space, control character or invisible one gets 400, wherever it is. A code that's already saved with one is still found, by exactly those characters.
 
 **An interview** has the `next` question, or `is_finished`, and four lists of answers. `answers` are on the path, and only they count. `waiting` ones lie beyond a question that a correction has opened up, and return without being asked again if the path comes to them. `outdated` ones are at `next` or beyond it, and are asked again if the path comes to them. No responses from `next` on would have the `stranded` ones asked, given the answers that count, but they return if another correction restores their branch, unless they're outdated.
 
@@ -117,6 +119,7 @@ These are checked at run time, whichever route or program writes, and aren't pro
 - That each counted answer was given to the words that its question now has, through random corrections, and that the upgrade changes no path or count.
 - Roles, and keeping interviewers apart. One test finds each route by itself, including new ones, and tries it as each role. Two more check that no reply to an outsider depends on a draft, or on who another interviewer's respondent is, apart from the 409 for starting a second interview. Gaps in the ids do show how many drafts and interviews there are.
 - That no route ignores a query parameter (14). The test finds each route by itself, including new ones.
+- Which codes and names are refused, with each of Unicode's spaces, control characters and invisible ones.
 - That no route serves a token which ended while its request was arriving.
 - That no request panics or gets a 500, on generated requests. Other tests race requests, lose replies, take the database away and restart the server.
 - test/built_server.py runs the largest designs, the longest correction, an interview with 330,000 quotes, and a busy survey on two copies of the server. test/largest_conditions.py runs the largest designs that have an `ask_if`. Both need `psql`.

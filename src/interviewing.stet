@@ -3,7 +3,6 @@ import error
 import format
 import json { Json }
 import sql { Row }
-import unicode
 import server/db { Db, Page, Tx }
 import server/http { Created }
 import server/owned
@@ -11,6 +10,7 @@ import server/row
 import server/row_ids { Id }
 import server/verbs { Verbs }
 import ./access { Interviewer, Interviews }
+import ./characters { is_invisible }
 import ./design { ChoiceKey, Design, QuestionKey }
 import ./design_rules
 import ./designing
@@ -56,12 +56,10 @@ fn view(case: Case, questionnaire: Questionnaire, interview: Interview) -> View 
 
 // The survey's own code for a person, such as a case number. A stray space would make a second one.
 type Respondent = Text
-  where design.is_prose(it, 100) and it == unicode.trim_where(it, is_invisible),
-    "must be 1 to 100 printable characters, with no space or invisible character around them"
+  where design.is_prose(it, 100) and it.split(' ').all(is_visible_word),
+    "must be 1 to 100 visible characters, with only single ordinary spaces between them"
 
-fn is_invisible(character: Char) -> Bool {
-  character.is_space() or character.is_unsafe_to_print() or unicode.is_default_ignorable(character)
-}
+fn is_visible_word(word: Str) -> Bool { not word.is_empty() and not word.chars.any(is_invisible) }
 
 data NewInterview is Json { questionnaire_id: Int, respondent: Respondent }
 

@@ -71,8 +71,9 @@ test "of those, only an ordinary space can be inside a code, and only one at a t
   }
 }
 
-test "a code may be in any script, and have spaces and joiners inside it" {
-  expect is_code(each("7", "case 17", "#17.", "Jose\u{301}", "山田\u{3000}太郎", "ع\u{200c}ر"))
+test "a code may be in any script, and have single spaces inside it" {
+  expect is_code(each("7", "case 17", "#17.", "Jose\u{301}", "山田 太郎", "ع ر", "a b c"))
+  expect not is_code(each("山田\u{3000}太郎", "ع\u{200c}ر"))
 }
 
 test "an interviewer finds their own interviews, and nobody else's" {
@@ -112,16 +113,16 @@ fn interview_with(steps: Str) -> TestClient {
   ivy
 }
 
-test "an interview that was saved with a no-break space can still be found and answered" {
+test "an interview whose saved code is now refused can still be found, shown and answered" {
+  code = each("R2\u{a0}", "R\n2", "R  2", "R\u{200b}2", "R\u{7f}2", "R\u{2028}2")
   with_server(() => {
     ivy = interview_with("")
     with db.Pool = db.new_pool(), db.Db = test_db.of_scene() {
-      db.transaction(
-        tx => tx.execute("insert into interview values (2, 2, 1, 'R2\u{a0}', 'worked')")
-      )
+      db.transaction(tx => tx.execute("insert into interview values (2, 2, 1, {code}, 'worked')"))
     }
 
-    expect ivy.get("/interviews?respondent=R2%C2%A0").int_at("items.0.id") == 2
+    expect ivy.get("/interviews?respondent={code.percent_encode()}").int_at("items.0.id") == 2
+    expect ivy.get("/interviews/2").text_at("respondent") == code
     answer_all(ivy, 2, "worked=no")
   })
 }
