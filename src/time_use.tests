@@ -136,7 +136,7 @@ pub fn commutes_without_mode() -> Text {
   with_ask_if("commute", `{"all":[{"question":"place","choices":["office"]}]}`)
 }
 
-fn yes_or_no(key: Str, next: Str) -> Question {
+pub fn yes_or_no(key: Str, next: Str) -> Question {
   choices = ["yes", "no"].map(each => Choice { key: each, label: each })
   Question { key, text: "Did you?", seconds: 10, choices, next }
 }
