@@ -133,6 +133,23 @@ fn bypasses(design: Design, key: Str, quoted: Str) -> List<List<Text>> {
   routes_to(design, key).filter(route => not route[..route.size - 1].any(each => each == quoted))
 }
 
+data Misplaced { question: Text, names: Text }
+
+fn misplaced_in(design: Design) -> List<Misplaced> {
+  var found = List<Misplaced>()
+  for question in design.questions {
+    conditions = (question.ask_if?.all else question.ask_if?.any) else continue
+    for condition in conditions {
+      chains = chains_from(design, ["{condition.question}"])
+      if not chains.any(chain => chain.any(key => key == question.key)) {
+        found.push_unique(Misplaced { question: question.key, names: condition.question })
+      }
+    }
+  }
+
+  found
+}
+
 // ## Random designs
 
 // One key begins another, and their order isn't the alphabet's.
@@ -279,6 +296,7 @@ data Check is Json {
   unreachable: List<Text>,
   endless_route: List<Text>?,
   unsafe_quotes: List<Unsafe>,
+  misplaced_conditions: List<Misplaced>,
   shortest: Timed?,
   longest: Timed?,
   is_overlong: Bool?,
@@ -366,6 +384,7 @@ fn totals_of(design: Design, respondents: [Latest]) -> Totals {
 fn compare_check(check: Check, design: Design) -> Bool {
   names = design.questions.map(question => "{question.key}")
   expect check.unreachable == names.filter(key => routes_to(design, key).is_empty())
+  expect check.misplaced_conditions == misplaced_in(design)
 
   unsafe = names.flat_map(
     key => names
@@ -547,4 +566,14 @@ test "in many random designs, a required question takes away a route" {
   sound = List.filled_by(100, _ => draw_sound_design(edit rng))
   expect flawed.count(has_fewer_routes_than_if_optional) >= 10
   expect sound.count(has_fewer_routes_than_if_optional) >= 10
+}
+
+test "many random designs have misplaced conditions, with a loop or without" {
+  var rng = random.new(0)
+  flawed = List
+    .filled_by(100, _ => draw_any_design(edit rng))
+    .filter(design => not misplaced_in(design).is_empty())
+  looping = flawed.count(design => all_routes(design).any(route => route.last() != "end"))
+  expect looping >= 5 and flawed.size - looping >= 5
+  expect flawed.count(design => misplaced_in(design).size >= 2) >= 10
 }
