@@ -18,6 +18,7 @@
 12. No refusal of a required question is ever saved or counted.
 13. A refusal that's turned away changes nothing.
 14. No route but `/healthz` accepts a query parameter that it doesn't take.
+15. The check lists every misplaced condition, and no other.
 
 ## Other rules
 - The service is for one survey organization. Any designer may replace any draft, and the last to save wins. Any analyst may count any open questionnaire.
@@ -25,7 +26,7 @@
 - A token that ends while a request is still arriving gets that request refused. One whose transaction has already begun may finish.
 - A caller with no token or the wrong role gets 401 or 403, whatever the query. Otherwise the first unknown parameter is named, ahead of a bad field or an unknown id. An empty `limit` counts as left out.
 - A draft is refused with 400 if a key is used twice, or a rule or a quote names no question. It may have any other flaw until it's opened.
-- A condition may name a question that comes later, or on another branch. It then never holds.
+- A condition may name a question that comes later, or on another branch. It then never holds, but the draft is saved.
 - Conditions have the same responses whatever the order of their `choices`, and a choice that's listed twice counts once. An `ask_if` is shown as it was sent.
 - `too_many_conditions` names the first such question in the list, even an unreachable one.
 - With a loop, the check's routes follow links, so they include a question that they leave by its `otherwise`.

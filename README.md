@@ -77,6 +77,8 @@ A condition is *in play* at the question that has it, and at each one strictly b
 
 **A check** has `can_open`, the `unreachable` questions, an `endless_route` if there is one, and the `unsafe_quotes`. The first ten of those have a `bypass`, which is a route that misses the quoted question. If every route ends, it also has the `shortest` and `longest`, and `is_overlong` if the longest is over `max_seconds`. Loops are judged by links alone, whatever the conditions, and with a loop so is the rest of the check. Otherwise a route is only one that some responses really give, so a question that's always passed over is unreachable.
 
+It always has `misplaced_conditions` too. That has `{"question": "tired", "names": "cared"}` for each condition where no chain of links leads from the named question to its own, so it can never hold. Each pair appears once, in the order of the questions and then of their conditions. It goes by links alone, even with loops or unreachable questions, and doesn't prevent opening. A condition that can't hold for another reason isn't listed, such as one that needs a choice which ends the interview, or the refusal of a required question.
+
 **A respondent's code** is compared exactly. **Capitals and look-alike letters make different respondents,** so `case 17`, `Case 17` and `case 17` with a Cyrillic `с` start three interviews, and none can be taken out of the counts. So does an accent that's encoded another way. A new code can have ordinary spaces inside it, one at a time. Any other space, control character or invisible one gets 400, wherever it is. A code that's already saved with one is still found, by exactly those characters.
 
 **An interview** has the `next` question, or `is_finished`, and four lists of answers. `answers` are on the path, and only they count. `waiting` ones lie beyond a question that a correction has opened up, and return without being asked again if the path comes to them. `outdated` ones are at `next` or beyond it, and are asked again if the path comes to them. No responses from `next` on would have the `stranded` ones asked, given the answers that count, but they return if another correction restores their branch, unless they're outdated.

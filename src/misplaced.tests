@@ -1,4 +1,3 @@
-// The check's list of conditions on a question that can't have been asked yet.
 import json
 import keys
 import server/scenarios { Reply, TestClient }
@@ -66,5 +65,39 @@ test "two conditions on a question of another branch are listed once" {
 
     questions[1].next = "why"
     expect check_of(dee, questions).json_at("misplaced_conditions") == "[]"
+  })
+}
+
+test "the list goes by the order of questions and then of conditions, reachable or not" {
+  with_server(() => {
+    // Nothing leads to `z`, though it leads to `m`.
+    questions: List<Question> = [
+      yes_or_no("a", "m"),
+      asked_if_any("z", "m", "y=yes a=yes"),
+      asked_if_any("m", "b", "y=yes z=yes b=yes y=no a=yes"),
+      yes_or_no("b", "y"),
+      yes_or_no("y", "end"),
+    ]
+    listed = json.decode<List<Map<Text, Text>>>(
+      check_of(add_user("dee", :designer), questions).json_at("misplaced_conditions")
+    )
+    expect listed.map(each => each.values().join(" ")) == ["z y", "z a", "m y", "m b"]
+  })
+}
+
+test "an otherwise is a link, but a required question's if_refused isn't" {
+  with_server(() => {
+    dee = add_user("dee", :designer)
+    var questions: List<Question> = [
+      Question { ..yes_or_no("a", "b"), if_refused: "c" },
+      asked_if_any("b", "end", "a=yes"),
+      asked_if_any("c", "end", "a=yes"),
+    ]
+    expect check_of(dee, questions).int_at("misplaced_conditions.size") == 0
+    questions[0].required = true
+    expect check_of(dee, questions).json_at("misplaced_conditions")
+      == `[{"question":"c","names":"a"}]`
+    if edit questions[1].ask_if is some(rule) { rule.otherwise = "c" }
+    expect check_of(dee, questions).int_at("misplaced_conditions.size") == 0
   })
 }

@@ -4,6 +4,7 @@ import ./design { Design, has_question }
 import ./design_rules { Asked, is_whole_route, seconds_along }
 import ./flow { passes }
 import ./inspection { Routes }
+import ./misplaced
 import ./questionnaire { Questionnaire }
 import ./timing { Timed }
 
@@ -12,6 +13,7 @@ const max_bypasses = 10
 
 pub data TimedRoute { seconds: Int, questions: List<Text> }
 pub data UnsafeQuote { question: Text, quotes: Text, bypass: List<Text>? }
+pub data MisplacedCondition { question: Text, names: Text }
 
 // A questionnaire that has an endless route has no times.
 pub data Report {
@@ -19,6 +21,7 @@ pub data Report {
   unreachable: List<Text>,
   endless_route: List<Text>? = none,
   unsafe_quotes: List<UnsafeQuote>,
+  misplaced_conditions: List<MisplacedCondition>,
   shortest: TimedRoute? = none,
   longest: TimedRoute? = none,
   is_overlong: Bool? = none,
@@ -52,6 +55,7 @@ pub fn of(questionnaire: Questionnaire) -> Report {
     can_open: findings.can_open(),
     unreachable: describe_unreachable(questionnaire, findings.unreachable),
     unsafe_quotes: describe_quotes(questionnaire, findings.routes, findings.unsafe_quotes),
+    misplaced_conditions: describe_misplaced(questionnaire),
   }
 
   match findings.timing {
@@ -149,6 +153,13 @@ fn describe_bypass(
   keys = questionnaire.keys_of(route)
   proof design_rules.routes_agree(questionnaire, keys, route, quote.question)
   keys
+}
+
+fn describe_misplaced(questionnaire: Questionnaire) -> List<MisplacedCondition> {
+  misplaced.find(questionnaire.flow).map(pair => MisplacedCondition {
+    question: questionnaire.key_of(pair.question),
+    names: questionnaire.key_of(pair.named),
+  })
 }
 
 // ## What a report has to say

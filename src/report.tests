@@ -11,6 +11,7 @@ test "a sound survey has its shortest and longest routes" {
     can_open: true,
     unreachable: [],
     unsafe_quotes: [],
+    misplaced_conditions: [],
     shortest: TimedRoute { seconds: 30, questions: ["worked", "traveled", "cared"] },
     longest: TimedRoute {
       seconds: 120,
@@ -25,6 +26,7 @@ test "a question that's passed over takes no time, and is no part of a route" {
     can_open: true,
     unreachable: [],
     unsafe_quotes: [],
+    misplaced_conditions: [],
     shortest: TimedRoute { seconds: 40, questions: ["worked", "traveled", "cared", "why"] },
     longest: TimedRoute {
       seconds: 80,
@@ -58,6 +60,7 @@ test "a loop through an otherwise counts even if nobody could take it" {
     can_open: false,
     unreachable: [],
     unsafe_quotes: [],
+    misplaced_conditions: [],
     endless_route: ["worked", "traveled", "cared", "place", "hours", "mode", "cared"],
   }
 }
@@ -108,6 +111,7 @@ test "a required question's refusal reaches nothing, takes no time and bypasses 
     can_open: false,
     unreachable: ["why"],
     unsafe_quotes: [],
+    misplaced_conditions: [],
     shortest: only_route,
     longest: only_route,
     is_overlong: false,
