@@ -19,9 +19,11 @@
 13. A refusal that's turned away changes nothing.
 14. No route but `/healthz` accepts a query parameter that it doesn't take.
 15. The check lists every misplaced condition, and no other.
+16. A request that names a version never opens or replaces a design with a different one.
 
 ## Other rules
-- The service is for one survey organization. Any designer may replace any draft, and the last to save wins. Any analyst may count any open questionnaire.
+- The service is for one survey organization. Any designer may replace any draft, and unless they name a version, the last to save wins. Any analyst may count any open questionnaire.
+- A version goes by the design as it's shown, title included. So saving the same design again keeps it, however the JSON is laid out, and going back to an earlier design brings back that version. A list and the reply to opening don't have it.
 - An account has one role, which never changes. An admin's own token can't design, interview or count, but an admin may issue any account a token and use it. That's how to finish the interviews of someone who has left.
 - A token that ends while a request is still arriving gets that request refused. One whose transaction has already begun may finish.
 - A caller with no token or the wrong role gets 401 or 403, whatever the query. Otherwise the first unknown parameter is named, ahead of a bad field or an unknown id. An empty `limit` counts as left out.
@@ -39,7 +41,7 @@
 - A `bypass` asks as few questions as any does. Of routes that tie for that, or for shortest or longest, the check gives the one whose responses come first, with a refusal last.
 - Braces in a question's text always make a quote, and a label can't have any.
 - An overlong questionnaire opens, and its check flags it.
-- Opening a questionnaire that's already open succeeds, and changes nothing. Nothing can be closed or deleted.
+- Opening a questionnaire that's already open succeeds, unless it names another version, and changes nothing. Nothing can be closed or deleted.
 - The invisible characters that a new code can't have include the joiners that some scripts and emoji use. A code is unique within a questionnaire across all interviewers, so a 409 tells one interviewer that another has that respondent.
 - A finished interview can still be corrected, which may leave it unfinished. A correction replaces that question's own answer, and the old value is only kept with the answers that quoted it.
 - A waiting or stranded answer can't be changed until it's back on the path. A waiting or outdated answer's question counts as pending, and a stranded one's as skipped.

@@ -16,6 +16,8 @@ With Postgres 14 or later installed, this serves it on a development database:
 
 **Upgrading from a build with no `required`.** The same goes for that: no saved row changes, and the older copies have to be stopped before anyone saves one.
 
+**Upgrading from a build with no `version`.** No saved row changes, and every questionnaire has a version at once. An older copy ignores `?version=`, so stop those before anyone relies on it. A request from before the upgrade that's repeated with its `Idempotency-Key` gets its first reply, which has no `version`.
+
 ## An example
 In a shell with the same `ADMIN_TOKEN`, and on an empty database:
 
@@ -51,17 +53,19 @@ api "$ana" GET /questionnaires/1/counts                          # both now coun
 | `POST /accounts` | admin | Adds a `designer`, an `interviewer`, an `analyst` or an `admin`. Its `name` can't be just spaces, control characters or invisible ones |
 | `POST /accounts/:id/token` | admin | Issues a bearer token, and ends the account's last one. Account 1 gives 409 `token_is_a_setting`, since its only token is `ADMIN_TOKEN` |
 | `POST /questionnaires` | designer | Saves a draft, or gives 400, which may be `too_many_conditions` |
-| `PUT /questionnaires/:id` | designer | Replaces a draft |
+| `PUT /questionnaires/:id` | designer | Replaces a draft, or gives 409 `already_open`. With `?version=`, it may give 409 `draft_changed` |
 | `GET /questionnaires`, `GET /questionnaires/:id` | any role | Lists or shows them. Only designers see drafts |
 | `GET /questionnaires/:id/check` | any role | Reports on its routes |
-| `POST /questionnaires/:id/open` | designer | Opens it for good, or gives 409 `unsound` |
+| `POST /questionnaires/:id/open` | designer | Opens it for good, or gives 409 `unsound`. With `?version=`, it may give 409 `draft_changed` |
 | `POST /interviews` | interviewer | Starts an interview, or gives 409 if the respondent has one |
 | `GET /interviews`, `GET /interviews/:id` | interviewer | Lists or shows their own. Filter by `questionnaire_id` and `respondent` |
 | `PUT /interviews/:id/answers/:question` | interviewer | Answers the next question or corrects an earlier one, or gives 409 `not_on_path`, or 400 `answer_required` |
 | `GET /questionnaires/:id/counts` | analyst | Counts each question's outcomes |
 | `GET /healthz` | anyone | Says whether this copy is serving. It doesn't ask the database |
 
-A list takes `limit`, and `after` with the last page's `next`, or empty for the first page. On every route but `/healthz`, a query parameter that the route doesn't take gets 400, with its name in `field`, and changes nothing. So does an empty `respondent` or `questionnaire_id`. A write that's sent again within a day with the same `Idempotency-Key` header isn't done twice, apart from issuing a token. A field with no value is left out of a reply.
+A list takes `limit`, and `after` with the last page's `next`, or empty for the first page. On every route but `/healthz`, a query parameter that the route doesn't take gets 400, with its name in `field`, and changes nothing. So does an empty `respondent`, `questionnaire_id` or `version`. A write that's sent again within a day with the same `Idempotency-Key` header isn't done twice, apart from issuing a token. A field with no value is left out of a reply.
+
+**A questionnaire's `version`** is in the reply to saving, replacing, showing and checking it. It's a text of letters and digits, which changes whenever the design does, and at no other time. Send it as `?version=` when you replace or open one, to be sure that it's the design that you saw. If it isn't the present version, the request gets 409 `draft_changed` and changes nothing, even when opening one that's unsound or already open. Replacing an open one gets `already_open`, whatever the version. Without a version, the request acts on whichever design is there.
 
 **A design** starts at its first question. After each one, the interview goes to the choice's `skip_to`, or on a refusal to `if_refused`, and otherwise to `next`. Each of those is a question's key, or `end`. `{key}` in a question's text quotes the label that was chosen for that question. If it was refused, the quote reads that question's `refused_label`, which has the limits of any label, or "(refused)" if it has none.
 
@@ -122,6 +126,7 @@ These are checked at run time, whichever route or program writes, and aren't pro
 - Roles, and keeping interviewers apart. One test finds each route by itself, including new ones, and tries it as each role. Two more check that no reply to an outsider depends on a draft, or on who another interviewer's respondent is, apart from the 409 for starting a second interview. Gaps in the ids do show how many drafts and interviews there are.
 - That no route ignores a query parameter (14). The test finds each route by itself, including new ones.
 - Which codes and names are refused, with each of Unicode's spaces, control characters and invisible ones.
+- That a version changes just when the design does, through random replacements and openings.
 - That no route serves a token which ended while its request was arriving.
 - That no request panics or gets a 500, on generated requests. Other tests race requests, lose replies, take the database away and restart the server.
 - test/built_server.py runs the largest designs, the longest correction, an interview with 330,000 quotes, and a busy survey on two copies of the server. test/largest_conditions.py runs the largest designs that have an `ask_if`. Both need `psql`.

@@ -1,5 +1,7 @@
 // A questionnaire as its designer writes it, which is also how it's saved.
+import codec
 import json { Json }
+import sha256
 import ./flow { Seconds }
 import ./wording
 
@@ -62,6 +64,11 @@ pub fn Question.is_required(self) -> Bool { @required == true }
 // An interview starts with the first question, and is overlong if it takes over `max_seconds`.
 pub data Design { title: Title, max_seconds: TimeLimit? = none, questions: Questions }
 pub Design is Json { is_saved = true }
+
+// It's a hash and not a count of saves, so that saving the same design again keeps its version, and
+// no restore from a backup can give that to another. A new field that's written when it's left out
+// would change every version.
+pub fn Design.version(self) -> Text { codec.hex(sha256.sha256(json.encode(self))) }
 
 fn is_key(text: Str) -> Bool {
   1 <= text.size <= 40 and text.bytes.all(byte => byte is 'a'..='z' | '0'..='9' | '_')

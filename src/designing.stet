@@ -1,5 +1,6 @@
 // The routes that save, show, check and open questionnaires.
 import error
+import format
 import json { Json }
 import sql { Row }
 import server/db { Page, Tx }
@@ -29,28 +30,45 @@ pub fn add_routes(edit router: http.Router<access.Bearer>) {
 }
 
 data Summary is Json, Row { id: Id<Questionnaires>, title: Text, is_open: Bool }
-data Saved is Json, Row { id: Int, is_open: Bool, design: json.AsText<Design> }
+data Saved is Row { id: Int, is_open: Bool, design: json.AsText<Design> }
+data Written is Json { id: Id<Questionnaires>, title: Text, is_open: Bool, version: Text }
+data View is Json { id: Int, is_open: Bool, version: Text, design: Design }
+data Checked is Json { version: Text, report: format.Flat<Report> }
+
+// The version that the designer last saw, if they say.
+type Version = Text where not it.is_empty(), "can't be empty"
+data Seen { version: Version? = none }
+Seen is http.Query { null_is_none = false }
 
 fn list(user: AnyRole, paging: owned.Wanted<100>) -> Page<Summary> {
   db.page<Summary>(access.visible_questionnaires(user), "id", paging.page())
 }
 
-fn show(user: AnyRole, id: Int) -> Saved {
-  error.found(db.one<Saved>("select * from {access.visible_questionnaires(user)} where id = {id}"))
+fn show(user: AnyRole, id: Int) -> View {
+  saved = error.found(
+    db.one<Saved>("select * from {access.visible_questionnaires(user)} where id = {id}")
+  )
+  View {
+    id,
+    is_open: saved.is_open,
+    version: saved.design.value.version(),
+    design: take saved.design.value,
+  }
 }
 
 // A draft may have loops, unreachable questions and unsafe quotes, but its keys have to make sense.
-fn add(designer: Designer, edit tx: Tx, new: Design) -> Created<Summary> {
+fn add(designer: Designer, edit tx: Tx, new: Design) -> Created<Written> {
   claim if succeeds { new.makes_sense() }
 
   limit_conditions(Questionnaire(new))
-  Created(row.required(tx.execute_one<Summary>("""
+  id = row.required(tx.execute_one<Id<Questionnaires>>("""
     insert into {access.editable_questionnaires(designer)} (design, title)
-    values ({json.AsText(new)}, {new.title}) returning id, title, is_open
-    """)))
+    values ({json.AsText(new)}, {new.title}) returning id
+    """))
+  Created(written(id, new))
 }
 
-fn replace_draft(designer: Designer, edit tx: Tx, id: Int, new: Design) -> Summary {
+fn replace_draft(designer: Designer, edit tx: Tx, id: Int, seen: Seen, new: Design) -> Written {
   claim if succeeds { new.makes_sense() }
 
   rows = access.editable_questionnaires(designer)
@@ -59,11 +77,24 @@ fn replace_draft(designer: Designer, edit tx: Tx, id: Int, new: Design) -> Summa
     fail error.conflict("An open questionnaire can't change.", code: "already_open")
   }
 
+  confirm_version(edit tx, rows.read_only(), id, seen)
   limit_conditions(Questionnaire(new))
   tx.must_change(
     "update {rows} set design = {json.AsText(new)}, title = {new.title} where id = {id}"
   )
-  Summary { ..saved, title: new.title }
+  written(saved.id, new)
+}
+
+fn written(id: Id<Questionnaires>, draft: Design) -> Written {
+  Written { id, title: draft.title, is_open: false, version: draft.version() }
+}
+
+// The caller has locked the row, so the design stays as it's read here.
+fn confirm_version(edit tx: Tx, rows: sql.Rows<Questionnaires>, id: Int, seen: Seen) {
+  named = seen.version else return
+  if error.found(tx.find<Saved>(rows, id)).design.value.version() != named {
+    fail error.conflict("Its design isn't at that version.", code: "draft_changed")
+  }
 }
 
 // Each condition in play doubles the work of a check, unless a loop has it go by links alone.
@@ -97,18 +128,21 @@ fn allow_pauses(edit tx: Tx) {
   _ = tx.one<Text>("select set_config('idle_in_transaction_session_timeout', '30s', true)")
 }
 
-fn check_routes(user: AnyRole, edit tx: Tx, id: Int) -> Report {
+fn check_routes(user: AnyRole, edit tx: Tx, id: Int) -> Checked {
   claim if succeeds {
     any load(id: loaded) returned found {
-      loaded == id and any report.of(checked) returned made { checked == found and made == result }
+      loaded == id and any report.of(checked) returned made {
+        checked == found and made == result.report.value
+      }
     }
   }
 
-  report.of(load(edit tx, access.visible_questionnaires(user), id))
+  questionnaire = load(edit tx, access.visible_questionnaires(user), id)
+  Checked { version: questionnaire.design.version(), report: format.Flat(report.of(questionnaire)) }
 }
 
 // The row is locked first, so the design that opens is the one that was inspected.
-fn open(designer: Designer, edit tx: Tx, id: Int) -> Summary {
+fn open(designer: Designer, edit tx: Tx, id: Int, seen: Seen) -> Summary {
   claim before mark_open(_, _, opened) {
     any load(_, _, loaded) returned found {
       loaded == opened and design_rules.is_sound(found.design)
@@ -122,6 +156,7 @@ fn open(designer: Designer, edit tx: Tx, id: Int) -> Summary {
 
   rows = access.editable_questionnaires(designer)
   saved = error.found(tx.find_for_update<Summary>(rows, id))
+  confirm_version(edit tx, rows.read_only(), id, seen)
   if saved.is_open { return saved }
   draft = load(edit tx, rows.read_only(), id)
   proof design_rules.soundness_agrees(draft)

@@ -13,7 +13,9 @@ with Keys, KeyChecks = scenes.server_keys()
 test "a designer saves a draft, and another replaces it" {
   with_server(() => {
     (dee, dan) = (add_user("dee", :designer), add_user("dan", :designer))
-    expect dee.post("/questionnaires", survey).body == `{"id":1,"title":"Time use","is_open":false}`
+    saved = dee.post("/questionnaires", survey)
+    expect saved.body
+      == `{"id":1,"title":"Time use","is_open":false,"version":` + saved.json_at("version") + `}`
     expect dee.get("/questionnaires/1").json_at("design")
       == json.encode(json.decode<Design>(survey))
 
@@ -50,8 +52,9 @@ test "a label for a refusal is saved and shown, and changes neither the check no
     expect not dee.get("/questionnaires/{plain}").contains("refused_label")
     expect dee.get("/questionnaires/{labeled}").text_at("design.questions.1.refused_label")
       == longest
-    expect dee.get("/questionnaires/{labeled}/check").body
-      == dee.get("/questionnaires/{plain}/check").body
+    checks = [plain, labeled].map(id => dee.get("/questionnaires/{id}/check"))
+    expect checks[1].body.replace(checks[1].text_at("version"), checks[0].text_at("version"))
+      == checks[0].body
   })
 }
 

@@ -6,9 +6,11 @@ import server/http
 
 // A route that isn't listed takes none.
 table taken_by(method: Str, route: Str) -> [Str] {
-  "GET" or "HEAD" | "/questionnaires" => ["after", "limit"]
-  "GET" or "HEAD" | "/interviews"     => ["after", "limit", "questionnaire_id", "respondent"]
-  _               | _                 => []
+  "GET" or "HEAD" | "/questionnaires"          => ["after", "limit"]
+  "GET" or "HEAD" | "/interviews"              => ["after", "limit", "questionnaire_id", "respondent"]
+  "PUT"           | "/questionnaires/:id"      => ["version"]
+  "POST"          | "/questionnaires/:id/open" => ["version"]
+  _               | _                          => []
 }
 
 // Fails with 400, naming the first parameter that the request's route doesn't take.

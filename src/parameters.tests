@@ -77,6 +77,7 @@ const names: [(Str, Str)] = [
   ("limit", "limit"),
   ("questionnaire_id", "questionnaire_id"),
   ("respondent", "respondent"),
+  ("version", "version"),
   ("%72espondent", "respondent"),
   ("Respondent", "Respondent"),
   ("respondent%5B%5D", "respondent[]"),

@@ -1,4 +1,4 @@
-// Starts the server on rows that were saved before an answer kept what its question quoted.
+// Starts the server on rows that older builds saved.
 import keys
 import sql
 import server/db { Schema }
@@ -12,6 +12,7 @@ import ./time_use { quoting_survey }
 with scenarios
 with Keys, KeyChecks = scenes.server_keys()
 
+// These are the migrations from before an answer kept what its question quoted.
 const old_steps = 18
 
 // In interview 1 the place was corrected to the office. In 2 it was refused, and then stranded.
@@ -80,5 +81,32 @@ test "a correction after the upgrade outdates old answers like any others" {
     expect corrected.json_at("outdated")
       == `[{"question":"hours","choice":"short","refused":false},{"question":"liked","refused":true}]`
     expect answer(ivy, 1, "place=office").json_at("is_finished") == "true"
+  })
+}
+
+const old_design: Str = `
+  {"title": "Old", "questions": [{"key": "worked", "text": "Did you?", "seconds": 10, "next": "end",
+  "choices": [{"key": "yes", "label": "yes"}, {"key": "no", "label": "no"}]}]}
+  `
+
+// A later build has to give the same one, since the design hasn't changed.
+const old_version: Str = "799c0cd9a05e2883f27cd8b5c7abad3ce9f0c5fcfea9cd6cdcfe5a73364b923c"
+
+test "an older draft has a version and opens with it, and an older code finds its interview" {
+  inserts: List<Sql> = [
+    "insert into account (name, role) values (' ', 'interviewer')",
+    "insert into questionnaire (design, title) select {old_design}::jsonb, 'Old' from generate_series(1, 2)",
+    "update questionnaire set is_open = true where id = 1",
+    "insert into interview values (1, 2, 1, 'case' || chr(10) || '17', 'worked')",
+  ]
+
+  test_db.run(service.main, database.Migrations.steps, inserts: inserts, () => {
+    ivy = with_token("ivy", admin().post("/accounts/2/token", "").text_at("token"))
+    expect ivy.get("/interviews?respondent=case%0A17").int_at("items.0.id") == 1
+    expect answer(ivy, 1, "worked=yes").json_at("is_finished") == "true"
+
+    dee = add_user("dee", :designer)
+    expect dee.get("/questionnaires/2").text_at("version") == old_version
+    expect dee.post("/questionnaires/2/open?version={old_version}", "").json_at("is_open") == "true"
   })
 }
