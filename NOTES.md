@@ -20,6 +20,7 @@
 14. No route but `/healthz` accepts a query parameter that it doesn't take.
 15. The check lists every misplaced condition, and no other.
 16. A request that names a version never opens or replaces a design with a different one.
+17. After a restore and README.md's steps, no interview's, questionnaire's or account's number is given out twice, and no token from before works but `ADMIN_TOKEN`.
 
 ## Other rules
 - The service is for one survey organization. Any designer may replace any draft, and unless they name a version, the last to save wins. Any analyst may count any open questionnaire.

@@ -18,6 +18,29 @@ With Postgres 14 or later installed, this serves it on a development database:
 
 **Upgrading from a build with no `version`.** No saved row changes, and every questionnaire has a version at once. An older copy ignores `?version=`, so stop those before anyone relies on it. A request from before the upgrade that's repeated with its `Idempotency-Key` gets its first reply, which has no `version`.
 
+## After a restore
+A restored database would give out the numbers of what was lost again, so an answer from a screen that's still open could go to another respondent. It also has tokens that were ended after the backup. So take these steps **every time** that it goes back to an earlier state, whether from a dump, a snapshot or a standby that was behind.
+
+1. Stop every copy of the server, and then restore the backup.
+2. Before any copy starts, check that the database's clock is right, and run this in `psql "$DATABASE_URL"`. It's safe to run it twice.
+
+```sql
+begin;
+update account set token_hash = null;
+select setval(ids, greatest(nextval(ids), (extract(epoch from now()) * 100000)::bigint))
+from unnest('{account_id_seq, questionnaire_id_seq, interview_id_seq}'::regclass[]) as ids;
+commit;
+```
+
+3. Start the server. With `ADMIN_TOKEN`, issue a new token by `POST /accounts/:id/token` to each account that should still have one. The table `account` has each one's `id`, `name` and `role`.
+4. Have everyone reload what's on their screen.
+
+After that, no interview's, questionnaire's or account's number is given out twice, and a lost one's gets 404. No token that was issued before works, but `ADMIN_TOKEN` does. The limits are these:
+- **The server can't tell that it has been restored.** If a copy serves before step 2, old tokens work and numbers are given out again, and the steps don't undo that.
+- **The numbers go on from the clock,** since the backup can't know how far they had got. So they have 15 digits from then on, and a client needs more than 32 bits for one. They could repeat if the clock is behind what it was at an earlier restore, or if over 100,000 a second were given out since then, on average.
+- **Whatever was saved after the backup is lost,** including accounts, answers and corrections. A questionnaire that was opened since is a draft again, with the design that it had then. A write from after the backup that's sent again with its `Idempotency-Key` is done again.
+- **`ADMIN_TOKEN` is a setting,** which no restore or step changes. If you restore the settings too, check that it's the latest one.
+
 ## An example
 In a shell with the same `ADMIN_TOKEN`, and on an empty database:
 
@@ -129,4 +152,4 @@ These are checked at run time, whichever route or program writes, and aren't pro
 - That a version changes just when the design does, through random replacements and openings.
 - That no route serves a token which ended while its request was arriving.
 - That no request panics or gets a 500, on generated requests. Other tests race requests, lose replies, take the database away and restart the server.
-- test/built_server.py runs the largest designs, the longest correction, an interview with 330,000 quotes, and a busy survey on two copies of the server. test/largest_conditions.py runs the largest designs that have an `ask_if`. Both need `psql`.
+- test/built_server.py runs the largest designs, the longest correction, an interview with 330,000 quotes, and a busy survey on two copies of the server. test/largest_conditions.py runs the largest designs that have an `ask_if`. test/restore.py restores real dumps, and runs the SQL under "After a restore" as it's written here (17). They need `psql`, and the last needs `pg_dump` and `pg_restore`.
