@@ -1,7 +1,7 @@
 # Notes
 
 ## Open questions
-- **Is a required question's `if_refused` a link?** Nobody can take it, so by rules 10 and 11 it's on no route, and a question that only it leads to is unreachable. Here it's no link either, like a `next` that nothing uses: it makes no loop, and puts no condition in play. Counting it would only refuse more drafts.
+None.
 
 ## Rules that must always hold
 1. A questionnaire opens only if every question can be reached and every route ends.
@@ -35,7 +35,7 @@
 - With a loop, the check's routes follow links, so they include a question that they leave by its `otherwise`.
 - An answer is taken as given for the quoted responses that stand when it arrives. It needn't say which wording was read out, since an interview has one interviewer.
 - Any question that isn't required may be refused, so that refusal's route counts for reachability, loops, quotes, times, and what's pending or stranded. A refused question takes its full seconds, and is a collected answer for a quote.
-- A required question may have an `if_refused` and a `refused_label`, and a condition may list its refusal. They're validated and shown like any others, and never take effect. For `too_many_conditions`, conditions still differ by the responses that they list.
+- A required question may have an `if_refused` and a `refused_label`, and a condition may list its refusal. They're validated and shown like any others, and never take effect. That `if_refused` is no link, so it makes no loop and puts no condition in play. For `too_many_conditions`, conditions still differ by the responses that they list.
 - A `required` that's null counts as left out, like a design's other optional fields.
 - A `next` that nothing uses is no link, so it makes no loop and puts no condition in play. That's one whose question has a `skip_to` for each choice, is required or has an `if_refused`, and has either no `ask_if` or an `otherwise`.
 - A loop is an endless route even if it has a way out. One that no link from the first question leads to isn't a loop, so that draft is checked with its conditions, and can get `too_many_conditions`. A quote in an unreachable question is only reported once that can be reached.
@@ -49,5 +49,6 @@
 - Only a question's own quotes can outdate its answer. If it quotes an answer that's itself outdated, it waits, and returns if that one is given again with the same response.
 - Unfinished interviews are in the counts. Whether a question is pending goes by the counted answers, and the rules from the interview's next question on, whatever answers are waiting or outdated.
 - Small counts aren't hidden, though counting before and after one interview shows its answers. Nor are the numbers of drafts and interviews secret.
+- The slowest check may delay other requests.
 - A design can have 2,000,000 bytes, 1,000 questions and 500 choices a question. A question takes 1 to 3,600 seconds, and `max_seconds` is 1 to 10,000,000.
 - A key has 1 to 40 of a-z, 0-9 and _. A question's text can have 2,000 characters, a title or a label 200, and a respondent's code or an account's name 100.
