@@ -4,6 +4,7 @@ part proofs/design_rules
 
 import ./design { Condition, Design, Question, are_keys_of, end, has_question, key_at }
 import ./flow { Given, Route, Step, has_repeat, passes }
+import ./misplaced { Pair }
 import ./questionnaire { Questionnaire }
 import ./wording
 
@@ -27,6 +28,18 @@ pub spec fn follows_links(design: Design, keys: [Text]) -> Bool {
     and keys[0] == design.questions[0].key
     and (every key in keys { key != end })
     and every i in 1..keys.size { links(design, keys[i - 1], keys[i]) }
+}
+
+// Each of these keys has a link to the one after it, whether or not an interview can come to them.
+spec fn is_chain(design: Design, keys: [Text], from: [u8], to: [u8]) -> Bool {
+  keys.size > 0
+    and keys[0] == from
+    and keys[keys.size - 1] == to
+    and every i in 1..keys.size { links(design, keys[i - 1], keys[i]) }
+}
+
+spec fn has_chain(design: Design, from: [u8], to: [u8]) -> Bool {
+  any asked: Asked { is_chain(design, asked.keys, from, to) }
 }
 
 // ## The routes that responses give
@@ -142,6 +155,12 @@ pub spec fn is_bypass(design: Design, keys: [Text], key: [u8], other: [u8]) -> B
 pub spec fn is_unsafe_quote(design: Design, question: Question, quoted: Question) -> Bool {
   wording.quotes(question.text, quoted.key)
     and any asked: Asked { is_bypass(design, asked.keys, question.key, quoted.key) }
+}
+
+pub spec fn is_misplaced(design: Design, question: Question, named: Question) -> Bool {
+  question.ask_if is some(rule)
+    and (any condition in rule.conditions() { condition.question == named.key })
+    and not has_chain(design, named.key, question.key)
 }
 
 pub spec fn is_sound(design: Design) -> Bool {

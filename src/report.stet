@@ -34,6 +34,7 @@ pub fn of(questionnaire: Questionnaire) -> Report {
   claim result.can_open == design_rules.is_sound(design)
   claim are_the_unreachable(design, result.unreachable)
   claim are_the_unsafe_quotes(design, result.unsafe_quotes)
+  claim are_the_misplaced(design, result.misplaced_conditions)
   claim if design_rules.every_route_ends(design) {
     has_times(design, result)
   } else {
@@ -156,7 +157,20 @@ fn describe_bypass(
 }
 
 fn describe_misplaced(questionnaire: Questionnaire) -> List<MisplacedCondition> {
-  misplaced.find(questionnaire.flow).map(pair => MisplacedCondition {
+  claim are_the_misplaced(questionnaire.design, result)
+
+  spec design = questionnaire.design
+  pairs = misplaced.find(questionnaire.flow)
+  prove every at, question in design.questions {
+    every other, named in design.questions {
+      design_rules.is_misplaced(design, question, named)
+        == pairs.has(misplaced.Pair { question: at, named: other })
+    }
+  } by {
+    design_rules.misplaced_agrees(questionnaire, at, other)
+  }
+
+  pairs.map(pair => MisplacedCondition {
     question: questionnaire.key_of(pair.question),
     names: questionnaire.key_of(pair.named),
   })
@@ -187,6 +201,18 @@ spec fn are_the_unsafe_quotes(design: Design, listed: [UnsafeQuote]) -> Bool {
             at < 10 and design_rules.is_bypass(design, keys, quote.question, quote.quotes)
           none => at >= 10
         }
+    }
+}
+
+spec fn are_the_misplaced(design: Design, listed: [MisplacedCondition]) -> Bool {
+  (every question in design.questions {
+    every named in design.questions {
+      design_rules.is_misplaced(design, question, named)
+        == any each in listed { each.question == question.key and each.names == named.key }
+    }
+  })
+    and every each in listed {
+      has_question(design.questions, each.question) and has_question(design.questions, each.names)
     }
 }
 

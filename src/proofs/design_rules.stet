@@ -23,12 +23,7 @@ pub proof fn chains_agree(questionnaire: Questionnaire, keys: [Text], stops: [Si
   claim follows_links(questionnaire.design, keys) == questionnaire.flow.starts_an_interview(stops)
   claim asks_twice(keys) == has_repeat(stops)
 
-  prove every i in 1..stops.size {
-    questionnaire.flow.links(stops[i - 1], stops[i])
-      == links(questionnaire.design, keys[i - 1], keys[i])
-  } by {
-    links_agree(questionnaire, stops[i - 1], stops[i])
-  }
+  each_link_agrees(questionnaire, keys, stops)
 }
 
 pub proof fn gates_agree(questionnaire: Questionnaire, steps: [Step], at: Size) {
@@ -242,6 +237,56 @@ pub proof fn unsafe_quotes_agree(questionnaire: Questionnaire, at: Size, other: 
     routes_agree(questionnaire, asked.keys, route.stops, at)
     prove flow.is_checked_route(route.stops, at) and not passes(route.stops, other)
   }
+}
+
+proof fn each_link_agrees(questionnaire: Questionnaire, keys: [Text], stops: [Size]) {
+  require are_keys_of(questionnaire.design, keys, stops)
+  claim every i in 1..stops.size {
+    questionnaire.flow.links(stops[i - 1], stops[i])
+      == links(questionnaire.design, keys[i - 1], keys[i])
+  } by {
+    links_agree(questionnaire, stops[i - 1], stops[i])
+  }
+}
+
+proof fn has_chain_agrees(questionnaire: Questionnaire, from: Size, to: Size) {
+  spec design = questionnaire.design
+  spec flow = questionnaire.flow
+
+  require from < design.questions.size and to < design.questions.size
+
+  claim flow.can_reach(from, to)
+    == has_chain(design, design.questions[from].key, design.questions[to].key)
+
+  (first, last) = (design.questions[from].key, design.questions[to].key)
+  prove every route: Route {
+    if flow.is_route(route.stops, from, to) { has_chain(design, first, last) }
+  } by {
+    prove every stop in route.stops { stop < design.questions.size }
+    asked = keys_for(design, route.stops)
+    each_link_agrees(questionnaire, asked.keys, route.stops)
+    prove is_chain(design, asked.keys, first, last)
+  }
+
+  prove every asked: Asked {
+    if is_chain(design, asked.keys, first, last) { flow.can_reach(from, to) }
+  } by {
+    prove every key in asked.keys { has_question(design.questions, key) }
+    route = stops_for(questionnaire, asked.keys)
+    each_link_agrees(questionnaire, asked.keys, route.stops)
+    prove flow.is_route(route.stops, from, to)
+  }
+}
+
+pub proof fn misplaced_agrees(questionnaire: Questionnaire, question: Size, named: Size) {
+  spec questions = questionnaire.design.questions
+
+  require question < questions.size and named < questions.size
+
+  claim is_misplaced(questionnaire.design, questions[question], questions[named])
+    == misplaced.is_misplaced(questionnaire.flow, Pair { question, named })
+
+  has_chain_agrees(questionnaire, named, question)
 }
 
 // A route to the end, and its questions' keys.
