@@ -119,6 +119,7 @@ The proofs hold for every design and every route through it, including those tak
 
 - **Drafts.** A draft is saved only if no key is used twice, its braces are paired, each rule and quote names a question, and each `ask_if` has the form above. The test for those flaws finds none in a design that has none. The conditions in play at each question are found exactly, and too many are found only where there are over ten. Refusing the draft for that is only tested.
 - **Opening (1).** A questionnaire opens only if, in the design that was loaded in the same transaction, every question is reachable, every route ends, and every route to a question passes through each one that it quotes. A draft that meets those conditions is never turned down as `unsound`. Only one function can get rows that may be opened. Any other's write is checked at run time, and fails if it leaves a questionnaire open.
+- **Versions (16).** A request that names a version replaces or opens a questionnaire only after it has read a saved design with that version, in the same transaction. A check's `version` is that of the design that it checked. That the row which was read is the one that's written, and that different designs have different versions, are only tested. A version is a SHA-256 hash.
 - **The check (1, 3, 10).** A route here is one that some responses give, or with a loop, any chain of links. `can_open` is true for exactly the designs that meet the conditions for opening. The check lists all the unreachable questions and unsafe quotes, and no others, and each `bypass` is a real route. It has an `endless_route` just when there's a loop, and that's a real route too. With no loop, the shortest and longest routes can both be taken, in the times given, every other route's time is between them, and `is_overlong` says whether any is over the limit.
 - **Misplaced conditions (15).** The check lists a question and another that it names just when the first has a condition on the second, and no chain of links leads from the second to the first. The list's order, and that it has no repeats, are only tested.
 - **Paths (3, 4, 9).** An interview's `answers` start at the first question. Each leads by the design's rules and conditions to the one after it, and the last to `next` or the end. If one of those questions, or `next`, has an `ask_if`, it holds on the `answers` before it. A finished interview took one of the routes that the check has timed.
@@ -150,7 +151,7 @@ These are checked at run time, whichever route or program writes, and aren't pro
 - Roles, and keeping interviewers apart. One test finds each route by itself, including new ones, and tries it as each role. Two more check that no reply to an outsider depends on a draft, or on who another interviewer's respondent is, apart from the 409 for starting a second interview. Gaps in the ids do show how many drafts and interviews there are.
 - That no route ignores a query parameter (14). The test finds each route by itself, including new ones.
 - Which codes and names are refused, with each of Unicode's spaces, control characters and invisible ones.
-- That a version changes just when the design does, through random replacements and openings.
+- That a version changes just when the design does, through random replacements and openings, and which 409 each of those gets.
 - That no route serves a token which ended while its request was arriving.
 - That no request panics or gets a 500, on generated requests. Other tests race requests, lose replies, take the database away and restart the server.
 - test/built_server.py runs the largest designs, the longest correction, an interview with 330,000 quotes, and a busy survey on two copies of the server. test/largest_conditions.py runs the largest designs that have an `ask_if`. test/restore.py restores real dumps, and runs the SQL under "After a restore" as it's written here (17). They need `psql`, and the last needs `pg_dump` and `pg_restore`.

@@ -3,7 +3,7 @@ import error
 import format
 import json { Json }
 import sql { Row }
-import server/db { Page, Tx }
+import server/db { Db, Page, Tx }
 import server/http { Created }
 import server/owned
 import server/row
@@ -70,6 +70,7 @@ fn add(designer: Designer, edit tx: Tx, new: Design) -> Created<Written> {
 
 fn replace_draft(designer: Designer, edit tx: Tx, id: Int, seen: Seen, new: Design) -> Written {
   claim if succeeds { new.makes_sense() }
+  claim before Db.write { confirm_version(id: id, seen: seen) returned _ }
 
   rows = access.editable_questionnaires(designer)
   saved = error.found(tx.find_for_update<Summary>(rows, id))
@@ -91,6 +92,10 @@ fn written(id: Id<Questionnaires>, draft: Design) -> Written {
 
 // The caller has locked the row, so the design stays as it's read here.
 fn confirm_version(edit tx: Tx, rows: sql.Rows<Questionnaires>, id: Int, seen: Seen) {
+  claim if succeeds and seen.version is some(named) {
+    any Tx.find<Saved>(_, _, _) returned some(saved) { saved.design.value.version() == named }
+  }
+
   named = seen.version else return
   if error.found(tx.find<Saved>(rows, id)).design.value.version() != named {
     fail error.conflict("Its design isn't at that version.", code: "draft_changed")
@@ -131,9 +136,11 @@ fn allow_pauses(edit tx: Tx) {
 fn check_routes(user: AnyRole, edit tx: Tx, id: Int) -> Checked {
   claim if succeeds {
     any load(id: loaded) returned found {
-      loaded == id and any report.of(checked) returned made {
-        checked == found and made == result.report.value
-      }
+      loaded == id
+        and (any report.of(checked) returned made {
+          checked == found and made == result.report.value
+        })
+        and found.design.version() == result.version
     }
   }
 
@@ -148,6 +155,9 @@ fn open(designer: Designer, edit tx: Tx, id: Int, seen: Seen) -> Summary {
       loaded == opened and design_rules.is_sound(found.design)
     }
   }
+
+  claim before Db.write { confirm_version(id: id, seen: seen) returned _ }
+  claim if succeeds { confirm_version(id: id, seen: seen) returned _ }
 
   // A sound draft isn't turned away.
   claim after load(_, _, _) returned found {
