@@ -27,7 +27,7 @@ None.
 - A version goes by the design as it's shown, title included. So saving the same design again keeps it, however the JSON is laid out, and going back to an earlier design brings back that version. A list and the reply to opening don't have it.
 - An account has one role, which never changes. An admin's own token can't design, interview or count, but an admin may issue any account a token and use it. That's how to finish the interviews of someone who has left.
 - A token that ends while a request is still arriving gets that request refused. One whose transaction has already begun may finish.
-- A caller with no token or the wrong role gets 401 or 403, whatever the query. Otherwise the first unknown parameter is named, ahead of a bad field or an unknown id. An empty `limit` counts as left out.
+- A caller with no token or the wrong role gets 401 or 403, whatever the query. Otherwise the first unknown parameter is named, ahead of a bad field or an unknown id.
 - A draft is refused with 400 if a key is used twice, or a rule or a quote names no question. It may have any other flaw until it's opened.
 - A condition may name a question that comes later, or on another branch. It then never holds, but the draft is saved.
 - Conditions have the same responses whatever the order of their `choices`, and a choice that's listed twice counts once. An `ask_if` is shown as it was sent.
