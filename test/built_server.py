@@ -95,8 +95,9 @@ def check_most_rules(designer, interviewer, analyst):
         questions[number] = question(number, text, following, plain_choices(75))
 
     path = save_largest(designer, questions)
-    assert timed(designer, "GET", f"{path}/check")["longest"]["seconds"] == 3600 * MAX_QUESTIONS
-    opened = timed(designer, "POST", f"{path}/open")
+    report = timed(designer, "GET", f"{path}/check")
+    assert report["longest"]["seconds"] == 3600 * MAX_QUESTIONS
+    opened = timed(designer, "POST", f"{path}/open?version={report['version']}")
     new = {"questionnaire_id": opened["id"], "respondent": "R"}
     interview = f"/interviews/{timed(interviewer, 'POST', '/interviews', new, 201)['id']}"
     timed(interviewer, "PUT", f"{interview}/answers/0", {"choice": "74"})

@@ -109,9 +109,32 @@ def check_most_conditions(designer, interviewer, analyst):
     assert timed(interviewer, "PUT", f"{answers}/0", {"choice": "499"}) == finished
 
 
+def check_most_misplaced(designer):
+    """Each question has 37 skips, and conditions on the ten after it. Then a loop leads back from them all."""
+    questions = [question(n, "Next?", stop(n + 1), plain_choices(37)) for n in range(MAX_QUESTIONS)]
+    pairs = []
+    for number, each in enumerate(questions):
+        for at, choice in enumerate(each["choices"]):
+            choice["skip_to"] = stop(number + 1 + at)
+        later = [str(n) for n in range(number + 1, MAX_QUESTIONS)[:10]]
+        if number > 0 and later:
+            each["ask_if"] = {"any": [{"question": key, "refused": True} for key in later]}
+            pairs += [{"question": each["key"], "names": key} for key in later]
+
+    path = save_largest(designer, questions)
+    report = timed(designer, "GET", f"{path}/check")
+    assert report["misplaced_conditions"] == pairs
+
+    questions[-1]["next"] = "0"
+    timed(designer, "PUT", f"{path}?version={report['version']}", {"title": "Largest", "questions": questions})
+    assert timed(designer, "GET", f"{path}/check")["misplaced_conditions"] == []
+    assert timed(designer, "POST", f"{path}/open?version={report['version']}", status=409)["code"] == "draft_changed"
+
+
 with server(PORTS[0]):
     users = [add_user(role) for role in ("designer", "interviewer", "analyst")]
     check_sections(*users)
     check_most_conditions(*users)
+    check_most_misplaced(users[0])
     check_most_quotes(users[0], with_ten_in_play)
     check_most_situations(*users)
