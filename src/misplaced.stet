@@ -28,7 +28,6 @@ pub fn find(flow: Flow) -> List<Pair> {
     gate = node.gate else continue
     var own = List<Pair>()
     for at, condition in gate.conditions {
-      invariant are_reaches_of(flow, reaches)
       invariant every pair: Pair {
         own.has(pair)
           == (pair.question == question

@@ -262,7 +262,6 @@ proof fn has_chain_agrees(questionnaire: Questionnaire, from: Size, to: Size) {
   prove every route: Route {
     if flow.is_route(route.stops, from, to) { has_chain(design, first, last) }
   } by {
-    prove every stop in route.stops { stop < design.questions.size }
     asked = keys_for(design, route.stops)
     each_link_agrees(questionnaire, asked.keys, route.stops)
     prove is_chain(design, asked.keys, first, last)
@@ -271,10 +270,8 @@ proof fn has_chain_agrees(questionnaire: Questionnaire, from: Size, to: Size) {
   prove every asked: Asked {
     if is_chain(design, asked.keys, first, last) { flow.can_reach(from, to) }
   } by {
-    prove every key in asked.keys { has_question(design.questions, key) }
     route = stops_for(questionnaire, asked.keys)
     each_link_agrees(questionnaire, asked.keys, route.stops)
-    prove flow.is_route(route.stops, from, to)
   }
 }
 
