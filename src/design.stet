@@ -66,8 +66,8 @@ pub data Design { title: Title, max_seconds: TimeLimit? = none, questions: Quest
 pub Design is Json { is_saved = true }
 
 // It's a hash and not a count of saves, so that saving the same design again keeps its version, and
-// no restore from a backup can give that to another. A new field that's written when it's left out
-// would change every version.
+// no restore from a backup can give that to another. Make any new field of a design optional, or
+// the versions of those that are already saved would change.
 pub fn Design.version(self) -> Text { codec.hex(sha256.sha256(json.encode(self))) }
 
 fn is_key(text: Str) -> Bool {
