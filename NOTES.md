@@ -4,23 +4,21 @@
 None.
 
 ## Rules that must always hold
+README.md refers to these by number.
+
 1. A questionnaire opens only if every question can be reached and every route ends.
 2. No respondent is asked a question that quotes one they haven't been asked.
-3. No interview is shorter than the shortest route reported, or longer than the longest.
-4. A respondent is asked just the questions that the skip rules and each `ask_if` give for their answers as they now stand, and nobody is asked again a question whose kept answer isn't outdated.
-5. A correction loses no other answer, and an answer that it strands or outdates is in no count.
+3. The check is exact: without a loop, every route that it reports can be taken, and it overlooks none. So no interview is shorter than its shortest route, or longer than its longest.
+4. A respondent is asked just the questions that the skip rules and each `ask_if` give for their counted answers as they now stand, and no answer to another question is counted. Nobody is asked again a question whose kept answer isn't outdated.
+5. A correction loses no other answer, and an answer that it strands or outdates is in no count. So every answer that's counted was given for the quoted responses as they now stand, whatever has been corrected, and in whatever order.
 6. Each interview counts once for each question, and a skip is never counted as a refusal.
 7. A questionnaire never changes once it's open.
-8. Every answer that's counted was given for the quoted responses as they now stand, whatever has been corrected, and in whatever order.
-9. No respondent is asked a question, or has an answer to it counted, while its `ask_if` fails on their counted answers.
-10. The check is exact: without a loop, every route that it reports can be taken, and it overlooks none.
-11. An interview is pending at a question just when it has no counted answer there, and can still be asked it.
-12. No refusal of a required question is ever saved or counted.
-13. A refusal that's turned away changes nothing.
-14. No route but `/healthz` accepts a query parameter that it doesn't take.
-15. The check lists every misplaced condition, and no other.
-16. A request that names a version never opens or replaces a design with a different one.
-17. After a restore and README.md's steps, no interview's, questionnaire's or account's number is given out twice, and no token from before works but `ADMIN_TOKEN`.
+8. An interview is pending at a question just when it has no counted answer there, and can still be asked it.
+9. No refusal of a required question is ever saved or counted, and a refusal that's turned away changes nothing.
+10. No route but `/healthz` accepts a query parameter that it doesn't take.
+11. The check lists every misplaced condition, and no other.
+12. A request that names a version never opens or replaces a design with a different one.
+13. After a restore and README.md's steps, no interview's, questionnaire's or account's number is given out twice, and no token from before works but `ADMIN_TOKEN`.
 
 ## Other rules
 - The service is for one survey organization. Any designer may replace any draft, and unless they name a version, the last to save wins. Any analyst may count any open questionnaire.

@@ -119,15 +119,15 @@ The proofs hold for every design and every route through it, including those tak
 
 - **Drafts.** A draft is saved only if no key is used twice, its braces are paired, each rule and quote names a question, and each `ask_if` has the form above. The test for those flaws finds none in a design that has none. The conditions in play at each question are found exactly, and too many are found only where there are over ten. Refusing the draft for that is only tested.
 - **Opening (1).** A questionnaire opens only if, in the design that was loaded in the same transaction, every question is reachable, every route ends, and every route to a question passes through each one that it quotes. A draft that meets those conditions is never turned down as `unsound`. Only one function can get rows that may be opened. Any other's write is checked at run time, and fails if it leaves a questionnaire open.
-- **Versions (16).** A request that names a version replaces or opens a questionnaire only after it has read a saved design with that version, in the same transaction. A check's `version` is that of the design that it checked. That the row which was read is the one that's written, and that different designs have different versions, are only tested. A version is a SHA-256 hash.
-- **The check (1, 3, 10).** A route here is one that some responses give, or with a loop, any chain of links. `can_open` is true for exactly the designs that meet the conditions for opening. The check lists all the unreachable questions and unsafe quotes, and no others, and each `bypass` is a real route. It has an `endless_route` just when there's a loop, and that's a real route too. With no loop, the shortest and longest routes can both be taken, in the times given, every other route's time is between them, and `is_overlong` says whether any is over the limit.
-- **Misplaced conditions (15).** The check lists a question and another that it names just when the first has a condition on the second, and no chain of links leads from the second to the first. The list's order, and that it has no repeats, are only tested.
-- **Paths (3, 4, 9).** An interview's `answers` start at the first question. Each leads by the design's rules and conditions to the one after it, and the last to `next` or the end. If one of those questions, or `next`, has an `ask_if`, it holds on the `answers` before it. A finished interview took one of the routes that the check has timed.
+- **Versions (12).** A request that names a version replaces or opens a questionnaire only after it has read a saved design with that version, in the same transaction. A check's `version` is that of the design that it checked. That the row which was read is the one that's written, and that different designs have different versions, are only tested. A version is a SHA-256 hash.
+- **The check (1, 3).** A route here is one that some responses give, or with a loop, any chain of links. `can_open` is true for exactly the designs that meet the conditions for opening. The check lists all the unreachable questions and unsafe quotes, and no others, and each `bypass` is a real route. It has an `endless_route` just when there's a loop, and that's a real route too. With no loop, the shortest and longest routes can both be taken, in the times given, every other route's time is between them, and `is_overlong` says whether any is over the limit.
+- **Misplaced conditions (11).** The check lists a question and another that it names just when the first has a condition on the second, and no chain of links leads from the second to the first. The list's order, and that it has no repeats, are only tested.
+- **Paths (3, 4).** An interview's `answers` start at the first question. Each leads by the design's rules and conditions to the one after it, and the last to `next` or the end. If one of those questions, or `next`, has an `ask_if`, it holds on the `answers` before it. A finished interview took one of the routes that the check has timed.
 - **Corrections (5).** A correction changes no other answer, nor the quoted responses that another was given for. An answer to a question off the path is refused. In a design that could open, `answers`, `waiting`, `outdated` and `stranded` together show each kept answer once, with its choice or refusal. One that's off the path is `stranded` just when no responses from `next` on would have it asked, given the answers that count. Otherwise it's in `outdated` if it's outdated, and in `waiting` if not.
-- **Outdated answers (4, 8).** An answer is recorded with the responses that its question quotes at that moment. It's among the `answers` only while those are unchanged, and `next` has a kept answer only if that's outdated. Saving those responses with the answer, and the upgrade, are only tested.
+- **Outdated answers (4, 5).** An answer is recorded with the responses that its question quotes at that moment. It's among the `answers` only while those are unchanged, and `next` has a kept answer only if that's outdated. Saving those responses with the answer, and the upgrade, are only tested.
 - **Quotes (2).** The next question has its own words and choices, with each quote replaced by the label of the answer as it now stands. For a refusal, that's the quoted question's `refused_label`, or else "(refused)". In a design that could open, each question that it quotes is among the `answers`.
-- **Required questions (12, 13).** A request to refuse a required question fails, and writes nothing. Its 400 and its code are only tested. `next` has `required` just when its question is required. No list of an interview shows a refusal of one, and its `refused` count is 0. That's checked on every call: if the database held such a refusal, the request would panic before showing or counting it.
-- **Counts (5, 6, 11).** The counts are worked out from the database's totals, and are right if those are. Then each choice's count and `refused` are the numbers of interviews that have that response on their path. `pending` is the number that have no counted answer there and can still be asked the question, and `skipped` the number that have none and can't. The four groups add up to the number of interviews. The totals themselves are only tested, including that they leave out stranded, waiting and outdated answers, and which conditions they split the interviews by.
+- **Required questions (9).** A request to refuse a required question fails, and writes nothing. Its 400 and its code are only tested. `next` has `required` just when its question is required. No list of an interview shows a refusal of one, and its `refused` count is 0. That's checked on every call: if the database held such a refusal, the request would panic before showing or counting it.
+- **Counts (5, 6, 8).** The counts are worked out from the database's totals, and are right if those are. Then each choice's count and `refused` are the numbers of interviews that have that response on their path. `pending` is the number that have no counted answer there and can still be asked the question, and `skipped` the number that have none and can't. The four groups add up to the number of interviews. The totals themselves are only tested, including that they leave out stranded, waiting and outdated answers, and which conditions they split the interviews by.
 - **Replies.** A request to check, count, show an interview or take an answer is answered with just the results above, worked out from all the rows that it loaded. In a design that could open, an answer that's accepted is among the reply's `answers`, as it was sent.
 - **Writes.** Only the functions listed in src/main.stet write to the database, apart from the library's own writes, such as migrations.
 
@@ -138,9 +138,9 @@ The proofs hold for every design and every route through it, including those tak
 
 ## What the database checks at each commit
 These are checked at run time, whichever route or program writes, and aren't proved. src/database.tests and the scenes send a bad write for each.
-- An interview is on an open questionnaire, and its saved `is_counted` and `next_question` are the path that the design's rules and each `ask_if` make of its saved answers, as far as the first that's outdated (4, 5, 6, 8, 9). src/required_rule.sql works that out again, with src/ask_if_rule.sql's functions and none of the server's code. It relies on an open design having no loop. An interview that was saved before this check was added is checked at its next change, and `update interview set next_question = next_question` checks them all.
-- No answer is a refusal of a required question, on the path or off it (12).
-- An answer is only added or changed while it's on the path, or replaced by one that counts and is given for other quoted responses. It's never moved or deleted, and while it counts, what it was given for can't change (5, 8).
+- An interview is on an open questionnaire, and its saved `is_counted` and `next_question` are the path that the design's rules and each `ask_if` make of its saved answers, as far as the first that's outdated (4, 5, 6). src/required_rule.sql works that out again, with src/ask_if_rule.sql's functions and none of the server's code. It relies on an open design having no loop. An interview that was saved before this check was added is checked at its next change, and `update interview set next_question = next_question` checks them all.
+- No answer is a refusal of a required question, on the path or off it (9).
+- An answer is only added or changed while it's on the path, or replaced by one that counts and is given for other quoted responses. It's never moved or deleted, and while it counts, what it was given for can't change (5).
 - A respondent has one interview for a questionnaire. It's never deleted, and keeps its interviewer, questionnaire and respondent (6).
 - A questionnaire starts as a draft, and a statement can't both write a design and open it. An open one is never changed or deleted (7).
 - An account's role never changes.
@@ -149,9 +149,9 @@ These are checked at run time, whichever route or program writes, and aren't pro
 - The SQL and the JSON, including that the totals leave out the answers that are off their path, and split interviews by the right conditions. A separate model checks the whole server on four surveys and on random designs, with and without `ask_if` and `required`: the check, opening, and the interview and the counts after each answer or correction. That also covers which shortest and longest routes the check gives in a tie, that its lists have no repeats, and the order of `misplaced_conditions`. Another test covers which `bypass` it gives.
 - That each counted answer was given to the words that its question now has, through random corrections, and that the upgrade changes no path or count.
 - Roles, and keeping interviewers apart. One test finds each route by itself, including new ones, and tries it as each role. Two more check that no reply to an outsider depends on a draft, or on who another interviewer's respondent is, apart from the 409 for starting a second interview. Gaps in the ids do show how many drafts and interviews there are.
-- That no route ignores a query parameter (14). The test finds each route by itself, including new ones.
+- That no route ignores a query parameter (10). The test finds each route by itself, including new ones.
 - Which codes and names are refused, with each of Unicode's spaces, control characters and invisible ones.
 - That a version changes just when the design does, through random replacements and openings, and which 409 each of those gets.
 - That no route serves a token which ended while its request was arriving.
 - That no request panics or gets a 500, on generated requests. Other tests race requests, lose replies, take the database away and restart the server.
-- test/built_server.py runs the largest designs, the longest correction, an interview with 330,000 quotes, and a busy survey on two copies of the server. test/largest_conditions.py runs the largest designs that have an `ask_if`. test/restore.py restores real dumps, and runs the SQL under "After a restore" as it's written here (17). They need `psql`, and the last needs `pg_dump` and `pg_restore`.
+- test/built_server.py runs the largest designs, the longest correction, an interview with 330,000 quotes, and a busy survey on two copies of the server. test/largest_conditions.py runs the largest designs that have an `ask_if`. test/restore.py restores real dumps, and runs the SQL under "After a restore" as it's written here (13). They need `psql`, and the last needs `pg_dump` and `pg_restore`.
