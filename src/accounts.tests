@@ -4,8 +4,10 @@ import server/db { Schema }
 import server/scenarios { Reply, TestClient, anonymous, wait }
 import server/test_db
 import ./database
+import ./design { Design }
 import ./main as service
-import ./scenes { add_user, admin, with_server, with_token }
+import ./scenes { add_user, admin, answer, open_survey, start_interview, with_server, with_token }
+import ./time_use { yes_or_no }
 import ./unseen
 
 with scenarios
@@ -47,6 +49,23 @@ test "only an admin hands out tokens, and a new token ends the last one" {
     expect admin().post("/accounts/2/token", "").status() == 201
     expect ann.post("/accounts/2/token", "").status() == 401
     expect admin().post("/accounts/3/token", "").status() == 404
+  })
+}
+
+test "an admin can't answer for an interviewer, but can issue them a token and finish with that" {
+  with_server(() => {
+    ivy = add_user("ivy", :interviewer)
+    design = Design { title: "Two", questions: [yes_or_no("a", "b"), yes_or_no("b", "end")] }
+    _ = start_interview(ivy, open_survey(add_user("dee", :designer), json.encode(design)), "R1")
+    expect answer(ivy, 1, "a=yes").status() == 200
+    expect ivy.get("/interviews").text_at("items.0.next_question") == "b"
+    expect answer(admin(), 1, "b=yes").status() == 403
+
+    renewed = with_token("ivy", admin().post("/accounts/2/token", "").text_at("token"))
+    expect answer(ivy, 1, "b=yes").status() == 401
+    expect answer(renewed, 1, "b=yes").json_at("is_finished") == "true"
+    expect renewed.get("/interviews").json_at("items")
+      == `[{"id":1,"questionnaire_id":1,"respondent":"R1"}]`
   })
 }
 

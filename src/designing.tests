@@ -5,7 +5,7 @@ import server/scenarios
 import server/test_db
 import ./access { Role }
 import ./scenes { add_user, open_survey, with_server }
-import ./time_use { survey, survey_with }
+import ./time_use { survey, survey_with, yes_or_no }
 
 with scenarios
 with Keys, KeyChecks = scenes.server_keys()
@@ -105,6 +105,57 @@ test "a questionnaire opens only once it's sound, and then can't change" {
 
     expect ivy.get("/questionnaires/1/check").int_at("longest.seconds") == 120
     expect dee.put("/questionnaires/1", survey).text_at("code") == "already_open"
+  })
+}
+
+fn summary_of_open(id: Int) -> Text { `{"id":` + "{id}" + `,"title":"Time use","is_open":true}` }
+
+test "opening replies with a summary, and an interviewer pages through those that are open" {
+  with_server(() => {
+    (dee, ivy) = (add_user("dee", :designer), add_user("ivy", :interviewer))
+    for _ in 1..=5 { _ = dee.post("/questionnaires", survey) }
+    for id in [1, 3, 5] {
+      expect dee.post("/questionnaires/{id}/open", "").body == summary_of_open(id)
+    }
+
+    first = ivy.get("/questionnaires?limit=2")
+    expect first.json_at("items") == "[{summary_of_open(1)},{summary_of_open(3)}]"
+    last = ivy.get("/questionnaires?limit=2&after={first.text_at("next")}")
+    expect last.body == `{"items":[` + summary_of_open(5) + `]}`
+  })
+}
+
+test "a draft that's sent twice with one key is saved once, and the key can't save another" {
+  with_server(() => {
+    dee = add_user("dee", :designer)
+    retrying = dee.with_header("idempotency-key", "first draft")
+    first = retrying.post("/questionnaires", survey)
+    repeat = retrying.post("/questionnaires", survey)
+    expect first.status() == 201 and repeat.status() == 201 and repeat.body == first.body
+
+    other = retrying.post("/questionnaires", survey_with("Time use", "Yesterday"))
+    expect other.status() == 409 and other.text_at("code") == "key_reused"
+    expect dee.get("/questionnaires").json_at("items")
+      == `[{"id":1,"title":"Time use","is_open":false}]`
+  })
+}
+
+test "unsafe quotes are listed in the order of the quoted questions, and then of those that quote" {
+  with_server(() => {
+    dee = add_user("dee", :designer)
+    questions: List<design.Question> = [
+      design.Question { ..yes_or_no("a", "b"), text: `{d}?` },
+      design.Question { ..yes_or_no("b", "c"), text: `{d} {c}?` },
+      yes_or_no("c", "d"),
+      yes_or_no("d", "end"),
+    ]
+    _ = dee.post("/questionnaires", json.encode(Design { title: "Quotes", questions }))
+    expected = [
+      `{"question":"b","quotes":"c","bypass":["a","b"]}`,
+      `{"question":"a","quotes":"d","bypass":["a"]}`,
+      `{"question":"b","quotes":"d","bypass":["a","b"]}`,
+    ]
+    expect dee.get("/questionnaires/1/check").json_at("unsafe_quotes") == "[{expected.join(",")}]"
   })
 }
 

@@ -1,8 +1,8 @@
 import keys
-import server/scenarios { Reply, TestClient, anonymous }
+import server/scenarios { TestClient, anonymous }
 import server/test_db
 import ./access { Role }
-import ./scenes { add_user, open_survey, start_interview, with_server }
+import ./scenes { add_user, open_survey, refuses, start_interview, with_server }
 import ./time_use { survey }
 
 with scenarios
@@ -14,10 +14,6 @@ fn two_interviews() -> TestClient {
   id = open_survey(add_user("dee", :designer), survey)
   for respondent in ["R", "S"] { _ = start_interview(ivy, id, respondent) }
   ivy
-}
-
-fn refuses(reply: Reply, name: Str) -> Bool {
-  reply.status() == 400 and reply.text_at("field") == name
 }
 
 test "a search with an empty or misspelled filter lists nobody" {
@@ -61,6 +57,15 @@ test "a parameter that a route takes still works, however it's escaped, and for 
     expect ivy.call("HEAD", "/interviews?respondent=R", "").status() == 200
     expect ivy.call("HEAD", "/interviews?respondnt=R", "").status() == 400
     expect ivy.get("/interviews?=R").status() == 400
+  })
+}
+
+test "a parameter that's sent twice is refused, and the first unknown one is named before an id" {
+  with_server(() => {
+    (ivy, dan) = (two_interviews(), add_user("dan", :designer))
+    expect refuses(ivy.get("/interviews?respondent=R&respondent=S"), "respondent")
+    expect refuses(dan.post("/questionnaires/1/open?version=a&version=b", ""), "version")
+    expect refuses(ivy.get("/interviews/999?b=1&a=1"), "b")
   })
 }
 

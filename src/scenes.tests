@@ -56,6 +56,10 @@ pub fn answer_all(interviewer: TestClient, id: Int, steps: Str) {
   for step in steps.words() { expect answer(interviewer, id, step).status() == 200 }
 }
 
+pub fn refuses(reply: Reply, field: Str) -> Bool {
+  reply.status() == 400 and reply.text_at("field") == field
+}
+
 // The next question's words, and the questions in `answers`, `waiting`, `outdated` and `stranded`.
 pub fn standing(reply: Reply) -> List<Text> {
   next: Text = if reply.json_at("is_finished") == "true" {
