@@ -8,7 +8,7 @@ import server/http { Created }
 import server/row
 import server/verbs { Verbs }
 import ./access { Admin, Role }
-import ./characters { is_invisible }
+import ./names { AccountName }
 
 pub fn add_routes(edit router: http.Router<access.Bearer>) {
   router.change("POST /accounts", add_account)
@@ -17,11 +17,7 @@ pub fn add_routes(edit router: http.Router<access.Bearer>) {
   router.change("POST /accounts/:id/token", replace_token, key: :ignored)
 }
 
-type Name = Text
-  where it.char_count() <= 100 and not it.chars.all(is_invisible),
-    "must be 1 to 100 characters, and not just spaces or invisible ones"
-
-data NewAccount is Json { name: Name, role: Role }
+data NewAccount is Json { name: AccountName, role: Role }
 data Added is Json, Row { id: Int }
 
 fn add_account(admin: Admin, edit tx: Tx, new: NewAccount) -> Created<Added> {

@@ -8,7 +8,6 @@ import ./design { Design }
 import ./main as service
 import ./scenes { add_user, admin, answer, open_survey, start_interview, with_server, with_token }
 import ./time_use { yes_or_no }
-import ./unseen
 
 with scenarios
 with Keys, keys.KeyChecks = scenes.server_keys()
@@ -31,15 +30,6 @@ test "an account's name can't be blank" {
 
     expect admin().post("/accounts", `{"name":"Field team 2","role":"analyst"}`).status() == 201
   })
-}
-
-fn is_name(text: Str) -> Bool { Name.of(text) is not none }
-
-test "a name needs one character that can be seen, whatever else it has" {
-  for character in unseen.characters() {
-    expect not is_name("{character}") and not is_name(" {character}{character}\n")
-    expect is_name("{character}A{character}")
-  }
 }
 
 test "only an admin hands out tokens, and a new token ends the last one" {

@@ -74,7 +74,7 @@ fn is_key(text: Str) -> Bool {
   1 <= text.size <= 40 and text.bytes.all(byte => byte is 'a'..='z' | '0'..='9' | '_')
 }
 
-pub fn is_prose(text: Str, max_characters: Int) -> Bool {
+fn is_prose(text: Str, max_characters: Int) -> Bool {
   not text.is_blank()
     and text.char_count() <= max_characters
     and text.bytes.all(byte => byte >= ' ' or byte == '\n')

@@ -10,11 +10,11 @@ import server/row
 import server/row_ids { Id }
 import server/verbs { Verbs }
 import ./access { Interviewer, Interviews }
-import ./characters { is_invisible }
 import ./design { ChoiceKey, Design, QuestionKey }
 import ./design_rules
 import ./designing
 import ./interview { Interview }
+import ./names { RespondentCode, SavedCode }
 import ./progress { Progress }
 import ./questionnaire { Questionnaire }
 
@@ -54,14 +54,7 @@ fn view(case: Case, questionnaire: Questionnaire, interview: Interview) -> View 
   }
 }
 
-// The survey's own code for a person, such as a case number. A stray space would make a second one.
-type Respondent = Text
-  where design.is_prose(it, 100) and it.split(' ').all(is_visible_word),
-    "must be 1 to 100 visible characters, with only single ordinary spaces between them"
-
-fn is_visible_word(word: Str) -> Bool { not word.is_empty() and not word.chars.any(is_invisible) }
-
-data NewInterview is Json { questionnaire_id: Int, respondent: Respondent }
+data NewInterview is Json { questionnaire_id: Int, respondent: RespondentCode }
 
 fn start(interviewer: Interviewer, edit tx: Tx, new: NewInterview) -> Created<View> {
   questionnaire = designing.load(edit tx, access.open_questionnaires(), new.questionnaire_id)
@@ -74,11 +67,6 @@ fn start(interviewer: Interviewer, edit tx: Tx, new: NewInterview) -> Created<Vi
 
   Created(view(case, questionnaire, Interview.begin(questionnaire.flow)))
 }
-
-// A saved code may be one that Respondent would refuse, and it still has to be found.
-type SavedCode = Text
-  where design.is_prose(it, 100) and it == it.trim(),
-    "must be 1 to 100 printable characters, with no space around them"
 
 data Filter { questionnaire_id: Int? = none, respondent: SavedCode? = none }
 Filter is http.Query { null_is_none = false }  // An empty filter would otherwise match everything.

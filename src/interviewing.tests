@@ -5,7 +5,6 @@ import server/scenarios { TestClient, kill }
 import server/test_db
 import ./scenes { add_user, answer_all, open_survey, start_interview, with_server }
 import ./time_use { survey }
-import ./unseen
 
 with scenarios
 with Keys, KeyChecks = scenes.server_keys()
@@ -43,7 +42,7 @@ test "a code with another kind of space or something invisible inside starts no 
     id = open_survey(add_user("dee", :designer), survey)
     expect start_interview(ivy, id, "case 17").status() == 201
     spaced = ["\u{a0}", "\u{2028}", "\n", "  "].map(gap => "case{gap}17")
-    hidden = ["\u{200b}", "\u{ad}", "\u{202e}", "\u{7f}"].map(unseen => "ca{unseen}se 17")
+    hidden = ["\u{200b}", "\u{ad}", "\u{202e}", "\u{7f}"].map(invisible => "ca{invisible}se 17")
     for code in spaced + hidden {
       refusal = start_interview(ivy, id, code)
       expect refusal.status() == 400 and refusal.text_at("field") == "respondent"
@@ -54,26 +53,6 @@ test "a code with another kind of space or something invisible inside starts no 
       expect start_interview(ivy, id, code).status() == 201
     }
   })
-}
-
-fn is_code(text: Str) -> Bool { Respondent.of(text) is not none }
-
-test "no space, control character or invisible one can begin or end a code" {
-  for character in unseen.characters() {
-    expect not is_code("R1{character}") and not is_code("{character}R1")
-  }
-}
-
-test "of those, only an ordinary space can be inside a code, and only one at a time" {
-  for character in unseen.characters() {
-    expect is_code("R{character}1") == (character == ' ')
-    expect not is_code("R {character}1") and not is_code("R{character} 1")
-  }
-}
-
-test "a code may be in any script, and have single spaces inside it" {
-  expect is_code(each("7", "case 17", "#17.", "Jose\u{301}", "山田 太郎", "ع ر", "a b c"))
-  expect not is_code(each("山田\u{3000}太郎", "ع\u{200c}ر"))
 }
 
 test "an interviewer finds their own interviews, and nobody else's" {
