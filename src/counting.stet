@@ -4,9 +4,9 @@ import server/http
 import server/verbs { Verbs }
 import ./access { Analyst, AnswerGroup, ConditionToCount, ConditionsToCount, StandingGroup }
 import ./counts { Counts }
-import ./designing
 import ./flow { Condition }
 import ./questionnaire { Questionnaire }
+import ./saved_designs { load_and_allow_pauses }
 import ./situations { Situations }
 
 pub fn add_routes(edit router: http.Router<access.Bearer>) {
@@ -16,7 +16,7 @@ pub fn add_routes(edit router: http.Router<access.Bearer>) {
 // Both statements see the same moment, so no correction can fall between them.
 fn show(analyst: Analyst, edit tx: Tx, id: Int) -> Counts {
   claim before counts.of(counted, _, standing, given) {
-    (any designing.load(id: loaded) returned found { loaded == id and found == counted })
+    (any load_and_allow_pauses(id: loaded) returned found { loaded == id and found == counted })
       and (any Tx.all<StandingGroup> returned rows { rows == standing })
       and any Tx.all<AnswerGroup> returned rows { rows == given }
   }
@@ -25,7 +25,7 @@ fn show(analyst: Analyst, edit tx: Tx, id: Int) -> Counts {
     any counts.of returned made { made == result }
   }
 
-  questionnaire = designing.load(edit tx, access.open_questionnaires(), id)
+  questionnaire = load_and_allow_pauses(edit tx, access.open_questionnaires(), id)
   situations = Situations.of_open(questionnaire.flow)
   conditions = name_conditions(questionnaire, situations.in_play)
   stops = tx.all<StandingGroup>("select * from {access.standing_groups(analyst, id, conditions)}")

@@ -17,6 +17,7 @@ import ./inspection
 import ./ordering
 import ./questionnaire { Questionnaire }
 import ./report { Report }
+import ./saved_designs { DesignRow, load_and_allow_pauses }
 
 pub fn add_routes(edit router: http.Router<access.Bearer>) {
   router.read("GET /questionnaires", list)
@@ -30,7 +31,6 @@ pub fn add_routes(edit router: http.Router<access.Bearer>) {
 }
 
 data Summary is Json, Row { id: Id<Questionnaires>, title: Text, is_open: Bool }
-data Saved is Row { id: Int, is_open: Bool, design: json.AsText<Design> }
 data Written is Json { id: Id<Questionnaires>, title: Text, is_open: Bool, version: Text }
 data View is Json { id: Int, is_open: Bool, version: Text, design: Design }
 data Checked is Json { version: Text, report: format.Flat<Report> }
@@ -46,7 +46,7 @@ fn list(user: AnyRole, paging: owned.Wanted<100>) -> Page<Summary> {
 
 fn show(user: AnyRole, id: Int) -> View {
   saved = error.found(
-    db.one<Saved>("select * from {access.visible_questionnaires(user)} where id = {id}")
+    db.one<DesignRow>("select * from {access.visible_questionnaires(user)} where id = {id}")
   )
   View {
     id,
@@ -93,11 +93,11 @@ fn written(id: Id<Questionnaires>, draft: Design) -> Written {
 // The caller has locked the row, so the design stays as it's read here.
 fn confirm_version(edit tx: Tx, rows: sql.Rows<Questionnaires>, id: Int, seen: Seen) {
   claim if succeeds and seen.version is some(named) {
-    any Tx.find<Saved>(_, _, _) returned some(saved) { saved.design.value.version() == named }
+    any Tx.find<DesignRow>(_, _, _) returned some(saved) { saved.design.value.version() == named }
   }
 
   named = seen.version else return
-  if error.found(tx.find<Saved>(rows, id)).design.value.version() != named {
+  if error.found(tx.find<DesignRow>(rows, id)).design.value.version() != named {
     fail error.conflict("Its design isn't at that version.", code: "draft_changed")
   }
 }
@@ -116,26 +116,9 @@ fn limit_conditions(draft: Questionnaire) {
   }
 }
 
-// Fails with 404 if it isn't among these rows.
-pub fn load(edit tx: Tx, rows: sql.Rows<Questionnaires>, id: Int) -> Questionnaire {
-  claim if succeeds {
-    any Tx.find<Saved>(_, _, _) returned some(saved) { saved.design.value == result.design }
-  }
-
-  loaded = Questionnaire(error.found(tx.find<Saved>(rows, id)).design.value)
-  if loaded.design.questions.any(question => question.ask_if is not none) { allow_pauses(edit tx) }
-  loaded
-}
-
-// The database ends a transaction that's idle for 3 s, and going through the situations of the
-// largest design takes longer.
-fn allow_pauses(edit tx: Tx) {
-  _ = tx.one<Text>("select set_config('idle_in_transaction_session_timeout', '30s', true)")
-}
-
 fn check_routes(user: AnyRole, edit tx: Tx, id: Int) -> Checked {
   claim if succeeds {
-    any load(id: loaded) returned found {
+    any load_and_allow_pauses(id: loaded) returned found {
       loaded == id
         and (any report.of(checked) returned made {
           checked == found and made == result.report.value
@@ -144,14 +127,14 @@ fn check_routes(user: AnyRole, edit tx: Tx, id: Int) -> Checked {
     }
   }
 
-  questionnaire = load(edit tx, access.visible_questionnaires(user), id)
+  questionnaire = load_and_allow_pauses(edit tx, access.visible_questionnaires(user), id)
   Checked { version: questionnaire.design.version(), report: format.Flat(report.of(questionnaire)) }
 }
 
 // The row is locked first, so the design that opens is the one that was inspected.
 fn open(designer: Designer, edit tx: Tx, id: Int, seen: Seen) -> Summary {
   claim before mark_open(_, _, opened) {
-    any load(_, _, loaded) returned found {
+    any load_and_allow_pauses(_, _, loaded) returned found {
       loaded == opened and design_rules.is_sound(found.design)
     }
   }
@@ -160,7 +143,7 @@ fn open(designer: Designer, edit tx: Tx, id: Int, seen: Seen) -> Summary {
   claim if succeeds { confirm_version(id: id, seen: seen) returned _ }
 
   // A sound draft isn't turned away.
-  claim after load(_, _, _) returned found {
+  claim after load_and_allow_pauses(_, _, _) returned found {
     if design_rules.is_sound(found.design) { mark_open called }
   }
 
@@ -168,7 +151,7 @@ fn open(designer: Designer, edit tx: Tx, id: Int, seen: Seen) -> Summary {
   saved = error.found(tx.find_for_update<Summary>(rows, id))
   confirm_version(edit tx, rows.read_only(), id, seen)
   if saved.is_open { return saved }
-  draft = load(edit tx, rows.read_only(), id)
+  draft = load_and_allow_pauses(edit tx, rows.read_only(), id)
   proof design_rules.soundness_agrees(draft)
   if not inspection.inspect(draft.flow).can_open() {
     fail error.conflict(

@@ -12,12 +12,12 @@ import server/verbs { Verbs }
 import ./access { Interviewer, Interviews }
 import ./design { ChoiceKey, Design, QuestionKey }
 import ./design_rules
-import ./designing
 import ./interview { Interview }
 import ./names { RespondentCode, SavedCode }
 import ./progress { Progress }
 import ./questionnaire { Questionnaire }
 import ./saved_answers
+import ./saved_designs { load_and_allow_pauses }
 
 pub fn add_routes(edit router: http.Router<access.Bearer>) {
   router.change("POST /interviews", start)
@@ -58,7 +58,7 @@ fn view(case: Case, questionnaire: Questionnaire, interview: Interview) -> View 
 data NewInterview is Json { questionnaire_id: Int, respondent: RespondentCode }
 
 fn start(interviewer: Interviewer, edit tx: Tx, new: NewInterview) -> Created<View> {
-  questionnaire = designing.load(edit tx, access.open_questionnaires(), new.questionnaire_id)
+  questionnaire = load_and_allow_pauses(edit tx, access.open_questionnaires(), new.questionnaire_id)
 
   // If anyone has interviewed this respondent already, the unique key makes the reply a 409.
   case = row.required(tx.execute_one<Case>("""
@@ -89,7 +89,8 @@ fn show(interviewer: Interviewer, edit tx: Tx, id: Int) -> View {
   }
 
   case = error.found(tx.find<Case>(access.own_interviews(interviewer), id))
-  questionnaire = designing.load(edit tx, access.open_questionnaires(), case.questionnaire_id)
+  questionnaire =
+    load_and_allow_pauses(edit tx, access.open_questionnaires(), case.questionnaire_id)
   view(case, questionnaire, saved_answers.load(interviewer, edit tx, id, questionnaire))
 }
 
@@ -105,7 +106,7 @@ fn answer(
 ) -> View {
   // The reply counts the answer that was sent.
   claim if succeeds {
-    any designing.load returned found {
+    any load_and_allow_pauses returned found {
       if design_rules.is_sound(found.design) {
         any shown in result.progress.value.answers {
           shown.question == question and shown.choice == new.choice and shown.refused == new.refused
@@ -116,7 +117,7 @@ fn answer(
 
   // A refusal of a required question fails, and nothing is written.
   claim if new.refused
-      and any designing.load returned found { requires_answer(found.design, question) } {
+      and any load_and_allow_pauses returned found { requires_answer(found.design, question) } {
     fails and Db.write never called
   }
 
@@ -142,7 +143,8 @@ fn answer(
 
   error.check(new.refused == (new.choice is none), "Send either a choice, or refused as true.")
   case = error.found(tx.find_for_update<Case>(access.own_interviews(interviewer), id))
-  questionnaire = designing.load(edit tx, access.open_questionnaires(), case.questionnaire_id)
+  questionnaire =
+    load_and_allow_pauses(edit tx, access.open_questionnaires(), case.questionnaire_id)
   number = error.found(questionnaire.number_of(question))
   if new.refused and questionnaire.design.questions[number].is_required() {
     fail error.bad_request("That question can't be refused.", code: "answer_required")

@@ -15,13 +15,16 @@ import ./database
 import ./design_rules
 import ./designing
 import ./interviewing
+import ./long_work
+import ./saved_designs
 
 // Whichever route opens a questionnaire has found its design sound in the same transaction, and
 // hasn't replaced a design there.
 claim before designing.mark_open(_, _, opened) inside db.change {
-  not designing.replace_draft called and any designing.load(_, _, loaded) returned found {
-    loaded == opened and design_rules.is_sound(found.design)
-  }
+  not designing.replace_draft called
+    and any saved_designs.load_and_allow_pauses(_, _, loaded) returned found {
+      loaded == opened and design_rules.is_sound(found.design)
+    }
 }
 
 // There's no other way to open one.
@@ -56,9 +59,11 @@ fn main() {
     fail config.invalid("ADMIN_TOKEN", "it's under 16 bytes, so it could be guessed")
   }
 
-  // Most routes read a whole design, and some go through all its situations. The largest design has
-  // a million of those, and its check takes about 10 s.
-  http_config = http.Config { max_body: 65_536, cpu: 30s, staff_role: Int(Role.admin) }
+  http_config = http.Config {
+    max_body: 65_536,
+    cpu: long_work.time_limit,
+    staff_role: Int(Role.admin),
+  }
 
   // Check the settings first, since a migration can't be undone.
   http_config.validate(host)
