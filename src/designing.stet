@@ -14,6 +14,7 @@ import ./design { Design }
 import ./design_rules
 import ./in_play
 import ./inspection
+import ./long_work
 import ./ordering
 import ./questionnaire { Questionnaire }
 import ./report { Report }
@@ -30,25 +31,27 @@ pub fn add_routes(edit router: http.Router<access.Bearer>) {
   })
 }
 
-data Summary is Json, Row { id: Id<Questionnaires>, title: Text, is_open: Bool }
-data Written is Json { id: Id<Questionnaires>, title: Text, is_open: Bool, version: Text }
-data View is Json { id: Int, is_open: Bool, version: Text, design: Design }
-data Checked is Json { version: Text, report: format.Flat<Report> }
+// A questionnaire's row, without its design. A list and opening reply with it just as it's read.
+data SummaryRow is Json, Row { id: Id<Questionnaires>, title: Text, is_open: Bool }
+
+data SaveReply is Json { id: Id<Questionnaires>, title: Text, is_open: Bool, version: Text }
+data ShowReply is Json { id: Int, is_open: Bool, version: Text, design: Design }
+data CheckReply is Json { version: Text, report: format.Flat<Report> }
 
 // The version that the designer last saw, if they say.
 type Version = Text where not it.is_empty(), "can't be empty"
-data Seen { version: Version? = none }
-Seen is http.Query { null_is_none = false }
+data VersionQuery { version: Version? = none }
+VersionQuery is http.Query { null_is_none = false }
 
-fn list(user: AnyRole, paging: owned.Wanted<100>) -> Page<Summary> {
-  db.page<Summary>(access.visible_questionnaires(user), "id", paging.page())
+fn list(user: AnyRole, paging: owned.Wanted<100>) -> Page<SummaryRow> {
+  db.page<SummaryRow>(access.visible_questionnaires(user), "id", paging.page())
 }
 
-fn show(user: AnyRole, id: Int) -> View {
+fn show(user: AnyRole, id: Int) -> ShowReply {
   saved = error.found(
     db.one<DesignRow>("select * from {access.visible_questionnaires(user)} where id = {id}")
   )
-  View {
+  ShowReply {
     id,
     is_open: saved.is_open,
     version: saved.design.value.version(),
@@ -57,7 +60,7 @@ fn show(user: AnyRole, id: Int) -> View {
 }
 
 // A draft may have loops, unreachable questions and unsafe quotes, but its keys have to make sense.
-fn add(designer: Designer, edit tx: Tx, new: Design) -> Created<Written> {
+fn add(designer: Designer, edit tx: Tx, new: Design) -> Created<SaveReply> {
   claim if succeeds { new.makes_sense() }
 
   limit_conditions(Questionnaire(new))
@@ -65,39 +68,50 @@ fn add(designer: Designer, edit tx: Tx, new: Design) -> Created<Written> {
     insert into {access.editable_questionnaires(designer)} (design, title)
     values ({json.AsText(new)}, {new.title}) returning id
     """))
-  Created(written(id, new))
+  Created(save_reply(id, new))
 }
 
-fn replace_draft(designer: Designer, edit tx: Tx, id: Int, seen: Seen, new: Design) -> Written {
+fn replace_draft(
+  designer: Designer,
+  edit tx: Tx,
+  id: Int,
+  query: VersionQuery,
+  new: Design,
+) -> SaveReply {
   claim if succeeds { new.makes_sense() }
-  claim before Db.write { confirm_version(id: id, seen: seen) returned _ }
+  claim before Db.write {
+    if query.version is some(named) {
+      any saved_designs.find(id: loaded) returned found {
+        loaded == id and found.version() == named
+      }
+    }
+  }
 
   rows = access.editable_questionnaires(designer)
-  saved = error.found(tx.find_for_update<Summary>(rows, id))
-  if saved.is_open {
+  locked = error.found(tx.find_for_update<SummaryRow>(rows, id))
+  if locked.is_open {
     fail error.conflict("An open questionnaire can't change.", code: "already_open")
   }
 
-  confirm_version(edit tx, rows.read_only(), id, seen)
+  if query.version is some(named) {
+    confirm_version(saved_designs.find(edit tx, rows.read_only(), id), named)
+  }
+
   limit_conditions(Questionnaire(new))
   tx.must_change(
     "update {rows} set design = {json.AsText(new)}, title = {new.title} where id = {id}"
   )
-  written(saved.id, new)
+  save_reply(locked.id, new)
 }
 
-fn written(id: Id<Questionnaires>, draft: Design) -> Written {
-  Written { id, title: draft.title, is_open: false, version: draft.version() }
+fn save_reply(id: Id<Questionnaires>, draft: Design) -> SaveReply {
+  SaveReply { id, title: draft.title, is_open: false, version: draft.version() }
 }
 
-// The caller has locked the row, so the design stays as it's read here.
-fn confirm_version(edit tx: Tx, rows: sql.Rows<Questionnaires>, id: Int, seen: Seen) {
-  claim if succeeds and seen.version is some(named) {
-    any Tx.find<DesignRow>(_, _, _) returned some(saved) { saved.design.value.version() == named }
-  }
+fn confirm_version(design: Design, named: Str) {
+  claim succeeds == (design.version() == named)
 
-  named = seen.version else return
-  if error.found(tx.find<DesignRow>(rows, id)).design.value.version() != named {
+  if design.version() != named {
     fail error.conflict("Its design isn't at that version.", code: "draft_changed")
   }
 }
@@ -116,7 +130,7 @@ fn limit_conditions(draft: Questionnaire) {
   }
 }
 
-fn check_routes(user: AnyRole, edit tx: Tx, id: Int) -> Checked {
+fn check_routes(user: AnyRole, edit tx: Tx, id: Int) -> CheckReply {
   claim if succeeds {
     any load_and_allow_pauses(id: loaded) returned found {
       loaded == id
@@ -128,30 +142,43 @@ fn check_routes(user: AnyRole, edit tx: Tx, id: Int) -> Checked {
   }
 
   questionnaire = load_and_allow_pauses(edit tx, access.visible_questionnaires(user), id)
-  Checked { version: questionnaire.design.version(), report: format.Flat(report.of(questionnaire)) }
+  CheckReply {
+    version: questionnaire.design.version(),
+    report: format.Flat(report.of(questionnaire)),
+  }
 }
 
-// The row is locked first, so the design that opens is the one that was inspected.
-fn open(designer: Designer, edit tx: Tx, id: Int, seen: Seen) -> Summary {
-  claim before mark_open(_, _, opened) {
-    any load_and_allow_pauses(_, _, loaded) returned found {
-      loaded == opened and design_rules.is_sound(found.design)
+// The row is locked first, so the design that opens is the one that was inspected. src/main.stet
+// claims that it's sound, for this route and any other.
+fn open(designer: Designer, edit tx: Tx, id: Int, query: VersionQuery) -> SummaryRow {
+  claim before Db.write {
+    if query.version is some(named) {
+      any saved_designs.find(id: loaded) returned found {
+        loaded == id and found.version() == named
+      }
     }
   }
 
-  claim before Db.write { confirm_version(id: id, seen: seen) returned _ }
-  claim if succeeds { confirm_version(id: id, seen: seen) returned _ }
+  claim if succeeds and query.version is some(named) {
+    any saved_designs.find(id: loaded) returned found { loaded == id and found.version() == named }
+  }
 
   // A sound draft isn't turned away.
-  claim after load_and_allow_pauses(_, _, _) returned found {
-    if design_rules.is_sound(found.design) { mark_open called }
+  claim after Questionnaire.new(_) returned draft {
+    if design_rules.is_sound(draft.design) { mark_open called }
   }
 
   rows = access.editable_questionnaires(designer)
-  saved = error.found(tx.find_for_update<Summary>(rows, id))
-  confirm_version(edit tx, rows.read_only(), id, seen)
-  if saved.is_open { return saved }
-  draft = load_and_allow_pauses(edit tx, rows.read_only(), id)
+  locked = error.found(tx.find_for_update<SummaryRow>(rows, id))
+
+  // A design can have 2 MB, so it's only read if it's needed.
+  if locked.is_open and query.version is none { return locked }
+  design = saved_designs.find(edit tx, rows.read_only(), id)
+  if query.version is some(named) { confirm_version(design, named) }
+  if locked.is_open { return locked }
+
+  long_work.allow_pauses(edit tx, design)
+  draft = Questionnaire(design)
   proof design_rules.soundness_agrees(draft)
   if not inspection.inspect(draft.flow).can_open() {
     fail error.conflict(
@@ -161,7 +188,7 @@ fn open(designer: Designer, edit tx: Tx, id: Int, seen: Seen) -> Summary {
   }
 
   mark_open(designer, edit tx, id)
-  Summary { ..saved, is_open: true }
+  SummaryRow { ..locked, is_open: true }
 }
 
 fn mark_open(designer: Designer, edit tx: Tx, id: Int) {

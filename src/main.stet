@@ -21,10 +21,9 @@ import ./saved_designs
 // Whichever route opens a questionnaire has found its design sound in the same transaction, and
 // hasn't replaced a design there.
 claim before designing.mark_open(_, _, opened) inside db.change {
-  not designing.replace_draft called
-    and any saved_designs.load_and_allow_pauses(_, _, loaded) returned found {
-      loaded == opened and design_rules.is_sound(found.design)
-    }
+  not designing.replace_draft called and any saved_designs.find(_, _, loaded) returned found {
+    loaded == opened and design_rules.is_sound(found)
+  }
 }
 
 // There's no other way to open one.
