@@ -3,12 +3,14 @@
 part proofs/held
 
 import ./flow { Condition, Step }
+import ./in_play { max_conditions }
 
-// Where a condition's bit comes from: one of the ten that a number has, or one of these.
-pub type Source = Int where 0 <= it <= 11
+// Where a condition's bit comes from: the position of a known condition, or one of the two below.
+pub type Source = Int where 0 <= it <= never_set
 
-const always_set = 10
-const never_set = 11
+// These are the two positions just above those that conditions can have.
+const always_set = max_conditions
+const never_set = max_conditions + 1
 
 pub fn after(conditions: [Condition], steps: [Step]) -> Size {
   claim result == of(conditions, steps)
@@ -21,20 +23,22 @@ pub fn after(conditions: [Condition], steps: [Step]) -> Size {
 
 // How to work out the `wanted` conditions from the `known` ones, and perhaps one more step.
 pub fn sources(known: [Condition], step: Step?, wanted: [Condition]) -> List<Source> {
-  require known.size <= 10
+  require known.size <= max_conditions
   claim are_sources(known, step, wanted, result)
 
   wanted.map(condition => find_source(known, step, condition))
 }
 
 fn find_source(known: [Condition], step: Step?, condition: Condition) -> Source {
-  require known.size <= 10
+  require known.size <= max_conditions
   claim result == source_of(known, step, condition)
 
   if step is some(taken) and condition.is_met([taken]) { return always_set }
   known.find(condition) else never_set
 }
 
+// With the bit at `always_set` turned on, one shift reads any kind of source. So the loop in
+// `carry`, which runs for each response in each situation, needs no branch.
 pub fn has(bits: Size, source: Source) -> Bool {
   claim result == reads(bits, source)
 
@@ -42,7 +46,7 @@ pub fn has(bits: Size, source: Source) -> Bool {
 }
 
 pub fn carry(bits: Size, from: [Source]) -> Size {
-  require from.size <= 10
+  require from.size <= max_conditions
   claim result == carried_by(bits, from)
 
   var carried: Size = 0
@@ -71,7 +75,7 @@ pub spec fn packed(flags: [Bool]) -> Int {
 
 spec fn is_set(bits: Int, at: Int) -> Bool { at >= 0 and (bits >> at) % 2 == 1 }
 
-pub spec fn reads(bits: Int, source: Int) -> Bool { is_set(bits + 1024, source) }
+pub spec fn reads(bits: Int, source: Int) -> Bool { is_set(bits + (1 << max_conditions), source) }
 
 pub spec fn carried_by(bits: Int, from: [Source]) -> Int {
   packed(from.map(each => reads(bits, each)))

@@ -3,7 +3,10 @@
 import ./flow { Condition, Flow, Step }
 import ./reach
 
-const max_conditions = 10
+// The most that can be in play at one question, and so the number of bits that src/held.stet packs.
+// The claims below have their own 10, which is README.md's, as is the "ten" that
+// src/designing.stet tells a designer.
+pub const max_conditions = 10
 
 pub data TooMany { question: Size }
 

@@ -1,6 +1,7 @@
 // Lists the situations that an interview can be in, and says where each response leads. Two
 // interviews in the same situation have the same routes ahead, however they came to it. So one pass
-// over the situations covers every route, and a question has at most 1,024 of them.
+// over the situations covers every route, and a question has one for each way that its conditions
+// in play can hold.
 part proofs/situations
 
 import ./flow { Condition, Flow, Gate, Given, Step }

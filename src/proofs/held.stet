@@ -1,7 +1,7 @@
 part of held
 
 proof fn unpacks(flags: [Bool], at: Int) {
-  require 0 <= at < flags.size <= 10
+  require 0 <= at < flags.size <= max_conditions
   claim is_set(packed(flags), at) == flags[at]
   decreases at
 
@@ -9,13 +9,14 @@ proof fn unpacks(flags: [Bool], at: Int) {
 }
 
 proof fn reads_bit(bits: Int, source: Int) {
-  require 0 <= bits < 1024 and 0 <= source <= 11
-  claim reads(bits, source) == (source == always_set or (source < 10 and is_set(bits, source)))
+  require 0 <= bits < (1 << max_conditions) and 0 <= source <= never_set
+  claim reads(bits, source)
+    == (source == always_set or (source < max_conditions and is_set(bits, source)))
 }
 
 // A condition's source says whether it holds after the step, if it's known or didn't hold before.
 pub proof fn source_is_right(known: [Condition], steps: [Step], step: Step?, condition: Condition) {
-  require known.size <= 10 and (known.has(condition) or not condition.holds(steps))
+  require known.size <= max_conditions and (known.has(condition) or not condition.holds(steps))
   claim reads(of(known, steps), source_of(known, step, condition))
     == (condition.holds(steps) or (step is some(taken) and condition.accepts(taken)))
 
@@ -31,7 +32,7 @@ pub proof fn carry_is_right(
   wanted: [Condition],
   from: [Source],
 ) {
-  require known.size <= 10 and are_sources(known, step, wanted, from)
+  require known.size <= max_conditions and are_sources(known, step, wanted, from)
   require every condition in wanted { known.has(condition) or not condition.holds(steps) }
 
   spec later = if step is some(taken) { steps + [taken] } else { steps }
