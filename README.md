@@ -138,7 +138,7 @@ The proofs hold for every design and every route through it, including those tak
 
 ## What the database checks at each commit
 These are checked at run time, whichever route or program writes, and aren't proved. src/database.tests and the scenes send a bad write for each.
-- An interview is on an open questionnaire, and its saved `is_counted` and `next_question` are the path that the design's rules and each `ask_if` make of its saved answers, as far as the first that's outdated (4, 5, 6). src/required_rule.sql works that out again, with src/ask_if_rule.sql's functions and none of the server's code. It relies on an open design having no loop. An interview that was saved before this check was added is checked at its next change, and `update interview set next_question = next_question` checks them all.
+- An interview is on an open questionnaire, and its saved `is_counted` and `next_question` are the path that the design's rules and each `ask_if` make of its saved answers, as far as the first that's outdated (4, 5, 6). src/migrations/5_check_path_in_force.sql works that out again, with none of the server's code. It relies on an open design having no loop. An interview that was saved before this check was added is checked at its next change, and `update interview set next_question = next_question` checks them all.
 - No answer is a refusal of a required question, on the path or off it (9).
 - An answer is only added or changed while it's on the path, or replaced by one that counts and is given for other quoted responses. It's never moved or deleted, and while it counts, what it was given for can't change (5).
 - A respondent has one interview for a questionnaire. It's never deleted, and keeps its interviewer, questionnaire and respondent (6).

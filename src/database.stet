@@ -1,4 +1,4 @@
-// The tables.
+// The tables, and the rules that the database checks by itself.
 import sql
 import server/db
 import server/db_rules
@@ -6,15 +6,30 @@ import server/idempotency_sql
 
 pub type Migrations {}
 
-// The counts rest on `is_counted` and `next_question`, so the database works them out again. This
-// isn't one of db_rules, which would make all interviews take turns, since it reads two tables by
-// different keys. required_rule.sql has the check that's now in use.
-const path_rule: Sql = embed "path_rule.sql"
+// ## The database's own check of each interview
+// The counts rest on `is_counted` and `next_question`, so at each commit `check_path` works them
+// out again. It isn't one of db_rules, which would make all interviews take turns, since it reads
+// two tables by different keys.
+//
+// A migration can't be edited, so each change to `check_path` is a new file that replaces it whole.
+// When you add one, give it the "in force" name, and move the last to the history.
 
-const given_for: Sql = embed "given_for.sql"
-const outdated_rule: Sql = embed "outdated_rule.sql"
-const ask_if_rule: Sql = embed "ask_if_rule.sql"
-const required_rule: Sql = embed "required_rule.sql"
+// In force: `check_path` itself.
+const check_path_in_force: Sql = embed "migrations/5_check_path_in_force.sql"
+
+// In force: the triggers that call it, and `needs_path_check`. This file's `check_path` is history.
+const path_rule: Sql = embed "migrations/1_path_rule.sql"
+
+// In force: `quoted_responses`, which it calls. The rest adds a column, and fills it in.
+const given_for: Sql = embed "migrations/2_given_for.sql"
+
+// In force: `walk_path` and `ask_if_holds`, which it calls. This file's `check_path` is history.
+const ask_if_rule: Sql = embed "migrations/4_ask_if_rule.sql"
+
+// History: nothing here is in force.
+const outdated_rule: Sql = embed "migrations/3_outdated_rule.sql"
+
+// ## The migrations
 
 // At startup the server runs any of these that it hasn't run before. To change a table, add a step
 // at the end, and never edit one that has run.
@@ -74,6 +89,7 @@ pub Migrations is db.Schema {
     db.step("path_follows_answers", path_rule).ignorable(),
     // With these, each answer was on the path when it was given, and so was checked there.
     db_rules.on_insert("answer_is_given_on_path", "answer", "new.is_counted").ignorable(),
+    // History: "answer_is_corrected_or_asked_again" has taken this one's place.
     db_rules.on_update(
       "answer_changes_on_path",
       "answer",
@@ -131,6 +147,6 @@ pub Migrations is db.Schema {
     // An older build would check, open and count a design as if it had no `ask_if`.
     db.step("path_follows_ask_if", ask_if_rule).block_rollback(),
     // An older build would check, open and count a design as if any question could be refused.
-    db.step("required_is_never_refused", required_rule).block_rollback(),
+    db.step("required_is_never_refused", check_path_in_force).block_rollback(),
   ]
 }

@@ -37,6 +37,22 @@ fn commits(statements: [sql.Statement]) -> Bool {
   true
 }
 
+test "each function in force is the one that src/database.stet points to" {
+  with_server(() => {
+    for (name, file) in [
+      ("check_path", check_path_in_force),
+      ("needs_path_check", path_rule),
+      ("quoted_responses", given_for),
+      ("walk_path", ask_if_rule),
+      ("ask_if_holds", ask_if_rule),
+    ] {
+      source = file.text_if_constant() else panic("a file has no values")
+      query: Sql = "select strpos({source}, prosrc) > 0 from pg_proc where proname = {name}"
+      expect test_db.rows(query) == [["t"]]
+    }
+  })
+}
+
 test "an interview can only be on an open questionnaire, and starts at its first question" {
   with_interview("", () => {
     for (questionnaire_id, next) in [(2, "worked"), (1, "place"), (1, "end"), (1, "worked")] {
