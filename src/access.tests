@@ -1,11 +1,10 @@
 import keys
 import server/access_test { Customer }
-import server/db
 import server/request_search
 import server/scenarios
 import server/test_db
 import server/two_worlds
-import ./scenes { add_user, admin, answer_all, open_survey, start_interview, with_server }
+import ./scenes { add_user, admin, answer_all, commits, open_survey, start_interview, with_server }
 import ./time_use { survey }
 
 with scenarios
@@ -15,10 +14,7 @@ fn with_open_survey(scene: fn()) {
   with_server(() => {
     // The test tells whose an id is by its value, so an interview mustn't share one with an
     // account or a questionnaire.
-    with db.Pool = db.new_pool(), db.Db = test_db.of_scene() {
-      db.transaction(tx => tx.execute("select setval('interview_id_seq', 1000)"))
-    }
-
+    expect commits(["select setval('interview_id_seq', 1000)"])
     _ = open_survey(add_user("dee", :designer), survey)
     scene()
   })

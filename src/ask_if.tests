@@ -4,7 +4,7 @@ import keys
 import tasks
 import server/scenarios { TestClient, kill }
 import ./scenes {
-  add_user, answer, answer_all, open_survey, outcomes, standing, start_interview, with_server,
+  add_user, answer, outcomes, standing, start_interview, with_interview, with_server,
 }
 import ./time_use {
   conditional_survey, loops_by_otherwise, never_commutes, commutes_without_mode, sections,
@@ -100,18 +100,8 @@ test "neither a next that nothing uses nor a loop that nothing leads to lifts th
 const whole_interview: Str =
   "worked=yes traveled=yes cared=no place=office hours=long mode=bus commute=yes tired=no"
 
-// The scene gets the interviewer of an interview with these steps, and an analyst.
-fn with_interview(steps: Str, scene: fn(TestClient, TestClient)) {
-  with_server(() => {
-    ivy = add_user("ivy", :interviewer)
-    _ = start_interview(ivy, open_survey(add_user("dee", :designer), conditional_survey), "R1")
-    answer_all(ivy, 1, steps)
-    scene(ivy, add_user("ana", :analyst))
-  })
-}
-
 test "two interviews at the same question can have different ones ahead" {
-  with_interview("worked=yes", (ivy, ana) => {
+  with_interview(conditional_survey, "worked=yes", (ivy, ana) => {
     _ = start_interview(ivy, 1, "R2")
     expect answer(ivy, 2, "worked=no").text_at("next.question") == "traveled"
     expect ivy.get("/interviews/1").text_at("next.question") == "traveled"
@@ -120,7 +110,7 @@ test "two interviews at the same question can have different ones ahead" {
 }
 
 test "a refusal can call for a question, and one that's passed over is skipped, not refused" {
-  with_interview("worked traveled=no cared=yes", (ivy, ana) => {
+  with_interview(conditional_survey, "worked traveled=no cared=yes", (ivy, ana) => {
     expect ivy.get("/interviews/1").text_at("next.question") == "why"
     refusal = answer(ivy, 1, "mode=car")
     expect refusal.status() == 409 and refusal.text_at("code") == "not_on_path"
@@ -130,7 +120,7 @@ test "a refusal can call for a question, and one that's passed over is skipped, 
 }
 
 test "a correction takes effect at every later ask_if, and can be undone after a restart" {
-  with_interview(whole_interview, (ivy, ana) => {
+  with_interview(conditional_survey, whole_interview, (ivy, ana) => {
     first_answers = ivy.get("/interviews/1").json_at("answers")
     expect standing(answer(ivy, 1, "worked=no"))
       == ["Why not?", "worked traveled cared mode", "", "", "place hours commute tired"]
@@ -147,7 +137,7 @@ test "a correction takes effect at every later ask_if, and can be undone after a
 }
 
 test "an answer whose question will be passed over is stranded, even if it's outdated" {
-  with_interview(whole_interview, (ivy, ana) => {
+  with_interview(conditional_survey, whole_interview, (ivy, ana) => {
     expect standing(answer(ivy, 1, "place=home"))
       == ["How long at home?", "worked traveled cared place", "mode tired", "hours", "commute"]
     expect standing(answer(ivy, 1, "hours=long"))
@@ -157,7 +147,7 @@ test "an answer whose question will be passed over is stranded, even if it's out
 }
 
 test "an answer that races the correction which passes it over isn't left counted" {
-  with_interview("worked=no traveled=yes cared=no", (ivy, ana) => {
+  with_interview(conditional_survey, "worked=no traveled=yes cared=no", (ivy, ana) => {
     (answered, corrected) = simulate(
       only: [],
       () => tasks.all(

@@ -2,7 +2,7 @@
 import keys
 import server/scenarios
 import server/test_db
-import ./scenes { add_user, answer_all, open_survey, start_interview, with_server }
+import ./scenes { add_user, commits, start_interview, with_interview, with_server }
 import ./time_use {
   conditional_survey, consent_survey, quoting_survey, survey, with_ask_if, with_required,
 }
@@ -10,31 +10,14 @@ import ./time_use {
 with scenarios
 with Keys, KeyChecks = scenes.server_keys()
 
-// Questionnaire 1 is open and 2 is a draft. Interview 1 has these steps, and 2 has none.
-fn with_interview(steps: Str, scene: fn()) { with_interview_on(survey, steps, scene) }
-
-fn with_interview_on(design: Str, steps: Str, scene: fn()) {
-  with_server(() => {
-    (dee, ivy) = (add_user("dee", :designer), add_user("ivy", :interviewer))
-    id = open_survey(dee, design)
-    _ = dee.post("/questionnaires", design)
-    for respondent in ["R1", "R2"] { _ = start_interview(ivy, id, respondent) }
-    answer_all(ivy, 1, steps)
+// Adds two rows for a bad write to aim at: questionnaire 2, which is a draft, and interview 2,
+// which has no answers.
+fn with_spare_rows(design: Str, steps: Str, scene: fn()) {
+  with_interview(design, steps, (ivy, _) => {
+    expect add_user("dan", :designer).post("/questionnaires", design).int_at("id") == 2
+    expect start_interview(ivy, 1, "R2").int_at("id") == 2
     scene()
   })
-}
-
-// Sends the statements in one transaction.
-fn commits(statements: [sql.Statement]) -> Bool {
-  with db.Pool = db.new_pool(), db.Db = test_db.of_scene() {
-    db.transaction(tx => {
-      for statement in statements { tx.execute(statement) }
-    }) catch _ {
-      return false
-    }
-  }
-
-  true
 }
 
 test "each function in force is the one that src/database.stet points to" {
@@ -54,7 +37,7 @@ test "each function in force is the one that src/database.stet points to" {
 }
 
 test "an interview can only be on an open questionnaire, and starts at its first question" {
-  with_interview("", () => {
+  with_spare_rows(survey, "", () => {
     for (questionnaire_id, next) in [(2, "worked"), (1, "place"), (1, "end"), (1, "worked")] {
       is_saved = commits([
         """
@@ -86,7 +69,7 @@ fn expect_only_path(answered: [Str], unanswered: [Str], path: [Str], position: S
 
 test "a stranded answer can't be saved as counted, nor a counted one as stranded" {
   set_time_limit(120s)
-  with_interview("worked=yes place traveled=no cared=no worked=no", () => {
+  with_spare_rows(survey, "worked=yes place traveled=no cared=no worked=no", () => {
     expect_only_path(
       ["worked", "place", "traveled", "cared"],
       ["hours", "mode"],
@@ -98,7 +81,7 @@ test "a stranded answer can't be saved as counted, nor a counted one as stranded
 
 test "a waiting answer can't be saved as counted, nor the next question as another" {
   set_time_limit(120s)
-  with_interview("worked=yes place traveled=no cared=no place=home", () => {
+  with_spare_rows(survey, "worked=yes place traveled=no cared=no place=home", () => {
     expect_only_path(
       ["worked", "place", "traveled", "cared"],
       ["hours", "mode"],
@@ -113,20 +96,20 @@ const at_home: Str = "worked=yes place=home hours=short usual=yes liked"
 
 test "an outdated answer can't be saved as counted" {
   set_time_limit(120s)
-  with_interview_on(quoting_survey, "{at_home} place=office", () => {
+  with_spare_rows(quoting_survey, "{at_home} place=office", () => {
     expect_only_path(quoting_keys, [], ["worked", "place"], "hours")
   })
 }
 
 test "nor can an outdated refusal, and the path can't stop at an answer that isn't outdated" {
   set_time_limit(120s)
-  with_interview_on(quoting_survey, "{at_home} place hours=short", () => {
+  with_spare_rows(quoting_survey, "{at_home} place hours=short", () => {
     expect_only_path(quoting_keys, [], ["worked", "place", "hours", "usual"], "liked")
   })
 }
 
 test "a quoted answer can't be corrected while those that quote it stay counted" {
-  with_interview_on(quoting_survey, at_home, () => {
+  with_spare_rows(quoting_survey, at_home, () => {
     to_office: sql.Statement = "update answer set choice = 'office' where question = 'place'"
     expect not commits([to_office])
     expect not commits([
@@ -142,7 +125,7 @@ test "a quoted answer can't be corrected while those that quote it stay counted"
 }
 
 test "an outdated answer is only replaced when it's next, and for just the responses that it quotes" {
-  with_interview_on(quoting_survey, "{at_home} place=office", () => {
+  with_spare_rows(quoting_survey, "{at_home} place=office", () => {
     expect not commits(["update answer set choice = 'long' where question = 'hours'"])
     for is_counted in [false, true] {
       at_office = `{"place": "office"}`
@@ -164,7 +147,7 @@ test "an outdated answer is only replaced when it's next, and for just the respo
 test "a question that's passed over can't be saved as counted, or as the next" {
   set_time_limit(120s)
   steps = "worked=yes traveled=no cared=yes place=home worked"
-  with_interview_on(conditional_survey, steps, () => {
+  with_spare_rows(conditional_survey, steps, () => {
     expect_only_path(
       ["worked", "traveled", "cared", "place"],
       ["hours", "mode", "commute", "why", "tired"],
@@ -175,7 +158,7 @@ test "a question that's passed over can't be saved as counted, or as the next" {
 }
 
 test "an answer can't be corrected while a later ask_if goes by the old one" {
-  with_interview_on(conditional_survey, "worked=no traveled=yes cared=no mode=bus why=off", () => {
+  with_spare_rows(conditional_survey, "worked=no traveled=yes cared=no mode=bus why=off", () => {
     for (question, choice) in [("traveled", "no"), ("cared", "yes"), ("cared", "maybe")] {
       expect not commits(["update answer set choice = {choice} where question = {question}"])
     }
@@ -189,14 +172,14 @@ test "the database lets no later or stranded answer make a condition hold" {
     "mode",
     `{"any":[{"question":"why","choices":["off"]},{"question":"place","refused":true}]}`,
   ).replace(`By {mode} to`, "To")
-  with_interview_on(design, "worked=yes traveled=no cared=no place worked=no why=off", () => {
+  with_spare_rows(design, "worked=yes traveled=no cared=no place worked=no why=off", () => {
     expect not commits(["insert into answer values (1, 'mode', 'car', true, '\{}')"])
   })
 }
 
 test "an outdated answer can't be saved as counted where there's an ask_if" {
   steps = "worked=yes traveled=no cared=no place=home hours=long"
-  with_interview_on(conditional_survey, steps, () => {
+  with_spare_rows(conditional_survey, steps, () => {
     expect not commits(["update answer set choice = 'office' where question = 'place'"])
   })
 }
@@ -204,7 +187,7 @@ test "an outdated answer can't be saved as counted where there's an ask_if" {
 test "a required question's refusal can't be saved, even with the path that it would make" {
   is_required = each(false, true)
   design: Text = if is_required { with_required(survey, "worked") } else { survey }
-  with_interview_on(design, "worked=no", () => {
+  with_spare_rows(design, "worked=no", () => {
     expect commits(["update answer set choice = null"]) == not is_required
     expect commits([
       "insert into answer values (2, 'worked', null, true, '\{}')",
@@ -215,7 +198,7 @@ test "a required question's refusal can't be saved, even with the path that it w
 
 test "nor can it be saved and stranded at once, though a question that isn't required can be refused" {
   steps = "consent=yes worked=yes place=home hours=long tired=no"
-  with_interview_on(consent_survey, steps, () => {
+  with_spare_rows(consent_survey, steps, () => {
     for question in ["place", "tired"] {
       is_saved = commits([
         "update answer set choice = null where question = {question}",
@@ -228,7 +211,7 @@ test "nor can it be saved and stranded at once, though a question that isn't req
 }
 
 test "a write to the answers alone has to leave the path right" {
-  with_interview("worked=yes place=home", () => {
+  with_spare_rows(survey, "worked=yes place=home", () => {
     choices: List<Str?> = ["no", "maybe", none]
     for choice in choices {
       expect not commits(["update answer set choice = {choice} where question = 'worked'"])
@@ -242,7 +225,7 @@ test "a write to the answers alone has to leave the path right" {
 }
 
 test "each interview that a transaction changes is checked" {
-  with_interview("", () => {
+  with_spare_rows(survey, "", () => {
     for (first, second) in [(1, 2), (2, 1)] {
       expect not commits([
         "update interview set next_question = 'worked' where id = {first}",
@@ -254,7 +237,7 @@ test "each interview that a transaction changes is checked" {
 }
 
 test "an answer that's off the path can't be added, changed or moved" {
-  with_interview("worked=yes place=home worked=no", () => {
+  with_spare_rows(survey, "worked=yes place=home worked=no", () => {
     expect not commits(["insert into answer values (1, 'mode', 'car', false, '\{}')"])
     expect not commits(["update answer set choice = 'office' where question = 'place'"])
     expect not commits(["update answer set question = 'hours' where question = 'place'"])
@@ -264,7 +247,7 @@ test "an answer that's off the path can't be added, changed or moved" {
 }
 
 test "an interview stays with its interviewer, questionnaire and respondent" {
-  with_interview("", () => {
+  with_spare_rows(survey, "", () => {
     expect commits(["update questionnaire set is_open = true where id = 2"])
     expect not commits(["update interview set questionnaire_id = 2 where id = 1"])
     expect not commits(["update interview set interviewer_id = 2 where id = 1"])
@@ -275,7 +258,7 @@ test "an interview stays with its interviewer, questionnaire and respondent" {
 }
 
 test "an open questionnaire can't be closed or deleted, even if it has no interviews" {
-  with_interview("", () => {
+  with_spare_rows(survey, "", () => {
     expect commits(["update questionnaire set is_open = true where id = 2"])
     expect not commits(["update questionnaire set is_open = false where id = 2"])
     expect not commits(["delete from questionnaire where id = 2"])
@@ -283,7 +266,7 @@ test "an open questionnaire can't be closed or deleted, even if it has no interv
 }
 
 test "the statement that writes a design can't also open it" {
-  with_interview("", () => {
+  with_spare_rows(survey, "", () => {
     expect not commits([
       "insert into questionnaire select 3, design, title, true from questionnaire limit 1",
     ])
@@ -295,7 +278,7 @@ test "the statement that writes a design can't also open it" {
 }
 
 test "an account's role never changes" {
-  with_interview("", () => {
+  with_spare_rows(survey, "", () => {
     expect not commits(["update account set role = 'analyst' where name = 'ivy'"])
     expect commits(["update account set name = 'Ivy' where name = 'ivy'"])
   })

@@ -1,10 +1,8 @@
 import keys
 import tasks
-import server/db
 import server/scenarios
-import server/test_db
 import ./access { Role }
-import ./scenes { add_user, open_survey, with_server }
+import ./scenes { add_user, commits, open_survey, with_server }
 import ./time_use { survey, survey_with, yes_or_no }
 
 with scenarios
@@ -181,11 +179,8 @@ test "the database itself refuses a change to an open questionnaire" {
   with_server(() => {
     dee = add_user("dee", :designer)
     _ = dee.post("/questionnaires", survey)
-    with db.Pool = db.new_pool(), db.Db = test_db.of_scene() {
-      db.transaction(tx => tx.execute("update questionnaire set is_open = true"))
-      expect db.transaction(tx => tx.execute("update questionnaire set title = 'Other'")) fails _
-    }
-
+    expect commits(["update questionnaire set is_open = true"])
+    expect not commits(["update questionnaire set title = 'Other'"])
     expect dee.get("/questionnaires").text_at("items.0.title") == "Time use"
   })
 }

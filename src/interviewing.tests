@@ -1,9 +1,10 @@
 import keys
 import tasks
-import server/db
 import server/scenarios { TestClient, kill }
 import server/test_db
-import ./scenes { add_user, answer_all, open_survey, start_interview, with_server }
+import ./scenes {
+  add_user, answer_all, commits, open_survey, start_interview, with_interview, with_server,
+}
 import ./time_use { survey }
 
 with scenarios
@@ -28,8 +29,7 @@ test "an interview starts at the first question of an open questionnaire" {
 }
 
 test "a code that's pasted with a no-break space or a byte order mark starts no second interview" {
-  with_server(() => {
-    ivy = interview_with("")
+  with_interview(survey, "", (ivy, _) => {
     for pasted in ["R1\u{a0}", "\u{3000}R1", "\u{feff}R1"] {
       expect start_interview(ivy, 1, pasted).status() == 400
     }
@@ -84,22 +84,10 @@ test "when two interviewers start on one respondent at once, only one does" {
   })
 }
 
-// Returns the interviewer of interview 1.
-fn interview_with(steps: Str) -> TestClient {
-  ivy = add_user("ivy", :interviewer)
-  _ = start_interview(ivy, open_survey(add_user("dee", :designer), survey), "R1")
-  answer_all(ivy, 1, steps)
-  ivy
-}
-
 test "an interview whose saved code is now refused can still be found, shown and answered" {
   code = each("R2\u{a0}", "R\n2", "R  2", "R\u{200b}2", "R\u{7f}2", "R\u{2028}2")
-  with_server(() => {
-    ivy = interview_with("")
-    with db.Pool = db.new_pool(), db.Db = test_db.of_scene() {
-      db.transaction(tx => tx.execute("insert into interview values (2, 2, 1, {code}, 'worked')"))
-    }
-
+  with_interview(survey, "", (ivy, _) => {
+    expect commits(["insert into interview values (2, 3, 1, {code}, 'worked')"])
     expect ivy.get("/interviews?respondent={code.percent_encode()}").int_at("items.0.id") == 2
     expect ivy.get("/interviews/2").text_at("respondent") == code
     answer_all(ivy, 2, "worked=no")
@@ -107,8 +95,7 @@ test "an interview whose saved code is now refused can still be found, shown and
 }
 
 test "an answer has to fit its question, and be on the path" {
-  with_server(() => {
-    ivy = interview_with("worked=no")
+  with_interview(survey, "worked=no", (ivy, _) => {
     before = ivy.get("/interviews/1").body
     expect scenes.answer(ivy, 1, "place=home").text_at("code") == "not_on_path"
     expect scenes.answer(ivy, 1, "cared=no").text_at("code") == "not_on_path"
@@ -124,8 +111,7 @@ test "an answer has to fit its question, and be on the path" {
 }
 
 test "stranded answers outlast a restart, and come back if the correction is undone" {
-  with_server(() => {
-    ivy = interview_with("worked=yes place=home hours traveled=no cared=no")
+  with_interview(survey, "worked=yes place=home hours traveled=no cared=no", (ivy, _) => {
     finished = ivy.get("/interviews/1").body
     corrected = scenes.answer(ivy, 1, "worked=no")
     expect corrected.json_at("stranded")
@@ -140,8 +126,7 @@ test "stranded answers outlast a restart, and come back if the correction is und
 }
 
 test "an answer that races the correction which strands it is never counted" {
-  with_server(() => {
-    ivy = interview_with("worked=yes")
+  with_interview(survey, "worked=yes", (ivy, _) => {
     (corrected, answered) = simulate(
       only: [],
       () => tasks.all(
@@ -157,8 +142,7 @@ test "an answer that races the correction which strands it is never counted" {
 }
 
 test "a late retry of an answer doesn't undo its correction" {
-  with_server(() => {
-    ivy = interview_with("")
+  with_interview(survey, "", (ivy, _) => {
     retrying = ivy.with_header("idempotency-key", "first answer")
     _ = simulate(only: [:lost_reply], () => scenes.answer(retrying, 1, "worked=yes"))
     expect scenes.answer(retrying, 1, "worked=yes").status() == 200
@@ -169,19 +153,14 @@ test "a late retry of an answer doesn't undo its correction" {
 }
 
 test "the database itself refuses to delete a stranded answer" {
-  with_server(() => {
-    ivy = interview_with("worked=yes place=home worked=no")
-    with db.Pool = db.new_pool(), db.Db = test_db.of_scene() {
-      expect db.transaction(tx => tx.execute("delete from answer where not is_counted")) fails _
-    }
-
+  with_interview(survey, "worked=yes place=home worked=no", (ivy, _) => {
+    expect not commits(["delete from answer where not is_counted"])
     expect ivy.get("/interviews/1").text_at("stranded.0.choice") == "home"
   })
 }
 
 test "while the database is down an answer gets 503, and can be sent again afterward" {
-  with_server(() => {
-    ivy = interview_with("worked=yes")
+  with_interview(survey, "worked=yes", (ivy, _) => {
     scenarios.set_peer("sql", :down)
     expect scenes.answer(ivy, 1, "place=home").status() == 503
     expect scenarios.anonymous().get("/healthz").status() == 200

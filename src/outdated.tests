@@ -3,26 +3,16 @@ import keys
 import tasks
 import server/scenarios { Reply, TestClient, kill }
 import server/test_db
-import ./scenes {
-  add_user, answer, answer_all, open_survey, outcomes, standing, start_interview, with_server,
-}
+import ./scenes { answer, answer_all, outcomes, standing, with_interview }
 import ./time_use { quoting_survey }
 
 with scenarios
 with Keys, KeyChecks = scenes.server_keys()
 
-// The scene gets the interviewer of one finished interview, and an analyst.
-fn with_finished_interview(scene: fn(TestClient, TestClient)) {
-  with_server(() => {
-    ivy = add_user("ivy", :interviewer)
-    _ = start_interview(ivy, open_survey(add_user("dee", :designer), quoting_survey), "R1")
-    answer_all(ivy, 1, "worked=yes place=home hours=short usual=yes liked")
-    scene(ivy, add_user("ana", :analyst))
-  })
-}
+const whole_interview: Str = "worked=yes place=home hours=short usual=yes liked"
 
 test "the hours at home aren't counted as hours at the office" {
-  with_finished_interview((ivy, ana) => {
+  with_interview(quoting_survey, whole_interview, (ivy, ana) => {
     corrected = answer(ivy, 1, "place=office")
     expect ana.get("/questionnaires/1/counts").int_at("questions.2.choices.short") == 0
     expect corrected.text_at("next.text") == "How long at the office?"
@@ -30,7 +20,7 @@ test "the hours at home aren't counted as hours at the office" {
 }
 
 test "an answer is saved with the responses that its question quotes" {
-  with_finished_interview((ivy, _) => {
+  with_interview(quoting_survey, whole_interview, (ivy, _) => {
     answer_all(ivy, 1, "hours usual=no")
     expect test_db.rows("select question, given_for from answer order by question") == [
       ["hours", `{"place": "home"}`],
@@ -43,7 +33,7 @@ test "an answer is saved with the responses that its question quotes" {
 }
 
 test "a correction outdates each answer and refusal that quotes it, and no other" {
-  with_finished_interview((ivy, ana) => {
+  with_interview(quoting_survey, whole_interview, (ivy, ana) => {
     corrected = answer(ivy, 1, "place=office")
     expect standing(corrected)
       == ["How long at the office?", "worked place", "usual", "hours liked", ""]
@@ -59,7 +49,7 @@ test "a correction outdates each answer and refusal that quotes it, and no other
 }
 
 test "the same choice counts when it's given again, and then belongs to the new wording" {
-  with_finished_interview((ivy, _) => {
+  with_interview(quoting_survey, whole_interview, (ivy, _) => {
     answer_all(ivy, 1, "place=office")
     expect standing(answer(ivy, 1, "hours=short"))
       == ["Did you like it at the office?", "worked place hours usual", "", "liked", ""]
@@ -71,7 +61,7 @@ test "the same choice counts when it's given again, and then belongs to the new 
 }
 
 test "a different choice outdates the answers that quote it in turn" {
-  with_finished_interview((ivy, _) => {
+  with_interview(quoting_survey, whole_interview, (ivy, _) => {
     answer_all(ivy, 1, "place=office")
     expect standing(answer(ivy, 1, "hours=long"))
       == ["Is 6 hours or more usual?", "worked place hours", "", "usual liked", ""]
@@ -79,7 +69,7 @@ test "a different choice outdates the answers that quote it in turn" {
 }
 
 test "outdated answers outlast a restart, and come back if the correction is undone" {
-  with_finished_interview((ivy, ana) => {
+  with_interview(quoting_survey, whole_interview, (ivy, ana) => {
     finished = ivy.get("/interviews/1").body
     answer_all(ivy, 1, "place=office")
     kill()
@@ -95,7 +85,7 @@ test "outdated answers outlast a restart, and come back if the correction is und
 }
 
 test "an outdated answer that no route leads to is stranded, and is still outdated on its return" {
-  with_finished_interview((ivy, ana) => {
+  with_interview(quoting_survey, whole_interview, (ivy, ana) => {
     corrected = answer(ivy, 1, "place=office").body
     expect standing(answer(ivy, 1, "worked=no"))
       == ["end", "worked", "", "", "place hours usual liked"]
@@ -106,7 +96,7 @@ test "an outdated answer that no route leads to is stranded, and is still outdat
 }
 
 test "a refusal is one more response, for the answers that quote it" {
-  with_finished_interview((ivy, _) => {
+  with_interview(quoting_survey, whole_interview, (ivy, _) => {
     expect answer(ivy, 1, "place").text_at("next.text") == "How long at that place?"
     expect answer(ivy, 1, "hours").text_at("next.text") == "Is (refused) usual?"
     expect answer(ivy, 1, "place").text_at("next.text") == "Is (refused) usual?"
@@ -114,7 +104,7 @@ test "a refusal is one more response, for the answers that quote it" {
 }
 
 test "an answer that races the correction of its quote is either outdated or given after it" {
-  with_finished_interview((ivy, ana) => {
+  with_interview(quoting_survey, whole_interview, (ivy, ana) => {
     (corrected, answered) = simulate(
       only: [],
       () => tasks.all(() => answer(ivy, 1, "place=office"), () => answer(ivy, 1, "hours=long")),

@@ -1,8 +1,7 @@
 import keys
 import server/scenarios { TestClient, anonymous }
-import server/test_db
 import ./access { Role }
-import ./scenes { add_user, open_survey, refuses, start_interview, with_server }
+import ./scenes { add_user, open_survey, refuses, saved_rows, start_interview, with_server }
 import ./time_use { survey }
 
 with scenarios
@@ -97,15 +96,6 @@ table good_body(pattern: Str) -> Str {
   "/questionnaires" or "/questionnaires/:id" => survey
   "/interviews"                              => `{"questionnaire_id":1,"respondent":"T"}`
   else                                       => ""
-}
-
-fn saved_rows() -> List<List<List<Text?>>> {
-  [
-    test_db.rows("select account::text from account order by id"),
-    test_db.rows("select questionnaire::text from questionnaire order by id"),
-    test_db.rows("select interview::text from interview order by id"),
-    test_db.rows("select answer::text from answer"),
-  ]
 }
 
 // %FF isn't text, so a route that doesn't refuse it has ignored it. This finds each route by

@@ -3,9 +3,9 @@ import json
 import keys
 import tasks
 import server/scenarios { Reply, TestClient, kill }
-import server/test_db
 import ./scenes {
-  add_user, answer, answer_all, open_survey, outcomes, standing, start_interview, with_server,
+  add_user, answer, open_survey, outcomes, saved_rows, standing, start_interview, with_interview,
+  with_server,
 }
 import ./time_use { consent_survey, sections }
 
@@ -44,20 +44,6 @@ test "a required of another type isn't saved, and the reply names the field" {
     expect dee.get("/questionnaires").int_at("items.size") == 1
     expect not dee.get("/questionnaires/1").json_at("design.questions.0").contains("required")
   })
-}
-
-// The scene gets the interviewer of an interview with these steps, and an analyst.
-fn with_interview(design: Str, steps: Str, scene: fn(TestClient, TestClient)) {
-  with_server(() => {
-    ivy = add_user("ivy", :interviewer)
-    _ = start_interview(ivy, open_survey(add_user("dee", :designer), design), "R1")
-    answer_all(ivy, 1, steps)
-    scene(ivy, add_user("ana", :analyst))
-  })
-}
-
-fn saved_rows() -> List<List<Text?>> {
-  test_db.rows("select * from interview") + test_db.rows("select * from answer order by question")
 }
 
 fn expect_turned_away(interviewer: TestClient, question: Str) {

@@ -1,6 +1,7 @@
 // Helpers for tests that run the real server beside an empty database.
 import json
 import keys { FakeKeys }
+import sql
 import server/db { Schema }
 import server/scenarios { Reply, TestClient, as_user }
 import server/test_db
@@ -56,6 +57,17 @@ pub fn answer_all(interviewer: TestClient, id: Int, steps: Str) {
   for step in steps.words() { expect answer(interviewer, id, step).status() == 200 }
 }
 
+// Questionnaire 1 has this design, and is open. Interview 1 is of R1, and has these steps. The
+// scene gets its interviewer, who has account 3, and an analyst. The designer has account 2.
+pub fn with_interview(design: Str, steps: Str, scene: fn(TestClient, TestClient)) {
+  with_server(() => {
+    (dee, ivy) = (add_user("dee", :designer), add_user("ivy", :interviewer))
+    _ = start_interview(ivy, open_survey(dee, design), "R1")
+    answer_all(ivy, 1, steps)
+    scene(ivy, add_user("ana", :analyst))
+  })
+}
+
 pub fn refuses(reply: Reply, field: Str) -> Bool {
   reply.status() == 400 and reply.text_at("field") == field
 }
@@ -86,4 +98,27 @@ pub fn outcomes(analyst: TestClient) -> Text {
         .join(""),
     )
     .join(" ")
+}
+
+// Sends the statements straight to the database, in one transaction.
+pub fn commits(statements: [sql.Statement]) -> Bool {
+  with db.Pool = db.new_pool(), db.Db = test_db.of_scene() {
+    db.transaction(tx => {
+      for statement in statements { tx.execute(statement) }
+    }) catch _ {
+      return false
+    }
+  }
+
+  true
+}
+
+// Everything in the service's own tables.
+pub fn saved_rows() -> List<List<List<Text?>>> {
+  [
+    test_db.rows("select account::text from account order by id"),
+    test_db.rows("select questionnaire::text from questionnaire order by id"),
+    test_db.rows("select interview::text from interview order by id"),
+    test_db.rows("select answer::text from answer order by interview_id, question"),
+  ]
 }
