@@ -1,11 +1,7 @@
 import keys
 import tasks
-import server/db { Schema }
 import server/scenarios { Reply, TestClient, anonymous, wait }
-import server/test_db
-import ./database
 import ./design { Design }
-import ./main as service
 import ./scenes { add_user, admin, answer, open_survey, start_interview, with_server, with_token }
 import ./time_use { yes_or_no }
 
@@ -124,19 +120,4 @@ test "whichever tokens are issued, just each account's latest one works" {
       expect holder.get("/questionnaires").status() == if is_latest { 200 } else { 401 }
     }
   })
-}
-
-test "an upgrade ends a token that was stored for the first admin, and no other" {
-  test_db.run(
-    service.main,
-    database.Migrations.steps[..17],
-    inserts: [
-      "update account set token_hash = sha256('first')",
-      "insert into account (name, role, token_hash) values ('ada', 'admin', sha256('second'))",
-    ],
-    () => {
-      expect with_token("old", "first").get("/questionnaires").status() == 401
-      expect with_token("ada", "second").get("/questionnaires").status() == 200
-    },
-  )
 }

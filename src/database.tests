@@ -246,6 +246,13 @@ test "an answer that's off the path can't be added, changed or moved" {
   })
 }
 
+test "a stranded answer can't be deleted" {
+  with_interview(survey, "worked=yes place=home worked=no", (ivy, _) => {
+    expect not commits(["delete from answer where not is_counted"])
+    expect ivy.get("/interviews/1").text_at("stranded.0.choice") == "home"
+  })
+}
+
 test "an interview stays with its interviewer, questionnaire and respondent" {
   with_spare_rows(survey, "", () => {
     expect commits(["update questionnaire set is_open = true where id = 2"])
@@ -254,6 +261,16 @@ test "an interview stays with its interviewer, questionnaire and respondent" {
     expect not commits(["update interview set respondent = 'R3' where id = 1"])
     expect not commits(["update interview set id = 3 where id = 1"])
     expect not commits(["delete from interview where id = 1"])
+  })
+}
+
+test "an open questionnaire can't be changed" {
+  with_server(() => {
+    dee = add_user("dee", :designer)
+    _ = dee.post("/questionnaires", survey)
+    expect commits(["update questionnaire set is_open = true"])
+    expect not commits(["update questionnaire set title = 'Other'"])
+    expect dee.get("/questionnaires").text_at("items.0.title") == "Time use"
   })
 }
 

@@ -2,7 +2,7 @@ import keys
 import tasks
 import server/scenarios
 import ./access { Role }
-import ./scenes { add_user, commits, open_survey, with_server }
+import ./scenes { add_user, open_survey, with_server }
 import ./time_use { survey, survey_with, yes_or_no }
 
 with scenarios
@@ -172,15 +172,5 @@ test "an edit that races the opening can't leave an unsound questionnaire open" 
     expect (opened, edited) is (200, 409) | (409, 200)
     expect dee.get("/questionnaires/1").json_at("is_open") == "{opened == 200}"
     expect dee.get("/questionnaires/1/check").json_at("can_open") == "{opened == 200}"
-  })
-}
-
-test "the database itself refuses a change to an open questionnaire" {
-  with_server(() => {
-    dee = add_user("dee", :designer)
-    _ = dee.post("/questionnaires", survey)
-    expect commits(["update questionnaire set is_open = true"])
-    expect not commits(["update questionnaire set title = 'Other'"])
-    expect dee.get("/questionnaires").text_at("items.0.title") == "Time use"
   })
 }

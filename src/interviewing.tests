@@ -152,13 +152,6 @@ test "a late retry of an answer doesn't undo its correction" {
   })
 }
 
-test "the database itself refuses to delete a stranded answer" {
-  with_interview(survey, "worked=yes place=home worked=no", (ivy, _) => {
-    expect not commits(["delete from answer where not is_counted"])
-    expect ivy.get("/interviews/1").text_at("stranded.0.choice") == "home"
-  })
-}
-
 test "while the database is down an answer gets 503, and can be sent again afterward" {
   with_interview(survey, "worked=yes", (ivy, _) => {
     scenarios.set_peer("sql", :down)

@@ -12,8 +12,27 @@ import ./time_use { quoting_survey }
 with scenarios
 with Keys, KeyChecks = scenes.server_keys()
 
-// These are the migrations from before an answer kept what its question quoted.
-const old_steps = 18
+// An older build's migrations, which stop just before the first one whose SQL has this text.
+fn steps_before(text: Str) -> List<db.Step> {
+  steps = database.Migrations.steps
+  at = steps.find_where(step => step.statement().with_placeholders().contains(text))
+  copy steps[..at else panic("a migration has that text")]
+}
+
+test "an upgrade ends a token that was stored for the first admin, and no other" {
+  test_db.run(
+    service.main,
+    steps_before("add constraint first_admin_has_no_stored_token"),
+    inserts: [
+      "update account set token_hash = sha256('first')",
+      "insert into account (name, role, token_hash) values ('ada', 'admin', sha256('second'))",
+    ],
+    () => {
+      expect with_token("old", "first").get("/questionnaires").status() == 401
+      expect with_token("ada", "second").get("/questionnaires").status() == 200
+    },
+  )
+}
 
 // In interview 1 the place was corrected to the office. In 2 it was refused, and then stranded.
 // Interview 3 is on a questionnaire with the same keys, whose `hours` has other quotes.
@@ -41,7 +60,7 @@ fn after_upgrade(scene: fn(TestClient)) {
     old_interviews,
   ]
 
-  test_db.run(service.main, database.Migrations.steps[..old_steps], inserts: inserts, () => {
+  test_db.run(service.main, steps_before("add column given_for"), inserts: inserts, () => {
     scene(with_token("ivy", admin().post("/accounts/2/token", "").text_at("token")))
   })
 }
