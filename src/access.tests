@@ -4,8 +4,8 @@ import server/request_search
 import server/scenarios
 import server/test_db
 import server/two_worlds
+import ./sample_surveys { survey }
 import ./scenes { add_user, admin, answer_all, commits, open_survey, start_interview, with_server }
-import ./time_use { survey }
 
 with scenarios
 with Keys, KeyChecks = scenes.server_keys()

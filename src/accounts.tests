@@ -2,8 +2,8 @@ import keys
 import tasks
 import server/scenarios { Reply, TestClient, anonymous, wait }
 import ./design { Design }
+import ./sample_surveys { yes_or_no }
 import ./scenes { add_user, admin, answer, open_survey, start_interview, with_server, with_token }
-import ./time_use { yes_or_no }
 
 with scenarios
 with Keys, keys.KeyChecks = scenes.server_keys()

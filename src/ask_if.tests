@@ -3,12 +3,12 @@ import json
 import keys
 import tasks
 import server/scenarios { TestClient, kill }
-import ./scenes {
-  add_user, answer, outcomes, standing, start_interview, with_interview, with_server,
-}
-import ./time_use {
+import ./sample_surveys {
   conditional_survey, loops_by_otherwise, never_commutes, commutes_without_mode, sections,
   with_ask_if,
+}
+import ./scenes {
+  add_user, answer, outcomes, standing, start_interview, with_interview, with_server,
 }
 
 with scenarios

@@ -1,9 +1,9 @@
 import keys
 import server/scenarios { TestClient }
+import ./sample_surveys { survey }
 import ./scenes {
   add_user, answer_all, open_survey, outcomes, start_interview, with_interview, with_server,
 }
-import ./time_use { survey }
 
 with scenarios
 with Keys, KeyChecks = scenes.server_keys()

@@ -2,10 +2,10 @@
 import keys
 import server/scenarios
 import server/test_db
-import ./scenes { add_user, commits, start_interview, with_interview, with_server }
-import ./time_use {
+import ./sample_surveys {
   conditional_survey, consent_survey, quoting_survey, survey, with_ask_if, with_required,
 }
+import ./scenes { add_user, commits, start_interview, with_interview, with_server }
 
 with scenarios
 with Keys, KeyChecks = scenes.server_keys()

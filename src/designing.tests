@@ -2,8 +2,8 @@ import keys
 import tasks
 import server/scenarios
 import ./access { Role }
+import ./sample_surveys { survey, survey_with, yes_or_no }
 import ./scenes { add_user, open_survey, with_server }
-import ./time_use { survey, survey_with, yes_or_no }
 
 with scenarios
 with Keys, KeyChecks = scenes.server_keys()

@@ -1,7 +1,7 @@
 import json
 import ./design { Design }
 import ./questionnaire { Questionnaire }
-import ./time_use { conditional_survey, with_ask_if }
+import ./sample_surveys { conditional_survey, with_ask_if }
 
 // For each stop, the numbers of the questions that its conditions name.
 fn named(text: Str) -> Text {

@@ -2,10 +2,10 @@ import keys
 import tasks
 import server/scenarios { TestClient, kill }
 import server/test_db
+import ./sample_surveys { survey }
 import ./scenes {
   add_user, answer_all, commits, open_survey, start_interview, with_interview, with_server,
 }
-import ./time_use { survey }
 
 with scenarios
 with Keys, KeyChecks = scenes.server_keys()

@@ -2,8 +2,8 @@
 import json
 import keys
 import server/scenarios { Reply }
+import ./sample_surveys { survey, survey_with }
 import ./scenes { add_user, admin, open_survey, refuses, start_interview, with_server }
-import ./time_use { survey, survey_with }
 
 with scenarios
 with Keys, KeyChecks = scenes.server_keys()

@@ -2,8 +2,8 @@ import json
 import keys
 import server/scenarios { Reply, TestClient }
 import ./design { AskIf, Choice, Condition, Design, Question }
+import ./sample_surveys { yes_or_no }
 import ./scenes { add_user, with_server }
-import ./time_use { yes_or_no }
 
 with scenarios
 with Keys, KeyChecks = scenes.server_keys()

@@ -6,8 +6,8 @@ import random
 import sim
 import server/scenarios
 import ./design { AskIf, Choice, Condition, Design, Question }
+import ./sample_surveys { conditional_survey, consent_survey, quoting_survey, survey }
 import ./scenes { add_user, answer, open_survey, start_interview, with_server }
-import ./time_use { conditional_survey, consent_survey, quoting_survey, survey }
 
 with scenarios
 with Keys, KeyChecks = scenes.server_keys()

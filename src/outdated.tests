@@ -3,8 +3,8 @@ import keys
 import tasks
 import server/scenarios { Reply, TestClient, kill }
 import server/test_db
+import ./sample_surveys { quoting_survey }
 import ./scenes { answer, answer_all, outcomes, standing, with_interview }
-import ./time_use { quoting_survey }
 
 with scenarios
 with Keys, KeyChecks = scenes.server_keys()

@@ -1,8 +1,8 @@
 import keys
 import server/scenarios { TestClient, anonymous }
 import ./access { Role }
+import ./sample_surveys { survey }
 import ./scenes { add_user, open_survey, refuses, saved_rows, start_interview, with_server }
-import ./time_use { survey }
 
 with scenarios
 with Keys, KeyChecks = scenes.server_keys()

@@ -1,6 +1,6 @@
 import ./design { Design }
 import ./sample_flows { Pick }
-import ./time_use { conditional_survey, quoting_survey, survey, survey_with }
+import ./sample_surveys { conditional_survey, quoting_survey, survey, survey_with }
 
 // Each step is like "worked=yes", or just a question's key for a refusal.
 fn after(steps: Str, design_text: Str = survey) -> Progress {

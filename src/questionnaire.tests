@@ -1,5 +1,5 @@
 import json
-import ./time_use { conditional_survey, survey, survey_with, with_required }
+import ./sample_surveys { conditional_survey, survey, survey_with, with_required }
 
 fn read(text: Str) -> Questionnaire { Questionnaire(json.decode<Design>(text)) }
 

@@ -1,5 +1,5 @@
 import ./design { Design }
-import ./time_use {
+import ./sample_surveys {
   conditional_survey, survey, survey_with, loops_by_otherwise, never_commutes,
   commutes_without_mode, refusal_survey, with_ask_if, with_required,
 }

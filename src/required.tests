@@ -3,11 +3,11 @@ import json
 import keys
 import tasks
 import server/scenarios { Reply, TestClient, kill }
+import ./sample_surveys { consent_survey, sections }
 import ./scenes {
   add_user, answer, open_survey, outcomes, saved_rows, standing, start_interview, with_interview,
   with_server,
 }
-import ./time_use { consent_survey, sections }
 
 with scenarios
 with Keys, KeyChecks = scenes.server_keys()

@@ -6,8 +6,8 @@ import server/scenarios { TestClient }
 import server/test_db
 import ./database
 import ./main as service
+import ./sample_surveys { quoting_survey }
 import ./scenes { add_user, admin, answer, with_token }
-import ./time_use { quoting_survey }
 
 with scenarios
 with Keys, KeyChecks = scenes.server_keys()

@@ -5,8 +5,8 @@ import sim
 import tasks
 import server/scenarios { Reply, kill }
 import ./design { Design }
+import ./sample_surveys { consent_survey, survey, survey_with }
 import ./scenes { add_user, with_server }
-import ./time_use { consent_survey, survey, survey_with }
 
 with scenarios
 with Keys, KeyChecks = scenes.server_keys()

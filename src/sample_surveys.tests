@@ -2,6 +2,7 @@
 import json
 import ./design { AskIf, Choice, Condition, Design, Question }
 
+// The usual one, on time use. It has skip rules and one quote.
 pub const survey: Str = `
   {"title": "Time use", "max_seconds": 120, "questions": [
   {"key": "worked", "text": "Did you work yesterday?", "seconds": 10, "next": "traveled",
