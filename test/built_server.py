@@ -1,88 +1,15 @@
 #!/usr/bin/env python3
 """Runs two copies of the built server on one database, with the largest designs and a busy survey."""
 import concurrent.futures
-import contextlib
-import http.client
-import json
-import os
 import random
-import subprocess
 import time
 
-ADMIN = "the admin's token for this script"
-PORTS = [int(os.environ["PORT"]), int(os.environ["PORT"]) + 1]
-MAX_BODY = 2_000_000
-MAX_QUESTIONS = 1000
+from harness import (
+    MAX_QUESTIONS, PORTS, add_user, call, open_survey, plain_choices, question, run_sql, save_largest,
+    server, start_interview, stop, timed, with_ten_in_play,
+)
+
 LONGEST_KEYS = [letter * 40 for letter in "abcd"]
-
-
-def encode(value):
-    return json.dumps(value, separators=(",", ":"))
-
-
-def call(token, method, path, body=None, status=200, port=PORTS[0]):
-    headers = {"authorization": f"Bearer {token}", "content-type": "application/json"}
-    with contextlib.closing(http.client.HTTPConnection("127.0.0.1", port, timeout=60)) as link:
-        link.request(method, path, None if body is None else encode(body), headers)
-        reply = link.getresponse()
-        text = reply.read()
-    assert reply.status == status, (method, path, reply.status, text[:300])
-    return json.loads(text)
-
-
-def timed(token, method, path, body=None, status=200, max_seconds=None):
-    began = time.monotonic()
-    reply = call(token, method, path, body, status)
-    seconds = time.monotonic() - began
-    print(f"{seconds:6.2f} s  {method} {path}", flush=True)
-    assert max_seconds is None or seconds <= max_seconds
-    return reply
-
-
-def run_sql(statements):
-    subprocess.run(["psql", os.environ["DATABASE_URL"], "--quiet", "--command", statements], check=True)
-
-
-@contextlib.contextmanager
-def server(port):
-    environment = dict(os.environ, PORT=str(port), ADMIN_TOKEN=ADMIN)
-    with open(f"{port}.log", "w") as log:
-        process = subprocess.Popen([os.environ["PROGRAM"]], env=environment, stdout=log, stderr=log)
-    try:
-        deadline = time.monotonic() + 60
-        while True:
-            try:
-                call(ADMIN, "GET", "/questionnaires", port=port)
-                break
-            except ConnectionError:
-                assert process.poll() is None and time.monotonic() < deadline, "it didn't start"
-                time.sleep(0.1)
-        yield
-    finally:
-        process.kill()
-        process.wait()
-
-
-def add_user(role):
-    account = call(ADMIN, "POST", "/accounts", {"name": role, "role": role}, 201)
-    return call(ADMIN, "POST", f"/accounts/{account['id']}/token", status=201)["token"]
-
-
-def question(number, text, following, choices):
-    return {"key": str(number), "text": text, "seconds": 3600, "next": following, "choices": choices}
-
-
-def plain_choices(count):
-    return [{"key": str(number), "label": "x"} for number in range(count)]
-
-
-def save_largest(designer, questions):
-    design = {"title": "Largest", "questions": questions}
-    assert 0.9 * MAX_BODY < len(encode(design)) <= MAX_BODY, len(encode(design))
-    path = f"/questionnaires/{timed(designer, 'POST', '/questionnaires', design, 201)['id']}"
-    timed(designer, "PUT", path, design)
-    assert timed(designer, "GET", path)["design"] == design
-    return path
 
 
 def check_most_rules(designer, interviewer, analyst):
@@ -98,8 +25,7 @@ def check_most_rules(designer, interviewer, analyst):
     report = timed(designer, "GET", f"{path}/check")
     assert report["longest"]["seconds"] == 3600 * MAX_QUESTIONS
     opened = timed(designer, "POST", f"{path}/open?version={report['version']}")
-    new = {"questionnaire_id": opened["id"], "respondent": "R"}
-    interview = f"/interviews/{timed(interviewer, 'POST', '/interviews', new, 201)['id']}"
+    interview = f"/interviews/{start_interview(interviewer, opened['id'])['id']}"
     timed(interviewer, "PUT", f"{interview}/answers/0", {"choice": "74"})
     assert timed(interviewer, "GET", interview)["next"]["text"] == "After x?"
     assert timed(analyst, "GET", f"{path}/counts")["questions"][1]["pending"] == 1
@@ -110,7 +36,7 @@ def check_most_quotes(designer, vary=lambda questions: questions):
     quoted = range(MAX_QUESTIONS - 350, MAX_QUESTIONS)
     text = "".join(f"{{{number}}}" for number in quoted)
     questions = [
-        question(n, text, str(n + 1) if n + 1 < MAX_QUESTIONS else "end", plain_choices(1))
+        question(n, text, stop(n + 1), plain_choices(1))
         for n in range(MAX_QUESTIONS)
     ]
 
@@ -123,15 +49,13 @@ def check_most_quotes(designer, vary=lambda questions: questions):
 def check_longest_correction(designer, interviewer, analyst):
     """One correction strands every other answer, and the next brings them all back."""
     questions = [
-        question(n, "Next?", str(n + 1) if n + 1 < MAX_QUESTIONS else "end", plain_choices(2))
+        question(n, "Next?", stop(n + 1), plain_choices(2))
         for n in range(MAX_QUESTIONS)
     ]
     questions[0]["if_refused"] = "end"
-    survey = call(designer, "POST", "/questionnaires", {"title": "Long", "questions": questions}, 201)
-    path = f"/questionnaires/{survey['id']}"
-    call(designer, "POST", f"{path}/open")
-    new = {"questionnaire_id": survey["id"], "respondent": "R"}
-    answers = f"/interviews/{call(interviewer, 'POST', '/interviews', new, 201)['id']}/answers"
+    survey = open_survey(designer, {"title": "Long", "questions": questions})
+    path = f"/questionnaires/{survey}"
+    answers = f"/interviews/{start_interview(interviewer, survey)['id']}/answers"
     began = time.monotonic()
     for number in range(MAX_QUESTIONS):
         finished = call(interviewer, "PUT", f"{answers}/{number}", {"choice": "1"})
@@ -149,15 +73,15 @@ def check_most_outdated(designer, interviewer, analyst):
         question(
             n,
             "?" + "".join(f"{{{quoted}}}" for quoted in range(min(n, 421))),
-            str(n + 1) if n + 1 < MAX_QUESTIONS else "end",
+            stop(n + 1),
             [{"key": key, "label": "x"} for key in LONGEST_KEYS],
         )
         for n in range(MAX_QUESTIONS)
     ]
 
     path = save_largest(designer, questions)
-    new = {"questionnaire_id": call(designer, "POST", f"{path}/open")["id"], "respondent": "R"}
-    interview = call(interviewer, "POST", "/interviews", new, 201)["id"]
+    opened = call(designer, "POST", f"{path}/open")
+    interview = start_interview(interviewer, opened["id"])["id"]
 
     # A thousand requests of this size would take minutes, so all but the last go straight in.
     last, (first_key, other_key) = MAX_QUESTIONS - 1, LONGEST_KEYS[:2]
@@ -183,7 +107,7 @@ def check_most_outdated(designer, interviewer, analyst):
 def check_most_required(designer, interviewer, analyst):
     """Every other question is required, with an if_refused that would loop, and the rest are refused."""
     questions = [
-        question(n, "Next?", str(n + 1) if n + 1 < MAX_QUESTIONS else "end", plain_choices(75))
+        question(n, "Next?", stop(n + 1), plain_choices(75))
         for n in range(MAX_QUESTIONS)
     ]
     for each in questions[1::2]:
@@ -191,8 +115,8 @@ def check_most_required(designer, interviewer, analyst):
 
     path = save_largest(designer, questions)
     assert timed(designer, "GET", f"{path}/check")["shortest"]["seconds"] == 3600 * MAX_QUESTIONS
-    new = {"questionnaire_id": timed(designer, "POST", f"{path}/open")["id"], "respondent": "R"}
-    interview = timed(interviewer, "POST", "/interviews", new, 201)["id"]
+    opened = timed(designer, "POST", f"{path}/open")
+    interview = start_interview(interviewer, opened["id"])["id"]
     last = MAX_QUESTIONS - 1
     run_sql(f"""
         insert into answer (interview_id, question, choice, is_counted, given_for)
@@ -212,18 +136,16 @@ def check_busy_survey(designer, interviewer, analyst):
     size, respondents = 12, 64
     questions = []
     for number in range(size):
-        after = [str(n) if n < size else "end" for n in (number + 1, number + 2)]
+        after = [stop(number + 1, size), stop(number + 2, size)]
         choices = [{"key": "on", "label": "On"}, {"key": "skip", "label": "Skip", "skip_to": after[1]}]
         questions.append(question(number, "Next?", after[0], choices))
 
-    survey = call(designer, "POST", "/questionnaires", {"title": "Busy", "questions": questions}, 201)
-    path = f"/questionnaires/{survey['id']}"
-    call(designer, "POST", f"{path}/open")
+    survey = open_survey(designer, {"title": "Busy", "questions": questions})
+    path = f"/questionnaires/{survey}"
 
     def conduct(respondent):
         chance = random.Random(respondent)
-        new = {"questionnaire_id": survey["id"], "respondent": str(respondent)}
-        view = call(interviewer, "POST", "/interviews", new, 201)
+        view = start_interview(interviewer, survey, str(respondent))
         corrections = 4
         while not view["is_finished"] or corrections > 0:
             if view["is_finished"]:
@@ -246,12 +168,12 @@ def check_busy_survey(designer, interviewer, analyst):
         assert found == {name: outcomes.count(name) for name in found} and counts["pending"] == 0
 
 
-if __name__ == "__main__":
-    with server(PORTS[0]), server(PORTS[1]):
-        users = [add_user(role) for role in ("designer", "interviewer", "analyst")]
-        check_most_rules(*users)
-        check_most_quotes(users[0])
-        check_longest_correction(*users)
-        check_most_outdated(*users)
-        check_most_required(*users)
-        check_busy_survey(*users)
+with server(PORTS[0]), server(PORTS[1]):
+    users = [add_user(role) for role in ("designer", "interviewer", "analyst")]
+    check_most_rules(*users)
+    check_most_quotes(users[0])
+    check_most_quotes(users[0], with_ten_in_play)
+    check_longest_correction(*users)
+    check_most_outdated(*users)
+    check_most_required(*users)
+    check_busy_survey(*users)

@@ -1,20 +1,15 @@
 #!/usr/bin/env python3
-"""Runs the built server on the largest designs that have an ask_if."""
+"""Runs the built server on the largest designs that have an ask_if.
+
+Run it by `stet test --thorough --scripts`. Without --thorough the server isn't optimized, and the
+check in check_most_situations can run out of CPU time.
+"""
 import functools
 
-from built_server import (
-    MAX_QUESTIONS, PORTS, add_user, call, check_most_quotes, plain_choices, question, run_sql,
-    save_largest, server, timed,
+from harness import (
+    MAX_QUESTIONS, PORTS, add_user, call, plain_choices, question, run_sql, save_largest, server,
+    start_interview, stop, timed, with_ten_in_play,
 )
-
-
-def stop(number, size=MAX_QUESTIONS):
-    return str(number) if number < size else "end"
-
-
-def start_interview(interviewer, path):
-    new = {"questionnaire_id": int(path.split("/")[-1]), "respondent": "R"}
-    return call(interviewer, "POST", "/interviews", new, 201)["id"]
 
 
 def check_sections(designer, interviewer, analyst):
@@ -33,7 +28,8 @@ def check_sections(designer, interviewer, analyst):
     report = quick(designer, "GET", f"{path}/check")
     assert (report["shortest"]["seconds"], report["longest"]["seconds"]) == (1600, 9600)
     quick(designer, "POST", f"{path}/open")
-    quick(interviewer, "PUT", f"/interviews/{start_interview(interviewer, path)}/answers/0", {"choice": "1"})
+    interview = start_interview(interviewer, survey["id"])["id"]
+    quick(interviewer, "PUT", f"/interviews/{interview}/answers/0", {"choice": "1"})
     counts = quick(analyst, "GET", f"{path}/counts")["questions"]
     assert [n for n, each in enumerate(counts) if each["skipped"]] == [10, 11, 12, 13, 14]
 
@@ -51,12 +47,6 @@ def check_sections(designer, interviewer, analyst):
     assert [each["skipped"] for each in counts] == [0] * 10 + [513] * 5 + [512] * 45 + [0] * 900
 
 
-def with_ten_in_play(questions):
-    """The last question depends on the first ten, so each one between has 1,024 situations."""
-    questions[-1]["ask_if"] = {"all": [{"question": str(n), "choices": ["0"]} for n in range(10)]}
-    return questions
-
-
 def check_most_situations(designer, interviewer, analyst):
     """Each situation has 46 ways on. First every quote is unsafe, and then none is."""
     questions = [question(n, "Next?", stop(n + 1), plain_choices(46)) for n in range(MAX_QUESTIONS)]
@@ -70,9 +60,9 @@ def check_most_situations(designer, interviewer, analyst):
     for each in questions[10:]:
         each["text"] = "After {9}?"
     call(designer, "PUT", path, {"title": "Largest", "questions": questions})
-    timed(designer, "POST", f"{path}/open")
+    opened = timed(designer, "POST", f"{path}/open")
 
-    answers = f"/interviews/{start_interview(interviewer, path)}/answers"
+    answers = f"/interviews/{start_interview(interviewer, opened['id'])['id']}/answers"
     number = "0"
     while number:
         choice = "0" if int(number) < 10 else "42"
@@ -93,8 +83,8 @@ def check_most_conditions(designer, interviewer, analyst):
 
     path = save_largest(designer, questions)
     assert timed(designer, "GET", f"{path}/check")["shortest"]["questions"] == ["0"]
-    timed(designer, "POST", f"{path}/open")
-    interview = start_interview(interviewer, path)
+    opened = timed(designer, "POST", f"{path}/open")
+    interview = start_interview(interviewer, opened["id"])["id"]
     answers = f"/interviews/{interview}/answers"
     timed(interviewer, "PUT", f"{answers}/0", {"choice": "499"})
     timed(interviewer, "PUT", f"{answers}/1", {"choice": "0"})
@@ -136,5 +126,4 @@ with server(PORTS[0]):
     check_sections(*users)
     check_most_conditions(*users)
     check_most_misplaced(users[0])
-    check_most_quotes(users[0], with_ten_in_play)
     check_most_situations(*users)

@@ -5,7 +5,10 @@ import pathlib
 import re
 import subprocess
 
-from built_server import ADMIN, PORTS, call, plain_choices, question, run_sql, server
+from harness import (
+    PORTS, add_account, call, issue_token, open_survey, plain_choices, question, run_sql, server,
+    start_interview,
+)
 
 README = (pathlib.Path(__file__).resolve().parent.parent / "README.md").read_text()
 DATABASE = os.environ["DATABASE_URL"]
@@ -24,42 +27,23 @@ def restore(backup):
         run_sql(statements)
 
 
-def add_account(role):
-    return call(ADMIN, "POST", "/accounts", {"name": role, "role": role}, 201)["id"]
-
-
-def issue_token(account):
-    return call(ADMIN, "POST", f"/accounts/{account}/token", status=201)["token"]
-
-
-def open_survey(designer):
-    survey = call(designer, "POST", "/questionnaires", DESIGN, 201)["id"]
-    call(designer, "POST", f"/questionnaires/{survey}/open")
-    return survey
-
-
-def start_interview(interviewer, survey, respondent):
-    new = {"questionnaire_id": survey, "respondent": respondent}
-    return call(interviewer, "POST", "/interviews", new, 201)["id"]
-
-
 def check_one_restore():
     """A screen still shows an interview that was started after the backup."""
     with server(PORTS[0]):
         dee, ivy, ana = [add_account(role) for role in ("designer", "interviewer", "analyst")]
-        survey, interviewer = open_survey(issue_token(dee)), issue_token(ivy)
+        survey, interviewer = open_survey(issue_token(dee), DESIGN), issue_token(ivy)
         ended = issue_token(ana)
-        first = start_interview(interviewer, survey, "First")
+        first = start_interview(interviewer, survey, "First")["id"]
         at_backup = call(interviewer, "PUT", f"/interviews/{first}/answers/0", {"choice": "0"})
         backup = back_up("one.dump")
         call(interviewer, "PUT", f"/interviews/{first}/answers/0", {"choice": "1"})
-        second = start_interview(interviewer, survey, "Second")
+        second = start_interview(interviewer, survey, "Second")["id"]
         latest = issue_token(ana)
 
     restore(backup)
     with server(PORTS[0]):
         interviewer = issue_token(ivy)
-        third = start_interview(interviewer, survey, "Third")
+        third = start_interview(interviewer, survey, "Third")["id"]
         call(interviewer, "PUT", f"/interviews/{second}/answers/0", {"choice": "1"}, 404)
         assert third != second
         assert call(interviewer, "GET", f"/interviews/{first}") == at_backup
@@ -81,8 +65,8 @@ def check_any_restores():
     def work():
         accounts = [add_account(role) for role in ("designer", "interviewer", "analyst", "admin")]
         issued = [issue_token(account) for account in accounts]
-        survey = open_survey(issued[0])
-        interviews = [start_interview(issued[1], survey, str(n)) for n in range(20)]
+        survey = open_survey(issued[0], DESIGN)
+        interviews = [start_interview(issued[1], survey, str(n))["id"] for n in range(20)]
         assert call(issued[1], "PUT", f"/interviews/{interviews[0]}/answers/0", {"choice": "0"})["is_finished"]
         assert call(issued[2], "GET", f"/questionnaires/{survey}/counts")["finished"] == 1
         after = call(issued[1], "GET", "/interviews?limit=1")["next"]
