@@ -3,6 +3,8 @@ import contextlib
 import http.client
 import json
 import os
+import pathlib
+import re
 import subprocess
 import time
 
@@ -37,6 +39,15 @@ def timed(token, method, path, body=None, status=200, max_seconds=None):
 
 def run_sql(statements):
     subprocess.run(["psql", os.environ["DATABASE_URL"], "--quiet", "--command", statements], check=True)
+
+
+def readme_blocks(heading):
+    """The language and the text of each fenced block under this heading of README.md."""
+    readme = (pathlib.Path(__file__).resolve().parent.parent / "README.md").read_text()
+    section = readme.partition(f"\n## {heading}\n")[2].partition("\n## ")[0]
+    blocks = re.findall(r"```(\w+)\n(.*?)```", section, re.DOTALL)
+    assert blocks, heading
+    return blocks
 
 
 @contextlib.contextmanager

@@ -1,16 +1,13 @@
 #!/usr/bin/env python3
 """Restores real backups, and follows README.md's own steps after each."""
 import os
-import pathlib
-import re
 import subprocess
 
 from harness import (
-    PORTS, add_account, call, issue_token, open_survey, plain_choices, question, run_sql, server,
-    start_interview,
+    PORTS, add_account, call, issue_token, open_survey, plain_choices, question, readme_blocks, run_sql,
+    server, start_interview,
 )
 
-README = (pathlib.Path(__file__).resolve().parent.parent / "README.md").read_text()
 DATABASE = os.environ["DATABASE_URL"]
 DESIGN = {"title": "Restored", "questions": [question(0, "Did you?", "end", plain_choices(2))]}
 
@@ -22,8 +19,7 @@ def back_up(name):
 
 def restore(backup):
     subprocess.run(["pg_restore", "--clean", "--exit-on-error", "--dbname", DATABASE, backup], check=True)
-    section = README.partition("\n## After a restore\n")[2].partition("\n## ")[0]
-    for statements in re.findall(r"```sql\n(.*?)```", section, re.DOTALL):
+    for _, statements in readme_blocks("After a restore"):
         run_sql(statements)
 
 
