@@ -90,47 +90,64 @@ api "$ana" GET /questionnaires/1/counts
 ## Routes
 | Route | Who | What it does |
 |-|-|-|
-| `POST /accounts` | admin | Adds a `designer`, an `interviewer`, an `analyst` or an `admin`. Its `name` can't be just spaces, control characters or invisible ones |
-| `POST /accounts/:id/token` | admin | Issues a bearer token, and ends the account's last one. Account 1 gives 409 `token_is_a_setting`, since its only token is `ADMIN_TOKEN` |
-| `POST /questionnaires` | designer | Saves a draft, or gives 400, which may be `too_many_conditions` |
-| `PUT /questionnaires/:id` | designer | Replaces a draft, or gives 409 `already_open`. With `?version=`, it may give 409 `draft_changed` |
+| `POST /accounts` | admin | Adds a `designer`, an `interviewer`, an `analyst` or an `admin` |
+| `POST /accounts/:id/token` | admin | Issues a bearer token, and ends the account's last one. Account 1 has only `ADMIN_TOKEN`, and gives 409 `token_is_a_setting` |
+| `POST /questionnaires` | designer | Saves a draft |
+| `PUT /questionnaires/:id` | designer | Replaces a draft, or gives 409 `already_open` |
 | `GET /questionnaires`, `GET /questionnaires/:id` | any role | Lists or shows them. Only designers see drafts |
 | `GET /questionnaires/:id/check` | any role | Reports on its routes |
-| `POST /questionnaires/:id/open` | designer | Opens it for good, or gives 409 `unsound`. With `?version=`, it may give 409 `draft_changed` |
+| `POST /questionnaires/:id/open` | designer | Opens it for good, or gives 409 `unsound` |
 | `POST /interviews` | interviewer | Starts an interview, or gives 409 if the respondent has one |
-| `GET /interviews`, `GET /interviews/:id` | interviewer | Lists or shows their own. Filter by `questionnaire_id` and `respondent` |
-| `PUT /interviews/:id/answers/:question` | interviewer | Answers the next question or corrects an earlier one, or gives 409 `not_on_path`, or 400 `answer_required` |
+| `GET /interviews`, `GET /interviews/:id` | interviewer | Lists or shows their own. The list can be filtered by `questionnaire_id` and `respondent` |
+| `PUT /interviews/:id/answers/:question` | interviewer | Answers the next question or corrects an earlier one, or gives 409 `not_on_path` |
 | `GET /questionnaires/:id/counts` | analyst | Counts each question's outcomes |
-| `GET /healthz` | anyone | Says whether this copy is serving. It doesn't ask the database |
+| `GET /healthz` | anyone | Says whether this copy is serving, without asking the database |
 
-A list takes `limit`, and `after` with the last page's `next`, or empty for the first page. On every route but `/healthz`, a query parameter that the route doesn't take gets 400, with its name in `field`, and changes nothing. So does an empty `respondent`, `questionnaire_id` or `version`. A write that's sent again within a day with the same `Idempotency-Key` header isn't done twice, apart from issuing a token. A field with no value is left out of a reply.
+A list takes a `limit` of 1 to 100, and `after` with the last page's `next`, or empty for the first page. On every route but `/healthz`, an unknown query parameter gets 400, with its name in `field`. So does a filter or a `version` that's empty or sent twice. A field with no value is left out of a reply.
+
+A write that's sent again within a day with the same `Idempotency-Key` header gets its first reply, and isn't done twice. Issuing a token is the exception. A different request with that key gets 409 `key_reused`.
 
 ## Rules
-**A questionnaire's `version`** is in the reply to saving, replacing, showing and checking it. It's a text of letters and digits, which changes whenever the design does, and at no other time. Send it as `?version=` when you replace or open one, to be sure that it's the design that you saw. If it isn't the present version, the request gets 409 `draft_changed` and changes nothing, even when opening one that's unsound or already open. Replacing an open one gets `already_open`, whatever the version. Without a version, the request acts on whichever design is there.
+[NOTES.md](NOTES.md) has the finer points, and the limits on sizes.
 
-**A design** starts at its first question. After each one, the interview goes to the choice's `skip_to`, or on a refusal to `if_refused`, and otherwise to `next`. Each of those is a question's key, or `end`. `{key}` in a question's text quotes the label that was chosen for that question. If it was refused, the quote reads that question's `refused_label`, which has the limits of any label, or "(refused)" if it has none.
+### Designs
+An interview starts at the first question. After each one, it goes to the choice's `skip_to`, or on a refusal to `if_refused`, and otherwise to `next`. Each of those is a question's key, or `end`. A draft gets 400 if it uses a key twice or names a question that isn't there. It may have loops and other flaws until it's opened.
 
-**Any question may have `"required": true`,** and then it can't be refused. With `false`, or without the field, it can. A refusal gets 400 `answer_required` and changes nothing, as a first answer or a correction, and whether or not the question is on the path. When it's an interview's `next`, that has `"required": true`, and otherwise has no such field. It can still be skipped, passed over or corrected to another choice. No route goes by its refusal, in the check, the counts or an interview's lists. So its `if_refused` is no link, a condition never holds by its refusal, and a question that only those lead to is unreachable.
+`{key}` in a question's text quotes the label that was chosen for that question. If it was refused, the quote reads its `refused_label`, or "(refused)" if it has none.
 
-**A question may have an `ask_if`,** unless it's the first:
+A question with `"required": true` can't be refused, and only such a question has that field when it's an interview's `next`. A refusal gets 400 `answer_required`, even as a correction or off the path. The question can still be skipped, passed over or corrected to another choice.
+
+Any question but the first may have an `ask_if`:
 
     "ask_if": {"all": [{"question": "worked", "choices": ["yes"], "refused": true}], "otherwise": "mode"}
 
-It has either `all` or `any`, with 1 to 10 conditions on other questions. One holds if its question has a counted answer earlier on the path, which is among `choices`, or is a refusal and `refused` is true. It has to list at least one response. When the `ask_if` fails, the question is passed over: it isn't asked, can't be answered, and takes no time. The path goes on to `otherwise`, or without one to that question's `next`.
+It has either `all` or `any`, with 1 to 10 conditions on other questions, each of which lists at least one response. A condition holds if its question has a counted answer earlier on the path that's among `choices`, or is a refusal and `refused` is true. When the `ask_if` fails, the question is *passed over*: it isn't asked, can't be answered, and takes no time. The path goes on to `otherwise`, or without one to that question's `next`.
 
-A condition is *in play* at the question that has it, and at each one strictly between the one it names and that one, along any chain of links (`next`, `skip_to`, `if_refused` and `otherwise`). Those with the same question and responses count once. A draft with no loop gets 400 `too_many_conditions` if over ten are in play at a question, and the reply has its key and position. Each one in play doubles the work there.
+A *link* is a `next`, a `skip_to`, an `if_refused` or an `otherwise`. A condition is *in play* at the question that has it, and at each one strictly between the one it names and that one, along any chain of links. Each one in play doubles the work of a check. So a draft with no loop gets 400 `too_many_conditions` if over ten are in play at a question.
 
-**A check** has `can_open`, the `unreachable` questions, an `endless_route` if there is one, and the `unsafe_quotes`. The first ten of those have a `bypass`, which is a route that misses the quoted question. If every route ends, it also has the `shortest` and `longest`, and `is_overlong` if the longest is over `max_seconds`. Loops are judged by links alone, whatever the conditions, and with a loop so is the rest of the check. Otherwise a route is only one that some responses really give, so a question that's always passed over is unreachable.
+### Versions
+The replies to saving, replacing, showing and checking a questionnaire have its `version`, which changes just when the design does. Send it as `?version=` when you replace or open one, and you'll get 409 `draft_changed` if the design is no longer the one that you saw. That comes before `unsound`, but after `already_open`. Without a version, the request acts on whichever design is there.
 
-It always has `misplaced_conditions` too. That has `{"question": "tired", "names": "cared"}` for each condition where no chain of links leads from the named question to its own, so it can never hold. Each pair appears once, in the order of the questions and then of their conditions. It goes by links alone, even with loops or unreachable questions, and doesn't prevent opening. A condition that can't hold for another reason isn't listed, such as one that needs a choice which ends the interview, or the refusal of a required question.
+### The check
+A check has `can_open`, the `unreachable` questions, an `endless_route` if there is one, and the `unsafe_quotes`. The first ten of those have a `bypass`, which is a route that misses the quoted question. If every route ends, it also has the `shortest` and `longest`, and `is_overlong` says whether the longest is over `max_seconds`.
 
-**A respondent's code** is compared exactly. **Capitals and look-alike letters make different respondents,** so `case 17`, `Case 17` and `case 17` with a Cyrillic `с` start three interviews, and none can be taken out of the counts. So does an accent that's encoded another way. A new code can have ordinary spaces inside it, one at a time. Any other space, control character or invisible one gets 400, wherever it is. A code that's already saved with one is still found, by exactly those characters.
+A route is one that some responses really give, so a question that's always passed over is unreachable. But loops are judged by links alone, whatever the conditions, and with a loop so is the rest of the check.
 
-**An interview** has the `next` question, or `is_finished`, and four lists of answers. `answers` are on the path, and only they count. `waiting` ones lie beyond a question that a correction has opened up, and return without being asked again if the path comes to them. `outdated` ones are at `next` or beyond it, and are asked again if the path comes to them. No responses from `next` on would have the `stranded` ones asked, given the answers that count, but they return if another correction restores their branch, unless they're outdated.
+`misplaced_conditions` lists each condition that can never hold because no chain of links leads from the question that it names to its own, as in `{"question": "tired", "names": "cared"}`. These don't prevent opening.
 
-**An answer is outdated,** as is a refusal, while any question that its text quotes has a different response from the one that it had when the answer was given. Responses are compared by choice key, and a refusal is one more. An outdated answer is kept, but it's in no count and leads nowhere. It can be replaced, even by the same choice, only when its question is `next`. If the quoted answers are corrected back before then, it returns without being asked again.
+### Interviews
+A respondent's code is compared exactly. **Capitals and look-alike letters make different respondents,** so `case 17` and `Case 17` start two interviews, and neither can be taken out of the counts. A new code can have ordinary spaces inside it, one at a time. Any other space, control character or invisible one gets 400.
 
-**Counts** put each interview in one of four groups for each question: `answered` (split up in `choices`), `refused`, `pending` if some responses may still have it asked, given the answers that count, and `skipped` if none can.
+An interview has the `next` question, or `is_finished`, and four lists of answers:
+- `answers` are on the path, and only they count.
+- `waiting` ones lie beyond a question that a correction has opened up. They return without being asked again if the path comes to them.
+- `outdated` ones are at `next` or beyond it, and are asked again if the path comes to them.
+- `stranded` ones wouldn't be asked, whatever the responses from `next` on. They return if another correction restores their branch, unless they're outdated.
+
+An answer or a refusal is outdated while any question that it quotes has a different response from when it was given. It can be replaced, even by the same choice, only when its question is `next`. If the quoted answers are corrected back before then, it returns without being asked again.
+
+### Counts
+For each question, every interview is in one of four groups, whether or not it's finished. It's `answered` (split up in `choices`) or `refused` if it has a counted answer there. Otherwise it's `pending` if some responses may still have the question asked, given the answers that count, and `skipped` if none can.
 
 ## Running it for real
 `stet release` builds the program in out/. It needs `DATABASE_URL`, and a secret `ADMIN_TOKEN` of 16 bytes or more. It listens on `HOST` (127.0.0.1) and `PORT` (8080). Set `HOSTS` to any names that it's called by. Several copies can share a database.
@@ -170,43 +187,38 @@ After that, no interview's, questionnaire's or account's number is given out twi
 - **`ADMIN_TOKEN` is a setting,** which no restore or step changes. If you restore the settings too, check that it's the latest one.
 
 ## What's proved
-The proofs hold for every design and every route through it, including those taken by refusing a question that isn't required. src/design.stet and src/design_rules.stet define their terms, in the designer's own keys, rules, conditions and seconds. The numbers are those of the rules in NOTES.md.
+The proofs hold for every design, and every route through it. src/design.stet and src/design_rules.stet define their terms. The numbers are those of the rules in NOTES.md.
 
-- **Drafts.** A draft is saved only if no key is used twice, its braces are paired, each rule and quote names a question, and each `ask_if` has the form above. The test for those flaws finds none in a design that has none. The conditions in play at each question are found exactly, and too many are found only where there are over ten. Refusing the draft for that is only tested.
-- **Opening (1).** A questionnaire opens only if, in the design that was loaded in the same transaction, every question is reachable, every route ends, and every route to a question passes through each one that it quotes. A draft that meets those conditions is never turned down as `unsound`. Only one function can get rows that may be opened. Any other's write is checked at run time, and fails if it leaves a questionnaire open.
-- **Versions (12).** A request that names a version replaces or opens a questionnaire only after it has read a saved design with that version, in the same transaction. A check's `version` is that of the design that it checked. That the row which was read is the one that's written, and that different designs have different versions, are only tested. A version is a SHA-256 hash.
-- **The check (1, 3).** A route here is one that some responses give, or with a loop, any chain of links. `can_open` is true for exactly the designs that meet the conditions for opening. The check lists all the unreachable questions and unsafe quotes, and no others, and each `bypass` is a real route. It has an `endless_route` just when there's a loop, and that's a real route too. With no loop, the shortest and longest routes can both be taken, in the times given, every other route's time is between them, and `is_overlong` says whether any is over the limit.
-- **Misplaced conditions (11).** The check lists a question and another that it names just when the first has a condition on the second, and no chain of links leads from the second to the first. The list's order, and that it has no repeats, are only tested.
-- **Paths (3, 4).** An interview's `answers` start at the first question. Each leads by the design's rules and conditions to the one after it, and the last to `next` or the end. If one of those questions, or `next`, has an `ask_if`, it holds on the `answers` before it. A finished interview took one of the routes that the check has timed.
-- **Corrections (5).** A correction changes no other answer, nor the quoted responses that another was given for. An answer to a question off the path is refused. In a design that could open, `answers`, `waiting`, `outdated` and `stranded` together show each kept answer once, with its choice or refusal. One that's off the path is `stranded` just when no responses from `next` on would have it asked, given the answers that count. Otherwise it's in `outdated` if it's outdated, and in `waiting` if not.
-- **Outdated answers (4, 5).** An answer is recorded with the responses that its question quotes at that moment. It's among the `answers` only while those are unchanged, and `next` has a kept answer only if that's outdated. Saving those responses with the answer, and the upgrade, are only tested.
-- **Quotes (2).** The next question has its own words and choices, with each quote replaced by the label of the answer as it now stands. For a refusal, that's the quoted question's `refused_label`, or else "(refused)". In a design that could open, each question that it quotes is among the `answers`.
-- **Required questions (9).** A request to refuse a required question fails, and writes nothing. Its 400 and its code are only tested. `next` has `required` just when its question is required. No list of an interview shows a refusal of one, and its `refused` count is 0. That's checked on every call: if the database held such a refusal, the request would panic before showing or counting it.
-- **Counts (5, 6, 8).** The counts are worked out from the database's totals, and are right if those are. Then each choice's count and `refused` are the numbers of interviews that have that response on their path. `pending` is the number that have no counted answer there and can still be asked the question, and `skipped` the number that have none and can't. The four groups add up to the number of interviews. The totals themselves are only tested, including that they leave out stranded, waiting and outdated answers, and which conditions they split the interviews by.
-- **Replies.** A request to check, count, show an interview or take an answer is answered with just the results above, worked out from all the rows that it loaded. In a design that could open, an answer that's accepted is among the reply's `answers`, as it was sent.
+- **Drafts.** A draft is saved only if no key is used twice, its braces are paired, each rule and quote names a question, and each `ask_if` has the right form. The test for those flaws finds none in a design that has none. The conditions in play are found exactly, but refusing a draft that has too many is only tested.
+- **Opening (1).** A questionnaire opens only if, in the design that was read in the same transaction, every question is reachable, every route ends, and every route to a question passes through each one that it quotes. Such a draft is never turned down as `unsound`. Only one function can get rows that may be opened. Any other's write is checked at run time, and fails if it opens one.
+- **Versions (12).** A request that names a version replaces or opens a questionnaire only after it has read a saved design with that version, in the same transaction. A check's `version` is that of the design that it checked. That the row which was read is the one that's written, and that different designs have different versions, are only tested.
+- **The check (1, 3, 11).** `can_open` is true for exactly the designs that may open. The check lists all the unreachable questions, unsafe quotes and misplaced conditions, and no others. It has an `endless_route` just when there's a loop, and every route that it shows is real. With no loop, every route's time is between the shortest and the longest, whose times are right, and `is_overlong` says whether any is over the limit.
+- **Paths (3, 4).** An interview's `answers` follow the design's rules and conditions, from the first question to `next` or the end. Each `ask_if` on the way holds on the answers before it. A finished interview took one of the routes that the check has timed.
+- **Corrections (5).** A correction changes no other answer, nor the quoted responses that another was given for. An answer to a question off the path is refused. In a design that could open, the four lists show each kept answer once, in the list that the rules above give.
+- **Outdated answers (4, 5).** An answer is recorded with the responses that its question quotes, and is among the `answers` only while those are unchanged. `next` has a kept answer only if that's outdated. Saving those responses is only tested.
+- **Quotes (2).** The next question has its own words and choices, with each quote replaced by the label of the answer as it now stands. In a design that could open, each question that it quotes is among the `answers`.
+- **Required questions (9).** A request to refuse one fails, and writes nothing, though its 400 is only tested. `next` has `required` just when its question is required. That no such refusal is shown or counted is checked on every call: if the database held one, the request would panic.
+- **Counts (5, 6, 8).** If the database's totals are right, so is each count, and the four groups add up to the number of interviews. The totals themselves are only tested, including that they leave out stranded, waiting and outdated answers.
+- **Replies.** A request to check, count, show an interview or take an answer gets just the results above, worked out from all the rows that it loaded. In a design that could open, an accepted answer is among the reply's `answers`, as it was sent.
 - **Writes.** Only the functions listed in src/main.stet write to the database, apart from the library's own writes, such as migrations.
 
-**Where the proofs stop.**
-- They don't see what a SQL statement does, or how a request or a reply is read and written as JSON. So it isn't proved that the right rows are loaded, or that an answer and its path are saved as the reply shows them.
-- They don't say that a good request succeeds. That a valid draft is saved, and that an answer, a correction or an allowed refusal on the path is accepted, is only tested.
-- They cover the calls that return, so they don't rule out a panic, or a request that runs out of time.
+The proofs don't see what a SQL statement does, or how JSON is read and written. They don't say that a good request succeeds, and they don't rule out a panic or a request that runs out of time.
 
-## What the database checks at each commit
-These are checked at run time, whichever route or program writes, and aren't proved. src/database.tests and the scenes send a bad write for each.
-- An interview is on an open questionnaire, and its saved `is_counted` and `next_question` are the path that the design's rules and each `ask_if` make of its saved answers, as far as the first that's outdated (4, 5, 6). src/migrations/5_check_path_in_force.sql works that out again, with none of the server's code. It relies on an open design having no loop. An interview that was saved before this check was added is checked at its next change, and `update interview set next_question = next_question` checks them all.
-- No answer is a refusal of a required question, on the path or off it (9).
-- An answer is only added or changed while it's on the path, or replaced by one that counts and is given for other quoted responses. It's never moved or deleted, and while it counts, what it was given for can't change (5).
+## What the database checks
+These are checked at run time, whichever program writes, and aren't proved. src/database.stet says which SQL is in force.
+- An interview is on an open questionnaire, and its saved path is the one that the design makes of its answers, as far as the first that's outdated (4, 5, 6). That uses none of the server's code, and relies on an open design having no loop. An interview that's older than this check is checked at its next change, and `update interview set next_question = next_question` checks them all.
+- No answer is a refusal of a required question (9).
+- An answer is only added or changed while it's on the path, or replaced when it's asked again. It's never moved or deleted, and while it counts, what it was given for can't change (5).
 - A respondent has one interview for a questionnaire. It's never deleted, and keeps its interviewer, questionnaire and respondent (6).
 - A questionnaire starts as a draft, and a statement can't both write a design and open it. An open one is never changed or deleted (7).
 - An account's role never changes.
 
 ## What's only tested
-- The SQL and the JSON, including that the totals leave out the answers that are off their path, and split interviews by the right conditions. A separate model checks the whole server on four surveys and on random designs, with and without `ask_if` and `required`: the check, opening, and the interview and the counts after each answer or correction. That also covers which shortest and longest routes the check gives in a tie, that its lists have no repeats, and the order of `misplaced_conditions`. Another test covers which `bypass` it gives.
-- That each counted answer was given to the words that its question now has, through random corrections, and that the upgrade changes no path or count.
-- Roles, and keeping interviewers apart. One test finds each route by itself, including new ones, and tries it as each role. Two more check that no reply to an outsider depends on a draft, or on who another interviewer's respondent is, apart from the 409 for starting a second interview. Gaps in the ids do show how many drafts and interviews there are.
-- That no route ignores a query parameter (10). The test finds each route by itself, including new ones.
-- Which codes and names are refused, with each of Unicode's spaces, control characters and invisible ones.
-- That a version changes just when the design does, through random replacements and openings, and which 409 each of those gets.
-- That no route serves a token which ended while its request was arriving.
-- That no request panics or gets a 500, on generated requests. Other tests race requests, lose replies, take the database away and restart the server.
-- test/built_server.py runs the largest designs, the longest correction, an interview with 330,000 quotes, and a busy survey on two copies of the server. test/largest_conditions.py runs the largest designs that have an `ask_if`. test/readme_example.py runs the example above, and compares the replies. test/restore.py restores real dumps, and runs the SQL under "After a restore" as it's written here (13). They need `psql`, `pg_dump`, `pg_restore` and `curl`.
+`stet prove --thorough` checks the proofs, and `stet test --thorough --scripts` runs the tests. The scripts need `--thorough`, since the largest check runs out of CPU time without it. They also need Python, `curl`, `psql`, `pg_dump` and `pg_restore`.
+
+- **The SQL, the JSON, and that good requests succeed.** A separate model is compared with the whole server, on four surveys and on random designs: the check, opening, and the interview and counts after each answer or correction. Tests also cover the order of the check's lists, that they have no repeats, and which route it gives in a tie.
+- **Who may see what.** One test finds each route by itself, and tries it as each role. Others check that no reply to an outsider depends on a draft, or on who another interviewer's respondent is, apart from the 409 for a second interview. No route serves a token that ended while its request was arriving.
+- **Input.** Tests cover the limits on sizes, which codes and names are refused, and that no route ignores a query parameter (10). No generated request panics or gets a 500.
+- **Versions.** A version changes just when the design does, through random replacements and openings.
+- **Failures and upgrades.** Tests race requests, lose replies, take the database away, restart the server, and start it on older builds' rows.
+- **The built program.** The scripts in test/ run the largest designs, and a busy survey on two copies. They also run this page's example, and its SQL after real restores (13), just as they're written here.
