@@ -28,7 +28,6 @@ README.md refers to these by number.
 - A token that ends while a request is still arriving gets that request refused. One whose transaction has already begun may finish.
 - A caller with no token or the wrong role gets 401 or 403, whatever the query. Otherwise the first unknown parameter is named, ahead of a bad field or an unknown id, and nothing changes.
 
-
 ### Designs
 - A label can't have braces, since those in a question's text always make a quote. A `refused_label` has the limits of any label.
 - An `ask_if` is shown as it was sent. Conditions with the same question and responses count as one in play, whatever the order of their `choices`, and a choice that's listed twice counts once.
